@@ -1,0 +1,33 @@
+// Rectangles on the map, in whole centimeters.
+
+// 10,000 km, which is far beyond the Dutch national grid. Within it, any area fits in 64 bits.
+pub const max_length = 1_000_000_000
+
+// Centimeters east or north of the map's origin.
+pub type Coordinate = Int where -max_length <= it <= max_length
+
+// An area in square centimeters.
+pub type SquareCm = Int where it >= 0
+
+// A rectangle along the map's axes. Its sides are lines with no thickness, so one from 0 to 300 is
+// 300 cm wide, and doesn't overlap one that starts at 300.
+pub data Rect { west: Coordinate, south: Coordinate, east: Coordinate, north: Coordinate }
+  where west < east and south < north, "a rectangle needs west < east and south < north"
+
+pub fn Rect.area(self) -> SquareCm { (@east - @west) * (@north - @south) }
+
+pub fn Rect.overlaps(self, other: Rect) -> Bool {
+  @west < other.east and other.west < @east and @south < other.north and other.south < @north
+}
+
+// Returns the ground that's in both rectangles, if there is any.
+pub fn Rect.intersection(self, other: Rect) -> Rect? {
+  if not @overlaps(other) { return none }
+
+  Rect {
+    west: max(@west, other.west),
+    south: max(@south, other.south),
+    east: min(@east, other.east),
+    north: min(@north, other.north),
+  }
+}
