@@ -6,6 +6,9 @@ pub const max_length = 1_000_000_000
 // Centimeters east or north of the map's origin.
 pub type Coordinate = Int where -max_length <= it <= max_length
 
+// A distance or a height in centimeters.
+pub type Length = Int where 0 <= it <= max_length
+
 // An area in square centimeters.
 pub type SquareCm = Int where it >= 0
 

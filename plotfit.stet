@@ -1,3 +1,3 @@
 // Checks a proposed building against a zoning plan.
 
-pub module
+import ./plan

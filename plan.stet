@@ -1,0 +1,55 @@
+// Compiles zones and overlays into a plan.
+
+import ./rules { District }
+
+// Why a plan was refused.
+pub type PlanError =
+  // Two zones or overlays have this name, so a violation couldn't say which was meant.
+  | duplicate_name(Text)
+  // This zone has no `max_height`, so there might be no tallest building in it.
+  | no_height_limit(Text)
+  // These two zones share ground. Rules that apply on top of a zone belong in an overlay.
+  | zones_overlap(Text, Text)
+
+PlanError is Shown {
+  fn text(self) -> Text {
+    match self {
+      :duplicate_name(name) => "the name {name} is used twice"
+      :no_height_limit(zone) => "zone {zone} has no height limit"
+      :zones_overlap(first, second) => "zones {first} and {second} overlap"
+    }
+  }
+}
+
+// A compiled plan. It never changes, so threads can share it.
+pub type Plan { pub readonly zones: List<District>, pub readonly overlays: List<District> }
+
+// Compiles a plan. Zones divide up the land, and each needs a height limit. Overlays may lie across
+// zones and each other, and add their rules to whatever is under them.
+export fn Plan.compile(zones: [District], overlays: [District]) -> Plan fails PlanError {
+  var names = Set<Text>()
+  for district in zones + overlays {
+    if names.has(district.name) { fail :duplicate_name(district.name) }
+    names.add(district.name)
+  }
+
+  if zones.first_where(zone => not has_height_limit(zone)) is some(zone) {
+    fail :no_height_limit(zone.name)
+  }
+
+  refuse_overlaps(zones)
+  Plan { zones, overlays }
+}
+
+fn has_height_limit(zone: District) -> Bool { zone.rules.any(rule => rule is :max_height(_)) }
+
+// Goes from west to east, so that a zone is only compared with those that start before it ends.
+fn refuse_overlaps(zones: [District]) fails PlanError {
+  from_west = zones.sorted_by(zone => zone.bounds.west)
+  for at, zone in from_west {
+    for other in from_west[at + 1..] {
+      if other.bounds.west >= zone.bounds.east { break }
+      if other.bounds.overlaps(zone.bounds) { fail :zones_overlap(zone.name, other.name) }
+    }
+  }
+}

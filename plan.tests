@@ -1,0 +1,43 @@
+import ./geometry { Rect }
+import ./helpers { SmallRect, rect, squares }
+
+fn zone(name: Str, bounds: Rect) -> District {
+  District { name, bounds, rules: [:max_height(300)] }
+}
+
+const left = rect(0, 0, 100, 100)
+const right = rect(100, 0, 200, 100)
+
+test "zones may touch, and overlays may lie anywhere and have any rules" {
+  overlays = [
+    zone("dike", rect(50, 0, 900, 50)),
+    District { name: "view", bounds: left, rules: [] },
+  ]
+  expect Plan.compile([zone("house", left), zone("garden", right)], overlays) succeeds
+  expect Plan.compile([], []) succeeds
+}
+
+test "a name can't be used twice" {
+  expect Plan.compile([zone("a", left), zone("a", right)], []) fails :duplicate_name("a")
+  expect Plan.compile([zone("a", left)], [zone("a", right)]) fails :duplicate_name("a")
+}
+
+test "a zone needs a height limit" {
+  open = District { name: "open", bounds: right, rules: [] }
+  expect Plan.compile([zone("a", left), open], []) fails :no_height_limit("open")
+}
+
+test "an overlap of one square centimeter is found, past a zone that starts in between" {
+  zones = [zone("c", rect(99, 99, 200, 200)), zone("b", rect(50, 500, 60, 600)), zone("a", left)]
+  expect Plan.compile(zones, []) fails :zones_overlap("a", "c")
+}
+
+test "a plan is refused exactly when a square is in two zones" (small: List<SmallRect>) {
+  zones = List.filled_by(small.size, at => zone("{at}", small[at].rect()))
+  zoned = zones.flat_map(one => squares(one.bounds))
+  if Set.of(zoned).size == zoned.size {
+    expect Plan.compile(zones, []) succeeds
+  } else {
+    expect Plan.compile(zones, []) fails :zones_overlap(_, _)
+  }
+}
