@@ -1,3 +1,52 @@
 // Checks a proposed building against a zoning plan.
 
-import ./plan
+import ./coverage { covered_area }
+import ./geometry { Rect, SquareCm, max_length }
+import ./plan { Plan }
+import ./plot { Height, Plot, Proposal }
+import ./report { Report, Violation }
+import ./rules { District, Finding, measure }
+
+// Returns each violation of the proposal, and the tallest version that's allowed on its footprint.
+export fn check(plan: Plan, plot: Plot, proposal: Proposal) -> Report {
+  footprint = proposal.footprint
+  site = footprint.intersection(plot.bounds)
+    else return Report { violations: [:off_plot(footprint.area())], tallest: none }
+
+  var violations = List<Violation>()
+  if site != footprint { violations.push(:off_plot(footprint.area() - site.area())) }
+
+  unzoned = unzoned_area(plan.zones, site)
+  if unzoned > 0 { violations.push(:unzoned(unzoned)) }
+
+  findings = measure_all(plan.zones, site, proposal.height)
+    + measure_all(plan.overlays, site, proposal.height)
+  tallest = if violations.is_empty() { tallest_allowed(findings) } else { none }
+
+  for finding in findings {
+    if finding.is_broken() { violations.push(:broken_rule(finding)) }
+  }
+
+  Report { violations, tallest }
+}
+
+fn unzoned_area(zones: [District], site: Rect) -> SquareCm {
+  site.area() - covered_area(site, zones.filter_map(zone => zone.bounds.intersection(site)))
+}
+
+// Measures the box against each rule of each district that it stands in.
+fn measure_all(districts: [District], site: Rect, height: Height) -> List<Finding> {
+  var findings = List<Finding>()
+  for district in districts {
+    part = site.intersection(district.bounds) else continue
+    for rule in district.rules { findings.push(measure(rule, district, part, height)) }
+  }
+
+  findings
+}
+
+fn tallest_allowed(findings: [Finding]) -> Height? {
+  var lowest = max_length
+  for finding in findings { lowest = min(lowest, finding.ceiling()) }
+  Height.of(lowest)
+}
