@@ -19,6 +19,10 @@ pub data Rect { west: Coordinate, south: Coordinate, east: Coordinate, north: Co
 
 pub fn Rect.area(self) -> SquareCm { (@east - @west) * (@north - @south) }
 
+pub fn Rect.contains(self, other: Rect) -> Bool {
+  @west <= other.west and other.east <= @east and @south <= other.south and other.north <= @north
+}
+
 pub fn Rect.overlaps(self, other: Rect) -> Bool {
   @west < other.east and other.west < @east and @south < other.north and other.south < @north
 }

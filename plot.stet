@@ -2,11 +2,52 @@
 
 import ./geometry { Rect, max_length }
 
-// A piece of land, with the footprints of the buildings that already stand there.
-pub data Plot { bounds: Rect, buildings: List<Rect> }
+pub type Direction = north | east | south | west
+
+// A side of a plot, as seen by someone who stands in the street and faces it.
+pub type Boundary = front | rear | left | right
+
+pub data Plot {
+  bounds: Rect,
+  // The side of the plot that the street is on.
+  street: Direction,
+  // The footprints of the buildings that already stand there.
+  buildings: List<Rect>,
+}
 
 // A building's height above the ground, in centimeters.
 pub type Height = Int where 1 <= it <= max_length
 
 // A box with a flat top.
 pub data Proposal { footprint: Rect, height: Height }
+
+table side_of(boundary: Boundary, street: Direction) -> Direction {
+  :front | :north => :north
+  :front | :east  => :east
+  :front | :south => :south
+  :front | :west  => :west
+  :rear  | :north => :south
+  :rear  | :east  => :west
+  :rear  | :south => :north
+  :rear  | :west  => :east
+  :left  | :north => :east
+  :left  | :east  => :south
+  :left  | :south => :west
+  :left  | :west  => :north
+  :right | :north => :west
+  :right | :east  => :north
+  :right | :south => :east
+  :right | :west  => :south
+}
+
+// Returns the distance from a boundary to the nearest side of `part`.
+pub fn Plot.distance(self, boundary: Boundary, part: Rect) -> Int {
+  require @bounds.contains(part)
+
+  match side_of(boundary, @street) {
+    :north => @bounds.north - part.north
+    :east => @bounds.east - part.east
+    :south => part.south - @bounds.south
+    :west => part.west - @bounds.west
+  }
+}

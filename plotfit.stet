@@ -19,8 +19,8 @@ export fn check(plan: Plan, plot: Plot, proposal: Proposal) -> Report {
   unzoned = unzoned_area(plan.zones, site)
   if unzoned > 0 { violations.push(:unzoned(unzoned)) }
 
-  findings = measure_all(plan.zones, site, proposal.height)
-    + measure_all(plan.overlays, site, proposal.height)
+  findings = measure_all(plan.zones, plot, site, proposal.height)
+    + measure_all(plan.overlays, plot, site, proposal.height)
   tallest = if violations.is_empty() { tallest_allowed(findings) } else { none }
 
   for finding in findings {
@@ -35,11 +35,11 @@ fn unzoned_area(zones: [District], site: Rect) -> SquareCm {
 }
 
 // Measures the box against each rule of each district that it stands in.
-fn measure_all(districts: [District], site: Rect, height: Height) -> List<Finding> {
+fn measure_all(districts: [District], plot: Plot, site: Rect, height: Height) -> List<Finding> {
   var findings = List<Finding>()
   for district in districts {
     part = site.intersection(district.bounds) else continue
-    for rule in district.rules { findings.push(measure(rule, district, part, height)) }
+    for rule in district.rules { findings.push(measure(rule, district, plot, part, height)) }
   }
 
   findings

@@ -1,8 +1,8 @@
 import ./helpers { rect }
-import ./rules { Rule }
+import ./rules { Rule, Slope }
 
-// The plot is 10 m wide and 30 m deep. Its southern 15 m are in one zone and the rest in another.
-const empty_plot = Plot { bounds: rect(0, 0, 1000, 3000), buildings: [] }
+// The plot is 10 m wide and 30 m deep. Its front half is in one zone and the rest in another.
+const empty_plot = Plot { bounds: rect(0, 0, 1000, 3000), street: :south, buildings: [] }
 const house_zone = rect(-5000, 0, 5000, 1500)
 const garden_zone = rect(-5000, 1500, 5000, 3000)
 
@@ -68,4 +68,37 @@ test "an overlay doesn't make up for a missing zone" {
   overlay = District { name: "view", bounds: deep_plot.bounds, rules: [:max_height(300)] }
   expect ask(plan_with([], [overlay]), rect(0, 2900, 100, 3002), 200, deep_plot)
     == Report { violations: [:unzoned(200)], tallest: none }
+}
+
+test "a box may stand on the setback line, and no height helps one that's over it" {
+  rule = Rule.setback(:rear, 100)
+  expect ask(plan_with([rule]), rect(0, 2700, 300, 2900), 250) == passes_up_to(300)
+
+  shed = rect(0, 2700, 300, 2901)
+  expect ask(plan_with([rule]), shed, 250)
+    == Report { violations: [broken("garden", rule, shed, 100, 99)], tallest: none }
+}
+
+test "a setback is measured to the part that's in its zone" {
+  // The box starts at the street, but its part in the garden is 15 m back.
+  expect ask(plan_with([:setback(:front, 1500)]), rect(0, 0, 300, 2000), 250) == passes_up_to(300)
+}
+
+test "a slope limits a box at the side nearest its boundary, rounded down" {
+  rule = Rule.slope(Slope { from: :right, base: 200, rise: 2, run: 3 })
+  shed = rect(500, 2000, 900, 2200)
+  expect ask(plan_with([rule]), shed, 266) == passes_up_to(266)
+  expect ask(plan_with([rule]), shed, 267)
+    == Report { violations: [broken("garden", rule, shed, 266, 267)], tallest: 266 }
+}
+
+test "a slope is measured to the part that's in its overlay" {
+  rule = Rule.slope(Slope { from: :left, base: 0, rise: 1, run: 1 })
+  overlay = District { name: "sun", bounds: rect(250, 0, 1000, 3000), rules: [rule] }
+  expect ask(plan_with([], [overlay]), rect(0, 0, 500, 500), 100) == passes_up_to(250)
+}
+
+test "a slope that starts at the ground allows nothing on its boundary" {
+  rule = Rule.slope(Slope { from: :left, base: 0, rise: 1, run: 1 })
+  expect ask(plan_with([rule]), rect(0, 2000, 300, 2200), 1).tallest is none
 }
