@@ -5,7 +5,7 @@ import ./geometry { Rect, SquareCm, max_length }
 import ./plan { Plan }
 import ./plot { Height, Plot, Proposal }
 import ./report { Report, Violation }
-import ./rules { District, Finding, measure }
+import ./rules { District, Finding }
 
 // Returns each violation of the proposal, and the tallest version that's allowed on its footprint.
 export fn check(plan: Plan, plot: Plot, proposal: Proposal) -> Report {
@@ -19,8 +19,8 @@ export fn check(plan: Plan, plot: Plot, proposal: Proposal) -> Report {
   unzoned = unzoned_area(plan.zones, site)
   if unzoned > 0 { violations.push(:unzoned(unzoned)) }
 
-  findings = measure_all(plan.zones, plot, site, proposal.height)
-    + measure_all(plan.overlays, plot, site, proposal.height)
+  findings = plan.zones.flat_map(zone => zone.findings(plot, proposal))
+    + plan.overlays.flat_map(overlay => overlay.findings(plot, proposal))
   tallest = if violations.is_empty() { tallest_allowed(findings) } else { none }
 
   for finding in findings {
@@ -32,17 +32,6 @@ export fn check(plan: Plan, plot: Plot, proposal: Proposal) -> Report {
 
 fn unzoned_area(zones: [District], site: Rect) -> SquareCm {
   site.area() - covered_area(site, zones.filter_map(zone => zone.bounds.intersection(site)))
-}
-
-// Measures the box against each rule of each district that it stands in.
-fn measure_all(districts: [District], plot: Plot, site: Rect, height: Height) -> List<Finding> {
-  var findings = List<Finding>()
-  for district in districts {
-    part = site.intersection(district.bounds) else continue
-    for rule in district.rules { findings.push(measure(rule, district, plot, part, height)) }
-  }
-
-  findings
 }
 
 fn tallest_allowed(findings: [Finding]) -> Height? {

@@ -102,3 +102,48 @@ test "a slope that starts at the ground allows nothing on its boundary" {
   rule = Rule.slope(Slope { from: :left, base: 0, rise: 1, run: 1 })
   expect ask(plan_with([rule]), rect(0, 2000, 300, 2200), 1).tallest is none
 }
+
+fn plot_with(buildings: [Rect]) -> Plot { Plot { ..empty_plot, buildings } }
+
+test "a cap counts ground under old and new buildings once, to the square centimeter" {
+  plot = plot_with([rect(0, 2000, 300, 2200), rect(200, 2000, 400, 2200)])
+  shed = rect(399, 2199, 500, 2300)
+  built = 400 * 200 + 101 * 101 - 1
+  expect ask(plan_with([:max_built_area(built)]), shed, 250, plot) == passes_up_to(300)
+
+  rule = Rule.max_built_area(built - 1)
+  expect ask(plan_with([rule]), shed, 250, plot)
+    == Report { violations: [broken("garden", rule, shed, built - 1, built)], tallest: none }
+}
+
+test "a cap only counts what's on the plot and in its zone" {
+  plot = plot_with([rect(0, 500, 1000, 1510), rect(990, 2000, 1500, 2100)])
+  rule = Rule.max_built_area(0)
+  expect ask(plan_with([rule]), rect(0, 1400, 100, 1600), 250, plot).violations
+    == [broken("garden", rule, rect(0, 1500, 100, 1600), 0, 10_000 + 1000 + 9000)]
+}
+
+test "a percentage is of the plot's ground in the zone, rounded down" {
+  plot = Plot { ..empty_plot, bounds: rect(0, 0, 199, 1501) }
+  rule = Rule.max_coverage(50)
+  expect ask(plan_with([rule]), rect(0, 1000, 99, 1501), 250, plot) == passes_up_to(300)
+  expect ask(plan_with([rule]), rect(0, 1000, 100, 1501), 250, plot).violations
+    == [broken("garden", rule, rect(0, 1500, 100, 1501), 99, 100)]
+}
+
+test "a zone that's already over its cap stops any box in it, and none outside it" {
+  plan = plan_with([:max_coverage(10)])
+  plot = plot_with([garden_zone])
+  expect ask(plan, rect(0, 2000, 100, 2100), 250, plot).tallest is none
+  expect ask(plan, rect(0, 1000, 100, 1500), 250, plot) == passes_up_to(900)
+}
+
+test "the largest numbers don't overflow" {
+  map = rect(-max_length, -max_length, max_length, max_length)
+  steepest = Slope { from: :front, base: max_length, rise: max_length, run: 1 }
+  rules: List<Rule> = [:max_height(max_length), :slope(steepest), :max_coverage(100)]
+  plan = Plan.compile([District { name: "all", bounds: map, rules }], [])
+  plot = Plot { bounds: map, street: :south, buildings: [map] }
+  expect ask(plan, Rect { ..map, south: max_length - 1 }, max_length, plot)
+    == passes_up_to(max_length)
+}

@@ -1,7 +1,10 @@
 // What a plan can ask of a building, and how a building measures up to it.
 
-import ./geometry { Length, Rect, max_length }
-import ./plot { Boundary, Height, Plot }
+import ./coverage { covered_area }
+import ./geometry { Length, Rect, SquareCm, max_length }
+import ./plot { Boundary, Height, Plot, Proposal }
+
+pub type Percent = Int where 0 <= it <= 100
 
 // A slope's horizontal step, in centimeters.
 pub type Run = Int where 1 <= it <= max_length
@@ -18,6 +21,10 @@ pub type Rule =
   | slope(Slope)
   // The building has to keep at least this far from this boundary of the plot.
   | setback(Boundary, Length)
+  // Of the plot's ground in this zone or overlay, this much may be built on, old and new together.
+  | max_built_area(SquareCm)
+  // The same, as a share of that ground.
+  | max_coverage(Percent)
 
 // A zone or an overlay: a piece of the map, and the rules that apply on it.
 pub data District { name: Text, bounds: Rect, rules: List<Rule> }
@@ -29,30 +36,47 @@ pub data Finding {
   rule: Rule,
   // The part of the footprint that's on the plot and in that zone or overlay.
   part: Rect,
-  // What the rule comes to on that part: the greatest height or the least distance, in centimeters.
+  // What the rule comes to on that part: the greatest height or the least distance in centimeters,
+  // or the greatest built area in square centimeters.
   limit: Int,
-  // What the proposal has, in the same unit.
+  // What the proposal has, in the same unit. A built area includes the buildings that stand.
   actual: Int,
 }
 
-// Measures a box against one of a district's rules. `part` has to be inside the district and the
-// plot.
-pub fn measure(rule: Rule, district: District, plot: Plot, part: Rect, height: Height) -> Finding {
-  (limit, actual) = match rule {
+// Holds each rule against the part of the proposal that's in this district, if there is one.
+pub fn District.findings(self, plot: Plot, proposal: Proposal) -> List<Finding> {
+  land = plot.bounds.intersection(@bounds) else return []
+  part = proposal.footprint.intersection(land) else return []
+  @rules.map(rule => {
+    (limit, actual) = measure(rule, plot, land, part, proposal.height)
+    Finding { district: @name, rule, part, limit, actual }
+  })
+}
+
+// Returns what a rule asks for, and what the proposal has. `land` is the plot's ground in the
+// rule's district, and `part` is the footprint's.
+fn measure(rule: Rule, plot: Plot, land: Rect, part: Rect, height: Height) -> (Int, Int) {
+  match rule {
     :max_height(limit) => (limit, height)
     :slope(slope) => (slope.height_at(plot.distance(slope.from, part)), height)
     :setback(boundary, least) => (least, plot.distance(boundary, part))
+    :max_built_area(limit) => (limit, built_area(plot, land, part))
+    :max_coverage(percent) => (share_of(land.area(), percent), built_area(plot, land, part))
   }
-
-  Finding { district: district.name, rule, part, limit, actual }
 }
+
+fn built_area(plot: Plot, land: Rect, part: Rect) -> SquareCm {
+  covered_area(land, plot.buildings + [part])
+}
+
+fn share_of(area: SquareCm, percent: Percent) -> SquareCm { Int(i128(area) * percent / 100) }
 
 // Rounds down, since a box of the next whole height would stick through the slope.
 fn Slope.height_at(self, distance: Int) -> Int { @base + distance * @rise / @run }
 
 pub fn Finding.is_broken(self) -> Bool {
   match @rule {
-    :max_height(_) | :slope(_) => @actual > @limit
+    :max_height(_) | :slope(_) | :max_built_area(_) | :max_coverage(_) => @actual > @limit
     :setback(_, _) => @actual < @limit
   }
 }
@@ -61,6 +85,10 @@ pub fn Finding.is_broken(self) -> Bool {
 pub fn Finding.ceiling(self) -> Int {
   match @rule {
     :max_height(_) | :slope(_) => @limit
-    :setback(_, _) => if @is_broken() { 0 } else { max_length }
+    :setback(_, _) | :max_built_area(_) | :max_coverage(_) => if @is_broken() {
+      0
+    } else {
+      max_length
+    }
   }
 }
