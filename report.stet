@@ -13,9 +13,41 @@ pub type Violation =
   // A rule of a zone or an overlay is broken.
   | broken_rule(Finding)
 
+pub Violation is Shown {
+  fn text(self) -> Text {
+    match self {
+      :off_plot(area) => "{square_meters(area)} of the footprint is off the plot"
+      :unzoned(area) => "{square_meters(area)} of the footprint is in no zone"
+      :broken_rule(finding) => "{finding.district}: {explain(finding)}"
+    }
+  }
+}
+
 pub data Report {
   // The proposal passes if there are none.
   violations: List<Violation>,
   // The greatest height at which this footprint passes, or none if it fails at every height.
   tallest: Height?,
+}
+
+fn explain(finding: Finding) -> Text {
+  (limit, actual) = (finding.limit, finding.actual)
+  match finding.rule {
+    :max_height(_) => "{meters(actual)} tall, but the limit is {meters(limit)}"
+    :slope(slope) => "{meters(actual)} tall, but the slope from the {slope.from.name} boundary allows {meters(limit)}"
+    :setback(boundary, _) =>
+      "{meters(actual)} from the {boundary.name} boundary, but {meters(limit)} is required"
+    :max_built_area(_) => "{square_meters(actual)} built on, but the cap is {square_meters(limit)}"
+    :max_coverage(percent) =>
+      "{square_meters(actual)} built on, but the cap of {percent}% is {square_meters(limit)}"
+  }
+}
+
+fn meters(cm: Int) -> Text { "{cm / 100}.{(cm % 100).zero_pad(2)} m" }
+
+// Nothing is rounded, or an area that's just over its cap would look the same as the cap.
+fn square_meters(square_cm: Int) -> Text {
+  whole = square_cm / 10_000
+  rest = square_cm % 10_000
+  if rest == 0 { "{whole} m²" } else { "{whole}.{rest.zero_pad(4)} m²" }
 }
