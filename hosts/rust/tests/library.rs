@@ -1,13 +1,7 @@
 //! Tests of what crosses between Rust and the library.
-use stet_plotfit::{stet, District, Plan, PlanError, Rect, Rule};
-
-fn rect(west: i64, south: i64, east: i64, north: i64) -> Rect {
-    Rect { west, south, east, north }
-}
-
-fn district(name: &str, bounds: Rect, rules: &[Rule]) -> District {
-    District { name: name.into(), bounds, rules: rules.to_vec() }
-}
+use map_service::{district, lindelaan, plot_at, rect};
+use std::thread;
+use stet_plotfit::{check, stet, Plan, PlanError, Proposal, Rule};
 
 #[test]
 fn a_bad_plan_arrives_as_its_own_error() {
@@ -26,4 +20,32 @@ fn a_rectangle_that_is_empty_or_off_the_map_is_rejected() {
         let Err(stet::Error::Call(error)) = result else { panic!("it should have been rejected") };
         assert_eq!(error.kind, stet::ErrorKind::InvalidArgument);
     }
+}
+
+#[test]
+fn a_bad_height_is_rejected_and_the_plan_still_works() {
+    let (plan, plot) = (lindelaan().unwrap(), plot_at("Lindelaan 1").unwrap());
+    let ask = |height| check(&plan, &plot, &Proposal { footprint: rect(0, 400, 9, 409), height });
+    for height in [0, -1, 1_000_000_001, i64::MAX] {
+        assert_eq!(ask(height).unwrap_err().kind, stet::ErrorKind::InvalidArgument);
+    }
+    assert_eq!(ask(1).unwrap().tallest, Some(900));
+}
+
+#[test]
+fn threads_share_a_plan_and_each_tallest_height_is_the_last_that_passes() {
+    let (plan, plot) = (&lindelaan().unwrap(), &plot_at("Lindelaan 3").unwrap());
+    thread::scope(|scope| {
+        for west in (1000..1800).step_by(100) {
+            scope.spawn(move || {
+                for south in 100..2800 {
+                    let footprint = rect(west, south, west + 200, south + 200);
+                    let ask = |height| check(plan, plot, &Proposal { footprint, height }).unwrap();
+                    let tallest = ask(1).tallest.unwrap();
+                    assert_eq!(ask(tallest).violations, []);
+                    assert_ne!(ask(tallest + 1).violations, []);
+                }
+            });
+        }
+    });
 }

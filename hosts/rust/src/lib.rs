@@ -1,0 +1,56 @@
+//! A stand-in for the map service. It keeps the addresses, and the library knows the rules.
+use std::error::Error;
+use stet_plotfit::Boundary::{Front, Left, Rear, Right};
+use stet_plotfit::Rule::{self, MaxBuiltArea, MaxCoverage, MaxHeight, Setback};
+use stet_plotfit::{Direction, District, Plan, Plot, Rect, Report, Slope};
+
+/// Takes centimeters east and north of the map's origin.
+pub fn rect(west: i64, south: i64, east: i64, north: i64) -> Rect {
+    Rect { west, south, east, north }
+}
+
+pub fn district(name: &str, bounds: Rect, rules: &[Rule]) -> District {
+    District { name: name.into(), bounds, rules: rules.to_vec() }
+}
+
+/// The made-up plan for the north side of the Lindelaan: front gardens, houses and back gardens,
+/// with a dike along the end of number 3's.
+pub fn lindelaan() -> Result<Plan, Box<dyn Error>> {
+    let daylight = |from| Rule::Slope(Slope { from, base: 300, rise: 1, run: 1 });
+    let zones = [
+        district("Voortuin", rect(0, 0, 2000, 400), &[MaxHeight(100), Setback(Front, 100)]),
+        district("Wonen", rect(0, 400, 2000, 1700), &[MaxHeight(900), MaxCoverage(80)]),
+        district(
+            "Achtertuin",
+            rect(0, 1700, 2000, 3200),
+            &[MaxHeight(500), daylight(Left), daylight(Right), MaxBuiltArea(300_000)],
+        ),
+    ];
+    let overlays =
+        [district("Dijk", rect(1000, 2600, 2000, 3200), &[MaxHeight(250), Setback(Rear, 200)])];
+    Ok(Plan::compile(&zones, &overlays)?)
+}
+
+pub fn plot_at(address: &str) -> Option<Plot> {
+    let (bounds, buildings) = match address {
+        "Lindelaan 1" => (rect(0, 0, 1000, 3200), vec![rect(300, 400, 1000, 1400)]),
+        "Lindelaan 3" => (
+            rect(1000, 0, 2000, 3200),
+            vec![rect(1000, 400, 1700, 1400), rect(1000, 2000, 1400, 2500)],
+        ),
+        _ => return None,
+    };
+    Some(Plot { bounds, street: Direction::South, buildings })
+}
+
+/// Words a report for a resident.
+pub fn answer(report: &Report) -> String {
+    let verdict = if report.violations.is_empty() { "It fits." } else { "It doesn't fit:" };
+    let mut lines = vec![verdict.to_string()];
+    lines.extend(report.violations.iter().map(|violation| format!("- {violation}")));
+    lines.push(match report.tallest {
+        Some(cm) => format!("The tallest on this footprint is {}.{:02} m.", cm / 100, cm % 100),
+        None => "No height is allowed on this footprint.".to_string(),
+    });
+    lines.join("\n")
+}

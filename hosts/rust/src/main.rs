@@ -1,0 +1,28 @@
+//! Answers one resident's question about the Lindelaan.
+use map_service::{answer, lindelaan, plot_at, rect};
+use std::{env, error::Error, process::ExitCode};
+use stet_plotfit::{check, Proposal};
+
+const USAGE: &str = "usage: map_service ADDRESS WEST SOUTH EAST NORTH HEIGHT, in centimeters";
+
+fn ask(args: &[String]) -> Result<String, Box<dyn Error>> {
+    let [address, west, south, east, north, height] = args else { return Err(USAGE.into()) };
+    let cm = |text: &str| text.parse().map_err(|_| format!("{text} isn't a whole number"));
+    let footprint = rect(cm(west)?, cm(south)?, cm(east)?, cm(north)?);
+    let plot = plot_at(address).ok_or(format!("there's no plot at {address}"))?;
+    let report = check(&lindelaan()?, &plot, &Proposal { footprint, height: cm(height)? })?;
+    Ok(answer(&report))
+}
+
+fn main() -> ExitCode {
+    match ask(&env::args().skip(1).collect::<Vec<_>>()) {
+        Ok(answer) => {
+            println!("{answer}");
+            ExitCode::SUCCESS
+        }
+        Err(error) => {
+            eprintln!("{error}");
+            ExitCode::FAILURE
+        }
+    }
+}

@@ -1,0 +1,50 @@
+//! Runs the caller as a resident's question would.
+use std::process::Command;
+
+fn ask(address: &str, numbers: &str) -> Result<String, String> {
+    let mut command = Command::new(env!("CARGO_BIN_EXE_map_service"));
+    let output = command.arg(address).args(numbers.split(' ')).output().unwrap();
+    if output.status.success() {
+        Ok(String::from_utf8(output.stdout).unwrap())
+    } else {
+        Err(String::from_utf8(output.stderr).unwrap())
+    }
+}
+
+#[test]
+fn a_small_shed_fits() {
+    assert_eq!(
+        ask("Lindelaan 1", "100 2800 400 3100 250").unwrap(),
+        "It fits.\nThe tallest on this footprint is 4.00 m.\n"
+    );
+}
+
+#[test]
+fn an_extension_into_the_garden_is_held_under_its_slope() {
+    assert_eq!(
+        ask("Lindelaan 1", "300 1400 950 1800 400").unwrap(),
+        "It doesn't fit:\n\
+         - Achtertuin: 4.00 m tall, but the slope from the right boundary allows 3.50 m\n\
+         The tallest on this footprint is 3.50 m.\n"
+    );
+}
+
+#[test]
+fn a_second_shed_by_the_dike_gets_every_violation() {
+    assert_eq!(
+        ask("Lindelaan 3", "1500 2750 1900 3100 280").unwrap(),
+        "It doesn't fit:\n\
+         - Achtertuin: 34 m² built on, but the cap is 30 m²\n\
+         - Dijk: 2.80 m tall, but the limit is 2.50 m\n\
+         - Dijk: 1.00 m from the rear boundary, but 2.00 m is required\n\
+         No height is allowed on this footprint.\n"
+    );
+}
+
+#[test]
+fn a_bad_question_is_refused() {
+    assert_eq!(ask("Lindelaan 2", "0 0 1 1 1").unwrap_err(), "there's no plot at Lindelaan 2\n");
+    assert_eq!(ask("Lindelaan 1", "0 0 1 1 2.5").unwrap_err(), "2.5 isn't a whole number\n");
+    assert!(ask("Lindelaan 1", "0 0 1 1").unwrap_err().starts_with("usage"));
+    assert!(ask("Lindelaan 1", "1 0 0 1 1").unwrap_err().contains("west < east"));
+}
