@@ -38,3 +38,7 @@ pub fn Rect.intersection(self, other: Rect) -> Rect? {
     north: min(@north, other.north),
   }
 }
+
+pub fn Rect.shared_area(self, other: Rect) -> SquareCm {
+  if @intersection(other) is some(both) { both.area() } else { 0 }
+}

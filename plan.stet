@@ -1,5 +1,6 @@
 // Compiles zones and overlays into a plan.
 
+import ./geometry { Rect, SquareCm }
 import ./rules { District }
 
 // Why a plan was refused.
@@ -39,6 +40,11 @@ export fn Plan.compile(zones: [District], overlays: [District]) -> Plan fails Pl
 
   refuse_overlaps(zones)
   Plan { zones, overlays }
+}
+
+// Returns how much of `site` is in a zone. Zones don't overlap, so their shares just add up.
+pub fn Plan.zoned_area(self, site: Rect) -> SquareCm {
+  @zones.sum(zone => zone.bounds.shared_area(site))
 }
 
 fn has_height_limit(zone: District) -> Bool { zone.rules.any(rule => rule is :max_height(_)) }

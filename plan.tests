@@ -1,4 +1,3 @@
-import ./geometry { Rect }
 import ./helpers { SmallRect, rect, squares }
 
 fn zone(name: Str, bounds: Rect) -> District {

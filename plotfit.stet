@@ -1,11 +1,10 @@
 // Checks a proposed building against a zoning plan.
 
-import ./coverage { covered_area }
-import ./geometry { Rect, SquareCm, max_length }
+import ./geometry { max_length }
 import ./plan { Plan }
 import ./plot { Height, Plot, Proposal }
 import ./report { Report, Violation }
-import ./rules { District, Finding }
+import ./rules { Finding }
 
 // Returns each violation of the proposal, and the tallest version that's allowed on its footprint.
 export fn check(plan: Plan, plot: Plot, proposal: Proposal) -> Report {
@@ -16,7 +15,7 @@ export fn check(plan: Plan, plot: Plot, proposal: Proposal) -> Report {
   var violations = List<Violation>()
   if site != footprint { violations.push(:off_plot(footprint.area() - site.area())) }
 
-  unzoned = unzoned_area(plan.zones, site)
+  unzoned = site.area() - plan.zoned_area(site)
   if unzoned > 0 { violations.push(:unzoned(unzoned)) }
 
   findings = plan.zones.flat_map(zone => zone.findings(plot, proposal))
@@ -28,10 +27,6 @@ export fn check(plan: Plan, plot: Plot, proposal: Proposal) -> Report {
   }
 
   Report { violations, tallest }
-}
-
-fn unzoned_area(zones: [District], site: Rect) -> SquareCm {
-  site.area() - covered_area(site, zones.filter_map(zone => zone.bounds.intersection(site)))
 }
 
 fn tallest_allowed(findings: [Finding]) -> Height? {

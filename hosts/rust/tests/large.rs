@@ -1,0 +1,56 @@
+//! Plans and plots far larger than a municipality's. Run with `--nocapture` to see the times.
+use map_service::{district, rect};
+use std::time::Instant;
+use stet_plotfit::{check, Direction, District, Plan, Plot, Proposal, Rule, Violation};
+
+fn timed<T>(what: &str, work: impl FnOnce() -> T) -> T {
+    let start = Instant::now();
+    let result = work();
+    println!("{what}: {:.1?}", start.elapsed());
+    result
+}
+
+/// Square zones of 10 m, each a centimeter lower than the one before.
+fn grid(columns: i64, rows: i64) -> Vec<District> {
+    let zone = |at: i64| {
+        let (x, y) = (at % columns * 1000, at / columns * 1000);
+        let rules = [Rule::MaxHeight(columns * rows - at), Rule::MaxCoverage(100)];
+        district(&format!("zone {at}"), rect(x, y, x + 1000, y + 1000), &rules)
+    };
+    (0..columns * rows).map(zone).collect()
+}
+
+#[test]
+fn up_to_a_hundred_thousand_zones() {
+    // In a single column, compiling compares every pair of zones, so that one is shorter.
+    for (columns, rows) in [(400, 250), (100_000, 1), (1, 10_000)] {
+        println!("{columns} by {rows} zones");
+        let zones = grid(columns, rows);
+        let plan = timed("  compile", || Plan::compile(&zones, &[])).unwrap();
+        let bounds = rect(0, 0, columns * 1000, rows * 1000);
+        let plot = Plot { bounds, street: Direction::South, buildings: vec![] };
+
+        let shed = Proposal { footprint: rect(0, 0, 300, 200), height: 250 };
+        let report = timed("  a shed", || check(&plan, &plot, &shed)).unwrap();
+        assert_eq!((report.violations.len(), report.tallest), (0, Some(columns * rows)));
+
+        let hall = Proposal { footprint: bounds, height: 250 };
+        let report = timed("  a box over all of them", || check(&plan, &plot, &hall)).unwrap();
+        assert_eq!((report.violations.len(), report.tallest), (249, Some(1)));
+    }
+}
+
+#[test]
+fn ten_thousand_overlapping_buildings() {
+    let bounds = rect(0, 0, 20_000, 20_000);
+    let zone = district("yard", bounds, &[Rule::MaxHeight(300), Rule::MaxBuiltArea(0)]);
+    let plan = Plan::compile(&[zone], &[]).unwrap();
+
+    // Each is a centimeter north and east of the one before, and so adds a thin L.
+    let buildings: Vec<_> = (0..10_000).map(|at| rect(at, at, at + 5000, at + 5000)).collect();
+    let proposal = Proposal { footprint: buildings[0], height: 250 };
+    let plot = Plot { bounds, street: Direction::South, buildings };
+    let report = timed("10,000 buildings", || check(&plan, &plot, &proposal)).unwrap();
+    let [Violation::BrokenRule(finding)] = &report.violations[..] else { panic!("{report:?}") };
+    assert_eq!(finding.actual, 5000 * 5000 + 9999 * 9999);
+}
