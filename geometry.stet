@@ -17,6 +17,9 @@ pub type SquareCm = Int where it >= 0
 pub data Rect { west: Coordinate, south: Coordinate, east: Coordinate, north: Coordinate }
   where west < east and south < north, "a rectangle needs west < east and south < north"
 
+// Claims speak of single square centimeters, and name each by its south-west corner.
+pub spec fn Rect.has(self, x: Int, y: Int) -> Bool { @west <= x < @east and @south <= y < @north }
+
 pub fn Rect.area(self) -> SquareCm { (@east - @west) * (@north - @south) }
 
 pub fn Rect.contains(self, other: Rect) -> Bool {
