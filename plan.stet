@@ -1,5 +1,6 @@
 // Compiles zones and overlays into a plan.
 
+import ./coverage { covered_squares, disjoint_areas_add_up }
 import ./geometry { Rect, SquareCm }
 import ./rules { District }
 
@@ -24,10 +25,22 @@ PlanError is Shown {
 
 // A compiled plan. It never changes, so threads can share it.
 pub type Plan { pub readonly zones: List<District>, pub readonly overlays: List<District> }
+  claim are_disjoint(@zones)
+  claim every zone in @zones { has_height_limit(zone) }
+
+spec fn are_disjoint(zones: [District]) -> Bool {
+  every i in 0..zones.size {
+    every j in 0..zones.size { i == j or not zones[i].bounds.overlaps(zones[j].bounds) }
+  }
+}
 
 // Compiles a plan. Zones divide up the land, and each needs a height limit. Overlays may lie across
 // zones and each other, and add their rules to whatever is under them.
 export fn Plan.compile(zones: [District], overlays: [District]) -> Plan fails PlanError {
+  claim if succeeds {
+    identical(result.zones, zones) and identical(result.overlays, overlays)
+  }
+
   var names = Set<Text>()
   for district in zones + overlays {
     if names.has(district.name) { fail :duplicate_name(district.name) }
@@ -44,6 +57,9 @@ export fn Plan.compile(zones: [District], overlays: [District]) -> Plan fails Pl
 
 // Returns how much of `site` is in a zone. Zones don't overlap, so their shares just add up.
 pub fn Plan.zoned_area(self, site: Rect) -> SquareCm {
+  claim result == covered_squares(site, @zones.map(zone => zone.bounds))
+
+  proof disjoint_areas_add_up(site, @zones.map(zone => zone.bounds))
   @zones.sum(zone => zone.bounds.shared_area(site))
 }
 
@@ -51,9 +67,18 @@ fn has_height_limit(zone: District) -> Bool { zone.rules.any(rule => rule is :ma
 
 // Goes from west to east, so that a zone is only compared with those that start before it ends.
 fn refuse_overlaps(zones: [District]) fails PlanError {
+  claim succeeds == are_disjoint(zones)
+
   from_west = zones.sorted_by(zone => zone.bounds.west)
   for at, zone in from_west {
-    for other in from_west[at + 1..] {
+    invariant every i in 0..at {
+      every j in i + 1..from_west.size { not from_west[i].bounds.overlaps(from_west[j].bounds) }
+    }
+
+    for next in at + 1..from_west.size {
+      invariant every j in at + 1..next { not zone.bounds.overlaps(from_west[j].bounds) }
+
+      other = from_west[next]
       if other.bounds.west >= zone.bounds.east { break }
       if other.bounds.overlaps(zone.bounds) { fail :zones_overlap(zone.name, other.name) }
     }

@@ -45,3 +45,69 @@ proof fn add_strip(window: Rect, rects: [Rect], inside: [Rect], from: Int, to: I
     same_column(rects, to - 1, inside, from, window.south, window.north)
   }
 }
+
+pub proof fn disjoint_areas_add_up(window: Rect, rects: [Rect]) {
+  require every i in 0..rects.size {
+    every j in 0..i { not rects[i].overlaps(rects[j]) }
+  }
+
+  claim covered_squares(window, rects) == rects.sum(rect => rect.shared_area(window))
+  decreases rects.size
+
+  if rects.is_empty() {
+    add_strip(window, rects, rects, window.west, window.east)
+    skip_gap(rects, window.west, window.south, window.south, window.north)
+  } else {
+    disjoint_areas_add_up(window, rects[..rects.size - 1])
+    last_adds_to_columns(window, rects, window.east)
+    shared_area_is_a_product(rects[rects.size - 1], window)
+    prove rects.sum(rect => rect.shared_area(window))
+      == rects[..rects.size - 1].sum(rect => rect.shared_area(window))
+        + rects[rects.size - 1].shared_area(window)
+  }
+}
+
+spec fn last_is_apart(rects: [Rect]) -> Bool {
+  rects.size > 0 and every i in 0..rects.size - 1 { not rects[rects.size - 1].overlaps(rects[i]) }
+}
+
+spec fn shared_length(from: Int, to: Int, other_from: Int, other_to: Int) -> Int {
+  max(min(to, other_to) - max(from, other_from), 0)
+}
+
+proof fn shared_area_is_a_product(a: Rect, b: Rect) {
+  claim a.shared_area(b)
+    == shared_length(b.west, b.east, a.west, a.east)
+      * shared_length(b.south, b.north, a.south, a.north)
+}
+
+proof fn last_adds_to_columns(window: Rect, rects: [Rect], to: Int) {
+  require last_is_apart(rects)
+
+  spec last = rects[rects.size - 1]
+  claim in_columns(window, rects, window.west, to)
+    == in_columns(window, rects[..rects.size - 1], window.west, to)
+      + shared_length(window.west, to, last.west, last.east) * shared_length(
+        window.south, window.north, last.south, last.north,
+      )
+
+  decreases to - window.west
+
+  if window.west < to {
+    last_adds_to_columns(window, rects, to - 1)
+    last_adds_to_column(rects, to - 1, window.south, window.north)
+  }
+}
+
+proof fn last_adds_to_column(rects: [Rect], x: Int, from: Int, to: Int) {
+  require last_is_apart(rects)
+
+  spec last = rects[rects.size - 1]
+  claim in_column(rects, x, from, to)
+    == in_column(rects[..rects.size - 1], x, from, to)
+      + if last.west <= x < last.east { shared_length(from, to, last.south, last.north) } else { 0 }
+
+  decreases to - from
+
+  if from < to { last_adds_to_column(rects, x, from, to - 1) }
+}
