@@ -32,6 +32,12 @@ pub fn Rect.overlaps(self, other: Rect) -> Bool {
 
 // Returns the ground that's in both rectangles, if there is any.
 pub fn Rect.intersection(self, other: Rect) -> Rect? {
+  claim every x: Int {
+    every y: Int {
+      (result is some(both) and both.has(x, y)) == (@has(x, y) and other.has(x, y))
+    }
+  }
+
   if not @overlaps(other) { return none }
 
   Rect {

@@ -2,7 +2,10 @@
 
 import ./coverage { covered_area }
 import ./geometry { Length, Rect, SquareCm, max_length }
+import ./meaning { breaks, gap, square_keeps }
 import ./plot { Boundary, Height, Plot, Proposal }
+
+part proofs/rules
 
 pub type Percent = Int where 0 <= it <= 100
 
@@ -43,30 +46,64 @@ pub data Finding {
   actual: Int,
 }
 
+// A finding is right if it's broken just when its rule is, and its ceiling is exact.
+pub spec fn Finding.is_right(self, district: District, plot: Plot, proposal: Proposal) -> Bool {
+  @district == district.name
+    and @is_broken() == breaks(@rule, district, plot, proposal.footprint, proposal.height)
+    and every height: Height {
+      (height > @ceiling()) == breaks(@rule, district, plot, proposal.footprint, height)
+    }
+}
+
 // Holds each rule against the part of the proposal that's in this district, if there is one.
 pub fn District.findings(self, plot: Plot, proposal: Proposal) -> List<Finding> {
+  claim every finding in result {
+    @rules.has(finding.rule) and finding.is_right(self, plot, proposal)
+  }
+
+  claim every rule in @rules {
+    (any finding in result { finding.rule == rule })
+      or every height: Height { not breaks(rule, self, plot, proposal.footprint, height) }
+  }
+
   land = plot.bounds.intersection(@bounds) else return []
   part = proposal.footprint.intersection(land) else return []
-  @rules.map(rule => {
-    (limit, actual) = measure(rule, plot, land, part, proposal.height)
-    Finding { district: @name, rule, part, limit, actual }
-  })
+  @rules.map(rule => @measure(rule, plot, proposal, land, part))
 }
 
-// Returns what a rule asks for, and what the proposal has. `land` is the plot's ground in the
-// rule's district, and `part` is the footprint's.
-fn measure(rule: Rule, plot: Plot, land: Rect, part: Rect, height: Height) -> (Int, Int) {
-  match rule {
-    :max_height(limit) => (limit, height)
-    :slope(slope) => (slope.height_at(plot.distance(slope.from, part)), height)
+// `land` is the plot's ground in this district, and `part` is the footprint's share of that.
+fn District.measure(
+  self,
+  rule: Rule,
+  plot: Plot,
+  proposal: Proposal,
+  land: Rect,
+  part: Rect,
+) -> Finding {
+  proved require plot.bounds.intersection(@bounds) == land
+  proved require proposal.footprint.intersection(land) == part
+  claim result.rule == rule and result.is_right(self, plot, proposal)
+
+  (limit, actual) = match rule {
+    :max_height(limit) => (limit, proposal.height)
+    :slope(slope) => (slope.height_at(plot.distance(slope.from, part)), proposal.height)
     :setback(boundary, least) => (least, plot.distance(boundary, part))
-    :max_built_area(limit) => (limit, built_area(plot, land, part))
-    :max_coverage(percent) => (share_of(land.area(), percent), built_area(plot, land, part))
+    :max_built_area(limit) => (limit, built_area(plot, proposal, land))
+    :max_coverage(percent) => (share_of(land.area(), percent), built_area(plot, proposal, land))
   }
+
+  prove every height: Height {
+    breaks(rule, self, plot, proposal.footprint, height)
+      == not corners_keep(rule, self, plot, proposal.footprint, height, part)
+  } by {
+    corners_decide(rule, self, plot, proposal.footprint, height, land, part)
+  }
+
+  Finding { district: @name, rule, part, limit, actual }
 }
 
-fn built_area(plot: Plot, land: Rect, part: Rect) -> SquareCm {
-  covered_area(land, plot.buildings + [part])
+fn built_area(plot: Plot, proposal: Proposal, land: Rect) -> SquareCm {
+  covered_area(land, plot.buildings + [proposal.footprint])
 }
 
 fn share_of(area: SquareCm, percent: Percent) -> SquareCm { Int(i128(area) * percent / 100) }

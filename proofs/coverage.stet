@@ -79,6 +79,11 @@ proof fn shared_area_is_a_product(a: Rect, b: Rect) {
   claim a.shared_area(b)
     == shared_length(b.west, b.east, a.west, a.east)
       * shared_length(b.south, b.north, a.south, a.north)
+
+  if a.intersection(b) is some(both) {
+    prove both.east - both.west == shared_length(b.west, b.east, a.west, a.east)
+    prove both.north - both.south == shared_length(b.south, b.north, a.south, a.north)
+  }
 }
 
 proof fn last_adds_to_columns(window: Rect, rects: [Rect], to: Int) {
