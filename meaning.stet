@@ -1,10 +1,30 @@
 // What the rules mean, stated for one square centimeter at a time. None of this runs: the claims
 // compare the code with it.
 
-import ./coverage { covered_squares }
+import ./coverage { covered_squares, is_covered }
 import ./geometry { Rect }
+import ./plan { Plan }
 import ./plot { Boundary, Plot }
 import ./rules { District, Rule }
+
+pub spec fn is_allowed(plan: Plan, plot: Plot, footprint: Rect, height: Int) -> Bool {
+  is_on_zoned_plot(plan, plot, footprint)
+    and keeps_all(plan.zones + plan.overlays, plot, footprint, height)
+}
+
+pub spec fn is_on_zoned_plot(plan: Plan, plot: Plot, footprint: Rect) -> Bool {
+  every x in footprint.west..footprint.east {
+    every y in footprint.south..footprint.north {
+      plot.bounds.has(x, y) and is_covered(plan.zones.map(zone => zone.bounds), x, y)
+    }
+  }
+}
+
+pub spec fn keeps_all(districts: [District], plot: Plot, footprint: Rect, height: Int) -> Bool {
+  every district in districts {
+    every rule in district.rules { not breaks(rule, district, plot, footprint, height) }
+  }
+}
 
 // A box breaks a district's rule if some square that it stands on, in that district, does.
 pub spec fn breaks(

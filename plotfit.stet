@@ -1,36 +1,103 @@
 // Checks a proposed building against a zoning plan.
 
-import ./geometry { max_length }
+import ./coverage { full_area_means_no_gap }
+import ./geometry { Rect, max_length }
+import ./meaning { breaks, is_allowed, is_on_zoned_plot, keeps_all }
 import ./plan { Plan }
 import ./plot { Height, Plot, Proposal }
 import ./report { Report, Violation }
-import ./rules { Finding }
+import ./rules { District, Finding }
 
 // Returns each violation of the proposal, and the tallest version that's allowed on its footprint.
 export fn check(plan: Plan, plot: Plot, proposal: Proposal) -> Report {
-  footprint = proposal.footprint
-  site = footprint.intersection(plot.bounds)
-    else return Report { violations: [:off_plot(footprint.area())], tallest: none }
+  spec districts = plan.zones + plan.overlays
+
+  claim result.violations.is_empty() == is_allowed(plan, plot, proposal.footprint, proposal.height)
+  claim every height: Height {
+    is_allowed(plan, plot, proposal.footprint, height)
+      == (result.tallest is some(tallest) and height <= tallest)
+  }
+
+  // Every broken rule is reported, and no other.
+  claim every district in districts {
+    every rule in district.rules {
+      if breaks(rule, district, plot, proposal.footprint, proposal.height) {
+        any violation in result.violations {
+          violation is :broken_rule(finding)
+            and finding.district == district.name
+            and finding.rule == rule
+        }
+      }
+    }
+  }
+
+  claim every violation in result.violations {
+    if violation is :broken_rule(finding) {
+      any district in districts {
+        finding.district == district.name
+          and district.rules.has(finding.rule)
+          and breaks(finding.rule, district, plot, proposal.footprint, proposal.height)
+      }
+    }
+  }
+
+  misplaced = ground_violations(plan, plot, proposal.footprint)
+  findings = all_findings(plan, plot, proposal)
+  broken =
+    findings.filter(finding => finding.is_broken()).map(finding => Violation.broken_rule(finding))
+  tallest = if misplaced.is_empty() { tallest_allowed(findings) } else { none }
+  Report { violations: misplaced + broken, tallest }
+}
+
+// Finds the ground under a footprint where nothing may stand, whatever the rules say.
+fn ground_violations(plan: Plan, plot: Plot, footprint: Rect) -> List<Violation> {
+  claim result.is_empty() == is_on_zoned_plot(plan, plot, footprint)
+  claim every violation in result { violation is not :broken_rule(_) }
+
+  prove footprint.has(footprint.west, footprint.south)
+    and footprint.has(footprint.east - 1, footprint.north - 1)
+  prove if is_on_zoned_plot(plan, plot, footprint) {
+    plot.bounds.has(footprint.west, footprint.south)
+      and plot.bounds.has(footprint.east - 1, footprint.north - 1)
+  }
+
+  site = footprint.intersection(plot.bounds) else return [:off_plot(footprint.area())]
 
   var violations = List<Violation>()
   if site != footprint { violations.push(:off_plot(footprint.area() - site.area())) }
 
+  proof full_area_means_no_gap(site, plan.zones.map(zone => zone.bounds))
   unzoned = site.area() - plan.zoned_area(site)
   if unzoned > 0 { violations.push(:unzoned(unzoned)) }
+  violations
+}
 
-  findings = plan.zones.flat_map(zone => zone.findings(plot, proposal))
-    + plan.overlays.flat_map(overlay => overlay.findings(plot, proposal))
-  tallest = if violations.is_empty() { tallest_allowed(findings) } else { none }
-
-  for finding in findings {
-    if finding.is_broken() { violations.push(:broken_rule(finding)) }
+fn all_findings(plan: Plan, plot: Plot, proposal: Proposal) -> List<Finding> {
+  claim every finding in result {
+    any district in plan.zones + plan.overlays { finding.is_right(district, plot, proposal) }
   }
 
-  Report { violations, tallest }
+  claim every district in plan.zones + plan.overlays {
+    district.is_measured_in(result, plot, proposal)
+  }
+
+  plan.zones.flat_map(zone => zone.findings(plot, proposal))
+    + plan.overlays.flat_map(overlay => overlay.findings(plot, proposal))
 }
 
 fn tallest_allowed(findings: [Finding]) -> Height? {
+  claim every height: Height {
+    (result is some(tallest) and height <= tallest)
+      == every finding in findings { height <= finding.ceiling() }
+  }
+
   var lowest = max_length
-  for finding in findings { lowest = min(lowest, finding.ceiling()) }
+  for at, finding in findings {
+    invariant lowest <= max_length and every done in findings[..at] { lowest <= done.ceiling() }
+    invariant lowest == max_length or any done in findings[..at] { lowest == done.ceiling() }
+
+    lowest = min(lowest, finding.ceiling())
+  }
+
   Height.of(lowest)
 }

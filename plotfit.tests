@@ -1,6 +1,5 @@
-import ./geometry { Rect }
 import ./helpers { rect }
-import ./rules { District, Rule, Slope }
+import ./rules { Rule, Slope }
 
 // The plot is 10 m wide and 30 m deep. Its front half is in one zone and the rest in another.
 const empty_plot = Plot { bounds: rect(0, 0, 1000, 3000), street: :south, buildings: [] }

@@ -49,22 +49,31 @@ pub data Finding {
 // A finding is right if it's broken just when its rule is, and its ceiling is exact.
 pub spec fn Finding.is_right(self, district: District, plot: Plot, proposal: Proposal) -> Bool {
   @district == district.name
+    and district.rules.has(@rule)
     and @is_broken() == breaks(@rule, district, plot, proposal.footprint, proposal.height)
     and every height: Height {
       (height > @ceiling()) == breaks(@rule, district, plot, proposal.footprint, height)
     }
 }
 
+// Each rule has its finding, unless no height could break it.
+pub spec fn District.is_measured_in(
+  self,
+  findings: [Finding],
+  plot: Plot,
+  proposal: Proposal,
+) -> Bool {
+  every rule in @rules {
+    (any finding in findings {
+      finding.rule == rule and finding.is_right(self, plot, proposal)
+    }) or every height: Height { not breaks(rule, self, plot, proposal.footprint, height) }
+  }
+}
+
 // Holds each rule against the part of the proposal that's in this district, if there is one.
 pub fn District.findings(self, plot: Plot, proposal: Proposal) -> List<Finding> {
-  claim every finding in result {
-    @rules.has(finding.rule) and finding.is_right(self, plot, proposal)
-  }
-
-  claim every rule in @rules {
-    (any finding in result { finding.rule == rule })
-      or every height: Height { not breaks(rule, self, plot, proposal.footprint, height) }
-  }
+  claim every finding in result { finding.is_right(self, plot, proposal) }
+  claim @is_measured_in(result, plot, proposal)
 
   land = plot.bounds.intersection(@bounds) else return []
   part = proposal.footprint.intersection(land) else return []
@@ -80,6 +89,7 @@ fn District.measure(
   land: Rect,
   part: Rect,
 ) -> Finding {
+  proved require @rules.has(rule)
   proved require plot.bounds.intersection(@bounds) == land
   proved require proposal.footprint.intersection(land) == part
   claim result.rule == rule and result.is_right(self, plot, proposal)

@@ -116,3 +116,39 @@ proof fn last_adds_to_column(rects: [Rect], x: Int, from: Int, to: Int) {
 
   if from < to { last_adds_to_column(rects, x, from, to - 1) }
 }
+
+pub proof fn full_area_means_no_gap(window: Rect, rects: [Rect]) {
+  claim 0 <= covered_squares(window, rects) <= window.area()
+  claim (covered_squares(window, rects) == window.area()) == every x in window.west..window.east {
+    every y in window.south..window.north { is_covered(rects, x, y) }
+  }
+
+  full_columns(window, rects, window.east)
+}
+
+proof fn full_columns(window: Rect, rects: [Rect], to: Int) {
+  require window.west <= to
+
+  spec full = (to - window.west) * (window.north - window.south)
+  claim 0 <= in_columns(window, rects, window.west, to) <= full
+  claim (in_columns(window, rects, window.west, to) == full) == every x in window.west..to {
+    every y in window.south..window.north { is_covered(rects, x, y) }
+  }
+
+  decreases to - window.west
+
+  if window.west < to {
+    full_columns(window, rects, to - 1)
+    full_column(rects, to - 1, window.south, window.north)
+  }
+}
+
+proof fn full_column(rects: [Rect], x: Int, from: Int, to: Int) {
+  require from <= to
+  claim 0 <= in_column(rects, x, from, to) <= to - from
+  claim (in_column(rects, x, from, to) == to - from)
+    == every y in from..to { is_covered(rects, x, y) }
+  decreases to - from
+
+  if from < to { full_column(rects, x, from, to - 1) }
+}
