@@ -1,6 +1,6 @@
 // Compiles zones and overlays into a plan.
 
-import ./coverage { covered_squares, disjoint_areas_add_up }
+import ./coverage { covered_squares, disjoint_areas_add_up, full_area_means_no_gap }
 import ./geometry { Rect, SquareCm }
 import ./rules { District }
 
@@ -60,7 +60,21 @@ pub fn Plan.zoned_area(self, site: Rect) -> SquareCm {
   claim result == covered_squares(site, @zones.map(zone => zone.bounds))
 
   proof disjoint_areas_add_up(site, @zones.map(zone => zone.bounds))
-  @zones.sum(zone => zone.bounds.shared_area(site))
+  proof full_area_means_no_gap(site, @zones.map(zone => zone.bounds))
+  prove 0 <= @zones.sum(zone => zone.bounds.shared_area(site)) <= site.area()
+  prove every n in 0..=@zones.size {
+    0 <= @zones[..n].sum(zone => zone.bounds.shared_area(site)) <= site.area()
+  }
+
+  var area = 0
+  for at, zone in @zones {
+    invariant area == @zones[..at].sum(done => done.bounds.shared_area(site))
+
+    prove @zones[..at + 1].sum(done => done.bounds.shared_area(site)) <= site.area()
+    area += zone.bounds.shared_area(site)
+  }
+
+  area
 }
 
 fn has_height_limit(zone: District) -> Bool { zone.rules.any(rule => rule is :max_height(_)) }

@@ -40,8 +40,11 @@ table side_of(boundary: Boundary, street: Direction) -> Direction {
   :right | :west  => :south
 }
 
+// Centimeters between two places on the map.
+pub type Distance = Int where 0 <= it <= 2 * max_length
+
 // Returns the distance from a boundary to the nearest side of `part`.
-pub fn Plot.distance(self, boundary: Boundary, part: Rect) -> Int {
+pub fn Plot.distance(self, boundary: Boundary, part: Rect) -> Distance {
   require @bounds.contains(part)
 
   match side_of(boundary, @street) {

@@ -1,5 +1,7 @@
 // Checks a proposed building against a zoning plan.
 
+must not panic
+
 import ./coverage { full_area_means_no_gap }
 import ./geometry { Rect, max_length }
 import ./meaning { breaks, is_allowed, is_on_zoned_plot, keeps_all }

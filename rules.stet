@@ -3,7 +3,7 @@
 import ./coverage { covered_area }
 import ./geometry { Length, Rect, SquareCm, max_length }
 import ./meaning { breaks, gap, square_keeps }
-import ./plot { Boundary, Height, Plot, Proposal }
+import ./plot { Boundary, Distance, Height, Plot, Proposal }
 
 part proofs/rules
 
@@ -119,7 +119,7 @@ fn built_area(plot: Plot, proposal: Proposal, land: Rect) -> SquareCm {
 fn share_of(area: SquareCm, percent: Percent) -> SquareCm { Int(i128(area) * percent / 100) }
 
 // Rounds down, since a box of the next whole height would stick through the slope.
-fn Slope.height_at(self, distance: Int) -> Int { @base + distance * @rise / @run }
+fn Slope.height_at(self, distance: Distance) -> Int { @base + distance * @rise / @run }
 
 pub fn Finding.is_broken(self) -> Bool {
   match @rule {
