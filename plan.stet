@@ -34,19 +34,24 @@ spec fn are_disjoint(zones: [District]) -> Bool {
   }
 }
 
+spec fn have_unique_names(districts: [District]) -> Bool {
+  every i in 0..districts.size {
+    every j in 0..i { districts[i].name != districts[j].name }
+  }
+}
+
 // Compiles a plan. Zones divide up the land, and each needs a height limit. Overlays may lie across
 // zones and each other, and add their rules to whatever is under them.
 export fn Plan.compile(zones: [District], overlays: [District]) -> Plan fails PlanError {
+  claim succeeds
+    == (have_unique_names(zones + overlays)
+      and are_disjoint(zones)
+      and every zone in zones { has_height_limit(zone) })
   claim if succeeds {
     identical(result.zones, zones) and identical(result.overlays, overlays)
   }
 
-  var names = Set<Text>()
-  for district in zones + overlays {
-    if names.has(district.name) { fail :duplicate_name(district.name) }
-    names.add(district.name)
-  }
-
+  refuse_duplicate_names(zones + overlays)
   if zones.first_where(zone => not has_height_limit(zone)) is some(zone) {
     fail :no_height_limit(zone.name)
   }
@@ -75,6 +80,21 @@ pub fn Plan.zoned_area(self, site: Rect) -> SquareCm {
   }
 
   area
+}
+
+fn refuse_duplicate_names(districts: [District]) fails PlanError {
+  claim succeeds == have_unique_names(districts)
+
+  var names = Set<Text>()
+  for at, district in districts {
+    invariant have_unique_names(districts[..at])
+    invariant every name: Text {
+      names.has(name) == any i in 0..at { districts[i].name == name }
+    }
+
+    if names.has(district.name) { fail :duplicate_name(district.name) }
+    names.add(district.name)
+  }
 }
 
 fn has_height_limit(zone: District) -> Bool { zone.rules.any(rule => rule is :max_height(_)) }
