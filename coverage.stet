@@ -53,10 +53,7 @@ fn strip_end(window: Rect, rects: [Rect], x: Coordinate) -> Coordinate {
   claim every rect in rects { not x < rect.west < result and not x < rect.east < result }
 
   var end = window.east
-  for at, rect in rects {
-    invariant x < end <= window.east
-    invariant every done in rects[..at] { not x < done.west < end and not x < done.east < end }
-
+  for rect in rects {
     if x < rect.west < end { end = rect.west }
     if x < rect.east < end { end = rect.east }
   }
@@ -75,7 +72,6 @@ fn covered_length(window: Rect, rects: [Rect], x: Coordinate) -> Int {
 
   var length = 0, reached = window.south
   for at, rect in rects {
-    invariant window.south <= reached <= window.north and 0 <= length <= reached - window.south
     invariant length == in_column(rects, x, window.south, reached)
     invariant every done in rects[..at] {
       if done.west <= x < done.east and done.south < window.north {

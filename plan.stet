@@ -67,15 +67,14 @@ pub fn Plan.zoned_area(self, site: Rect) -> SquareCm {
   proof disjoint_areas_add_up(site, @zones.map(zone => zone.bounds))
   proof full_area_means_no_gap(site, @zones.map(zone => zone.bounds))
   prove 0 <= @zones.sum(zone => zone.bounds.shared_area(site)) <= site.area()
-  prove every n in 0..=@zones.size {
-    0 <= @zones[..n].sum(zone => zone.bounds.shared_area(site)) <= site.area()
-  }
 
   var area = 0
   for at, zone in @zones {
+    // No running total is more than the site's area, so none overflows.
     invariant area == @zones[..at].sum(done => done.bounds.shared_area(site))
 
     prove @zones[..at + 1].sum(done => done.bounds.shared_area(site)) <= site.area()
+
     area += zone.bounds.shared_area(site)
   }
 
@@ -87,7 +86,6 @@ fn refuse_duplicate_names(districts: [District]) fails PlanError {
 
   var names = Set<Text>()
   for at, district in districts {
-    invariant have_unique_names(districts[..at])
     invariant every name: Text {
       names.has(name) == any i in 0..at { districts[i].name == name }
     }

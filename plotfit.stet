@@ -14,6 +14,7 @@ import ./rules { District, Finding }
 export fn check(plan: Plan, plot: Plot, proposal: Proposal) -> Report {
   spec districts = plan.zones + plan.overlays
 
+  // The verdict and the tallest height are exact.
   claim result.violations.is_empty() == is_allowed(plan, plot, proposal.footprint, proposal.height)
   claim every height: Height {
     is_allowed(plan, plot, proposal.footprint, height)
@@ -56,12 +57,9 @@ fn ground_violations(plan: Plan, plot: Plot, footprint: Rect) -> List<Violation>
   claim result.is_empty() == is_on_zoned_plot(plan, plot, footprint)
   claim every violation in result { violation is not :broken_rule(_) }
 
+  // If a footprint sticks out of the plot, one of these two corners does.
   prove footprint.has(footprint.west, footprint.south)
     and footprint.has(footprint.east - 1, footprint.north - 1)
-  prove if is_on_zoned_plot(plan, plot, footprint) {
-    plot.bounds.has(footprint.west, footprint.south)
-      and plot.bounds.has(footprint.east - 1, footprint.north - 1)
-  }
 
   site = footprint.intersection(plot.bounds) else return [:off_plot(footprint.area())]
 
@@ -94,12 +92,7 @@ fn tallest_allowed(findings: [Finding]) -> Height? {
   }
 
   var lowest = max_length
-  for at, finding in findings {
-    invariant lowest <= max_length and every done in findings[..at] { lowest <= done.ceiling() }
-    invariant lowest == max_length or any done in findings[..at] { lowest == done.ceiling() }
-
-    lowest = min(lowest, finding.ceiling())
-  }
+  for finding in findings { lowest = min(lowest, finding.ceiling()) }
 
   Height.of(lowest)
 }

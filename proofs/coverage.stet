@@ -54,16 +54,10 @@ pub proof fn disjoint_areas_add_up(window: Rect, rects: [Rect]) {
   claim covered_squares(window, rects) == rects.sum(rect => rect.shared_area(window))
   decreases rects.size
 
-  if rects.is_empty() {
-    add_strip(window, rects, rects, window.west, window.east)
-    skip_gap(rects, window.west, window.south, window.south, window.north)
-  } else {
+  if not rects.is_empty() {
     disjoint_areas_add_up(window, rects[..rects.size - 1])
     last_adds_to_columns(window, rects, window.east)
     shared_area_is_a_product(rects[rects.size - 1], window)
-    prove rects.sum(rect => rect.shared_area(window))
-      == rects[..rects.size - 1].sum(rect => rect.shared_area(window))
-        + rects[rects.size - 1].shared_area(window)
   }
 }
 

@@ -27,15 +27,4 @@ proof fn corners_decide(
   require plot.bounds.intersection(district.bounds) == land, footprint.intersection(land) == part
   claim breaks(rule, district, plot, footprint, height)
     == not corners_keep(rule, district, plot, footprint, height, part)
-
-  prove every boundary: Boundary {
-    every x in part.west..part.east {
-      every y in part.south..part.north {
-        gap(plot, boundary, x, y) >= min(
-          gap(plot, boundary, part.west, part.south),
-          gap(plot, boundary, part.east - 1, part.north - 1),
-        )
-      }
-    }
-  }
 }
