@@ -1,3 +1,72 @@
 # What Fits on This Plot
 
-A library for a Rust map service, which checks a proposed shed or extension against a zoning plan.
+A library for a Rust map service. It compiles a plan of rectangular zones and overlays. Given a plot, its buildings and a proposed box, it returns each violation, and the tallest version that's allowed on that footprint.
+
+## Try it
+Build the crate, and ask the small caller in hosts/rust about a made-up street. The numbers are the footprint's west, south, east and north sides, and the height.
+
+    stet release --lib rust plotfit.stet -o dist/rust
+    cargo run -q --manifest-path hosts/rust/Cargo.toml -- "Lindelaan 1" 300 1400 950 1800 400
+
+```text
+It doesn't fit:
+- Achtertuin: 4.00 m tall, but the slope from the right boundary allows 3.50 m
+The tallest on this footprint is 3.50 m.
+```
+
+## Use it
+Add `stet_plotfit = { path = "dist/rust" }` to your dependencies. Lengths are whole centimeters, and areas are square centimeters.
+
+```rust
+use stet_plotfit::{check, Boundary, Direction, District, Plan, Plot, Proposal, Rect, Rule};
+
+fn main() -> Result<(), Box<dyn std::error::Error>> {
+    let bounds = Rect { west: 0, south: 0, east: 1000, north: 3000 };
+    let rules = vec![Rule::MaxHeight(300), Rule::Setback(Boundary::Rear, 100)];
+    let plan = Plan::compile(&[District { name: "Tuin".into(), bounds, rules }], &[])?;
+
+    let plot = Plot { bounds, street: Direction::South, buildings: vec![] };
+    let footprint = Rect { west: 100, south: 2600, east: 400, north: 2900 };
+    let report = check(&plan, &plot, &Proposal { footprint, height: 320 })?;
+
+    for violation in &report.violations {
+        println!("{violation}"); // Tuin: 3.20 m tall, but the limit is 3.00 m
+    }
+    assert_eq!(report.tallest, Some(300));
+    Ok(())
+}
+```
+
+`Plan::compile` takes the zones, and then the overlays. Zones mustn't overlap, each needs a `MaxHeight`, and no name may be used twice. Overlays may lie anywhere, and add their rules to the zones'. Compile once, and share the plan between threads.
+
+| Rule | The part of the box in that zone or overlay has to |
+|-|-|
+| `MaxHeight(h)` | be at most `h` tall |
+| `Slope(Slope { from, base, rise, run })` | stay under a slope that's `base` high at the plot's boundary `from`, and goes up `rise` for each `run` |
+| `Setback(boundary, d)` | keep at least `d` from that boundary of the plot |
+| `MaxBuiltArea(a)` | leave at most `a` of the plot's ground there built on, counting the buildings that stand |
+| `MaxCoverage(p)` | do the same, for `p` percent of that ground |
+
+The boundaries are `Front`, `Rear`, `Left` and `Right`, as seen from the street. A box also has to be wholly on the plot and on zoned land. A broken rule comes with its zone or overlay, the part of the footprint to highlight, the limit and the actual value. `tallest` is `None` if no height would pass, as when the footprint breaks a setback or a cap.
+
+An empty rectangle, a height under 1 cm, or a coordinate or length beyond 10,000 km is rejected as an invalid argument. NOTES.md has the choices that the spec left open.
+
+## What's proved
+meaning.stet says what each rule asks of a single square centimeter. For every plan, plot and box:
+- A box has no violations exactly when each square centimeter of it is on the plot, is in a zone, and keeps the rules of each zone and overlay that it's in.
+- If a tallest height is reported, the box passes at that height and at each lower one, and fails at each greater one. If none is reported, it fails at every height.
+- Every broken rule is reported with the name of its zone or overlay, and no other rule is.
+- A cap is held against the exact number of square centimeters that are built on, each counted once.
+- A box that reaches onto a neighbor's land never passes, and gets no tallest height.
+- A plan is refused exactly when zones overlap, a zone has no height limit, or a name is used twice. Otherwise it keeps all the zones and overlays as given.
+- Nothing overflows or panics.
+
+## What's only tested
+- The details of a violation: its numbers, its part of the footprint, its wording and its place in the list, and whether bad ground is called off the plot or unzoned.
+- Which reason a refused plan is given.
+- The Rust caller, and passing values to and from Rust. Arguments' ranges are checked on every call.
+
+The tests also compare `check` with a slow model, on random plans.
+
+## Speed
+With 100,000 zones, compiling takes about 0.15 s and checking a shed about 3 ms, since a check looks at each zone once. Two costs grow with the square of their input: the buildings on one plot (10,000 take 0.7 s for each cap), and compiling zones that all lie in one north-south column (10,000 take 0.1 s, and 100,000 take 18 s).
