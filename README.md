@@ -63,7 +63,7 @@ meaning.stet says what each rule asks of a single square centimeter. For every p
 
 ## What's only tested
 - The details of a violation: its numbers, its part of the footprint, its wording and its place in the list, and whether bad ground is called off the plot or unzoned.
-- Which reason a refused plan is given.
+- Which reason a refused plan is given, and that only `MaxHeight` counts as a zone's height limit.
 - The Rust caller, and passing values to and from Rust. Arguments' ranges are checked on every call.
 
 The tests also compare `check` with a slow model, on random plans.

@@ -1,4 +1,5 @@
 import ./helpers { SmallRect, rect, squares }
+import ./rules { Rule, Slope }
 
 fn zone(name: Str, bounds: Rect) -> District {
   District { name, bounds, rules: [:max_height(300)] }
@@ -24,6 +25,12 @@ test "a name can't be used twice" {
 test "a zone needs a height limit" {
   open = District { name: "open", bounds: right, rules: [] }
   expect Plan.compile([zone("a", left), open], []) fails :no_height_limit("open")
+}
+
+test "no other rule stands in for a height limit" {
+  slope = Slope { from: :front, base: 300, rise: 1, run: 1 }
+  rules: List<Rule> = [:slope(slope), :setback(:rear, 100), :max_built_area(0), :max_coverage(50)]
+  expect Plan.compile([District { name: "a", bounds: left, rules }], []) fails :no_height_limit("a")
 }
 
 test "an overlap of one square centimeter is found, past a zone that starts in between" {
