@@ -20,6 +20,10 @@ test "zones may touch, and overlays may lie anywhere and have any rules" {
 test "a name can't be used twice" {
   expect Plan.compile([zone("a", left), zone("a", right)], []) fails :duplicate_name("a")
   expect Plan.compile([zone("a", left)], [zone("a", right)]) fails :duplicate_name("a")
+  expect Plan.compile(
+    [],
+    [zone("a", left), zone("b", left), zone("b", right)],
+  ) fails :duplicate_name("b")
 }
 
 test "a zone needs a height limit" {
@@ -46,4 +50,17 @@ test "a plan is refused exactly when a square is in two zones" (small: List<Smal
   } else {
     expect Plan.compile(zones, []) fails :zones_overlap(_, _)
   }
+}
+
+fn refusal(zones: [District], overlays: [District] = []) -> Text {
+  _ = Plan.compile(zones, overlays) catch e { return "{e}" }
+  "accepted"
+}
+
+test "each reason for refusing a plan has its own words" {
+  open = District { name: "open", bounds: right, rules: [] }
+  expect refusal([zone("house", left)], [zone("house", right)]) == "the name house is used twice"
+  expect refusal([zone("house", left), open]) == "zone open has no height limit"
+  expect refusal([zone("house", left), zone("garden", rect(99, 0, 200, 100))])
+    == "zones house and garden overlap"
 }

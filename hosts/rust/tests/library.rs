@@ -5,12 +5,19 @@ use stet_plotfit::{check, stet, Plan, PlanError, Proposal, Rule};
 
 #[test]
 fn a_bad_plan_arrives_as_its_own_error() {
-    let zones = ["a", "b"].map(|name| district(name, rect(0, 0, 9, 9), &[Rule::MaxHeight(300)]));
-    let Err(stet::Error::Failed(error)) = Plan::compile(&zones, &[]) else {
-        panic!("the plan should have been refused")
-    };
-    assert_eq!(error, PlanError::ZonesOverlap("a".into(), "b".into()));
-    assert_eq!(error.to_string(), "zones a and b overlap");
+    let zone = |name| district(name, rect(0, 0, 9, 9), &[Rule::MaxHeight(300)]);
+    let open = district("b", rect(9, 0, 18, 9), &[]);
+    for (second, expected, words) in [
+        (zone("a"), PlanError::DuplicateName("a".into()), "the name a is used twice"),
+        (open, PlanError::NoHeightLimit("b".into()), "zone b has no height limit"),
+        (zone("b"), PlanError::ZonesOverlap("a".into(), "b".into()), "zones a and b overlap"),
+    ] {
+        let Err(stet::Error::Failed(error)) = Plan::compile(&[zone("a"), second], &[]) else {
+            panic!("the plan should have been refused")
+        };
+        assert_eq!(error, expected);
+        assert_eq!(error.to_string(), words);
+    }
 }
 
 #[test]
