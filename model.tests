@@ -8,7 +8,7 @@ import ./plan { Plan }
 import ./plot { Boundary, Direction, Plot, Proposal }
 import ./plotfit { check }
 import ./report { Violation }
-import ./rules { District, Rule, Slope }
+import ./rules { District, Finding, Rule, Slope }
 
 type Square = (Int, Int)
 
@@ -43,38 +43,56 @@ fn is_in(square: Square, area: Rect) -> Bool {
   area.west <= square.0 < area.east and area.south <= square.1 < area.north
 }
 
-fn breaks(rule: Rule, district: District, plot: Plot, box: Proposal) -> Bool {
+// Returns the smallest rectangle around some squares.
+fn outline(of: [Square]) -> Rect {
+  (xs, ys) = (of.map(square => square.0).sorted(), of.map(square => square.1).sorted())
+  rect(xs[0], ys[0], xs[of.size - 1] + 1, ys[of.size - 1] + 1)
+}
+
+// If `actual` doesn't fit, counts down to the greatest number that does, and returns the two.
+fn exceeded(actual: Int, fits: fn(Int) -> Bool) -> (Int, Int)? {
+  if fits(actual) { return none }
+
+  var limit = actual
+  while not fits(limit) { limit -= 1 }
+
+  (limit, actual)
+}
+
+// Returns what a resident should be told of a rule, or none if the box keeps it.
+fn breach(rule: Rule, district: District, plot: Plot, box: Proposal) -> Finding? {
   land = squares(plot.bounds).filter(square => is_in(square, district.bounds))
+  under = land.filter(square => is_in(square, box.footprint))
+  if under.is_empty() { return none }
+
   built = land.count(square => {
     is_in(square, box.footprint) or plot.buildings.any(building => is_in(square, building))
   })
 
-  land.any(
-    square => is_in(square, box.footprint) and match rule {
-      :max_height(limit) => box.height > limit
-      :slope(slope) => {
-        (box.height - slope.base) * slope.run > steps_to(slope.from, square, plot) * slope.rise
-      }
-      :setback(boundary, least) => steps_to(boundary, square, plot) < least
-      :max_built_area(limit) => built > limit
-      :max_coverage(percent) => built * 100 > land.size * percent
+  (limit, actual) = match rule {
+    :max_height(limit) => try exceeded(box.height, height => height <= limit)
+    :slope(slope) => try exceeded(box.height, height => under.all(square => {
+      (height - slope.base) * slope.run <= steps_to(slope.from, square, plot) * slope.rise
+    }))
+    :setback(boundary, least) => {
+      nearest = try under.map(square => steps_to(boundary, square, plot)).min()
+      if nearest >= least { return none }
+      (least, nearest)
     }
-  )
-}
-
-// What the model knows of a violation.
-type Reason = off_plot(Int) | unzoned(Int) | broken_rule(Text, Rule)
-
-fn reason_of(violation: Violation) -> Reason {
-  match violation {
-    :off_plot(area) => :off_plot(area)
-    :unzoned(area) => :unzoned(area)
-    :broken_rule(finding) => :broken_rule(finding.district, finding.rule)
+    :max_built_area(limit) => try exceeded(built, area => area <= limit)
+    :max_coverage(percent) => try exceeded(built, area => area * 100 <= land.size * percent)
   }
+
+  Finding { district: district.name, rule, part: outline(under), limit, actual }
 }
 
-fn reasons(zones: [District], overlays: [District], plot: Plot, box: Proposal) -> List<Reason> {
-  var found = List<Reason>()
+fn violations(
+  zones: [District],
+  overlays: [District],
+  plot: Plot,
+  box: Proposal,
+) -> List<Violation> {
+  var found = List<Violation>()
   off_plot = squares(box.footprint).count(square => not is_in(square, plot.bounds))
   if off_plot > 0 { found.push(:off_plot(off_plot)) }
 
@@ -86,7 +104,7 @@ fn reasons(zones: [District], overlays: [District], plot: Plot, box: Proposal) -
 
   for district in zones + overlays {
     for rule in district.rules {
-      if breaks(rule, district, plot, box) { found.push(:broken_rule(district.name, rule)) }
+      if breach(rule, district, plot, box) is some(finding) { found.push(:broken_rule(finding)) }
     }
   }
 
@@ -137,7 +155,7 @@ test "violations and the tallest height agree with the model" (seed: u64) {
       District {
         name: "overlay {at}",
         bounds: draw_rect(edit rng, -6, 6),
-        rules: [draw_rule(edit rng)],
+        rules: List.filled_by(1 + rng.below(2), _ => draw_rule(edit rng)),
       }
     })
 
@@ -155,8 +173,8 @@ test "violations and the tallest height agree with the model" (seed: u64) {
     for height in 1..=top_height + 1 {
       box = Proposal { footprint, height }
       report = check(plan, plot, box)
-      expected = reasons(zones, overlays, plot, box)
-      expect report.violations.map(violation => reason_of(violation)) == expected
+      expected = violations(zones, overlays, plot, box)
+      expect report.violations == expected
       expect report.tallest == tallest
       expect expected.is_empty() == (tallest is some(limit) and height <= limit)
     }

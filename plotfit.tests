@@ -82,6 +82,10 @@ test "a box may stand on the setback line, and no height helps one that's over i
 test "a setback is measured to the part that's in its zone" {
   // The box starts at the street, but its part in the garden is 15 m back.
   expect ask(plan_with([:setback(:front, 1500)]), rect(0, 0, 300, 2000), 250) == passes_up_to(300)
+
+  rule = Rule.setback(:front, 1501)
+  expect ask(plan_with([rule]), rect(0, 0, 300, 2000), 250).violations
+    == [broken("garden", rule, rect(0, 1500, 300, 2000), 1501, 1500)]
 }
 
 test "a slope limits a box at the side nearest its boundary, rounded down" {
@@ -96,6 +100,8 @@ test "a slope is measured to the part that's in its overlay" {
   rule = Rule.slope(Slope { from: :left, base: 0, rise: 1, run: 1 })
   overlay = District { name: "sun", bounds: rect(250, 0, 1000, 3000), rules: [rule] }
   expect ask(plan_with([], [overlay]), rect(0, 0, 500, 500), 100) == passes_up_to(250)
+  expect ask(plan_with([], [overlay]), rect(0, 0, 500, 500), 251).violations
+    == [broken("sun", rule, rect(250, 0, 500, 500), 250, 251)]
 }
 
 test "a slope that starts at the ground allows nothing on its boundary" {
@@ -136,6 +142,21 @@ test "a zone that's already over its cap stops any box in it, and none outside i
   plot = plot_with([garden_zone])
   expect ask(plan, rect(0, 2000, 100, 2100), 250, plot).tallest is none
   expect ask(plan, rect(0, 1000, 100, 1500), 250, plot) == passes_up_to(900)
+}
+
+test "a box that's wrong in every way is told each, in order, with its own part and numbers" {
+  plot = Plot { ..empty_plot, bounds: rect(0, 0, 1000, 4000) }
+  setback = Rule.setback(:right, 50)
+  dike = District { name: "dike", bounds: rect(950, 0, 5000, 5000), rules: [:max_height(200)] }
+  (in_house, in_garden) = (rect(900, 1400, 1000, 1500), rect(900, 1500, 1000, 3000))
+  expect ask(plan_with([setback], [dike]), rect(900, 1400, 1010, 3001), 901, plot).violations == [
+    :off_plot(10 * 1601),
+    :unzoned(100),
+    broken("house", :max_height(900), in_house, 900, 901),
+    broken("garden", :max_height(300), in_garden, 300, 901),
+    broken("garden", setback, in_garden, 50, 0),
+    broken("dike", :max_height(200), rect(950, 1400, 1000, 3001), 200, 901),
+  ]
 }
 
 test "the largest numbers don't overflow" {

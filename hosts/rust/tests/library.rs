@@ -1,7 +1,7 @@
 //! Tests of what crosses between Rust and the library.
 use map_service::{district, lindelaan, plot_at, rect};
 use std::thread;
-use stet_plotfit::{check, stet, Plan, PlanError, Proposal, Rule};
+use stet_plotfit::{check, stet, Boundary, Finding, Plan, PlanError, Proposal, Rule, Violation};
 
 #[test]
 fn a_bad_plan_arrives_as_its_own_error() {
@@ -18,6 +18,24 @@ fn a_bad_plan_arrives_as_its_own_error() {
         assert_eq!(error, expected);
         assert_eq!(error.to_string(), words);
     }
+}
+
+#[test]
+fn each_violation_arrives_with_its_part_and_numbers() {
+    let (plan, plot) = (lindelaan().unwrap(), plot_at("Lindelaan 3").unwrap());
+    let footprint = rect(1900, 2550, 2010, 3050);
+    let report = check(&plan, &plot, &Proposal { footprint, height: 260 }).unwrap();
+
+    let on_dike = |rule, limit, actual| {
+        let part = rect(1900, 2600, 2000, 3050);
+        Violation::BrokenRule(Finding { district: "Dijk".into(), rule, part, limit, actual })
+    };
+    let expected = [
+        Violation::OffPlot(10 * 500),
+        on_dike(Rule::MaxHeight(250), 250, 260),
+        on_dike(Rule::Setback(Boundary::Rear, 200), 200, 150),
+    ];
+    assert_eq!(report.violations, expected);
 }
 
 #[test]
