@@ -22,4 +22,5 @@ SPEC.md is silent on these. Where there was a stricter answer, the library takes
 - Rectangles that only share an edge or a corner don't overlap, so a box that ends on a zone's edge isn't in that zone.
 - Buildings that already stand only count toward caps, and only where they're on the plot. They aren't checked themselves.
 - The part of a box that's off the plot is reported once, as that. The other rules are applied to the rest.
+- A rule that one zone or overlay gives twice is reported once, in the place of its first mention.
 - Violations come in this order: off the plot, unzoned, the zones' rules, the overlays' rules. Zones, overlays and rules keep the order that the plan gave them.

@@ -104,7 +104,9 @@ fn violations(
 
   for district in zones + overlays {
     for rule in district.rules {
-      if breach(rule, district, plot, box) is some(finding) { found.push(:broken_rule(finding)) }
+      if breach(rule, district, plot, box) is some(finding) {
+        found.push_unique(:broken_rule(finding))
+      }
     }
   }
 

@@ -50,6 +50,16 @@ test "an overlay can lower a zone's limit, but not raise it" {
     == passes_up_to(min(limit, 300))
 }
 
+test "a rule that a zone gives twice is reported once, and again for an overlay that has it" {
+  shed = rect(0, 2000, 100, 2100)
+  overlay = District { name: "view", bounds: garden_zone, rules: [:max_height(300)] }
+  expect ask(plan_with([:max_height(250), :max_height(300)], [overlay]), shed, 301).violations == [
+    broken("garden", :max_height(300), shed, 300, 301),
+    broken("garden", :max_height(250), shed, 250, 301),
+    broken("view", :max_height(300), shed, 300, 301),
+  ]
+}
+
 test "no height is reported where nothing may be built" {
   shed = rect(0, 2000, 100, 2100)
   expect ask(plan_with([:max_height(0)]), shed, 1)

@@ -77,7 +77,9 @@ pub fn District.findings(self, plot: Plot, proposal: Proposal) -> List<Finding> 
 
   land = plot.bounds.intersection(@bounds) else return []
   part = proposal.footprint.intersection(land) else return []
-  @rules.map(rule => @measure(rule, plot, proposal, land, part))
+
+  // A district may give a rule twice, but a resident should only hear of it once.
+  Set.of(@rules).into_list().map(rule => @measure(rule, plot, proposal, land, part))
 }
 
 // `land` is the plot's ground in this district, and `part` is the footprint's share of that.
