@@ -81,3 +81,13 @@ pub spec fn gap(plot: Plot, boundary: Boundary, x: Int, y: Int) -> Int {
     :right => right
   }
 }
+
+// Each rule in the place of its first mention.
+pub spec fn without_repeats(rules: [Rule]) -> [Rule] {
+  claim every rule: Rule { result.has(rule) == rules.has(rule) }
+  claim result.all_distinct(rule => rule)
+
+  last = rules.last() else return []
+  earlier = rules[..rules.size - 1]
+  if earlier.has(last) { without_repeats(earlier) } else { without_repeats(earlier) + [last] }
+}

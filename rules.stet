@@ -2,7 +2,7 @@
 
 import ./coverage { covered_area }
 import ./geometry { Length, Rect, SquareCm, max_length }
-import ./meaning { breaks, gap, square_keeps }
+import ./meaning { breaks, gap, square_keeps, without_repeats }
 import ./plot { Boundary, Distance, Height, Plot, Proposal }
 
 part proofs/rules
@@ -77,9 +77,22 @@ pub fn District.findings(self, plot: Plot, proposal: Proposal) -> List<Finding> 
 
   land = plot.bounds.intersection(@bounds) else return []
   part = proposal.footprint.intersection(land) else return []
+  @distinct_rules().map(rule => @measure(rule, plot, proposal, land, part))
+}
 
-  // A district may give a rule twice, but a resident should only hear of it once.
-  Set.of(@rules).into_list().map(rule => @measure(rule, plot, proposal, land, part))
+// A district may give a rule twice, but a resident should only hear of it once.
+fn District.distinct_rules(self) -> List<Rule> {
+  claim result == without_repeats(@rules)
+
+  var seen = Set<Rule>(), distinct = List<Rule>()
+  for at, rule in @rules {
+    invariant distinct == without_repeats(@rules[..at])
+    invariant every other: Rule { seen.has(other) == @rules[..at].has(other) }
+
+    if seen.add(rule) { distinct.push(rule) }
+  }
+
+  distinct
 }
 
 // `land` is the plot's ground in this district, and `part` is the footprint's share of that.
