@@ -1,5 +1,7 @@
 // Rectangles on the map, in whole centimeters.
 
+part proofs/geometry
+
 // 10,000 km, which is far beyond the Dutch national grid. Within it, any area fits in 64 bits.
 pub const max_length = 1_000_000_000
 
@@ -20,13 +22,32 @@ pub data Rect { west: Coordinate, south: Coordinate, east: Coordinate, north: Co
 // Claims speak of single square centimeters, and name each by its south-west corner.
 pub spec fn Rect.has(self, x: Int, y: Int) -> Bool { @west <= x < @east and @south <= y < @north }
 
-pub fn Rect.area(self) -> SquareCm { (@east - @west) * (@north - @south) }
+// Counts, one by one, the square centimeters of a rectangle that pass a test.
+pub spec fn Rect.count_squares(self, passes: fn(Int, Int) -> Bool) -> Int {
+  range_list(@west, @east).sum(x => range_list(@south, @north).count(y => passes(x, y)))
+}
+
+pub fn Rect.area(self) -> SquareCm {
+  claim result == @count_squares((_, _) => true)
+
+  proof count_all(self, @east)
+  (@east - @west) * (@north - @south)
+}
 
 pub fn Rect.contains(self, other: Rect) -> Bool {
   @west <= other.west and other.east <= @east and @south <= other.south and other.north <= @north
 }
 
 pub fn Rect.overlaps(self, other: Rect) -> Bool {
+  claim result == any x in @west..@east {
+    any y in @south..@north { other.has(x, y) }
+  }
+
+  // If they share a square, they share this one.
+  spec x = max(@west, other.west)
+  spec y = max(@south, other.south)
+  prove if x < min(@east, other.east) and y < min(@north, other.north) { other.has(x, y) }
+
   @west < other.east and other.west < @east and @south < other.north and other.south < @north
 }
 

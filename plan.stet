@@ -1,7 +1,7 @@
 // Compiles zones and overlays into a plan.
 
 import ./coverage { covered_squares, disjoint_areas_add_up, full_area_means_no_gap }
-import ./geometry { Rect, SquareCm }
+import ./geometry { Length, Rect, SquareCm }
 import ./rules { District }
 
 // Why a plan was refused.
@@ -95,7 +95,11 @@ fn refuse_duplicate_names(districts: [District]) fails PlanError {
   }
 }
 
-fn has_height_limit(zone: District) -> Bool { zone.rules.any(rule => rule is :max_height(_)) }
+fn has_height_limit(zone: District) -> Bool {
+  claim result == any limit: Length { zone.rules.has(:max_height(limit)) }
+
+  zone.rules.any(rule => rule is :max_height(_))
+}
 
 // Goes from west to east, so that a zone is only compared with those that start before it ends.
 fn refuse_overlaps(zones: [District]) fails PlanError {

@@ -88,7 +88,7 @@ fn all_findings(plan: Plan, plot: Plot, proposal: Proposal) -> List<Finding> {
 fn tallest_allowed(findings: [Finding]) -> Height? {
   claim every height: Height {
     (result is some(tallest) and height <= tallest)
-      == every finding in findings { height <= finding.ceiling() }
+      == every finding in findings { finding.allows(height) }
   }
 
   var lowest = max_length

@@ -46,14 +46,23 @@ pub data Finding {
   actual: Int,
 }
 
-// A finding is right if it's broken just when its rule is, and its ceiling is exact.
+// A finding is right if it's broken just when its rule is, and allows just the right heights.
 pub spec fn Finding.is_right(self, district: District, plot: Plot, proposal: Proposal) -> Bool {
   @district == district.name
     and district.rules.has(@rule)
     and @is_broken() == breaks(@rule, district, plot, proposal.footprint, proposal.height)
     and every height: Height {
-      (height > @ceiling()) == breaks(@rule, district, plot, proposal.footprint, height)
+      @allows(height) == not breaks(@rule, district, plot, proposal.footprint, height)
     }
+}
+
+// Whether, going by a finding's numbers, its footprint would keep the rule at some height.
+pub spec fn Finding.allows(self, height: Int) -> Bool {
+  match @rule {
+    :max_height(_) | :slope(_) => height <= @limit
+    :setback(_, _) => @actual >= @limit
+    :max_built_area(_) | :max_coverage(_) => @actual <= @limit
+  }
 }
 
 // Each rule has its finding, unless no height could break it.
@@ -145,6 +154,8 @@ pub fn Finding.is_broken(self) -> Bool {
 
 // Returns the greatest height at which the footprint would keep this rule, or 0 if there's none.
 pub fn Finding.ceiling(self) -> Int {
+  claim every height: Height { (height <= result) == @allows(height) }
+
   match @rule {
     :max_height(_) | :slope(_) => @limit
     :setback(_, _) | :max_built_area(_) | :max_coverage(_) => if @is_broken() {

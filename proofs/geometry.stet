@@ -1,0 +1,12 @@
+// Lemmas about counting a rectangle's squares.
+
+part of geometry
+
+proof fn count_all(rect: Rect, to: Int) {
+  require rect.west <= to
+  claim range_list(rect.west, to).sum(_ => range_list(rect.south, rect.north).count(_ => true))
+    == (to - rect.west) * (rect.north - rect.south)
+  decreases to - rect.west
+
+  if rect.west < to { count_all(rect, to - 1) }
+}
