@@ -4,8 +4,8 @@
 import ./coverage { covered_squares, is_covered }
 import ./geometry { Rect }
 import ./plan { Plan }
-import ./plot { Boundary, Plot }
-import ./rules { District, Rule }
+import ./plot { Boundary, Plot, Proposal }
+import ./rules { District, Finding, Rule }
 
 pub spec fn is_allowed(plan: Plan, plot: Plot, footprint: Rect, height: Int) -> Bool {
   is_on_zoned_plot(plan, plot, footprint)
@@ -61,6 +61,53 @@ pub spec fn square_keeps(
     :max_built_area(limit) => built <= limit
     :max_coverage(percent) => built * 100 <= land.area() * percent
   }
+}
+
+// A finding's part is just the footprint's squares that are on the plot and in the district.
+pub spec fn has_true_part(
+  finding: Finding,
+  district: District,
+  plot: Plot,
+  footprint: Rect,
+) -> Bool {
+  every x: Int {
+    every y: Int {
+      finding.part.has(x, y)
+        == (footprint.has(x, y) and plot.bounds.has(x, y) and district.bounds.has(x, y))
+    }
+  }
+}
+
+// A finding's limit is the last whole number that keeps its rule, and its actual value is the
+// proposal's own.
+pub spec fn has_true_numbers(
+  finding: Finding,
+  district: District,
+  plot: Plot,
+  proposal: Proposal,
+) -> Bool {
+  (limit, actual) = (finding.limit, finding.actual)
+  land = plot.bounds.intersection(district.bounds) else return false
+  built = covered_squares(land, plot.buildings + [proposal.footprint])
+  match finding.rule {
+    :max_height(_) | :slope(_) => actual == proposal.height
+      and not breaks(finding.rule, district, plot, proposal.footprint, limit)
+      and breaks(finding.rule, district, plot, proposal.footprint, limit + 1)
+    :setback(boundary, least) =>
+      limit == least and is_least_gap(actual, plot, boundary, finding.part)
+    :max_built_area(cap) => limit == cap and actual == built
+    :max_coverage(percent) =>
+      limit * 100 <= land.area() * percent < (limit + 1) * 100 and actual == built
+  }
+}
+
+pub spec fn is_least_gap(least: Int, plot: Plot, boundary: Boundary, part: Rect) -> Bool {
+  (every x in part.west..part.east {
+    every y in part.south..part.north { gap(plot, boundary, x, y) >= least }
+  })
+    and any x in part.west..part.east {
+      any y in part.south..part.north { gap(plot, boundary, x, y) == least }
+    }
 }
 
 // The centimeters between a square and a boundary of the plot.

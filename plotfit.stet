@@ -4,7 +4,9 @@ must not panic
 
 import ./coverage { full_area_means_no_gap }
 import ./geometry { Rect, max_length }
-import ./meaning { breaks, is_allowed, is_on_zoned_plot, keeps_all }
+import ./meaning {
+  breaks, has_true_numbers, has_true_part, is_allowed, is_on_zoned_plot, keeps_all,
+}
 import ./plan { Plan }
 import ./plot { Height, Plot, Proposal }
 import ./report { Report, Violation }
@@ -21,7 +23,7 @@ export fn check(plan: Plan, plot: Plot, proposal: Proposal) -> Report {
       == (result.tallest is some(tallest) and height <= tallest)
   }
 
-  // Every broken rule is reported, and no other.
+  // Every broken rule is reported.
   claim every district in districts {
     every rule in district.rules {
       if breaks(rule, district, plot, proposal.footprint, proposal.height) {
@@ -34,12 +36,15 @@ export fn check(plan: Plan, plot: Plot, proposal: Proposal) -> Report {
     }
   }
 
+  // No other is, and each comes with the part to highlight, the limit and the actual value.
   claim every violation in result.violations {
     if violation is :broken_rule(finding) {
       any district in districts {
         finding.district == district.name
           and district.rules.has(finding.rule)
           and breaks(finding.rule, district, plot, proposal.footprint, proposal.height)
+          and has_true_part(finding, district, plot, proposal.footprint)
+          and has_true_numbers(finding, district, plot, proposal)
       }
     }
   }

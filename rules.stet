@@ -2,7 +2,9 @@
 
 import ./coverage { covered_area }
 import ./geometry { Length, Rect, SquareCm, max_length }
-import ./meaning { breaks, gap, square_keeps, without_repeats }
+import ./meaning {
+  breaks, gap, has_true_numbers, has_true_part, is_least_gap, square_keeps, without_repeats,
+}
 import ./plot { Boundary, Distance, Height, Plot, Proposal }
 
 part proofs/rules
@@ -46,10 +48,13 @@ pub data Finding {
   actual: Int,
 }
 
-// A finding is right if it's broken just when its rule is, and allows just the right heights.
+// A finding is right if its part and numbers are true, it's broken just when its rule is, and it
+// allows just the heights that keep the rule.
 pub spec fn Finding.is_right(self, district: District, plot: Plot, proposal: Proposal) -> Bool {
   @district == district.name
     and district.rules.has(@rule)
+    and has_true_part(self, district, plot, proposal.footprint)
+    and has_true_numbers(self, district, plot, proposal)
     and @is_broken() == breaks(@rule, district, plot, proposal.footprint, proposal.height)
     and every height: Height {
       @allows(height) == not breaks(@rule, district, plot, proposal.footprint, height)
@@ -132,6 +137,16 @@ fn District.measure(
   } by {
     corners_decide(rule, self, plot, proposal.footprint, height, land, part)
   }
+
+  prove if rule is :max_height(_) | :slope(_) {
+    not breaks(rule, self, plot, proposal.footprint, limit)
+      and breaks(rule, self, plot, proposal.footprint, limit + 1)
+  } by {
+    corners_decide(rule, self, plot, proposal.footprint, limit, land, part)
+    corners_decide(rule, self, plot, proposal.footprint, limit + 1, land, part)
+  }
+
+  proof nearest_corner(rule, plot, part)
 
   Finding { district: @name, rule, part, limit, actual }
 }

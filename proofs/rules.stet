@@ -28,3 +28,17 @@ proof fn corners_decide(
   claim breaks(rule, district, plot, footprint, height)
     == not corners_keep(rule, district, plot, footprint, height, part)
 }
+
+proof fn nearest_corner(rule: Rule, plot: Plot, part: Rect) {
+  require plot.bounds.contains(part)
+  claim if rule is :setback(boundary, _) {
+    is_least_gap(plot.distance(boundary, part), plot, boundary, part)
+  }
+
+  if rule is :setback(boundary, _) {
+    prove plot.distance(boundary, part) == min(
+      gap(plot, boundary, part.west, part.south),
+      gap(plot, boundary, part.east - 1, part.north - 1),
+    )
+  }
+}
