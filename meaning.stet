@@ -5,6 +5,7 @@ import ./coverage { covered_squares, is_covered }
 import ./geometry { Rect }
 import ./plan { Plan }
 import ./plot { Boundary, Plot, Proposal }
+import ./report { Violation }
 import ./rules { District, Finding, Rule }
 
 pub spec fn is_allowed(plan: Plan, plot: Plot, footprint: Rect, height: Int) -> Bool {
@@ -18,6 +19,36 @@ pub spec fn is_on_zoned_plot(plan: Plan, plot: Plot, footprint: Rect) -> Bool {
       plot.bounds.has(x, y) and is_covered(plan.zones.map(zone => zone.bounds), x, y)
     }
   }
+}
+
+pub spec fn off_plot_squares(plot: Plot, footprint: Rect) -> Int {
+  footprint.count_squares((x, y) => not plot.bounds.has(x, y))
+}
+
+// Ground that's off the plot isn't called unzoned too, even if it's in no zone.
+pub spec fn unzoned_squares(plan: Plan, plot: Plot, footprint: Rect) -> Int {
+  zones = plan.zones.map(zone => zone.bounds)
+  footprint.count_squares((x, y) => plot.bounds.has(x, y) and not is_covered(zones, x, y))
+}
+
+// An area is reported just when there is one, and it's the number of such squares.
+pub spec fn has_true_areas(
+  violations: [Violation],
+  plan: Plan,
+  plot: Plot,
+  footprint: Rect,
+) -> Bool {
+  off_plot = off_plot_squares(plot, footprint)
+  unzoned = unzoned_squares(plan, plot, footprint)
+  (off_plot > 0) == (any violation in violations { violation is :off_plot(_) })
+    and (unzoned > 0) == (any violation in violations { violation is :unzoned(_) })
+    and every violation in violations {
+      match violation {
+        :off_plot(area) => area == off_plot
+        :unzoned(area) => area == unzoned
+        :broken_rule(_) => true
+      }
+    }
 }
 
 pub spec fn keeps_all(districts: [District], plot: Plot, footprint: Rect, height: Int) -> Bool {

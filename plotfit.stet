@@ -2,15 +2,18 @@
 
 must not panic
 
-import ./coverage { full_area_means_no_gap }
-import ./geometry { Rect, max_length }
+import ./coverage { count_outside, count_uncovered, covered_squares, full_area_means_no_gap }
+import ./geometry { Rect, a_piece_is_smaller, max_length }
 import ./meaning {
-  breaks, has_true_numbers, has_true_part, is_allowed, is_on_zoned_plot, keeps_all,
+  breaks, has_true_areas, off_plot_squares, unzoned_squares, has_true_numbers, has_true_part,
+  is_allowed, is_on_zoned_plot, keeps_all,
 }
 import ./plan { Plan }
 import ./plot { Height, Plot, Proposal }
 import ./report { Report, Violation }
 import ./rules { District, Finding }
+
+part proofs/plotfit
 
 // Returns each violation of the proposal, and the tallest version that's allowed on its footprint.
 export fn check(plan: Plan, plot: Plot, proposal: Proposal) -> Report {
@@ -22,6 +25,9 @@ export fn check(plan: Plan, plot: Plot, proposal: Proposal) -> Report {
     is_allowed(plan, plot, proposal.footprint, height)
       == (result.tallest is some(tallest) and height <= tallest)
   }
+
+  // Ground that's off the plot or unzoned is reported as that, to the square centimeter.
+  claim has_true_areas(result.violations, plan, plot, proposal.footprint)
 
   // Every broken rule is reported.
   claim every district in districts {
@@ -61,6 +67,9 @@ export fn check(plan: Plan, plot: Plot, proposal: Proposal) -> Report {
 fn ground_violations(plan: Plan, plot: Plot, footprint: Rect) -> List<Violation> {
   claim result.is_empty() == is_on_zoned_plot(plan, plot, footprint)
   claim every violation in result { violation is not :broken_rule(_) }
+  claim has_true_areas(result, plan, plot, footprint)
+
+  proof count_ground(plan, plot, footprint)
 
   // If a footprint sticks out of the plot, one of these two corners does.
   prove footprint.has(footprint.west, footprint.south)
@@ -68,6 +77,7 @@ fn ground_violations(plan: Plan, plot: Plot, footprint: Rect) -> List<Violation>
 
   site = footprint.intersection(plot.bounds) else return [:off_plot(footprint.area())]
 
+  proof a_piece_is_smaller(footprint, site)
   var violations = List<Violation>()
   if site != footprint { violations.push(:off_plot(footprint.area() - site.area())) }
 

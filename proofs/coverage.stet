@@ -146,3 +146,93 @@ proof fn full_column(rects: [Rect], x: Int, from: Int, to: Int) {
 
   if from < to { full_column(rects, x, from, to - 1) }
 }
+
+pub proof fn count_outside(window: Rect, bounds: Rect) {
+  claim window.count_squares((x, y) => not bounds.has(x, y))
+    == window.area() - window.shared_area(bounds)
+
+  outside_columns(window, bounds, window.east)
+  shared_area_is_a_product(bounds, window)
+  shared_area_is_a_product(window, bounds)
+}
+
+proof fn outside_columns(window: Rect, bounds: Rect, to: Int) {
+  require window.west <= to
+  claim range_list(window.west, to)
+      .sum(x => range_list(window.south, window.north).count(y => not bounds.has(x, y)))
+    == (to - window.west) * (window.north - window.south)
+      - shared_length(window.west, to, bounds.west, bounds.east) * shared_length(
+        window.south, window.north, bounds.south, bounds.north,
+      )
+  decreases to - window.west
+
+  if window.west < to {
+    outside_columns(window, bounds, to - 1)
+    outside_column(bounds, to - 1, window.south, window.north)
+  }
+}
+
+proof fn outside_column(bounds: Rect, x: Int, from: Int, to: Int) {
+  require from <= to
+  claim range_list(from, to).count(y => not bounds.has(x, y))
+    == to
+      - from
+      - if bounds.west <= x < bounds.east {
+        shared_length(from, to, bounds.south, bounds.north)
+      } else {
+        0
+      }
+
+  decreases to - from
+
+  if from < to { outside_column(bounds, x, from, to - 1) }
+}
+
+pub proof fn count_uncovered(window: Rect, bounds: Rect, rects: [Rect]) {
+  claim window.count_squares((x, y) => bounds.has(x, y) and not is_covered(rects, x, y))
+    == if window.intersection(bounds) is some(site) {
+      site.area() - covered_squares(site, rects)
+    } else {
+      0
+    }
+
+  uncovered_columns(window, bounds, rects, window.east)
+}
+
+proof fn uncovered_columns(window: Rect, bounds: Rect, rects: [Rect], to: Int) {
+  require window.west <= to <= window.east
+  claim range_list(window.west, to).sum(
+    x => range_list(window.south, window.north)
+      .count(y => bounds.has(x, y) and not is_covered(rects, x, y))
+  )
+    == if window.intersection(bounds) is some(site) and site.west < to {
+      (min(to, site.east) - site.west) * (site.north - site.south)
+        - in_columns(site, rects, site.west, min(to, site.east))
+    } else {
+      0
+    }
+
+  decreases to - window.west
+
+  if window.west < to {
+    uncovered_columns(window, bounds, rects, to - 1)
+    uncovered_column(bounds, rects, to - 1, window.south, window.north)
+  }
+}
+
+proof fn uncovered_column(bounds: Rect, rects: [Rect], x: Int, from: Int, to: Int) {
+  require from <= to
+
+  spec south = max(from, bounds.south)
+  spec north = min(to, bounds.north)
+  claim range_list(from, to).count(y => bounds.has(x, y) and not is_covered(rects, x, y))
+    == if bounds.west <= x < bounds.east and south < north {
+      north - south - in_column(rects, x, south, north)
+    } else {
+      0
+    }
+
+  decreases to - from
+
+  if from < to { uncovered_column(bounds, rects, x, from, to - 1) }
+}
