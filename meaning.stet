@@ -65,6 +65,8 @@ pub spec fn breaks(
   footprint: Rect,
   height: Int,
 ) -> Bool {
+  opaque
+
   any x in footprint.west..footprint.east {
     any y in footprint.south..footprint.north {
       plot.bounds.has(x, y)
@@ -158,6 +160,38 @@ pub spec fn gap(plot: Plot, boundary: Boundary, x: Int, y: Int) -> Int {
     :rear => rear
     :right => right
   }
+}
+
+// What a violation is about, without its numbers.
+pub spec type Subject = off_plot | unzoned | broken_rule(Text, Rule)
+
+pub spec fn subject_of(violation: Violation) -> Subject {
+  match violation {
+    :off_plot(_) => :off_plot
+    :unzoned(_) => :unzoned
+    :broken_rule(finding) => :broken_rule(finding.district, finding.rule)
+  }
+}
+
+// All that's wrong with a proposal, in the order that a resident is told.
+pub spec fn subjects(plan: Plan, plot: Plot, proposal: Proposal) -> [Subject] {
+  ground_subjects(plan, plot, proposal.footprint)
+    + rule_subjects(plan.zones + plan.overlays, plot, proposal)
+}
+
+pub spec fn ground_subjects(plan: Plan, plot: Plot, footprint: Rect) -> [Subject] {
+  (if off_plot_squares(plot, footprint) > 0 { [Subject.off_plot] } else { [] })
+    + if unzoned_squares(plan, plot, footprint) > 0 { [Subject.unzoned] } else { [] }
+}
+
+pub spec fn rule_subjects(districts: [District], plot: Plot, proposal: Proposal) -> [Subject] {
+  districts.flat_map(district => broken_rules(district, plot, proposal))
+}
+
+pub spec fn broken_rules(district: District, plot: Plot, proposal: Proposal) -> [Subject] {
+  without_repeats(district.rules)
+    .filter(rule => breaks(rule, district, plot, proposal.footprint, proposal.height))
+    .map(rule => Subject.broken_rule(district.name, rule))
 }
 
 // Each rule in the place of its first mention.

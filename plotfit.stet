@@ -5,13 +5,14 @@ must not panic
 import ./coverage { count_outside, count_uncovered, covered_squares, full_area_means_no_gap }
 import ./geometry { Rect, a_piece_is_smaller, max_length }
 import ./meaning {
-  breaks, has_true_areas, off_plot_squares, unzoned_squares, has_true_numbers, has_true_part,
-  is_allowed, is_on_zoned_plot, keeps_all,
+  breaks, broken_rules, ground_subjects, rule_subjects, subject_of, subjects, has_true_areas,
+  off_plot_squares, unzoned_squares, has_true_numbers, has_true_part, is_allowed, is_on_zoned_plot,
+  keeps_all,
 }
 import ./plan { Plan }
 import ./plot { Height, Plot, Proposal }
 import ./report { Report, Violation }
-import ./rules { District, Finding }
+import ./rules { District, Finding, broken_among }
 
 part proofs/plotfit
 
@@ -55,6 +56,9 @@ export fn check(plan: Plan, plot: Plot, proposal: Proposal) -> Report {
     }
   }
 
+  // They come in the order of the plan.
+  claim result.violations.map(violation => subject_of(violation)) == subjects(plan, plot, proposal)
+
   misplaced = ground_violations(plan, plot, proposal.footprint)
   findings = all_findings(plan, plot, proposal)
   broken =
@@ -68,6 +72,7 @@ fn ground_violations(plan: Plan, plot: Plot, footprint: Rect) -> List<Violation>
   claim result.is_empty() == is_on_zoned_plot(plan, plot, footprint)
   claim every violation in result { violation is not :broken_rule(_) }
   claim has_true_areas(result, plan, plot, footprint)
+  claim result.map(violation => subject_of(violation)) == ground_subjects(plan, plot, footprint)
 
   proof count_ground(plan, plot, footprint)
 
@@ -96,8 +101,21 @@ fn all_findings(plan: Plan, plot: Plot, proposal: Proposal) -> List<Finding> {
     district.is_measured_in(result, plot, proposal)
   }
 
-  plan.zones.flat_map(zone => zone.findings(plot, proposal))
-    + plan.overlays.flat_map(overlay => overlay.findings(plot, proposal))
+  claim broken_among(result) == rule_subjects(plan.zones + plan.overlays, plot, proposal)
+
+  in_zones = plan.zones.flat_map(zone => zone.findings(plot, proposal))
+  in_overlays = plan.overlays.flat_map(overlay => overlay.findings(plot, proposal))
+  prove every district in plan.zones + plan.overlays {
+    district.is_measured_in(in_zones + in_overlays, plot, proposal)
+  } by {
+    still_measured(district, in_zones + in_overlays, plot, proposal)
+  }
+
+  proof broken_in_turn(plan.zones, plot, proposal)
+  proof broken_in_turn(plan.overlays, plot, proposal)
+  proof broken_in_both(in_zones, in_overlays)
+  proof flat_map_join(plan.zones, plan.overlays, district => broken_rules(district, plot, proposal))
+  in_zones + in_overlays
 }
 
 fn tallest_allowed(findings: [Finding]) -> Height? {

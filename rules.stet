@@ -3,7 +3,8 @@
 import ./coverage { covered_area }
 import ./geometry { Length, Rect, SquareCm, max_length }
 import ./meaning {
-  breaks, gap, has_true_numbers, has_true_part, is_least_gap, square_keeps, without_repeats,
+  Subject, breaks, broken_rules, gap, has_true_numbers, has_true_part, is_least_gap, square_keeps,
+  without_repeats,
 }
 import ./plot { Boundary, Distance, Height, Plot, Proposal }
 
@@ -51,6 +52,8 @@ pub data Finding {
 // A finding is right if its part and numbers are true, it's broken just when its rule is, and it
 // allows just the heights that keep the rule.
 pub spec fn Finding.is_right(self, district: District, plot: Plot, proposal: Proposal) -> Bool {
+  opaque
+
   @district == district.name
     and district.rules.has(@rule)
     and has_true_part(self, district, plot, proposal.footprint)
@@ -84,14 +87,24 @@ pub spec fn District.is_measured_in(
   }
 }
 
+pub spec fn broken_among(findings: [Finding]) -> [Subject] {
+  findings
+    .filter(finding => finding.is_broken())
+    .map(finding => Subject.broken_rule(finding.district, finding.rule))
+}
+
 // Holds each rule against the part of the proposal that's in this district, if there is one.
 pub fn District.findings(self, plot: Plot, proposal: Proposal) -> List<Finding> {
   claim every finding in result { finding.is_right(self, plot, proposal) }
   claim @is_measured_in(result, plot, proposal)
+  claim broken_among(result) == broken_rules(self, plot, proposal)
 
   land = plot.bounds.intersection(@bounds) else return []
   part = proposal.footprint.intersection(land) else return []
-  @distinct_rules().map(rule => @measure(rule, plot, proposal, land, part))
+  rules = @distinct_rules()
+  findings = rules.map(rule => @measure(rule, plot, proposal, land, part))
+  proof same_are_broken(self, plot, proposal, rules, findings)
+  findings
 }
 
 // A district may give a rule twice, but a resident should only hear of it once.
