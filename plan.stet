@@ -25,6 +25,7 @@ PlanError is Shown {
 
 // A compiled plan. It never changes, so threads can share it.
 pub type Plan { pub readonly zones: List<District>, pub readonly overlays: List<District> }
+  claim have_unique_names(@zones + @overlays)
   claim are_disjoint(@zones)
   claim every zone in @zones { has_height_limit(zone) }
 
@@ -34,7 +35,9 @@ spec fn are_disjoint(zones: [District]) -> Bool {
   }
 }
 
-spec fn have_unique_names(districts: [District]) -> Bool {
+pub spec fn have_unique_names(districts: [District]) -> Bool {
+  opaque
+
   every i in 0..districts.size {
     every j in 0..i { districts[i].name != districts[j].name }
   }
