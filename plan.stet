@@ -43,6 +43,20 @@ pub spec fn have_unique_names(districts: [District]) -> Bool {
   }
 }
 
+spec fn is_used_twice(name: Text, districts: [District]) -> Bool {
+  any i in 0..districts.size {
+    any j in 0..i { districts[i].name == name and districts[j].name == name }
+  }
+}
+
+spec fn name_an_overlap(first: Text, second: Text, zones: [District]) -> Bool {
+  first != second and any a in zones {
+    any b in zones {
+      a.name == first and b.name == second and a.bounds.overlaps(b.bounds)
+    }
+  }
+}
+
 // Compiles a plan. Zones divide up the land, and each needs a height limit. Overlays may lie across
 // zones and each other, and add their rules to whatever is under them.
 export fn Plan.compile(zones: [District], overlays: [District]) -> Plan fails PlanError {
@@ -53,6 +67,14 @@ export fn Plan.compile(zones: [District], overlays: [District]) -> Plan fails Pl
   claim if succeeds {
     identical(result.zones, zones) and identical(result.overlays, overlays)
   }
+
+  // The reason that's given is true of the zones or overlays that it names.
+  claim if fails :duplicate_name(name) { is_used_twice(name, zones + overlays) }
+  claim if fails :no_height_limit(name) {
+    any zone in zones { zone.name == name and not has_height_limit(zone) }
+  }
+
+  claim if fails :zones_overlap(first, second) { name_an_overlap(first, second, zones) }
 
   refuse_duplicate_names(zones + overlays)
   if zones.first_where(zone => not has_height_limit(zone)) is some(zone) {
@@ -86,6 +108,8 @@ pub fn Plan.zoned_area(self, site: Rect) -> SquareCm {
 
 fn refuse_duplicate_names(districts: [District]) fails PlanError {
   claim succeeds == have_unique_names(districts)
+  claim succeeds or fails :duplicate_name(_)
+  claim if fails :duplicate_name(name) { is_used_twice(name, districts) }
 
   var names = Set<Text>()
   for at, district in districts {
@@ -106,7 +130,10 @@ fn has_height_limit(zone: District) -> Bool {
 
 // Goes from west to east, so that a zone is only compared with those that start before it ends.
 fn refuse_overlaps(zones: [District]) fails PlanError {
+  proved require have_unique_names(zones)
   claim succeeds == are_disjoint(zones)
+  claim succeeds or fails :zones_overlap(_, _)
+  claim if fails :zones_overlap(first, second) { name_an_overlap(first, second, zones) }
 
   from_west = zones.sorted_by(zone => zone.bounds.west)
   for at, zone in from_west {
