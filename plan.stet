@@ -60,6 +60,7 @@ spec fn name_an_overlap(first: Text, second: Text, zones: [District]) -> Bool {
 // Compiles a plan. Zones divide up the land, and each needs a height limit. Overlays may lie across
 // zones and each other, and add their rules to whatever is under them.
 export fn Plan.compile(zones: [District], overlays: [District]) -> Plan fails PlanError {
+  claim terminates
   claim succeeds
     == (have_unique_names(zones + overlays)
       and are_disjoint(zones)

@@ -20,6 +20,8 @@ part proofs/plotfit
 export fn check(plan: Plan, plot: Plot, proposal: Proposal) -> Report {
   spec districts = plan.zones + plan.overlays
 
+  claim terminates
+
   // The verdict and the tallest height are exact.
   claim result.violations.is_empty() == is_allowed(plan, plot, proposal.footprint, proposal.height)
   claim every height: Height {

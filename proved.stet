@@ -1,11 +1,14 @@
 // What a resident relies on, stated with nothing but calls of `check`.
 
 import ./geometry { Rect }
-import ./meaning { Subject, broken_rules, ground_subjects, rule_subjects, subject_of, subjects }
+import ./meaning {
+  Subject, breaks, has_true_numbers, has_true_part, broken_rules, ground_subjects, rule_subjects,
+  subject_of, subjects,
+}
 import ./plan { Plan, have_unique_names }
 import ./plot { Height, Plot, Proposal }
 import ./plotfit { check }
-import ./rules { District }
+import ./rules { District, Finding, Rule }
 
 part proofs/proved
 
@@ -32,4 +35,34 @@ pub proof fn nothing_is_listed_twice(plan: Plan, plot: Plot, asked: Proposal) {
   claim check(plan, plot, asked).violations.all_distinct(violation => subject_of(violation))
 
   subjects_differ(plan, plot, asked)
+}
+
+// The map never highlights a neighbor's land, or ground that the box doesn't stand on.
+pub proof fn highlights_are_my_own(plan: Plan, plot: Plot, asked: Proposal, finding: Finding) {
+  require check(plan, plot, asked).violations.has(:broken_rule(finding))
+  claim plot.bounds.contains(finding.part) and asked.footprint.contains(finding.part)
+
+  spec part = finding.part
+  prove part.has(part.west, part.south) and part.has(part.east - 1, part.north - 1)
+}
+
+// Nobody is refused with numbers that look like a pass. Nor is one negative, which the wording
+// couldn't show.
+pub proof fn numbers_show_the_fault(plan: Plan, plot: Plot, asked: Proposal, finding: Finding) {
+  require check(plan, plot, asked).violations.has(:broken_rule(finding))
+  claim if finding.rule is :setback(_, _) {
+    0 <= finding.actual < finding.limit
+  } else {
+    0 <= finding.limit < finding.actual
+  }
+
+  prove every district in plan.zones + plan.overlays {
+    if breaks(finding.rule, district, plot, asked.footprint, asked.height)
+        and has_true_part(finding, district, plot, asked.footprint)
+        and has_true_numbers(finding, district, plot, asked) {
+      shows_fault(finding)
+    }
+  } by {
+    true_numbers_show_fault(finding, district, plot, asked)
+  }
 }
