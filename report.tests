@@ -1,4 +1,6 @@
+import ./geometry { Length }
 import ./helpers { rect }
+import ./plot { Boundary }
 import ./rules { Rule, Slope }
 
 fn wording(rule: Rule, limit: Int, actual: Int) -> Text {
@@ -21,4 +23,29 @@ test "each broken rule is explained with its numbers" {
 test "ground that can't be built on is given in square meters" {
   expect "{Violation.off_plot(100)}" == "0.0100 m² of the footprint is off the plot"
   expect "{Violation.unzoned(20_000)}" == "2 m² of the footprint is in no zone"
+}
+
+test "a boundary is called by its own name" {
+  (boundary, word) = each(
+    (Boundary.front, "front"),
+    (Boundary.rear, "rear"),
+    (Boundary.left, "left"),
+    (Boundary.right, "right"),
+  )
+  expect wording(:setback(boundary, 100), 100, 99)
+    == "Tuin: 0.99 m from the {word} boundary, but 1.00 m is required"
+  expect wording(:slope(Slope { from: boundary, base: 0, rise: 1, run: 1 }), 99, 100)
+    == "Tuin: 1.00 m tall, but the slope from the {word} boundary allows 0.99 m"
+}
+
+// Reads a number such as "3.05 m" back as a whole number of its last decimal place.
+fn read_back(text: Str, unit: Str, places: Int) -> Int? {
+  (whole, fraction) = (try text.strip_suffix(unit)).cut('.')
+  digits = fraction else return "{whole}{"0".repeat(places)}".to_int()
+  if digits.size == places { "{whole}{digits}".to_int() } else { none }
+}
+
+test "no length or area is rounded in its wording" (cm: Length, square_cm: SquareCm) {
+  expect read_back(meters(cm), " m", 2) == cm
+  expect read_back(square_meters(square_cm), " m²", 4) == square_cm
 }
