@@ -143,8 +143,6 @@ fn refuse_overlaps(zones: [District]) fails PlanError {
     }
 
     for next in at + 1..from_west.size {
-      invariant every j in at + 1..next { not zone.bounds.overlaps(from_west[j].bounds) }
-
       other = from_west[next]
       if other.bounds.west >= zone.bounds.east { break }
       if other.bounds.overlaps(zone.bounds) { fail :zones_overlap(zone.name, other.name) }

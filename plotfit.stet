@@ -5,9 +5,9 @@ must not panic
 import ./coverage { count_outside, count_uncovered, covered_squares, full_area_means_no_gap }
 import ./geometry { Rect, a_piece_is_smaller, max_length }
 import ./meaning {
-  breaks, broken_rules, ground_subjects, rule_subjects, subject_of, subjects, has_true_areas,
-  off_plot_squares, unzoned_squares, has_true_numbers, has_true_part, is_allowed, is_on_zoned_plot,
-  keeps_all,
+  breaks, broken_rules, ground_subjects, has_true_areas, has_true_numbers, has_true_part,
+  is_allowed, is_on_zoned_plot, keeps_all, off_plot_squares, rule_subjects, subject_of, subjects,
+  unzoned_squares,
 }
 import ./plan { Plan }
 import ./plot { Height, Plot, Proposal }
@@ -63,10 +63,9 @@ export fn check(plan: Plan, plot: Plot, proposal: Proposal) -> Report {
 
   misplaced = ground_violations(plan, plot, proposal.footprint)
   findings = all_findings(plan, plot, proposal)
-  broken =
-    findings.filter(finding => finding.is_broken()).map(finding => Violation.broken_rule(finding))
+  proof findings_decide(districts, findings, plot, proposal)
   tallest = if misplaced.is_empty() { tallest_allowed(findings) } else { none }
-  Report { violations: misplaced + broken, tallest }
+  Report { violations: misplaced + rule_violations(findings), tallest }
 }
 
 // Finds the ground under a footprint where nothing may stand, whatever the rules say.
@@ -109,8 +108,6 @@ fn all_findings(plan: Plan, plot: Plot, proposal: Proposal) -> List<Finding> {
   in_overlays = plan.overlays.flat_map(overlay => overlay.findings(plot, proposal))
   prove every district in plan.zones + plan.overlays {
     district.is_measured_in(in_zones + in_overlays, plot, proposal)
-  } by {
-    still_measured(district, in_zones + in_overlays, plot, proposal)
   }
 
   proof broken_in_turn(plan.zones, plot, proposal)
@@ -118,6 +115,20 @@ fn all_findings(plan: Plan, plot: Plot, proposal: Proposal) -> List<Finding> {
   proof broken_in_both(in_zones, in_overlays)
   proof flat_map_join(plan.zones, plan.overlays, district => broken_rules(district, plot, proposal))
   in_zones + in_overlays
+}
+
+fn rule_violations(findings: [Finding]) -> List<Violation> {
+  claim every finding in findings {
+    if finding.is_broken() { result.has(:broken_rule(finding)) }
+  }
+
+  claim every violation in result {
+    violation is :broken_rule(finding) and findings.has(finding) and finding.is_broken()
+  }
+
+  claim result.map(violation => subject_of(violation)) == broken_among(findings)
+
+  findings.filter(finding => finding.is_broken()).map(finding => Violation.broken_rule(finding))
 }
 
 fn tallest_allowed(findings: [Finding]) -> Height? {

@@ -2,7 +2,7 @@
 
 import ./geometry { Rect }
 import ./meaning {
-  Subject, breaks, has_true_numbers, has_true_part, broken_rules, ground_subjects, rule_subjects,
+  Subject, breaks, broken_rules, ground_subjects, has_true_numbers, has_true_part, rule_subjects,
   subject_of, subjects,
 }
 import ./plan { Plan, have_unique_names }
@@ -25,6 +25,7 @@ pub proof fn neighbors_are_safe(plan: Plan, plot: Plot, asked: Proposal, neighbo
   claim not check(plan, plot, asked).violations.is_empty()
   claim check(plan, plot, asked).tallest is none
 
+  // This square of the footprint is the neighbor's, and so isn't on the plot.
   spec x = max(asked.footprint.west, neighbor.west)
   spec y = max(asked.footprint.south, neighbor.south)
   prove asked.footprint.has(x, y) and not plot.bounds.has(x, y)

@@ -87,6 +87,7 @@ pub spec fn District.is_measured_in(
   }
 }
 
+// What the broken findings are about, in order.
 pub spec fn broken_among(findings: [Finding]) -> [Subject] {
   findings
     .filter(finding => finding.is_broken())
@@ -113,7 +114,6 @@ fn District.distinct_rules(self) -> List<Rule> {
 
   var seen = Set<Rule>(), distinct = List<Rule>()
   for at, rule in @rules {
-    invariant distinct == without_repeats(@rules[..at])
     invariant every other: Rule { seen.has(other) == @rules[..at].has(other) }
 
     if seen.add(rule) { distinct.push(rule) }
@@ -174,6 +174,9 @@ fn share_of(area: SquareCm, percent: Percent) -> SquareCm { Int(i128(area) * per
 fn Slope.height_at(self, distance: Distance) -> Int { @base + distance * @rise / @run }
 
 pub fn Finding.is_broken(self) -> Bool {
+  // For the rules that depend on the height, `actual` is the proposal's.
+  claim result == not @allows(@actual)
+
   match @rule {
     :max_height(_) | :slope(_) | :max_built_area(_) | :max_coverage(_) => @actual > @limit
     :setback(_, _) => @actual < @limit

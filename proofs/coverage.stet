@@ -75,6 +75,7 @@ proof fn shared_area_is_a_product(a: Rect, b: Rect) {
       * shared_length(b.south, b.north, a.south, a.north)
 
   if a.intersection(b) is some(both) {
+    // Each side of the intersection is the length that the two share on that axis.
     prove both.east - both.west == shared_length(b.west, b.east, a.west, a.east)
     prove both.north - both.south == shared_length(b.south, b.north, a.south, a.north)
   }
@@ -153,7 +154,6 @@ pub proof fn count_outside(window: Rect, bounds: Rect) {
 
   outside_columns(window, bounds, window.east)
   shared_area_is_a_product(bounds, window)
-  shared_area_is_a_product(window, bounds)
 }
 
 proof fn outside_columns(window: Rect, bounds: Rect, to: Int) {

@@ -14,6 +14,4 @@ proof fn count_all(rect: Rect, to: Int) {
 pub proof fn a_piece_is_smaller(whole: Rect, piece: Rect) {
   require whole.contains(piece)
   claim piece == whole or piece.area() < whole.area()
-
-  prove piece.area() <= (whole.east - whole.west) * (piece.north - piece.south) <= whole.area()
 }

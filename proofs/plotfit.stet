@@ -2,6 +2,7 @@
 
 part of plotfit
 
+// The areas that the code gets by subtracting are the numbers of squares that the claims count.
 proof fn count_ground(plan: Plan, plot: Plot, footprint: Rect) {
   spec zones = plan.zones.map(zone => zone.bounds)
   claim off_plot_squares(plot, footprint) == footprint.area() - footprint.shared_area(plot.bounds)
@@ -20,6 +21,7 @@ proof fn broken_in_both(a: [Finding], b: [Finding]) {
   claim broken_among(a + b) == broken_among(a) + broken_among(b)
 }
 
+// Joining the districts' findings keeps their broken rules in order.
 proof fn broken_in_turn(districts: [District], plot: Plot, proposal: Proposal) {
   require every district in districts { district.findings(plot, proposal) returns _ }
   claim broken_among(districts.flat_map(district => district.findings(plot, proposal)))
@@ -29,15 +31,35 @@ proof fn broken_in_turn(districts: [District], plot: Plot, proposal: Proposal) {
   if districts.last() is some(last) {
     spec earlier = districts[..districts.size - 1]
     broken_in_turn(earlier, plot, proposal)
-    broken_in_both(
-      earlier.flat_map(district => district.findings(plot, proposal)),
-      last.findings(plot, proposal),
-    )
   }
 }
 
-proof fn still_measured(district: District, all: [Finding], plot: Plot, proposal: Proposal) {
-  require district.findings(plot, proposal) returns _
-  require every finding in district.findings(plot, proposal) { all.has(finding) }
-  claim district.is_measured_in(all, plot, proposal)
+// If each rule has its finding and each finding is right, the findings alone give the verdict.
+proof fn findings_decide(
+  districts: [District],
+  findings: [Finding],
+  plot: Plot,
+  proposal: Proposal,
+) {
+  require every finding in findings {
+    any district in districts { finding.is_right(district, plot, proposal) }
+  }
+
+  require every district in districts { district.is_measured_in(findings, plot, proposal) }
+  claim keeps_all(districts, plot, proposal.footprint, proposal.height)
+    == every finding in findings { not finding.is_broken() }
+  claim every height: Height {
+    keeps_all(districts, plot, proposal.footprint, height)
+      == every finding in findings { finding.allows(height) }
+  }
+
+  claim every district in districts {
+    every rule in district.rules {
+      if breaks(rule, district, plot, proposal.footprint, proposal.height) {
+        any finding in findings {
+          finding.is_broken() and finding.district == district.name and finding.rule == rule
+        }
+      }
+    }
+  }
 }

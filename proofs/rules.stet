@@ -34,15 +34,9 @@ proof fn nearest_corner(rule: Rule, plot: Plot, part: Rect) {
   claim if rule is :setback(boundary, _) {
     is_least_gap(plot.distance(boundary, part), plot, boundary, part)
   }
-
-  if rule is :setback(boundary, _) {
-    prove plot.distance(boundary, part) == min(
-      gap(plot, boundary, part.west, part.south),
-      gap(plot, boundary, part.east - 1, part.north - 1),
-    )
-  }
 }
 
+// If the findings match the rules one for one, the broken ones do too.
 proof fn same_are_broken(
   district: District,
   plot: Plot,
