@@ -14,8 +14,10 @@ SPEC.md is silent on these. Where there was a stricter answer, the library takes
 2. I'm never told less than I may build: one centimeter more fails, and if I'm told no height, none passes.
 3. A box that crosses zones satisfies each zone and overlay on the part inside it, and no rule is held against a part outside it.
 4. Ground under several footprints counts once, to the square centimeter.
-5. I'm told of every rule that my box breaks, and of none that it doesn't.
+5. I'm told once of every rule that my box breaks, and of none that it doesn't.
 6. Nothing passes that stands on my neighbor's land, or on land that the plan doesn't zone.
+7. What I'm shown is true: the highlighted part, the limit, the actual value, and the area that's off the plot or unzoned.
+8. If a plan is refused, the reason is true of the zones or overlays that it names.
 
 ## Other rules
 - A limit may be met exactly. One that falls between whole centimeters, or square centimeters, is rounded down.

@@ -56,17 +56,28 @@ meaning.stet says what each rule asks of a single square centimeter. For every p
 - A box has no violations exactly when each square centimeter of it is on the plot, is in a zone, and keeps the rules of each zone and overlay that it's in.
 - If a tallest height is reported, the box passes at that height and at each lower one, and fails at each greater one. If none is reported, it fails at every height.
 - Every broken rule is reported with the name of its zone or overlay, and no other rule is.
+- A broken rule's part is exactly the piece of the footprint that's on the plot and in that zone or overlay. So a neighbor's land is never highlighted.
+- Its limit is the greatest height, the least distance or the greatest built area that keeps the rule there. Its actual value is the box's height, the part's distance from the boundary, or the built area. Neither is negative, and the actual value is always on the wrong side of the limit.
 - A cap is held against the exact number of square centimeters that are built on, each counted once.
+- Ground that's off the plot is reported as that, and never as unzoned. Each of the two is reported just when there is some, with its exact area.
+- No violation is listed twice, and they come in the order that NOTES.md gives.
 - A box that reaches onto a neighbor's land never passes, and gets no tallest height.
-- A plan is refused exactly when zones overlap, a zone has no height limit, or a name is used twice. Otherwise it keeps all the zones and overlays as given.
-- Nothing overflows or panics.
+- A plan is refused exactly when zones overlap, a zone has no `MaxHeight`, or a name is used twice. The reason that's given is true of the zones or overlays that it names. Otherwise the plan keeps all of them as given.
+- Every call ends, and nothing overflows or panics.
+
+### Where the proofs stop
+- They end at the `Report` or `PlanError` that the Stet code returns, before it's put into words or passed to Rust.
+- They take meaning.stet as the law, including which side of a plot is its left. The helpers that both it and the code call, such as a rectangle's area, are proved against single squares.
+- They don't say which fault is named if a plan has several, or how much time or memory a call takes.
 
 ## What's only tested
-- The details of a violation: its numbers, its part of the footprint, its wording and its place in the list, and whether bad ground is called off the plot or unzoned.
-- Which reason a refused plan is given, and that only `MaxHeight` counts as a zone's height limit.
-- The Rust caller, and passing values to and from Rust. Arguments' ranges are checked on every call.
+- The wording of each violation and of each reason for refusing a plan, and that it rounds no number.
+- The Rust caller, passing values to and from Rust, and sharing a plan between threads.
 
-The tests also compare `check` with a slow model, on random plans.
+The tests also compare whole reports with those of a slow model, on random plans.
+
+## What's checked at run time
+The ranges of the arguments that Rust passes, on every call.
 
 ## Speed
 With 100,000 zones, compiling takes about 0.15 s and checking a shed about 3 ms, since a check looks at each zone once. Two costs grow with the square of their input: the buildings on one plot (10,000 take 0.7 s for each cap), and compiling zones that all lie in one north-south column (10,000 take 0.1 s, and 100,000 take 18 s).
