@@ -25,9 +25,10 @@ pub proof fn neighbors_are_safe(plan: Plan, plot: Plot, asked: Proposal, neighbo
   claim not check(plan, plot, asked).violations.is_empty()
   claim check(plan, plot, asked).tallest is none
 
-  // This square of the footprint is the neighbor's, and so isn't on the plot.
   spec x = max(asked.footprint.west, neighbor.west)
   spec y = max(asked.footprint.south, neighbor.south)
+
+  // This square of the footprint is the neighbor's, and so isn't on the plot.
   prove asked.footprint.has(x, y) and not plot.bounds.has(x, y)
 }
 

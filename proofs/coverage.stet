@@ -75,8 +75,10 @@ proof fn shared_area_is_a_product(a: Rect, b: Rect) {
       * shared_length(b.south, b.north, a.south, a.north)
 
   if a.intersection(b) is some(both) {
-    // Each side of the intersection is the length that the two share on that axis.
+    // The intersection is as wide as what the two share from west to east.
     prove both.east - both.west == shared_length(b.west, b.east, a.west, a.east)
+
+    // It's as deep as what they share from south to north.
     prove both.north - both.south == shared_length(b.south, b.north, a.south, a.north)
   }
 }
