@@ -1,9 +1,14 @@
 //! Runs the caller as a resident's question would.
-use std::process::Command;
+use std::{ffi::OsStr, os::unix::ffi::OsStrExt, process::Command};
 
-fn ask(address: &str, numbers: &str) -> Result<String, String> {
+fn question(address: impl AsRef<OsStr>, numbers: &str) -> Command {
     let mut command = Command::new(env!("CARGO_BIN_EXE_map_service"));
-    let output = command.arg(address).args(numbers.split(' ')).output().unwrap();
+    command.arg(address).args(numbers.split(' '));
+    command
+}
+
+fn ask(address: impl AsRef<OsStr>, numbers: &str) -> Result<String, String> {
+    let output = question(address, numbers).output().unwrap();
     if output.status.success() {
         Ok(String::from_utf8(output.stdout).unwrap())
     } else {
@@ -47,4 +52,13 @@ fn a_bad_question_is_refused() {
     assert_eq!(ask("Lindelaan 1", "0 0 1 1 2.5").unwrap_err(), "2.5 isn't a whole number\n");
     assert!(ask("Lindelaan 1", "0 0 1 1").unwrap_err().starts_with("usage"));
     assert!(ask("Lindelaan 1", "1 0 0 1 1").unwrap_err().contains("west < east"));
+}
+
+#[test]
+fn an_address_that_is_not_utf8_is_refused() {
+    let latin1 = OsStr::from_bytes(b"Cura\xe7aostraat 1");
+    assert_eq!(
+        ask(latin1, "0 0 1 1 1").unwrap_err(),
+        "there's no plot at Cura\u{fffd}aostraat 1\n"
+    );
 }
