@@ -15,7 +15,8 @@ fn ask(args: &[String]) -> Result<String, Box<dyn Error>> {
 }
 
 fn main() -> ExitCode {
-    match ask(&env::args().skip(1).collect::<Vec<_>>()) {
+    let args: Vec<_> = env::args_os().skip(1).map(|arg| arg.to_string_lossy().into()).collect();
+    match ask(&args) {
         Ok(answer) => {
             println!("{answer}");
             ExitCode::SUCCESS
