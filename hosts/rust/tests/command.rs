@@ -1,5 +1,5 @@
 //! Runs the caller as a resident's question would.
-use std::{ffi::OsStr, os::unix::ffi::OsStrExt, process::Command};
+use std::{ffi::OsStr, fs::File, os::unix::ffi::OsStrExt, process::Command};
 
 fn question(address: impl AsRef<OsStr>, numbers: &str) -> Command {
     let mut command = Command::new(env!("CARGO_BIN_EXE_map_service"));
@@ -61,4 +61,17 @@ fn an_address_that_is_not_utf8_is_refused() {
         ask(latin1, "0 0 1 1 1").unwrap_err(),
         "there's no plot at Cura\u{fffd}aostraat 1\n"
     );
+}
+
+#[test]
+fn a_full_disk_is_an_ordinary_failure() {
+    let full = || File::options().write(true).open("/dev/full").unwrap();
+    let shed = || question("Lindelaan 1", "100 2800 400 3100 250");
+
+    let output = shed().stdout(full()).output().unwrap();
+    assert_eq!(output.status.code(), Some(1));
+    assert_eq!(output.stderr, b"No space left on device (os error 28)\n");
+
+    // With nowhere to say why, the exit code still tells.
+    assert_eq!(shed().stdout(full()).stderr(full()).status().unwrap().code(), Some(1));
 }
