@@ -1,5 +1,6 @@
 //! Answers one resident's question about the Lindelaan.
 use map_service::{answer, lindelaan, plot_at, rect};
+use std::io::{self, Write};
 use std::{env, error::Error, process::ExitCode};
 use stet_plotfit::{check, Proposal};
 
@@ -16,13 +17,11 @@ fn ask(args: &[String]) -> Result<String, Box<dyn Error>> {
 
 fn main() -> ExitCode {
     let args: Vec<_> = env::args_os().skip(1).map(|arg| arg.to_string_lossy().into()).collect();
-    match ask(&args) {
-        Ok(answer) => {
-            println!("{answer}");
-            ExitCode::SUCCESS
-        }
+    match ask(&args).and_then(|answer| Ok(writeln!(io::stdout(), "{answer}")?)) {
+        Ok(()) => ExitCode::SUCCESS,
         Err(error) => {
-            eprintln!("{error}");
+            // If this can't be written either, only the exit code is left.
+            let _ = writeln!(io::stderr(), "{error}");
             ExitCode::FAILURE
         }
     }
