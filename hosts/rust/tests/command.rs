@@ -75,3 +75,11 @@ fn a_full_disk_is_an_ordinary_failure() {
     // With nowhere to say why, the exit code still tells.
     assert_eq!(shed().stdout(full()).stderr(full()).status().unwrap().code(), Some(1));
 }
+
+#[test]
+fn a_whole_number_beyond_64_bits_is_called_out_of_range() {
+    for number in ["9223372036854775808", "-9223372036854775809"] {
+        let refusal = ask("Lindelaan 1", &format!("{number} 0 1 1 1")).unwrap_err();
+        assert_eq!(refusal, format!("{number} is out of range\n"));
+    }
+}
