@@ -1,14 +1,21 @@
 //! Answers one resident's question about the Lindelaan.
 use map_service::{answer, lindelaan, plot_at, rect};
 use std::io::{self, Write};
+use std::num::IntErrorKind::{NegOverflow, PosOverflow};
 use std::{env, error::Error, process::ExitCode};
 use stet_plotfit::{check, Proposal};
 
 const USAGE: &str = "usage: map_service ADDRESS WEST SOUTH EAST NORTH HEIGHT, in centimeters";
 
+fn cm(text: &str) -> Result<i64, String> {
+    text.parse::<i64>().map_err(|error| match error.kind() {
+        PosOverflow | NegOverflow => format!("{text} is out of range"),
+        _ => format!("{text} isn't a whole number"),
+    })
+}
+
 fn ask(args: &[String]) -> Result<String, Box<dyn Error>> {
     let [address, west, south, east, north, height] = args else { return Err(USAGE.into()) };
-    let cm = |text: &str| text.parse().map_err(|_| format!("{text} isn't a whole number"));
     let footprint = rect(cm(west)?, cm(south)?, cm(east)?, cm(north)?);
     let plot = plot_at(address).ok_or(format!("there's no plot at {address}"))?;
     let report = check(&lindelaan()?, &plot, &Proposal { footprint, height: cm(height)? })?;
