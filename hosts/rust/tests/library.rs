@@ -2,6 +2,7 @@
 use map_service::{district, lindelaan, plot_at, rect};
 use std::thread;
 use stet_plotfit::{check, stet, Boundary, Finding, Plan, PlanError, Proposal, Rule, Violation};
+use stet_plotfit::{Direction, Plot, Slope};
 
 #[test]
 fn a_bad_plan_arrives_as_its_own_error() {
@@ -55,6 +56,58 @@ fn a_bad_height_is_rejected_and_the_plan_still_works() {
         assert_eq!(ask(height).unwrap_err().kind, stet::ErrorKind::InvalidArgument);
     }
     assert_eq!(ask(1).unwrap().tallest, Some(900));
+}
+
+/// README.md's 10,000 km. The proofs take their ranges from the library's own types, so they
+/// wouldn't notice one that had shrunk.
+const FARTHEST: i64 = 1_000_000_000;
+
+#[test]
+fn each_number_in_a_rule_is_accepted_to_the_ends_of_its_range_and_no_further() {
+    fn slope(base: i64, rise: i64, run: i64) -> Rule {
+        Rule::Slope(Slope { from: Boundary::Left, base, rise, run })
+    }
+
+    let ranges: [(fn(i64) -> Rule, i64, i64); 7] = [
+        (Rule::MaxHeight, 0, FARTHEST),
+        (|base| slope(base, 1, 1), 0, FARTHEST),
+        (|rise| slope(1, rise, 1), 0, FARTHEST),
+        (|run| slope(1, 1, run), 1, FARTHEST),
+        (|least| Rule::Setback(Boundary::Rear, least), 0, FARTHEST),
+        (Rule::MaxBuiltArea, 0, i64::MAX),
+        (Rule::MaxCoverage, 0, 100),
+    ];
+    for (rule, low, high) in ranges {
+        for number in [low - 1, low, high, high.saturating_add(1)] {
+            let rejection =
+                match Plan::compile(&[], &[district("a", rect(0, 0, 9, 9), &[rule(number)])]) {
+                    Ok(_) => None,
+                    Err(stet::Error::Call(error)) => Some(error.kind),
+                    Err(error) => panic!("{error}"),
+                };
+            let is_outside = number < low || number > high;
+            let expected = is_outside.then_some(stet::ErrorKind::InvalidArgument);
+            assert_eq!(rejection, expected, "{:?}", rule(number));
+        }
+    }
+}
+
+#[test]
+fn a_question_is_answered_to_the_edges_of_the_map_and_no_further() {
+    let map = rect(-FARTHEST, -FARTHEST, FARTHEST, FARTHEST);
+    let plan = Plan::compile(&[district("all", map, &[Rule::MaxHeight(FARTHEST)])], &[]).unwrap();
+    let ask = |bounds, building, footprint| {
+        let plot = Plot { bounds, street: Direction::South, buildings: vec![map, building] };
+        check(&plan, &plot, &Proposal { footprint, height: FARTHEST })
+    };
+    let report = ask(map, map, map).unwrap();
+    assert_eq!((report.violations, report.tallest), (vec![], Some(FARTHEST)));
+
+    for bad in [rect(-FARTHEST - 1, 0, 9, 9), rect(0, 0, 9, FARTHEST + 1), rect(0, 9, 9, 9)] {
+        for result in [ask(bad, map, map), ask(map, bad, map), ask(map, map, bad)] {
+            assert_eq!(result.unwrap_err().kind, stet::ErrorKind::InvalidArgument);
+        }
+    }
 }
 
 #[test]
