@@ -1,13 +1,23 @@
 # Notes
 
 ## Open questions
-SPEC.md is silent on these. Where there was a stricter answer, the library takes it, since a wrong "yes" costs a resident more than a wrong "no".
+SPEC.md is silent on these. A wrong "yes" costs a resident more than a wrong "no", so they're sorted by what happens if the library's answer isn't the owner's.
 
+### It could say "yes" wrongly
+- **Should the rectangles of one zone share a cap?** Here they don't. An L-shaped garden has to be given as two zones with two names, and each gets the whole cap: with 30 m² on each, a 60 m² shed across both passes. An overlay can carry a shared cap, but only over a rectangle. The alternative is a zone made of several rectangles.
+- **Are plots rectangles?** SPEC.md says so only of zones and overlays. Here plots and footprints are too, all along the map's axes. If the service passes the rectangle around a crooked plot, a box on the neighbor's corner of it can pass.
+- **Are distances measured from the plot's boundaries or the zone's?** Here from the plot's. So in a zone that starts 5 m from the street, a box on the zone's edge keeps a front setback of 3 m.
+- **Should a building that's wholly off the plot be rejected?** Here it's ignored, so the service may pass a whole street's. But one in the wrong coordinates then silently counts toward no cap.
+
+### It could say "no" wrongly
 - **May an overlay relax a zone?** Here it can't. It only adds rules, so the strictest one decides.
 - **May a plot that's already over a cap build upward?** Here it can't: a box in that zone or overlay is refused even if it covers no new ground.
 - **May one build on land that's in no zone?** Here one can't, even under an overlay.
-- **Are distances measured from the plot's boundaries or the zone's?** Here from the plot's.
-- **Are plots rectangles?** SPEC.md says so only of zones and overlays. Here plots and footprints are too, all along the map's axes.
+
+### The verdict is the same either way
+- **Are slopes of 1 in 1 and of 100 in 100 the same rule?** Here they're two, and a zone that gives both has both reported, in the same words. So are two different slopes that come to the same height over the box. The alternatives are to merge equal slopes, or to put a slope's numbers in its wording.
+- **Are "Tuin", "tuin" and "Tuin " the same name?** Here names are compared byte for byte, so a plan may have all three, or "Café" in both of its Unicode spellings, or an empty name. A resident couldn't tell some of those apart. The alternative is to refuse such a plan.
+- **Are the slow cases under Speed in README.md acceptable?** Here they're left, since they take tens of thousands of zones from south to north, or thousands of buildings on one plot. Cutting crooked shapes into thin strips could get there.
 
 ## Rules that must always hold
 1. If I'm told a tallest height, my box passes at that height and at any lower one.
