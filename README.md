@@ -47,7 +47,7 @@ fn main() -> Result<(), Box<dyn std::error::Error>> {
 | `MaxBuiltArea(a)` | leave at most `a` of the plot's ground there built on, counting the buildings that stand |
 | `MaxCoverage(p)` | do the same, for `p` percent of that ground |
 
-The boundaries are `Front`, `Rear`, `Left` and `Right`, as seen from the street. A box also has to be wholly on the plot and on zoned land. A broken rule comes with its zone or overlay, the part of the footprint to highlight, the limit and the actual value. `tallest` is `None` if no height would pass, as when the footprint breaks a setback or a cap.
+The boundaries are `Front`, `Rear`, `Left` and `Right`, as seen from the street. Each zone and overlay has a cap to itself, so an area that's given as two rectangles gets its cap twice. A box also has to be wholly on the plot and on zoned land. A broken rule comes with its zone or overlay, the part of the footprint to highlight, the limit and the actual value. `tallest` is `None` if no height would pass, as when the footprint breaks a setback or a cap.
 
 An empty rectangle, a height under 1 cm, or a coordinate or length beyond 10,000 km is rejected as an invalid argument. NOTES.md has the choices that the spec left open.
 
@@ -60,18 +60,20 @@ meaning.stet says what each rule asks of a single square centimeter. For every p
 - Its limit is the greatest height, the least distance or the greatest built area that keeps the rule there. Its actual value is the box's height, the part's distance from the boundary, or the built area. Neither is negative, and the actual value is always on the wrong side of the limit.
 - A cap is held against the exact number of square centimeters that are built on, each counted once.
 - Ground that's off the plot is reported as that, and never as unzoned. Each of the two is reported just when there is some, with its exact area.
-- No violation is listed twice, and they come in the order that NOTES.md gives.
+- No violation is listed twice, and they come in the order that NOTES.md gives. Slopes with different numbers count as different rules, even if they're equally steep, so two lines can read the same.
 - A box that reaches onto a neighbor's land never passes, and gets no tallest height.
-- A plan is refused exactly when zones overlap, a zone has no `MaxHeight`, or a name is used twice. The reason that's given is true of the zones or overlays that it names. Otherwise the plan keeps all of them as given.
-- Every call ends, and nothing overflows or panics.
+- A plan is refused exactly when zones overlap, a zone has no `MaxHeight`, or a name is used twice, spelled exactly alike. The reason that's given is true of the zones or overlays that it names. Otherwise the plan keeps all of them as given.
+- Every call ends, and nothing overflows or panics, unless the system runs out of memory or won't provide random bytes.
 
 ### Where the proofs stop
 - They end at the `Report` or `PlanError` that the Stet code returns, before it's put into words or passed to Rust.
 - They take meaning.stet as the law, including which side of a plot is its left. The helpers that both it and the code call, such as a rectangle's area, are proved against single squares.
+- They take the plot and its buildings as given. "A neighbor's land" is whatever lies outside the plot's rectangle.
 - They don't say which fault is named if a plan has several, or how much time or memory a call takes.
 
 ## What's only tested
 - The wording of each violation and of each reason for refusing a plan, and that it rounds no number.
+- Which numbers are accepted as arguments, at both ends of each range.
 - The Rust caller, passing values to and from Rust, and sharing a plan between threads.
 
 The tests also compare whole reports with those of a slow model, on random plans.
@@ -80,4 +82,6 @@ The tests also compare whole reports with those of a slow model, on random plans
 The ranges of the arguments that Rust passes, on every call.
 
 ## Speed
-With 100,000 zones, compiling takes about 0.15 s and checking a shed about 3 ms, since a check looks at each zone once. Two costs grow with the square of their input: the buildings on one plot (10,000 take 0.7 s for each cap), and compiling zones that all lie in one north-south column (10,000 take 0.1 s, and 100,000 take 18 s).
+With 100,000 zones, compiling takes about 0.15 s and checking a shed about 3 ms, since a check looks at each zone once. Two costs grow with the square of their input:
+- The buildings on one plot. For each cap, 1,000 take 10 ms, 10,000 take about 1 s, and 30,000 take 11 s.
+- Compiling zones that lie north and south of each other. A column of 10,000 takes 0.1 s, two columns of 50,000 take 7 s, and one of 100,000 takes 18 s.
