@@ -1,23 +1,7 @@
 # Notes
 
 ## Open questions
-SPEC.md is silent on these. A wrong "yes" costs a resident more than a wrong "no", so they're sorted by what happens if the library's answer isn't the owner's.
-
-### It could say "yes" wrongly
-- **Should the rectangles of one zone share a cap?** Here they don't. An L-shaped garden has to be given as two zones with two names, and each gets the whole cap: with 30 m² on each, a 60 m² shed across both passes. An overlay can carry a shared cap, but only over a rectangle. The alternative is a zone made of several rectangles.
-- **Are plots rectangles?** SPEC.md says so only of zones and overlays. Here plots and footprints are too, all along the map's axes. If the service passes the rectangle around a crooked plot, a box on the neighbor's corner of it can pass.
-- **Are distances measured from the plot's boundaries or the zone's?** Here from the plot's. So in a zone that starts 5 m from the street, a box on the zone's edge keeps a front setback of 3 m.
-- **Should a building that's wholly off the plot be rejected?** Here it's ignored, so the service may pass a whole street's. But one in the wrong coordinates then silently counts toward no cap.
-
-### It could say "no" wrongly
-- **May an overlay relax a zone?** Here it can't. It only adds rules, so the strictest one decides.
-- **May a plot that's already over a cap build upward?** Here it can't: a box in that zone or overlay is refused even if it covers no new ground.
-- **May one build on land that's in no zone?** Here one can't, even under an overlay.
-
-### The verdict is the same either way
-- **Are slopes of 1 in 1 and of 100 in 100 the same rule?** Here they're two, and a zone that gives both has both reported, in the same words. So are two different slopes that come to the same height over the box. The alternatives are to merge equal slopes, or to put a slope's numbers in its wording.
-- **Are "Tuin", "tuin" and "Tuin " the same name?** Here names are compared byte for byte, so a plan may have all three, or "Café" in both of its Unicode spellings, or an empty name. A resident couldn't tell some of those apart. The alternative is to refuse such a plan.
-- **Are the slow cases under Speed in README.md acceptable?** Here they're left, since they take tens of thousands of zones from south to north, or thousands of buildings on one plot. Cutting crooked shapes into thin strips could get there.
+None. The owner has settled those of the independent review, and the answers are among the rules below.
 
 ## Rules that must always hold
 1. If I'm told a tallest height, my box passes at that height and at any lower one.
@@ -26,13 +10,31 @@ SPEC.md is silent on these. A wrong "yes" costs a resident more than a wrong "no
 4. Ground under several footprints counts once, to the square centimeter.
 5. I'm told once of every rule that my box breaks, and of none that it doesn't.
 6. Nothing passes that stands on my neighbor's land, or on land that the plan doesn't zone.
-7. What I'm shown is true: the highlighted part, the limit, the actual value, and the area that's off the plot or unzoned.
+7. What I'm shown is true: the highlighted pieces, the limit, the actual value, and the area that's off the plot or unzoned.
 8. If a plan is refused, the reason is true of the zones or overlays that it names.
+9. How a zone or overlay is cut into rectangles never changes whether my box passes, its tallest height, or any limit or actual value.
+10. A box that covers no new ground in a zone or overlay breaks no cap of it, and any other box that leaves it over a cap is refused.
 
 ## Other rules
-- A limit may be met exactly. One that falls between whole centimeters, or square centimeters, is rounded down.
+### Plans
+- A zone or overlay has one name, one list of rules, and one or more rectangles, which may touch or lie apart. Its ground is what they cover, and nothing between them.
+- A plan is refused if a zone or overlay has no rectangles, or if two of its rectangles overlap.
 - Rectangles that only share an edge or a corner don't overlap, so a box that ends on a zone's edge isn't in that zone.
-- Buildings that already stand only count toward caps, and only where they're on the plot. They aren't checked themselves.
+- Overlays only tighten. They add rules, so the strictest one decides.
+- Unzoned land allows nothing, even under an overlay.
+- Names are compared byte for byte, so "Tuin", "tuin" and "Tuin " are three names, and a name may be empty.
+- The slow cases under Speed in README.md are acceptable.
+
+### Plots and boxes
+- Plots and footprints are rectangles along the map's axes.
+- Distances are from the plot's boundaries, and not the zone's. A slope or a setback goes by the nearest point of the box's whole part in that zone or overlay.
+- Buildings that already stand only matter to caps, and only where they're on the plot. One that's wholly off the plot is ignored. They aren't checked themselves.
+- A cap counts all that's built on the plot's ground in any of the rectangles, even those that the box doesn't reach. A percentage is of all that ground, rounded down once.
+- New ground is ground on the plot that no standing building covers. With even 1 cm² of it in a zone or overlay, a box is held to that one's caps, against all that's built on. Heights, slopes and setbacks apply with or without it.
+- A limit may be met exactly. One that falls between whole centimeters, or square centimeters, is rounded down.
+
+### Reports
 - The part of a box that's off the plot is reported once, as that. The other rules are applied to the rest.
-- A rule that one zone or overlay gives twice is reported once, in the place of its first mention.
+- A broken rule is reported once, with one piece to highlight for each rectangle that the footprint reaches on the plot, in the plan's order.
+- A rule that one zone or overlay gives twice is reported once, in the place of its first mention. Slopes with different numbers are different rules, even if they're equally steep.
 - Violations come in this order: off the plot, unzoned, the zones' rules, the overlays' rules. Zones, overlays and rules keep the order that the plan gave them.
