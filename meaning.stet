@@ -96,6 +96,11 @@ pub spec fn square_keeps(
   }
 }
 
+// Whether a square is under the footprint, on the plot and in the district.
+pub spec fn is_in_part(district: District, plot: Plot, footprint: Rect, x: Int, y: Int) -> Bool {
+  footprint.has(x, y) and plot.bounds.has(x, y) and district.bounds.has(x, y)
+}
+
 // A finding's part is just the footprint's squares that are on the plot and in the district.
 pub spec fn has_true_part(
   finding: Finding,
@@ -103,10 +108,9 @@ pub spec fn has_true_part(
   plot: Plot,
   footprint: Rect,
 ) -> Bool {
-  every x: Int {
+  finding.pieces.size == 1 and every x: Int {
     every y: Int {
-      finding.part.has(x, y)
-        == (footprint.has(x, y) and plot.bounds.has(x, y) and district.bounds.has(x, y))
+      finding.pieces[0].has(x, y) == is_in_part(district, plot, footprint, x, y)
     }
   }
 }
@@ -127,19 +131,29 @@ pub spec fn has_true_numbers(
       and not breaks(finding.rule, district, plot, proposal.footprint, limit)
       and breaks(finding.rule, district, plot, proposal.footprint, limit + 1)
     :setback(boundary, least) =>
-      limit == least and is_least_gap(actual, plot, boundary, finding.part)
+      limit == least and is_least_gap(actual, boundary, district, plot, proposal.footprint)
     :max_built_area(cap) => limit == cap and actual == built
     :max_coverage(percent) =>
       limit * 100 <= land.area() * percent < (limit + 1) * 100 and actual == built
   }
 }
 
-pub spec fn is_least_gap(least: Int, plot: Plot, boundary: Boundary, part: Rect) -> Bool {
-  (every x in part.west..part.east {
-    every y in part.south..part.north { gap(plot, boundary, x, y) >= least }
+pub spec fn is_least_gap(
+  least: Int,
+  boundary: Boundary,
+  district: District,
+  plot: Plot,
+  footprint: Rect,
+) -> Bool {
+  (every x in footprint.west..footprint.east {
+    every y in footprint.south..footprint.north {
+      if is_in_part(district, plot, footprint, x, y) { gap(plot, boundary, x, y) >= least }
+    }
   })
-    and any x in part.west..part.east {
-      any y in part.south..part.north { gap(plot, boundary, x, y) == least }
+    and any x in footprint.west..footprint.east {
+      any y in footprint.south..footprint.north {
+        is_in_part(district, plot, footprint, x, y) and gap(plot, boundary, x, y) == least
+      }
     }
 }
 

@@ -83,7 +83,7 @@ fn breach(rule: Rule, district: District, plot: Plot, box: Proposal) -> Finding?
     :max_coverage(percent) => try exceeded(built, area => area * 100 <= land.size * percent)
   }
 
-  Finding { district: district.name, rule, part: outline(under), limit, actual }
+  Finding { district: district.name, rule, pieces: [outline(under)], limit, actual }
 }
 
 fn violations(

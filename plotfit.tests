@@ -22,7 +22,7 @@ fn ask(plan: Plan, footprint: Rect, height: Height, plot: Plot = empty_plot) -> 
 }
 
 fn broken(district: Str, rule: Rule, part: Rect, limit: Int, actual: Int) -> Violation {
-  :broken_rule(Finding { district, rule, part, limit, actual })
+  :broken_rule(Finding { district, rule, pieces: [part], limit, actual })
 }
 
 fn passes_up_to(tallest: Height) -> Report { Report { violations: [], tallest } }

@@ -42,10 +42,13 @@ pub proof fn nothing_is_listed_twice(plan: Plan, plot: Plot, asked: Proposal) {
 // The map never highlights a neighbor's land, or ground that the box doesn't stand on.
 pub proof fn highlights_are_my_own(plan: Plan, plot: Plot, asked: Proposal, finding: Finding) {
   require check(plan, plot, asked).violations.has(:broken_rule(finding))
-  claim plot.bounds.contains(finding.part) and asked.footprint.contains(finding.part)
+  claim every piece in finding.pieces {
+    plot.bounds.contains(piece) and asked.footprint.contains(piece)
+  }
 
-  spec part = finding.part
-  prove part.has(part.west, part.south) and part.has(part.east - 1, part.north - 1)
+  prove every piece in finding.pieces {
+    piece.has(piece.west, piece.south) and piece.has(piece.east - 1, piece.north - 1)
+  }
 }
 
 // Nobody is refused with numbers that look like a pass. Nor is one negative, which the wording

@@ -4,7 +4,7 @@ import ./plot { Boundary }
 import ./rules { Rule, Slope }
 
 fn wording(rule: Rule, limit: Int, actual: Int) -> Text {
-  finding = Finding { district: "Tuin", rule, part: rect(0, 0, 1, 1), limit, actual }
+  finding = Finding { district: "Tuin", rule, pieces: [rect(0, 0, 1, 1)], limit, actual }
   "{Violation.broken_rule(finding)}"
 }
 

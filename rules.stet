@@ -41,7 +41,7 @@ pub data Finding {
   district: Text,
   rule: Rule,
   // The part of the footprint that's on the plot and in that zone or overlay.
-  part: Rect,
+  pieces: List<Rect>,
   // What the rule comes to on that part: the greatest height or the least distance in centimeters,
   // or the greatest built area in square centimeters.
   limit: Int,
@@ -159,9 +159,9 @@ fn District.measure(
     corners_decide(rule, self, plot, proposal.footprint, limit + 1, land, part)
   }
 
-  proof nearest_corner(rule, plot, part)
+  proof nearest_corner(rule, self, plot, proposal.footprint, land, part)
 
-  Finding { district: @name, rule, part, limit, actual }
+  Finding { district: @name, rule, pieces: [part], limit, actual }
 }
 
 fn built_area(plot: Plot, proposal: Proposal, land: Rect) -> SquareCm {

@@ -29,10 +29,17 @@ proof fn corners_decide(
     == not corners_keep(rule, district, plot, footprint, height, part)
 }
 
-proof fn nearest_corner(rule: Rule, plot: Plot, part: Rect) {
-  require plot.bounds.contains(part)
+proof fn nearest_corner(
+  rule: Rule,
+  district: District,
+  plot: Plot,
+  footprint: Rect,
+  land: Rect,
+  part: Rect,
+) {
+  require plot.bounds.intersection(district.bounds) == land, footprint.intersection(land) == part
   claim if rule is :setback(boundary, _) {
-    is_least_gap(plot.distance(boundary, part), plot, boundary, part)
+    is_least_gap(plot.distance(boundary, part), boundary, district, plot, footprint)
   }
 }
 

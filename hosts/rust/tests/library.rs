@@ -28,8 +28,8 @@ fn each_violation_arrives_with_its_part_and_numbers() {
     let report = check(&plan, &plot, &Proposal { footprint, height: 260 }).unwrap();
 
     let on_dike = |rule, limit, actual| {
-        let part = rect(1900, 2600, 2000, 3050);
-        Violation::BrokenRule(Finding { district: "Dijk".into(), rule, part, limit, actual })
+        let pieces = vec![rect(1900, 2600, 2000, 3050)];
+        Violation::BrokenRule(Finding { district: "Dijk".into(), rule, pieces, limit, actual })
     };
     let expected = [
         Violation::OffPlot(10 * 500),
