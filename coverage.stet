@@ -13,12 +13,59 @@ pub spec fn covered_squares(window: Rect, rects: [Rect]) -> Int {
   in_columns(window, rects, window.west, window.east)
 }
 
+// The same, for those that are under both one of `rects` and one of `cover`.
+pub spec fn squares_under_both(window: Rect, rects: [Rect], cover: [Rect]) -> Int {
+  window.count_squares((x, y) => is_covered(rects, x, y) and is_covered(cover, x, y))
+}
+
+pub spec fn are_disjoint(rects: [Rect]) -> Bool {
+  every i in 0..rects.size {
+    every j in 0..i { not rects[i].overlaps(rects[j]) }
+  }
+}
+
 spec fn in_columns(window: Rect, rects: [Rect], from: Int, to: Int) -> Int {
   range_list(from, to).sum(x => in_column(rects, x, window.south, window.north))
 }
 
 spec fn in_column(rects: [Rect], x: Int, from: Int, to: Int) -> Int {
   range_list(from, to).count(y => is_covered(rects, x, y))
+}
+
+// Returns how much of `window` is under one of `rects`. They don't overlap, so their shares just
+// add up.
+pub fn disjoint_area(window: Rect, rects: [Rect]) -> SquareCm {
+  proved require are_disjoint(rects)
+  claim result == covered_squares(window, rects)
+
+  proof disjoint_areas_add_up(window, rects)
+  proof full_area_means_no_gap(window, rects)
+  prove 0 <= rects.sum(rect => rect.shared_area(window)) <= window.area()
+
+  var area = 0
+  for at, rect in rects {
+    // No running total is more than the window's area, so none overflows.
+    invariant area == rects[..at].sum(done => done.shared_area(window))
+
+    prove rects[..at + 1].sum(done => done.shared_area(window)) <= window.area()
+
+    area += rect.shared_area(window)
+  }
+
+  area
+}
+
+// Returns how much of that ground is also under `cover`, whose rectangles may overlap.
+pub fn area_under_both(window: Rect, rects: [Rect], cover: [Rect]) -> SquareCm {
+  proved require are_disjoint(rects)
+  claim result == squares_under_both(window, rects, cover)
+
+  var area = 0
+  for rect in rects {
+    if rect.intersection(window) is some(piece) { area += covered_area(piece, cover) }
+  }
+
+  area
 }
 
 // Returns how much of `window` is under at least one of `rects`.

@@ -1,9 +1,9 @@
 // What the rules mean, stated for one square centimeter at a time. None of this runs: the claims
 // compare the code with it.
 
-import ./coverage { covered_squares, is_covered }
+import ./coverage { covered_squares, is_covered, squares_under_both }
 import ./geometry { Rect }
-import ./plan { Plan }
+import ./plan { Plan, rects_of }
 import ./plot { Boundary, Plot, Proposal }
 import ./report { Violation }
 import ./rules { District, Finding, Rule }
@@ -16,7 +16,7 @@ pub spec fn is_allowed(plan: Plan, plot: Plot, footprint: Rect, height: Int) -> 
 pub spec fn is_on_zoned_plot(plan: Plan, plot: Plot, footprint: Rect) -> Bool {
   every x in footprint.west..footprint.east {
     every y in footprint.south..footprint.north {
-      plot.bounds.has(x, y) and is_covered(plan.zones.map(zone => zone.bounds), x, y)
+      plot.bounds.has(x, y) and is_covered(rects_of(plan.zones), x, y)
     }
   }
 }
@@ -27,7 +27,7 @@ pub spec fn off_plot_squares(plot: Plot, footprint: Rect) -> Int {
 
 // Ground that's off the plot isn't called unzoned too, even if it's in no zone.
 pub spec fn unzoned_squares(plan: Plan, plot: Plot, footprint: Rect) -> Int {
-  zones = plan.zones.map(zone => zone.bounds)
+  zones = rects_of(plan.zones)
   footprint.count_squares((x, y) => plot.bounds.has(x, y) and not is_covered(zones, x, y))
 }
 
@@ -69,8 +69,7 @@ pub spec fn breaks(
 
   any x in footprint.west..footprint.east {
     any y in footprint.south..footprint.north {
-      plot.bounds.has(x, y)
-        and district.bounds.has(x, y)
+      is_in_part(district, plot, footprint, x, y)
         and not square_keeps(rule, district, plot, footprint, height, x, y)
     }
   }
@@ -85,32 +84,49 @@ pub spec fn square_keeps(
   x: Int,
   y: Int,
 ) -> Bool {
-  land = plot.bounds.intersection(district.bounds) else return true
-  built = covered_squares(land, plot.buildings + [footprint])
+  built = built_squares(district, plot, footprint)
   match rule {
     :max_height(limit) => height <= limit
     :slope(slope) => (height - slope.base) * slope.run <= gap(plot, slope.from, x, y) * slope.rise
     :setback(boundary, least) => gap(plot, boundary, x, y) >= least
     :max_built_area(limit) => built <= limit
-    :max_coverage(percent) => built * 100 <= land.area() * percent
+    :max_coverage(percent) => built * 100 <= land_squares(district, plot) * percent
   }
+}
+
+// The plot's ground in a district.
+pub spec fn land_squares(district: District, plot: Plot) -> Int {
+  covered_squares(plot.bounds, district.rects)
+}
+
+// How much of that would be built on, old and new together.
+pub spec fn built_squares(district: District, plot: Plot, footprint: Rect) -> Int {
+  squares_under_both(plot.bounds, district.rects, plot.buildings + [footprint])
 }
 
 // Whether a square is under the footprint, on the plot and in the district.
 pub spec fn is_in_part(district: District, plot: Plot, footprint: Rect, x: Int, y: Int) -> Bool {
-  footprint.has(x, y) and plot.bounds.has(x, y) and district.bounds.has(x, y)
+  footprint.has(x, y) and plot.bounds.has(x, y) and is_covered(district.rects, x, y)
 }
 
-// A finding's part is just the footprint's squares that are on the plot and in the district.
-pub spec fn has_true_part(
-  finding: Finding,
-  district: District,
-  plot: Plot,
-  footprint: Rect,
-) -> Bool {
-  finding.pieces.size == 1 and every x: Int {
+// There's one piece for each rectangle that the footprint reaches on the plot, in the same order.
+pub spec fn has_true_part(pieces: [Rect], district: District, plot: Plot, footprint: Rect) -> Bool {
+  reached = district.rects.filter(rect => reaches(rect, plot, footprint))
+  pieces.size == reached.size
+    and every i, piece in pieces { is_piece_of(piece, reached[i], plot, footprint) }
+}
+
+pub spec fn reaches(rect: Rect, plot: Plot, footprint: Rect) -> Bool {
+  any x in footprint.west..footprint.east {
+    any y in footprint.south..footprint.north { plot.bounds.has(x, y) and rect.has(x, y) }
+  }
+}
+
+// A piece is just the footprint's squares that are on the plot and in its rectangle.
+pub spec fn is_piece_of(piece: Rect, rect: Rect, plot: Plot, footprint: Rect) -> Bool {
+  every x: Int {
     every y: Int {
-      finding.pieces[0].has(x, y) == is_in_part(district, plot, footprint, x, y)
+      piece.has(x, y) == (footprint.has(x, y) and plot.bounds.has(x, y) and rect.has(x, y))
     }
   }
 }
@@ -124,8 +140,7 @@ pub spec fn has_true_numbers(
   proposal: Proposal,
 ) -> Bool {
   (limit, actual) = (finding.limit, finding.actual)
-  land = plot.bounds.intersection(district.bounds) else return false
-  built = covered_squares(land, plot.buildings + [proposal.footprint])
+  built = built_squares(district, plot, proposal.footprint)
   match finding.rule {
     :max_height(_) | :slope(_) => actual == proposal.height
       and not breaks(finding.rule, district, plot, proposal.footprint, limit)
@@ -134,7 +149,7 @@ pub spec fn has_true_numbers(
       limit == least and is_least_gap(actual, boundary, district, plot, proposal.footprint)
     :max_built_area(cap) => limit == cap and actual == built
     :max_coverage(percent) =>
-      limit * 100 <= land.area() * percent < (limit + 1) * 100 and actual == built
+      limit * 100 <= land_squares(district, plot) * percent < (limit + 1) * 100 and actual == built
   }
 }
 

@@ -43,6 +43,10 @@ fn is_in(square: Square, area: Rect) -> Bool {
   area.west <= square.0 < area.east and area.south <= square.1 < area.north
 }
 
+fn is_in_district(square: Square, district: District) -> Bool {
+  district.rects.any(area => is_in(square, area))
+}
+
 // Returns the smallest rectangle around some squares.
 fn outline(of: [Square]) -> Rect {
   (xs, ys) = (of.map(square => square.0).sorted(), of.map(square => square.1).sorted())
@@ -61,7 +65,7 @@ fn exceeded(actual: Int, fits: fn(Int) -> Bool) -> (Int, Int)? {
 
 // Returns what a resident should be told of a rule, or none if the box keeps it.
 fn breach(rule: Rule, district: District, plot: Plot, box: Proposal) -> Finding? {
-  land = squares(plot.bounds).filter(square => is_in(square, district.bounds))
+  land = squares(plot.bounds).filter(square => is_in_district(square, district))
   under = land.filter(square => is_in(square, box.footprint))
   if under.is_empty() { return none }
 
@@ -83,7 +87,12 @@ fn breach(rule: Rule, district: District, plot: Plot, box: Proposal) -> Finding?
     :max_coverage(percent) => try exceeded(built, area => area * 100 <= land.size * percent)
   }
 
-  Finding { district: district.name, rule, pieces: [outline(under)], limit, actual }
+  pieces = district.rects
+    .map(area => under.filter(square => is_in(square, area)))
+    .filter(inside => not inside.is_empty())
+    .map(inside => outline(inside))
+
+  Finding { district: district.name, rule, pieces, limit, actual }
 }
 
 fn violations(
@@ -97,7 +106,7 @@ fn violations(
   if off_plot > 0 { found.push(:off_plot(off_plot)) }
 
   unzoned = squares(box.footprint).count(square => {
-    is_in(square, plot.bounds) and not zones.any(zone => is_in(square, zone.bounds))
+    is_in(square, plot.bounds) and not zones.any(zone => is_in_district(square, zone))
   })
 
   if unzoned > 0 { found.push(:unzoned(unzoned)) }
@@ -136,14 +145,37 @@ fn draw_rule(edit rng: random.Rng) -> Rule {
   }
 }
 
-// Cuts the map in four near its middle, and now and then leaves a quarter unzoned.
+// Returns one to four rectangles, in no order.
+fn draw_disjoint_rects(edit rng: random.Rng) -> List<Rect> {
+  var rects = List<Rect>()
+  for _ in 0..=rng.below(4) {
+    next = draw_rect(edit rng, -6, 6)
+    if not squares(next).any(square => rects.any(area => is_in(square, area))) { rects.push(next) }
+  }
+
+  rects
+}
+
+// Cuts the map in six near its middle, and deals the parts out to at most four zones. Now and then
+// it leaves one unzoned.
 fn draw_zones(edit rng: random.Rng) -> List<District> {
-  (x, y) = (rng.below(7) - 3, rng.below(7) - 3)
+  (x, y) = (rng.below(7) - 3, rng.below(5) - 3)
+  var parts = List<Rect>()
+  for (south, north) in [(-9, y), (y, y + 2), (y + 2, 9)] {
+    parts.extend([rect(-9, south, x, north), rect(x, south, 9, north)])
+  }
+
+  rng.shuffle(edit parts)
+  var hands = List.filled(4, List<Rect>())
+  for area in parts {
+    if rng.below(16) > 0 { hands[rng.below(4)].push(area) }
+  }
+
   var zones = List<District>()
-  for bounds in [rect(-9, -9, x, y), rect(x, -9, 9, y), rect(-9, y, x, 9), rect(x, y, 9, 9)] {
-    if rng.below(12) == 0 { continue }
+  for rects in hands {
+    if rects.is_empty() { continue }
     rules: List<Rule> = [:max_height(1 + rng.below(top_height)), draw_rule(edit rng)]
-    zones.push(District { name: "zone {zones.size}", bounds, rules })
+    zones.push(District { name: "zone {zones.size}", rects, rules })
   }
 
   zones
@@ -156,7 +188,7 @@ test "violations and the tallest height agree with the model" (seed: u64) {
     overlays = List.filled_by(rng.below(3), at => {
       District {
         name: "overlay {at}",
-        bounds: draw_rect(edit rng, -6, 6),
+        rects: draw_disjoint_rects(edit rng),
         rules: List.filled_by(1 + rng.below(2), _ => draw_rule(edit rng)),
       }
     })

@@ -1,6 +1,6 @@
 // Compiles zones and overlays into a plan.
 
-import ./coverage { covered_squares, disjoint_areas_add_up, full_area_means_no_gap }
+import ./coverage { are_disjoint, covered_squares, disjoint_area }
 import ./geometry { Length, Rect, SquareCm }
 import ./rules { District }
 
@@ -12,6 +12,10 @@ pub type PlanError =
   | no_height_limit(Text)
   // These two zones share ground. Rules that apply on top of a zone belong in an overlay.
   | zones_overlap(Text, Text)
+  // This zone or overlay has no ground, so its rules would never apply.
+  | no_rectangles(Text)
+  // Two rectangles of this zone or overlay share ground.
+  | overlaps_itself(Text)
 
 PlanError is Shown {
   fn text(self) -> Text {
@@ -19,19 +23,37 @@ PlanError is Shown {
       :duplicate_name(name) => "the name {name} is used twice"
       :no_height_limit(zone) => "zone {zone} has no height limit"
       :zones_overlap(first, second) => "zones {first} and {second} overlap"
+      :no_rectangles(name) => "{name} has no rectangles"
+      :overlaps_itself(name) => "{name} overlaps itself"
     }
   }
 }
 
 // A compiled plan. It never changes, so threads can share it.
-pub type Plan { pub readonly zones: List<District>, pub readonly overlays: List<District> }
+pub type Plan {
+  pub readonly zones: List<District>,
+  pub readonly overlays: List<District>,
+  // The rectangles of all the zones.
+  zoned: List<Rect>,
+}
   claim have_unique_names(@zones + @overlays)
-  claim are_disjoint(@zones)
+  claim every district in @zones + @overlays { are_disjoint(district.rects) }
+  claim @zoned == rects_of(@zones) and are_disjoint(@zoned)
   claim every zone in @zones { has_height_limit(zone) }
 
-spec fn are_disjoint(zones: [District]) -> Bool {
+pub spec fn rects_of(districts: [District]) -> [Rect] {
+  districts.flat_map(district => district.rects)
+}
+
+spec fn share_ground(a: District, b: District) -> Bool {
+  any one in a.rects {
+    any other in b.rects { one.overlaps(other) }
+  }
+}
+
+spec fn are_apart(zones: [District]) -> Bool {
   every i in 0..zones.size {
-    every j in 0..zones.size { i == j or not zones[i].bounds.overlaps(zones[j].bounds) }
+    every j in 0..zones.size { i == j or not share_ground(zones[i], zones[j]) }
   }
 }
 
@@ -51,10 +73,12 @@ spec fn is_used_twice(name: Text, districts: [District]) -> Bool {
 
 spec fn name_an_overlap(first: Text, second: Text, zones: [District]) -> Bool {
   first != second and any a in zones {
-    any b in zones {
-      a.name == first and b.name == second and a.bounds.overlaps(b.bounds)
-    }
+    any b in zones { a.name == first and b.name == second and share_ground(a, b) }
   }
+}
+
+spec fn name_a_self_overlap(name: Text, districts: [District]) -> Bool {
+  any district in districts { district.name == name and not are_disjoint(district.rects) }
 }
 
 // Compiles a plan. Zones divide up the land, and each needs a height limit. Overlays may lie across
@@ -63,7 +87,10 @@ export fn Plan.compile(zones: [District], overlays: [District]) -> Plan fails Pl
   claim terminates
   claim succeeds
     == (have_unique_names(zones + overlays)
-      and are_disjoint(zones)
+      and (every district in zones + overlays {
+        not district.rects.is_empty() and are_disjoint(district.rects)
+      })
+      and are_apart(zones)
       and every zone in zones { has_height_limit(zone) })
   claim if succeeds {
     identical(result.zones, zones) and identical(result.overlays, overlays)
@@ -76,35 +103,35 @@ export fn Plan.compile(zones: [District], overlays: [District]) -> Plan fails Pl
   }
 
   claim if fails :zones_overlap(first, second) { name_an_overlap(first, second, zones) }
+  claim if fails :no_rectangles(name) {
+    any district in zones + overlays { district.name == name and district.rects.is_empty() }
+  }
 
-  refuse_duplicate_names(zones + overlays)
+  claim if fails :overlaps_itself(name) { name_a_self_overlap(name, zones + overlays) }
+
+  districts = zones + overlays
+  refuse_duplicate_names(districts)
+  if districts.first_where(district => district.rects.is_empty()) is some(district) {
+    fail :no_rectangles(district.name)
+  }
+
   if zones.first_where(zone => not has_height_limit(zone)) is some(zone) {
     fail :no_height_limit(zone.name)
   }
 
   refuse_overlaps(zones)
-  Plan { zones, overlays }
+
+  // Overlays may overlap each other, so each is looked at alone.
+  for at in 0..overlays.size { refuse_overlaps(overlays[at..at + 1]) }
+
+  Plan { zones, overlays, zoned: zones.flat_map(zone => zone.rects) }
 }
 
-// Returns how much of `site` is in a zone. Zones don't overlap, so their shares just add up.
+// Returns how much of `site` is in a zone.
 pub fn Plan.zoned_area(self, site: Rect) -> SquareCm {
-  claim result == covered_squares(site, @zones.map(zone => zone.bounds))
+  claim result == covered_squares(site, rects_of(@zones))
 
-  proof disjoint_areas_add_up(site, @zones.map(zone => zone.bounds))
-  proof full_area_means_no_gap(site, @zones.map(zone => zone.bounds))
-  prove 0 <= @zones.sum(zone => zone.bounds.shared_area(site)) <= site.area()
-
-  var area = 0
-  for at, zone in @zones {
-    // No running total is more than the site's area, so none overflows.
-    invariant area == @zones[..at].sum(done => done.bounds.shared_area(site))
-
-    prove @zones[..at + 1].sum(done => done.bounds.shared_area(site)) <= site.area()
-
-    area += zone.bounds.shared_area(site)
-  }
-
-  area
+  disjoint_area(site, @zoned)
 }
 
 fn refuse_duplicate_names(districts: [District]) fails PlanError {
@@ -129,23 +156,42 @@ fn has_height_limit(zone: District) -> Bool {
   zone.rules.any(rule => rule is :max_height(_))
 }
 
-// Goes from west to east, so that a zone is only compared with those that start before it ends.
-fn refuse_overlaps(zones: [District]) fails PlanError {
-  proved require have_unique_names(zones)
-  claim succeeds == are_disjoint(zones)
-  claim succeeds or fails :zones_overlap(_, _)
-  claim if fails :zones_overlap(first, second) { name_an_overlap(first, second, zones) }
+// One rectangle of a list of districts, and where it's from: `districts[owner].rects[index]`.
+type Patch { rect: Rect, owner: Size, index: Size }
 
-  from_west = zones.sorted_by(zone => zone.bounds.west)
-  for at, zone in from_west {
+fn patches_of(districts: [District]) -> List<Patch> {
+  var patches = List<Patch>()
+  for owner, district in districts {
+    for index, rect in district.rects { patches.push(Patch { rect, owner, index }) }
+  }
+
+  patches
+}
+
+// Goes from west to east, so that a rectangle is only compared with those that start before it
+// ends.
+fn refuse_overlaps(districts: [District]) fails PlanError {
+  proved require have_unique_names(districts)
+  claim succeeds
+    == (are_apart(districts) and every district in districts { are_disjoint(district.rects) })
+  claim succeeds or fails :zones_overlap(_, _) or fails :overlaps_itself(_)
+  claim if fails :zones_overlap(first, second) { name_an_overlap(first, second, districts) }
+  claim if fails :overlaps_itself(name) { name_a_self_overlap(name, districts) }
+
+  from_west = patches_of(districts).sorted_by(patch => patch.rect.west)
+  for at, patch in from_west {
     invariant every i in 0..at {
-      every j in i + 1..from_west.size { not from_west[i].bounds.overlaps(from_west[j].bounds) }
+      every j in i + 1..from_west.size { not from_west[i].rect.overlaps(from_west[j].rect) }
     }
 
     for next in at + 1..from_west.size {
       other = from_west[next]
-      if other.bounds.west >= zone.bounds.east { break }
-      if other.bounds.overlaps(zone.bounds) { fail :zones_overlap(zone.name, other.name) }
+      if other.rect.west >= patch.rect.east { break }
+      if other.rect.overlaps(patch.rect) {
+        name = districts[patch.owner].name
+        if other.owner == patch.owner { fail :overlaps_itself(name) }
+        fail :zones_overlap(name, districts[other.owner].name)
+      }
     }
   }
 }

@@ -54,3 +54,15 @@ pub fn Plot.distance(self, boundary: Boundary, part: Rect) -> Distance {
     :west => part.west - @bounds.west
   }
 }
+
+// Returns the distance from a boundary to the nearest of `pieces`.
+pub fn Plot.least_distance(self, boundary: Boundary, pieces: [Rect]) -> Distance {
+  proved require not pieces.is_empty(), every piece in pieces { @bounds.contains(piece) }
+  claim every piece in pieces { result <= @distance(boundary, piece) }
+  claim any piece in pieces { result == @distance(boundary, piece) }
+
+  var least = @distance(boundary, pieces[0])
+  for piece in pieces { least = min(least, @distance(boundary, piece)) }
+
+  least
+}

@@ -2,14 +2,16 @@
 
 must not panic
 
-import ./coverage { count_outside, count_uncovered, covered_squares, full_area_means_no_gap }
+import ./coverage {
+  are_disjoint, count_outside, count_uncovered, covered_squares, full_area_means_no_gap,
+}
 import ./geometry { Rect, a_piece_is_smaller, max_length }
 import ./meaning {
   breaks, broken_rules, ground_subjects, has_true_areas, has_true_numbers, has_true_part,
   is_allowed, is_on_zoned_plot, keeps_all, off_plot_squares, rule_subjects, subject_of, subjects,
   unzoned_squares,
 }
-import ./plan { Plan }
+import ./plan { Plan, rects_of }
 import ./plot { Height, Plot, Proposal }
 import ./report { Report, Violation }
 import ./rules { District, Finding, broken_among }
@@ -52,7 +54,7 @@ export fn check(plan: Plan, plot: Plot, proposal: Proposal) -> Report {
         finding.district == district.name
           and district.rules.has(finding.rule)
           and breaks(finding.rule, district, plot, proposal.footprint, proposal.height)
-          and has_true_part(finding, district, plot, proposal.footprint)
+          and has_true_part(finding.pieces, district, plot, proposal.footprint)
           and has_true_numbers(finding, district, plot, proposal)
       }
     }
@@ -87,7 +89,7 @@ fn ground_violations(plan: Plan, plot: Plot, footprint: Rect) -> List<Violation>
   var violations = List<Violation>()
   if site != footprint { violations.push(:off_plot(footprint.area() - site.area())) }
 
-  proof full_area_means_no_gap(site, plan.zones.map(zone => zone.bounds))
+  proof full_area_means_no_gap(site, rects_of(plan.zones))
   unzoned = site.area() - plan.zoned_area(site)
   if unzoned > 0 { violations.push(:unzoned(unzoned)) }
   violations

@@ -7,10 +7,10 @@ const house_zone = rect(-5000, 0, 5000, 1500)
 const garden_zone = rect(-5000, 1500, 5000, 3000)
 
 fn plan_with(garden_rules: [Rule], overlays: [District] = []) -> Plan {
-  house = District { name: "house", bounds: house_zone, rules: [:max_height(900)] }
+  house = District { name: "house", rects: [house_zone], rules: [:max_height(900)] }
   garden = District {
     name: "garden",
-    bounds: garden_zone,
+    rects: [garden_zone],
     rules: [:max_height(300)] + garden_rules,
   }
 
@@ -45,14 +45,14 @@ test "a box that ends on a zone's edge isn't in it, but one centimeter more is" 
 
 test "an overlay can lower a zone's limit, but not raise it" {
   limit = each(250, 600)
-  overlay = District { name: "view", bounds: garden_zone, rules: [:max_height(limit)] }
+  overlay = District { name: "view", rects: [garden_zone], rules: [:max_height(limit)] }
   expect ask(plan_with([], [overlay]), rect(0, 2000, 100, 2100), 200)
     == passes_up_to(min(limit, 300))
 }
 
 test "a rule that a zone gives twice is reported once, and again for an overlay that has it" {
   shed = rect(0, 2000, 100, 2100)
-  overlay = District { name: "view", bounds: garden_zone, rules: [:max_height(300)] }
+  overlay = District { name: "view", rects: [garden_zone], rules: [:max_height(300)] }
   expect ask(plan_with([:max_height(250), :max_height(300)], [overlay]), shed, 301).violations == [
     broken("garden", :max_height(300), shed, 300, 301),
     broken("garden", :max_height(250), shed, 250, 301),
@@ -75,7 +75,7 @@ test "a box has to be on the plot" {
 
 test "an overlay doesn't make up for a missing zone" {
   deep_plot = Plot { ..empty_plot, bounds: rect(0, 0, 1000, 4000) }
-  overlay = District { name: "view", bounds: deep_plot.bounds, rules: [:max_height(300)] }
+  overlay = District { name: "view", rects: [deep_plot.bounds], rules: [:max_height(300)] }
   expect ask(plan_with([], [overlay]), rect(0, 2900, 100, 3002), 200, deep_plot)
     == Report { violations: [:unzoned(200)], tallest: none }
 }
@@ -108,7 +108,7 @@ test "a slope limits a box at the side nearest its boundary, rounded down" {
 
 test "a slope is measured to the part that's in its overlay" {
   rule = Rule.slope(Slope { from: :left, base: 0, rise: 1, run: 1 })
-  overlay = District { name: "sun", bounds: rect(250, 0, 1000, 3000), rules: [rule] }
+  overlay = District { name: "sun", rects: [rect(250, 0, 1000, 3000)], rules: [rule] }
   expect ask(plan_with([], [overlay]), rect(0, 0, 500, 500), 100) == passes_up_to(250)
   expect ask(plan_with([], [overlay]), rect(0, 0, 500, 500), 251).violations
     == [broken("sun", rule, rect(250, 0, 500, 500), 250, 251)]
@@ -157,7 +157,7 @@ test "a zone that's already over its cap stops any box in it, and none outside i
 test "a box that's wrong in every way is told each, in order, with its own part and numbers" {
   plot = Plot { ..empty_plot, bounds: rect(0, 0, 1000, 4000) }
   setback = Rule.setback(:right, 50)
-  dike = District { name: "dike", bounds: rect(950, 0, 5000, 5000), rules: [:max_height(200)] }
+  dike = District { name: "dike", rects: [rect(950, 0, 5000, 5000)], rules: [:max_height(200)] }
   (in_house, in_garden) = (rect(900, 1400, 1000, 1500), rect(900, 1500, 1000, 3000))
   expect ask(plan_with([setback], [dike]), rect(900, 1400, 1010, 3001), 901, plot).violations == [
     :off_plot(10 * 1601),
@@ -173,7 +173,7 @@ test "the largest numbers don't overflow" {
   map = rect(-max_length, -max_length, max_length, max_length)
   steepest = Slope { from: :front, base: max_length, rise: max_length, run: 1 }
   rules: List<Rule> = [:max_height(max_length), :slope(steepest), :max_coverage(100)]
-  plan = Plan.compile([District { name: "all", bounds: map, rules }], [])
+  plan = Plan.compile([District { name: "all", rects: [map], rules }], [])
   plot = Plot { bounds: map, street: :south, buildings: [map] }
   expect ask(plan, Rect { ..map, south: max_length - 1 }, max_length, plot)
     == passes_up_to(max_length)

@@ -63,7 +63,7 @@ pub proof fn numbers_show_the_fault(plan: Plan, plot: Plot, asked: Proposal, fin
 
   prove every district in plan.zones + plan.overlays {
     if breaks(finding.rule, district, plot, asked.footprint, asked.height)
-        and has_true_part(finding, district, plot, asked.footprint)
+        and has_true_part(finding.pieces, district, plot, asked.footprint)
         and has_true_numbers(finding, district, plot, asked) {
       shows_fault(finding)
     }

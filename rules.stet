@@ -1,10 +1,9 @@
 // What a plan can ask of a building, and how a building measures up to it.
 
-import ./coverage { covered_area }
+import ./coverage { are_disjoint, area_under_both, disjoint_area }
 import ./geometry { Length, Rect, SquareCm, max_length }
 import ./meaning {
-  Subject, breaks, broken_rules, gap, has_true_numbers, has_true_part, is_least_gap, square_keeps,
-  without_repeats,
+  Subject, breaks, broken_rules, gap, has_true_numbers, has_true_part, without_repeats,
 }
 import ./plot { Boundary, Distance, Height, Plot, Proposal }
 
@@ -32,15 +31,17 @@ pub type Rule =
   // The same, as a share of that ground.
   | max_coverage(Percent)
 
-// A zone or an overlay: a piece of the map, and the rules that apply on it.
-pub data District { name: Text, bounds: Rect, rules: List<Rule> }
+// A zone or an overlay. Its ground is what its rectangles cover, and each rule applies to the
+// whole.
+pub data District { name: Text, rects: List<Rect>, rules: List<Rule> }
 
 // One rule, held against the part of a proposal that it applies to.
 pub data Finding {
   // The name of the zone or overlay that has the rule.
   district: Text,
   rule: Rule,
-  // The part of the footprint that's on the plot and in that zone or overlay.
+  // The part of the footprint that's on the plot and in that zone or overlay, as one piece for
+  // each of its rectangles that the footprint reaches there, in the plan's order.
   pieces: List<Rect>,
   // What the rule comes to on that part: the greatest height or the least distance in centimeters,
   // or the greatest built area in square centimeters.
@@ -56,7 +57,7 @@ pub spec fn Finding.is_right(self, district: District, plot: Plot, proposal: Pro
 
   @district == district.name
     and district.rules.has(@rule)
-    and has_true_part(self, district, plot, proposal.footprint)
+    and has_true_part(@pieces, district, plot, proposal.footprint)
     and has_true_numbers(self, district, plot, proposal)
     and @is_broken() == breaks(@rule, district, plot, proposal.footprint, proposal.height)
     and every height: Height {
@@ -96,14 +97,17 @@ pub spec fn broken_among(findings: [Finding]) -> [Subject] {
 
 // Holds each rule against the part of the proposal that's in this district, if there is one.
 pub fn District.findings(self, plot: Plot, proposal: Proposal) -> List<Finding> {
+  proved require are_disjoint(@rects)
   claim every finding in result { finding.is_right(self, plot, proposal) }
   claim @is_measured_in(result, plot, proposal)
   claim broken_among(result) == broken_rules(self, plot, proposal)
 
-  land = plot.bounds.intersection(@bounds) else return []
-  part = proposal.footprint.intersection(land) else return []
+  site = proposal.footprint.intersection(plot.bounds) else return []
+  pieces = @rects.filter_map(rect => rect.intersection(site))
+  if pieces.is_empty() { return [] }
+
   rules = @distinct_rules()
-  findings = rules.map(rule => @measure(rule, plot, proposal, land, part))
+  findings = rules.map(rule => @measure(rule, plot, proposal, pieces))
   proof same_are_broken(self, plot, proposal, rules, findings)
   findings
 }
@@ -122,50 +126,29 @@ fn District.distinct_rules(self) -> List<Rule> {
   distinct
 }
 
-// `land` is the plot's ground in this district, and `part` is the footprint's share of that.
-fn District.measure(
-  self,
-  rule: Rule,
-  plot: Plot,
-  proposal: Proposal,
-  land: Rect,
-  part: Rect,
-) -> Finding {
-  proved require @rules.has(rule)
-  proved require plot.bounds.intersection(@bounds) == land
-  proved require proposal.footprint.intersection(land) == part
+// `pieces` are the footprint's part in this district.
+fn District.measure(self, rule: Rule, plot: Plot, proposal: Proposal, pieces: [Rect]) -> Finding {
+  proved require @rules.has(rule), are_disjoint(@rects)
+  proved require not pieces.is_empty(), has_true_part(pieces, self, plot, proposal.footprint)
   claim result.rule == rule and result.is_right(self, plot, proposal)
 
   (limit, actual) = match rule {
     :max_height(limit) => (limit, proposal.height)
-    :slope(slope) => (slope.height_at(plot.distance(slope.from, part)), proposal.height)
-    :setback(boundary, least) => (least, plot.distance(boundary, part))
-    :max_built_area(limit) => (limit, built_area(plot, proposal, land))
-    :max_coverage(percent) => (share_of(land.area(), percent), built_area(plot, proposal, land))
+    :slope(slope) => (slope.height_at(plot.least_distance(slope.from, pieces)), proposal.height)
+    :setback(boundary, least) => (least, plot.least_distance(boundary, pieces))
+    :max_built_area(limit) => (limit, @built_area(plot, proposal))
+    :max_coverage(percent) =>
+      (share_of(disjoint_area(plot.bounds, @rects), percent), @built_area(plot, proposal))
   }
 
-  prove every height: Height {
-    breaks(rule, self, plot, proposal.footprint, height)
-      == not corners_keep(rule, self, plot, proposal.footprint, height, part)
-  } by {
-    corners_decide(rule, self, plot, proposal.footprint, height, land, part)
-  }
-
-  prove if rule is :max_height(_) | :slope(_) {
-    not breaks(rule, self, plot, proposal.footprint, limit)
-      and breaks(rule, self, plot, proposal.footprint, limit + 1)
-  } by {
-    corners_decide(rule, self, plot, proposal.footprint, limit, land, part)
-    corners_decide(rule, self, plot, proposal.footprint, limit + 1, land, part)
-  }
-
-  proof nearest_corner(rule, self, plot, proposal.footprint, land, part)
-
-  Finding { district: @name, rule, pieces: [part], limit, actual }
+  Finding { district: @name, rule, pieces, limit, actual }
 }
 
-fn built_area(plot: Plot, proposal: Proposal, land: Rect) -> SquareCm {
-  covered_area(land, plot.buildings + [proposal.footprint])
+// Counts all of the plot's ground in this district, even where the box doesn't reach.
+fn District.built_area(self, plot: Plot, proposal: Proposal) -> SquareCm {
+  proved require are_disjoint(@rects)
+
+  area_under_both(plot.bounds, @rects, plot.buildings + [proposal.footprint])
 }
 
 fn share_of(area: SquareCm, percent: Percent) -> SquareCm { Int(i128(area) * percent / 100) }

@@ -46,11 +46,8 @@ proof fn add_strip(window: Rect, rects: [Rect], inside: [Rect], from: Int, to: I
   }
 }
 
-pub proof fn disjoint_areas_add_up(window: Rect, rects: [Rect]) {
-  require every i in 0..rects.size {
-    every j in 0..i { not rects[i].overlaps(rects[j]) }
-  }
-
+proof fn disjoint_areas_add_up(window: Rect, rects: [Rect]) {
+  require are_disjoint(rects)
   claim covered_squares(window, rects) == rects.sum(rect => rect.shared_area(window))
   decreases rects.size
 

@@ -4,7 +4,7 @@ part of plotfit
 
 // The areas that the code gets by subtracting are the numbers of squares that the claims count.
 proof fn count_ground(plan: Plan, plot: Plot, footprint: Rect) {
-  spec zones = plan.zones.map(zone => zone.bounds)
+  spec zones = rects_of(plan.zones)
   claim off_plot_squares(plot, footprint) == footprint.area() - footprint.shared_area(plot.bounds)
   claim unzoned_squares(plan, plot, footprint)
     == if footprint.intersection(plot.bounds) is some(site) {
@@ -23,7 +23,10 @@ proof fn broken_in_both(a: [Finding], b: [Finding]) {
 
 // Joining the districts' findings keeps their broken rules in order.
 proof fn broken_in_turn(districts: [District], plot: Plot, proposal: Proposal) {
-  require every district in districts { district.findings(plot, proposal) returns _ }
+  require every district in districts {
+    are_disjoint(district.rects) and district.findings(plot, proposal) returns _
+  }
+
   claim broken_among(districts.flat_map(district => district.findings(plot, proposal)))
     == rule_subjects(districts, plot, proposal)
   decreases districts.size

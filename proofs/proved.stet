@@ -47,7 +47,7 @@ proof fn true_numbers_show_fault(
   asked: Proposal,
 ) {
   require breaks(finding.rule, district, plot, asked.footprint, asked.height)
-  require has_true_part(finding, district, plot, asked.footprint)
+  require has_true_part(finding.pieces, district, plot, asked.footprint)
   require has_true_numbers(finding, district, plot, asked)
   claim shows_fault(finding)
 }

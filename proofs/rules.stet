@@ -1,47 +1,6 @@
-// Why it's enough to measure a part at its edges.
+// Lemmas about a district's findings.
 
 part of rules
-
-spec fn corners_keep(
-  rule: Rule,
-  district: District,
-  plot: Plot,
-  footprint: Rect,
-  height: Int,
-  part: Rect,
-) -> Bool {
-  square_keeps(rule, district, plot, footprint, height, part.west, part.south)
-    and square_keeps(rule, district, plot, footprint, height, part.east - 1, part.north - 1)
-}
-
-// Whichever boundary a rule is about, one of two opposite corners is the part's nearest square.
-proof fn corners_decide(
-  rule: Rule,
-  district: District,
-  plot: Plot,
-  footprint: Rect,
-  height: Int,
-  land: Rect,
-  part: Rect,
-) {
-  require plot.bounds.intersection(district.bounds) == land, footprint.intersection(land) == part
-  claim breaks(rule, district, plot, footprint, height)
-    == not corners_keep(rule, district, plot, footprint, height, part)
-}
-
-proof fn nearest_corner(
-  rule: Rule,
-  district: District,
-  plot: Plot,
-  footprint: Rect,
-  land: Rect,
-  part: Rect,
-) {
-  require plot.bounds.intersection(district.bounds) == land, footprint.intersection(land) == part
-  claim if rule is :setback(boundary, _) {
-    is_least_gap(plot.distance(boundary, part), boundary, district, plot, footprint)
-  }
-}
 
 // If the findings match the rules one for one, the broken ones do too.
 proof fn same_are_broken(

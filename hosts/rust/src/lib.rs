@@ -9,8 +9,8 @@ pub fn rect(west: i64, south: i64, east: i64, north: i64) -> Rect {
     Rect { west, south, east, north }
 }
 
-pub fn district(name: &str, bounds: Rect, rules: &[Rule]) -> District {
-    District { name: name.into(), bounds, rules: rules.to_vec() }
+pub fn district(name: &str, rects: &[Rect], rules: &[Rule]) -> District {
+    District { name: name.into(), rects: rects.to_vec(), rules: rules.to_vec() }
 }
 
 /// The made-up plan for the north side of the Lindelaan: front gardens, houses and back gardens,
@@ -18,16 +18,16 @@ pub fn district(name: &str, bounds: Rect, rules: &[Rule]) -> District {
 pub fn lindelaan() -> Result<Plan, Box<dyn Error>> {
     let daylight = |from| Rule::Slope(Slope { from, base: 300, rise: 1, run: 1 });
     let zones = [
-        district("Voortuin", rect(0, 0, 2000, 400), &[MaxHeight(100), Setback(Front, 100)]),
-        district("Wonen", rect(0, 400, 2000, 1700), &[MaxHeight(900), MaxCoverage(80)]),
+        district("Voortuin", &[rect(0, 0, 2000, 400)], &[MaxHeight(100), Setback(Front, 100)]),
+        district("Wonen", &[rect(0, 400, 2000, 1700)], &[MaxHeight(900), MaxCoverage(80)]),
         district(
             "Achtertuin",
-            rect(0, 1700, 2000, 3200),
+            &[rect(0, 1700, 2000, 3200)],
             &[MaxHeight(500), daylight(Left), daylight(Right), MaxBuiltArea(300_000)],
         ),
     ];
     let overlays =
-        [district("Dijk", rect(1000, 2600, 2000, 3200), &[MaxHeight(250), Setback(Rear, 200)])];
+        [district("Dijk", &[rect(1000, 2600, 2000, 3200)], &[MaxHeight(250), Setback(Rear, 200)])];
     Ok(Plan::compile(&zones, &overlays)?)
 }
 

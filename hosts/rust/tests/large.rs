@@ -15,7 +15,7 @@ fn grid(columns: i64, rows: i64) -> Vec<District> {
     let zone = |at: i64| {
         let (x, y) = (at % columns * 1000, at / columns * 1000);
         let rules = [Rule::MaxHeight(columns * rows - at), Rule::MaxCoverage(100)];
-        district(&format!("zone {at}"), rect(x, y, x + 1000, y + 1000), &rules)
+        district(&format!("zone {at}"), &[rect(x, y, x + 1000, y + 1000)], &rules)
     };
     (0..columns * rows).map(zone).collect()
 }
@@ -43,7 +43,7 @@ fn up_to_a_hundred_thousand_zones() {
 #[test]
 fn ten_thousand_overlapping_buildings() {
     let bounds = rect(0, 0, 20_000, 20_000);
-    let zone = district("yard", bounds, &[Rule::MaxHeight(300), Rule::MaxBuiltArea(0)]);
+    let zone = district("yard", &[bounds], &[Rule::MaxHeight(300), Rule::MaxBuiltArea(0)]);
     let plan = Plan::compile(&[zone], &[]).unwrap();
 
     // Each is a centimeter north and east of the one before, and so adds a thin L.

@@ -6,12 +6,16 @@ use stet_plotfit::{Direction, Plot, Slope};
 
 #[test]
 fn a_bad_plan_arrives_as_its_own_error() {
-    let zone = |name| district(name, rect(0, 0, 9, 9), &[Rule::MaxHeight(300)]);
-    let open = district("b", rect(9, 0, 18, 9), &[]);
+    let zone = |name| district(name, &[rect(0, 0, 9, 9)], &[Rule::MaxHeight(300)]);
+    let open = district("b", &[rect(9, 0, 18, 9)], &[]);
+    let of = |rects| district("b", rects, &[Rule::MaxHeight(300)]);
+    let crossed = [rect(9, 0, 18, 9), rect(17, 8, 20, 20)];
     for (second, expected, words) in [
         (zone("a"), PlanError::DuplicateName("a".into()), "the name a is used twice"),
         (open, PlanError::NoHeightLimit("b".into()), "zone b has no height limit"),
         (zone("b"), PlanError::ZonesOverlap("a".into(), "b".into()), "zones a and b overlap"),
+        (of(&[]), PlanError::NoRectangles("b".into()), "b has no rectangles"),
+        (of(&crossed), PlanError::OverlapsItself("b".into()), "b overlaps itself"),
     ] {
         let Err(stet::Error::Failed(error)) = Plan::compile(&[zone("a"), second], &[]) else {
             panic!("the plan should have been refused")
@@ -42,7 +46,7 @@ fn each_violation_arrives_with_its_part_and_numbers() {
 #[test]
 fn a_rectangle_that_is_empty_or_off_the_map_is_rejected() {
     for bounds in [rect(0, 0, 0, 9), rect(0, 9, 9, 0), rect(0, 0, 1_000_000_001, 9)] {
-        let result = Plan::compile(&[], &[district("a", bounds, &[])]);
+        let result = Plan::compile(&[], &[district("a", &[bounds], &[])]);
         let Err(stet::Error::Call(error)) = result else { panic!("it should have been rejected") };
         assert_eq!(error.kind, stet::ErrorKind::InvalidArgument);
     }
@@ -80,7 +84,7 @@ fn each_number_in_a_rule_is_accepted_to_the_ends_of_its_range_and_no_further() {
     for (rule, low, high) in ranges {
         for number in [low - 1, low, high, high.saturating_add(1)] {
             let rejection =
-                match Plan::compile(&[], &[district("a", rect(0, 0, 9, 9), &[rule(number)])]) {
+                match Plan::compile(&[], &[district("a", &[rect(0, 0, 9, 9)], &[rule(number)])]) {
                     Ok(_) => None,
                     Err(stet::Error::Call(error)) => Some(error.kind),
                     Err(error) => panic!("{error}"),
@@ -95,7 +99,8 @@ fn each_number_in_a_rule_is_accepted_to_the_ends_of_its_range_and_no_further() {
 #[test]
 fn a_question_is_answered_to_the_edges_of_the_map_and_no_further() {
     let map = rect(-FARTHEST, -FARTHEST, FARTHEST, FARTHEST);
-    let plan = Plan::compile(&[district("all", map, &[Rule::MaxHeight(FARTHEST)])], &[]).unwrap();
+    let plan =
+        Plan::compile(&[district("all", &[map], &[Rule::MaxHeight(FARTHEST)])], &[]).unwrap();
     let ask = |bounds, building, footprint| {
         let plot = Plot { bounds, street: Direction::South, buildings: vec![map, building] };
         check(&plan, &plot, &Proposal { footprint, height: FARTHEST })
