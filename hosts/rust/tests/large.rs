@@ -41,6 +41,37 @@ fn up_to_a_hundred_thousand_zones() {
 }
 
 #[test]
+fn up_to_a_hundred_thousand_rectangles_in_four_zones() {
+    for (columns, rows) in [(400, 250), (100_000, 1), (1, 10_000)] {
+        println!("{columns} by {rows} rectangles");
+        let rects: Vec<_> = grid(columns, rows).iter().map(|zone| zone.rects[0]).collect();
+        let zone = |first: usize| {
+            let every_fourth: Vec<_> = rects[first..].iter().step_by(4).copied().collect();
+            let rules = [Rule::MaxHeight(300), Rule::MaxCoverage(50)];
+            district(&format!("zone {first}"), &every_fourth, &rules)
+        };
+        let zones = [0, 1, 2, 3].map(zone);
+        let plan = timed("  compile", || Plan::compile(&zones, &[])).unwrap();
+        let bounds = rect(0, 0, columns * 1000, rows * 1000);
+        let plot = Plot { bounds, street: Direction::South, buildings: vec![] };
+
+        let shed = Proposal { footprint: rect(0, 0, 300, 200), height: 250 };
+        let report = timed("  a shed", || check(&plan, &plot, &shed)).unwrap();
+        assert_eq!((report.violations.len(), report.tallest), (0, Some(300)));
+
+        let hall = Proposal { footprint: bounds, height: 250 };
+        let report = timed("  a box over all of them", || check(&plan, &plot, &hall)).unwrap();
+        assert_eq!((report.violations.len(), report.tallest), (4, None));
+        let ground = columns * rows / 4 * 1_000_000;
+        for (violation, zone) in report.violations.iter().zip(&zones) {
+            let Violation::BrokenRule(finding) = violation else { panic!("{violation}") };
+            assert_eq!((finding.limit, finding.actual), (ground / 2, ground));
+            assert!(finding.pieces == zone.rects);
+        }
+    }
+}
+
+#[test]
 fn ten_thousand_overlapping_buildings() {
     let bounds = rect(0, 0, 20_000, 20_000);
     let zone = district("yard", &[bounds], &[Rule::MaxHeight(300), Rule::MaxBuiltArea(0)]);

@@ -44,6 +44,22 @@ fn each_violation_arrives_with_its_part_and_numbers() {
 }
 
 #[test]
+fn the_pieces_of_a_shed_in_an_l_shaped_yard_arrive_in_the_order_of_the_plan() {
+    let rects = [rect(0, 1500, 1000, 3000), rect(700, 500, 1000, 1500)];
+    let yard = district("Erf", &rects, &[Rule::MaxHeight(300), Rule::MaxBuiltArea(300_000)]);
+    let plan = Plan::compile(&[yard], &[]).unwrap();
+    let plot = Plot { bounds: rect(0, 0, 1000, 3000), street: Direction::South, buildings: vec![] };
+    let shed = Proposal { footprint: rect(700, 700, 1000, 2300), height: 300 };
+
+    let report = check(&plan, &plot, &shed).unwrap();
+    let [violation @ Violation::BrokenRule(finding)] = &report.violations[..] else {
+        panic!("{report:?}")
+    };
+    assert_eq!(violation.to_string(), "Erf: 48 m² built on, but the cap is 30 m²");
+    assert_eq!(finding.pieces, [rect(700, 1500, 1000, 2300), rect(700, 700, 1000, 1500)]);
+}
+
+#[test]
 fn a_rectangle_that_is_empty_or_off_the_map_is_rejected() {
     for bounds in [rect(0, 0, 0, 9), rect(0, 9, 9, 0), rect(0, 0, 1_000_000_001, 9)] {
         let result = Plan::compile(&[], &[district("a", &[bounds], &[])]);

@@ -1,0 +1,117 @@
+// A house with an L-shaped yard around it, and the questions that its owner asks.
+
+import ./geometry { Rect }
+import ./helpers { rect }
+import ./plan { Plan }
+import ./plot { Height, Plot, Proposal }
+import ./plotfit { check }
+import ./report { Report, Violation }
+import ./rules { District, Finding, Rule, Slope }
+
+const house = rect(0, 500, 700, 1500)
+const beside_house = rect(700, 500, 1000, 1500)
+const behind_house = rect(0, 1500, 1000, 3000)
+
+fn wonen(rules: [Rule] = []) -> District {
+  District { name: "Wonen", rects: [house], rules: [:max_height(900)] + rules }
+}
+
+fn erf(rules: [Rule] = []) -> District {
+  District { name: "Erf", rects: [beside_house, behind_house], rules: [:max_height(300)] + rules }
+}
+
+fn plan_with(erf_rules: [Rule], overlays: [District] = []) -> Plan {
+  Plan.compile([wonen(), erf(erf_rules)], overlays)
+}
+
+fn ask(plan: Plan, footprint: Rect, height: Height = 300, buildings: [Rect] = [house]) -> Report {
+  plot = Plot { bounds: rect(0, 0, 1000, 3000), street: :south, buildings }
+  check(plan, plot, Proposal { footprint, height })
+}
+
+fn broken(district: Str, rule: Rule, pieces: [Rect], limit: Int, actual: Int) -> Violation {
+  :broken_rule(Finding { district, rule, pieces, limit, actual })
+}
+
+fn passes_up_to(tallest: Height) -> Report { Report { violations: [], tallest } }
+
+fn never_passes(violation: Violation) -> Report {
+  Report { violations: [violation], tallest: none }
+}
+
+test "a zone's rectangles share its cap" {
+  cap = Rule.max_built_area(300_000)
+  report = ask(plan_with([cap]), rect(700, 700, 1000, 2300))
+  pieces = [rect(700, 700, 1000, 1500), rect(700, 1500, 1000, 2300)]
+  expect report == never_passes(broken("Erf", cap, pieces, 300_000, 480_000))
+  expect "{report.violations[0]}" == "Erf: 48 m² built on, but the cap is 30 m²"
+  expect ask(plan_with([cap]), rect(700, 1000, 1000, 2000)) == passes_up_to(300)
+}
+
+test "a cap counts a shed in a rectangle that the box doesn't reach" {
+  cap = Rule.max_built_area(300_000)
+  footprint = rect(700, 500, 1000, 900)
+  expect ask(plan_with([cap]), footprint, buildings: [house, rect(0, 2600, 500, 3000)])
+    == never_passes(broken("Erf", cap, [footprint], 300_000, 320_000))
+}
+
+test "a percentage is of all the zone's ground on the plot" {
+  cap = Rule.max_coverage(25)
+  expect ask(plan_with([cap]), rect(700, 500, 1000, each(1300, 2000))) == passes_up_to(300)
+  expect ask(plan_with([cap]), rect(700, 500, 1000, 2001)) == never_passes(
+    broken("Erf", cap, [beside_house, rect(700, 1500, 1000, 2001)], 450_000, 450_300)
+  )
+}
+
+test "a percentage is rounded down once, and not for each rectangle" {
+  cap = Rule.max_coverage(50)
+  rects = [rect(0, 2000, 3, 2001), rect(3, 2000, 6, 2001), rect(9, 2000, 10, 2001)]
+  plan = plan_with([], [District { name: "Strook", rects, rules: [cap] }])
+  expect ask(plan, rects[0]) == passes_up_to(300)
+  expect ask(plan, rect(0, 2000, 4, 2001))
+    == never_passes(broken("Strook", cap, [rects[0], rect(3, 2000, 4, 2001)], 3, 4))
+}
+
+test "a slope or a setback goes by the nearest piece, and is reported once" {
+  footprint = rect(700, 1000, 1000, 2000)
+  pieces = [rect(700, 1000, 1000, 1500), rect(700, 1500, 1000, 2000)]
+  slope = Rule.slope(Slope { from: :rear, base: 200, rise: 1, run: 20 })
+  expect ask(plan_with([slope]), footprint, 320) == Report {
+    violations: [
+      broken("Erf", :max_height(300), pieces, 300, 320),
+      broken("Erf", slope, pieces, 250, 320),
+    ],
+    tallest: 250,
+  }
+
+  setback = Rule.setback(each(:front, :rear), 1600)
+  expect ask(plan_with([setback]), footprint)
+    == never_passes(broken("Erf", setback, pieces, 1600, 1000))
+}
+
+test "the corner that an L leaves open isn't in its zone" {
+  footprint = rect(100, 600, 600, 1400)
+  expect ask(plan_with([]), footprint, 800) == passes_up_to(900)
+  expect ask(Plan.compile([erf()], []), footprint, 800) == never_passes(:unzoned(400_000))
+}
+
+fn bomen(second: Rect) -> District {
+  District {
+    name: "Bomen",
+    rects: [rect(0, 2000, 300, 2300), second],
+    rules: [:max_built_area(100_000)],
+  }
+}
+
+test "the ground between an overlay's rectangles isn't in it" {
+  pieces = [rect(100, 2000, 300, 2300), rect(700, 2000, 900, 2300)]
+  expect ask(plan_with([], [bomen(rect(700, 2000, 1000, 2300))]), rect(100, 2000, 900, 2300))
+    == never_passes(broken("Bomen", :max_built_area(100_000), pieces, 100_000, 120_000))
+}
+
+test "a zone or overlay that overlaps itself by a centimeter is refused" {
+  expect plan_with([], [bomen(rect(299, 2000, 1000, 2300))]) fails :overlaps_itself("Bomen")
+
+  long_erf = District { ..erf(), rects: [rect(700, 500, 1000, 1501), behind_house] }
+  expect Plan.compile([wonen(), long_erf], []) fails :overlaps_itself("Erf")
+}
