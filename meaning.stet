@@ -85,12 +85,13 @@ pub spec fn square_keeps(
   y: Int,
 ) -> Bool {
   built = built_squares(district, plot, footprint)
+  is_old_ground = is_covered(plot.buildings, x, y)
   match rule {
     :max_height(limit) => height <= limit
     :slope(slope) => (height - slope.base) * slope.run <= gap(plot, slope.from, x, y) * slope.rise
     :setback(boundary, least) => gap(plot, boundary, x, y) >= least
-    :max_built_area(limit) => built <= limit
-    :max_coverage(percent) => built * 100 <= land_squares(district, plot) * percent
+    :max_built_area(limit) => is_old_ground or built <= limit
+    :max_coverage(percent) => is_old_ground or built * 100 <= land_squares(district, plot) * percent
   }
 }
 

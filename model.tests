@@ -69,6 +69,9 @@ fn breach(rule: Rule, district: District, plot: Plot, box: Proposal) -> Finding?
   under = land.filter(square => is_in(square, box.footprint))
   if under.is_empty() { return none }
 
+  is_upward = under.all(square => plot.buildings.any(building => is_in(square, building)))
+  if is_upward and rule is :max_built_area(_) | :max_coverage(_) { return none }
+
   built = land.count(square => {
     is_in(square, box.footprint) or plot.buildings.any(building => is_in(square, building))
   })

@@ -147,10 +147,11 @@ test "a percentage is of the plot's ground in the zone, rounded down" {
     == [broken("garden", rule, rect(0, 1500, 100, 1501), 99, 100)]
 }
 
-test "a zone that's already over its cap stops any box in it, and none outside it" {
+test "a zone that's already over its cap stops a box on new ground in it, and no other" {
   plan = plan_with([:max_coverage(10)])
-  plot = plot_with([garden_zone])
-  expect ask(plan, rect(0, 2000, 100, 2100), 250, plot).tallest is none
+  plot = plot_with([Rect { ..garden_zone, north: 2100 }])
+  expect ask(plan, rect(0, 2000, 100, 2101), 250, plot).tallest is none
+  expect ask(plan, rect(0, 2000, 100, 2100), 250, plot) == passes_up_to(300)
   expect ask(plan, rect(0, 1000, 100, 1500), 250, plot) == passes_up_to(900)
 }
 

@@ -1,6 +1,6 @@
 // What a plan can ask of a building, and how a building measures up to it.
 
-import ./coverage { are_disjoint, area_under_both, disjoint_area }
+import ./coverage { are_disjoint, area_under_both, covered_area, disjoint_area }
 import ./geometry { Length, Rect, SquareCm, max_length }
 import ./meaning {
   Subject, breaks, broken_rules, gap, has_true_numbers, has_true_part, without_repeats,
@@ -27,9 +27,17 @@ pub type Rule =
   // The building has to keep at least this far from this boundary of the plot.
   | setback(Boundary, Length)
   // Of the plot's ground in this zone or overlay, this much may be built on, old and new together.
+  // A box that stands wholly on old buildings there adds nothing, and so keeps any cap.
   | max_built_area(SquareCm)
   // The same, as a share of that ground.
   | max_coverage(Percent)
+
+fn Rule.is_cap(self) -> Bool {
+  match self {
+    :max_built_area(_) | :max_coverage(_) => true
+    :max_height(_) | :slope(_) | :setback(_, _) => false
+  }
+}
 
 // A zone or an overlay. Its ground is what its rectangles cover, and each rule applies to the
 // whole.
@@ -106,10 +114,16 @@ pub fn District.findings(self, plot: Plot, proposal: Proposal) -> List<Finding> 
   pieces = @rects.filter_map(rect => rect.intersection(site))
   if pieces.is_empty() { return [] }
 
-  rules = @distinct_rules()
+  // A cap is only held against a box that covers new ground here.
+  rules = @distinct_rules().filter(rule => not rule.is_cap() or has_new_ground(plot, pieces))
   findings = rules.map(rule => @measure(rule, plot, proposal, pieces))
   proof same_are_broken(self, plot, proposal, rules, findings)
   findings
+}
+
+// Whether any of `pieces` has ground that no standing building covers.
+fn has_new_ground(plot: Plot, pieces: [Rect]) -> Bool {
+  pieces.any(piece => covered_area(piece, plot.buildings) < piece.area())
 }
 
 // A district may give a rule twice, but a resident should only hear of it once.
@@ -130,6 +144,7 @@ fn District.distinct_rules(self) -> List<Rule> {
 fn District.measure(self, rule: Rule, plot: Plot, proposal: Proposal, pieces: [Rect]) -> Finding {
   proved require @rules.has(rule), are_disjoint(@rects)
   proved require not pieces.is_empty(), has_true_part(pieces, self, plot, proposal.footprint)
+  proved require not rule.is_cap() or has_new_ground(plot, pieces)
   claim result.rule == rule and result.is_right(self, plot, proposal)
 
   (limit, actual) = match rule {

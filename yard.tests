@@ -115,3 +115,55 @@ test "a zone or overlay that overlaps itself by a centimeter is refused" {
   long_erf = District { ..erf(), rects: [rect(700, 500, 1000, 1501), behind_house] }
   expect Plan.compile([wonen(), long_erf], []) fails :overlaps_itself("Erf")
 }
+
+// The house is 70 m², so it's over this cap.
+const house_cap = Rule.max_built_area(600_000)
+
+test "a house that's over its cap may get a new story, even if it's given in two parts" {
+  plan = Plan.compile([wonen([each(house_cap, Rule.max_coverage(0))]), erf()], [])
+  expect ask(plan, house, 900) == passes_up_to(900)
+  expect ask(plan, house, 900, [rect(0, 500, 700, 1000), rect(0, 1000, 700, 1500)])
+    == passes_up_to(900)
+}
+
+test "with any new ground, the cap is held against all that's built on" {
+  plan = Plan.compile([wonen([house_cap]), erf()], [])
+  refused = never_passes(broken("Wonen", house_cap, [house], 600_000, 700_000))
+  expect ask(plan, house, 900, [rect(0, 500, 700, 1499)]) == refused
+
+  all_but_a_corner = [rect(0, 500, 700, 1499), rect(0, 500, 699, 1500)]
+  expect ask(plan, house, 900, all_but_a_corner) == refused
+}
+
+test "new ground in one zone doesn't bring in the cap of another" {
+  plan = Plan.compile([wonen([house_cap]), erf([:max_built_area(300_000)])], [])
+  expect ask(plan, rect(0, 1000, 700, 1800)) == passes_up_to(300)
+  expect ask(plan, rect(0, 1000, 700, 2000)).violations.map(violation => "{violation}")
+    == ["Erf: 35 m² built on, but the cap is 30 m²"]
+}
+
+test "new ground in a later piece brings in the cap, and every piece is highlighted" {
+  cap = Rule.max_built_area(0)
+  pieces = [rect(700, 1400, 800, 1500), rect(700, 1500, 800, 1501)]
+  expect ask(plan_with([cap]), rect(700, 1400, 800, 1501), 300, [pieces[0]])
+    == never_passes(broken("Erf", cap, pieces, 0, 10_100))
+}
+
+test "ground that's off the plot isn't new ground" {
+  overlay = District { name: "Dijk", rects: [rect(-500, 0, 700, 3000)], rules: [house_cap] }
+  expect ask(plan_with([], [overlay]), Rect { ..house, west: -1 }) == never_passes(:off_plot(1000))
+}
+
+test "a new story still has to keep heights, slopes and setbacks" {
+  slope = Rule.slope(Slope { from: :front, base: 300, rise: 1, run: 1 })
+  setback = Rule.setback(:left, 1)
+  expect ask(Plan.compile([wonen([house_cap, slope])], []), house, 800) == passes_up_to(800)
+  expect ask(Plan.compile([wonen([house_cap, slope, setback])], []), house, 901) == Report {
+    violations: [
+      broken("Wonen", :max_height(900), [house], 900, 901),
+      broken("Wonen", slope, [house], 800, 901),
+      broken("Wonen", setback, [house], 1, 0),
+    ],
+    tallest: none,
+  }
+}

@@ -79,9 +79,14 @@ fn ten_thousand_overlapping_buildings() {
 
     // Each is a centimeter north and east of the one before, and so adds a thin L.
     let buildings: Vec<_> = (0..10_000).map(|at| rect(at, at, at + 5000, at + 5000)).collect();
-    let proposal = Proposal { footprint: buildings[0], height: 250 };
+    let story = Proposal { footprint: buildings[0], height: 250 };
     let plot = Plot { bounds, street: Direction::South, buildings };
-    let report = timed("10,000 buildings", || check(&plan, &plot, &proposal)).unwrap();
+    let report = timed("a story on 10,000 buildings", || check(&plan, &plot, &story)).unwrap();
+    assert_eq!((report.violations, report.tallest), (vec![], Some(300)));
+
+    // The second building covers all of the extra column but its southernmost square.
+    let wider = Proposal { footprint: rect(0, 0, 5001, 5000), height: 250 };
+    let report = timed("with 1 cm² of new ground", || check(&plan, &plot, &wider)).unwrap();
     let [Violation::BrokenRule(finding)] = &report.violations[..] else { panic!("{report:?}") };
-    assert_eq!(finding.actual, 5000 * 5000 + 9999 * 9999);
+    assert_eq!(finding.actual, 5000 * 5000 + 9999 * 9999 + 1);
 }
