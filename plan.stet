@@ -4,6 +4,8 @@ import ./coverage { are_disjoint, covered_squares, disjoint_area }
 import ./geometry { Length, Rect, SquareCm }
 import ./rules { District }
 
+part proofs/plan
+
 // Why a plan was refused.
 pub type PlanError =
   // Two zones or overlays have this name, so a violation couldn't say which was meant.
@@ -124,6 +126,7 @@ export fn Plan.compile(zones: [District], overlays: [District]) -> Plan fails Pl
   // Overlays may overlap each other, so each is looked at alone.
   for at in 0..overlays.size { refuse_overlaps(overlays[at..at + 1]) }
 
+  proof all_rects_are_disjoint(zones)
   Plan { zones, overlays, zoned: zones.flat_map(zone => zone.rects) }
 }
 
@@ -160,9 +163,31 @@ fn has_height_limit(zone: District) -> Bool {
 type Patch { rect: Rect, owner: Size, index: Size }
 
 fn patches_of(districts: [District]) -> List<Patch> {
+  claim are_patches_of(result, districts)
+
   var patches = List<Patch>()
   for owner, district in districts {
-    for index, rect in district.rects { patches.push(Patch { rect, owner, index }) }
+    invariant every patch in patches { is_from(patch, districts) and patch.owner < owner }
+    invariant patches.all_distinct(patch => patch)
+    invariant every i in 0..owner {
+      every j in 0..districts[i].rects.size { has_patch(patches, i, j) }
+    }
+
+    for index, rect in district.rects {
+      invariant every patch in patches {
+        is_from(patch, districts)
+          and (patch.owner < owner or (patch.owner == owner and patch.index < index))
+      }
+
+      invariant patches.all_distinct(patch => patch)
+      invariant every i in 0..owner {
+        every j in 0..districts[i].rects.size { has_patch(patches, i, j) }
+      }
+
+      invariant every j in 0..index { has_patch(patches, owner, j) }
+
+      patches.push(Patch { rect, owner, index })
+    }
   }
 
   patches
@@ -179,6 +204,8 @@ fn refuse_overlaps(districts: [District]) fails PlanError {
   claim if fails :overlaps_itself(name) { name_a_self_overlap(name, districts) }
 
   from_west = patches_of(districts).sorted_by(patch => patch.rect.west)
+  prove are_patches_of(from_west, districts)
+  proof patches_decide(from_west, districts)
   for at, patch in from_west {
     invariant every i in 0..at {
       every j in i + 1..from_west.size { not from_west[i].rect.overlaps(from_west[j].rect) }

@@ -106,17 +106,41 @@ fn all_findings(plan: Plan, plot: Plot, proposal: Proposal) -> List<Finding> {
 
   claim broken_among(result) == rule_subjects(plan.zones + plan.overlays, plot, proposal)
 
-  in_zones = plan.zones.flat_map(zone => zone.findings(plot, proposal))
-  in_overlays = plan.overlays.flat_map(overlay => overlay.findings(plot, proposal))
+  in_zones = findings_in(plan.zones, plot, proposal)
+  in_overlays = findings_in(plan.overlays, plot, proposal)
   prove every district in plan.zones + plan.overlays {
     district.is_measured_in(in_zones + in_overlays, plot, proposal)
   }
 
-  proof broken_in_turn(plan.zones, plot, proposal)
-  proof broken_in_turn(plan.overlays, plot, proposal)
   proof broken_in_both(in_zones, in_overlays)
   proof flat_map_join(plan.zones, plan.overlays, district => broken_rules(district, plot, proposal))
   in_zones + in_overlays
+}
+
+fn findings_in(districts: [District], plot: Plot, proposal: Proposal) -> List<Finding> {
+  proved require every district in districts { are_disjoint(district.rects) }
+  claim every finding in result {
+    any district in districts { finding.is_right(district, plot, proposal) }
+  }
+
+  claim every district in districts { district.is_measured_in(result, plot, proposal) }
+  claim broken_among(result) == rule_subjects(districts, plot, proposal)
+
+  var findings = List<Finding>()
+  for at, district in districts {
+    invariant every finding in findings {
+      any done in districts { finding.is_right(done, plot, proposal) }
+    }
+
+    invariant every done in districts[..at] { done.is_measured_in(findings, plot, proposal) }
+    invariant broken_among(findings) == rule_subjects(districts[..at], plot, proposal)
+
+    more = district.findings(plot, proposal)
+    proof broken_in_both(findings, more)
+    findings.append(more)
+  }
+
+  findings
 }
 
 fn rule_violations(findings: [Finding]) -> List<Violation> {

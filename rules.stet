@@ -1,9 +1,13 @@
 // What a plan can ask of a building, and how a building measures up to it.
 
-import ./coverage { are_disjoint, area_under_both, covered_area, disjoint_area }
+import ./coverage {
+  are_disjoint, area_under_both, covered_area, covered_squares, disjoint_area,
+  full_area_means_no_gap, is_covered,
+}
 import ./geometry { Length, Rect, SquareCm, max_length }
 import ./meaning {
-  Subject, breaks, broken_rules, gap, has_true_numbers, has_true_part, without_repeats,
+  Subject, breaks, broken_rules, gap, has_true_numbers, has_true_part, is_in_part, is_least_gap,
+  gap, reaches, is_piece_of, square_keeps, built_squares, land_squares, without_repeats,
 }
 import ./plot { Boundary, Distance, Height, Plot, Proposal }
 
@@ -112,17 +116,41 @@ pub fn District.findings(self, plot: Plot, proposal: Proposal) -> List<Finding> 
 
   site = proposal.footprint.intersection(plot.bounds) else return []
   pieces = @rects.filter_map(rect => rect.intersection(site))
+  proof pieces_are_true(self, plot, proposal.footprint, site)
+  proof pieces_make_the_part(pieces, self, plot, proposal.footprint)
   if pieces.is_empty() { return [] }
 
   // A cap is only held against a box that covers new ground here.
-  rules = @distinct_rules().filter(rule => not rule.is_cap() or has_new_ground(plot, pieces))
+  distinct = @distinct_rules()
+  skips_caps = distinct.any(rule => rule.is_cap()) and not has_new_ground(plot, pieces)
+  rules = distinct.filter(rule => not (skips_caps and rule.is_cap()))
+  prove every rule in @rules {
+    rules.has(rule)
+      or every height: Height { not breaks(rule, self, plot, proposal.footprint, height) }
+  } by {
+    prove every height: Height {
+      rules.has(rule) or not breaks(rule, self, plot, proposal.footprint, height)
+    } by {
+      any_square_decides(rule, self, plot, proposal.footprint, height, pieces)
+    }
+  }
+
   findings = rules.map(rule => @measure(rule, plot, proposal, pieces))
+  proof skipped_are_kept(self, plot, proposal, distinct, skips_caps)
   proof same_are_broken(self, plot, proposal, rules, findings)
   findings
 }
 
 // Whether any of `pieces` has ground that no standing building covers.
 fn has_new_ground(plot: Plot, pieces: [Rect]) -> Bool {
+  claim result == any piece in pieces { has_bare_square(piece, plot) }
+
+  prove every piece in pieces {
+    has_bare_square(piece, plot) == (covered_squares(piece, plot.buildings) < piece.area())
+  } by {
+    full_area_means_no_gap(piece, plot.buildings)
+  }
+
   pieces.any(piece => covered_area(piece, plot.buildings) < piece.area())
 }
 
@@ -147,6 +175,7 @@ fn District.measure(self, rule: Rule, plot: Plot, proposal: Proposal, pieces: [R
   proved require not rule.is_cap() or has_new_ground(plot, pieces)
   claim result.rule == rule and result.is_right(self, plot, proposal)
 
+  proof pieces_make_the_part(pieces, self, plot, proposal.footprint)
   (limit, actual) = match rule {
     :max_height(limit) => (limit, proposal.height)
     :slope(slope) => (slope.height_at(plot.least_distance(slope.from, pieces)), proposal.height)
@@ -156,12 +185,57 @@ fn District.measure(self, rule: Rule, plot: Plot, proposal: Proposal, pieces: [R
       (share_of(disjoint_area(plot.bounds, @rects), percent), @built_area(plot, proposal))
   }
 
+  spec footprint = proposal.footprint
+  prove if rule is :slope(slope) {
+    is_least_gap(plot.least_distance(slope.from, pieces), slope.from, self, plot, footprint)
+  } by {
+    if rule is :slope(slope) {
+      nearest_piece(
+        plot.least_distance(slope.from, pieces),
+        slope.from,
+        self,
+        plot,
+        footprint,
+        pieces,
+      )
+    }
+  }
+
+  prove if rule is :setback(boundary, _) {
+    is_least_gap(actual, boundary, self, plot, footprint)
+  } by {
+    if rule is :setback(boundary, _) {
+      nearest_piece(actual, boundary, self, plot, footprint, pieces)
+    }
+  }
+
+  prove every height: Int {
+    breaks(rule, self, plot, footprint, height) == match rule {
+      :max_height(_) | :slope(_) => height > limit
+      :setback(_, _) => actual < limit
+      :max_built_area(_) | :max_coverage(_) => actual > limit
+    }
+  } by {
+    any_square_decides(rule, self, plot, footprint, height, pieces)
+    if rule is :slope(slope) {
+      nearest_decides_slope(
+        slope,
+        plot.least_distance(slope.from, pieces),
+        self,
+        plot,
+        footprint,
+        height,
+      )
+    }
+  }
+
   Finding { district: @name, rule, pieces, limit, actual }
 }
 
 // Counts all of the plot's ground in this district, even where the box doesn't reach.
 fn District.built_area(self, plot: Plot, proposal: Proposal) -> SquareCm {
   proved require are_disjoint(@rects)
+  claim result == built_squares(self, plot, proposal.footprint)
 
   area_under_both(plot.bounds, @rects, plot.buildings + [proposal.footprint])
 }

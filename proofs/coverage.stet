@@ -235,3 +235,72 @@ proof fn uncovered_column(bounds: Rect, rects: [Rect], x: Int, from: Int, to: In
 
   if from < to { uncovered_column(bounds, rects, x, from, to - 1) }
 }
+
+proof fn both_are_bounded(window: Rect, rects: [Rect], cover: [Rect], to: Int) {
+  require window.west <= to
+  claim 0
+    <= both_in_columns(window, rects, cover, to)
+    <= (to - window.west) * (window.north - window.south)
+  decreases to - window.west
+
+  if window.west < to { both_are_bounded(window, rects, cover, to - 1) }
+}
+
+// A rectangle that's apart from the earlier ones adds all that's covered of it.
+proof fn last_adds_its_cover(window: Rect, rects: [Rect], cover: [Rect]) {
+  require last_is_apart(rects)
+
+  spec last = rects[rects.size - 1]
+  claim squares_under_both(window, rects, cover)
+    == squares_under_both(window, rects[..rects.size - 1], cover)
+      + if last.intersection(window) is some(piece) { covered_squares(piece, cover) } else { 0 }
+
+  last_adds_cover_to_columns(window, rects, cover, window.east)
+}
+
+spec fn both_in_column(rects: [Rect], cover: [Rect], x: Int, from: Int, to: Int) -> Int {
+  range_list(from, to).count(y => is_covered(rects, x, y) and is_covered(cover, x, y))
+}
+
+spec fn both_in_columns(window: Rect, rects: [Rect], cover: [Rect], to: Int) -> Int {
+  range_list(window.west, to).sum(x => both_in_column(rects, cover, x, window.south, window.north))
+}
+
+proof fn last_adds_cover_to_columns(window: Rect, rects: [Rect], cover: [Rect], to: Int) {
+  require last_is_apart(rects), window.west <= to <= window.east
+
+  spec last = rects[rects.size - 1]
+  claim both_in_columns(window, rects, cover, to)
+    == both_in_columns(window, rects[..rects.size - 1], cover, to)
+      + if last.intersection(window) is some(piece) and piece.west < to {
+        in_columns(piece, cover, piece.west, min(to, piece.east))
+      } else {
+        0
+      }
+
+  decreases to - window.west
+
+  if window.west < to {
+    last_adds_cover_to_columns(window, rects, cover, to - 1)
+    last_adds_cover_to_column(rects, cover, to - 1, window.south, window.north)
+  }
+}
+
+proof fn last_adds_cover_to_column(rects: [Rect], cover: [Rect], x: Int, from: Int, to: Int) {
+  require last_is_apart(rects), from <= to
+
+  spec last = rects[rects.size - 1]
+  spec south = max(from, last.south)
+  spec north = min(to, last.north)
+  claim both_in_column(rects, cover, x, from, to)
+    == both_in_column(rects[..rects.size - 1], cover, x, from, to)
+      + if last.west <= x < last.east and south < north {
+        in_column(cover, x, south, north)
+      } else {
+        0
+      }
+
+  decreases to - from
+
+  if from < to { last_adds_cover_to_column(rects, cover, x, from, to - 1) }
+}

@@ -21,22 +21,6 @@ proof fn broken_in_both(a: [Finding], b: [Finding]) {
   claim broken_among(a + b) == broken_among(a) + broken_among(b)
 }
 
-// Joining the districts' findings keeps their broken rules in order.
-proof fn broken_in_turn(districts: [District], plot: Plot, proposal: Proposal) {
-  require every district in districts {
-    are_disjoint(district.rects) and district.findings(plot, proposal) returns _
-  }
-
-  claim broken_among(districts.flat_map(district => district.findings(plot, proposal)))
-    == rule_subjects(districts, plot, proposal)
-  decreases districts.size
-
-  if districts.last() is some(last) {
-    spec earlier = districts[..districts.size - 1]
-    broken_in_turn(earlier, plot, proposal)
-  }
-}
-
 // If each rule has its finding and each finding is right, the findings alone give the verdict.
 proof fn findings_decide(
   districts: [District],

@@ -1,6 +1,170 @@
-// Lemmas about a district's findings.
+// Why it's enough to measure a part by its pieces, and those at their edges.
 
 part of rules
+
+proof fn pieces_are_true(district: District, plot: Plot, footprint: Rect, site: Rect) {
+  require footprint.intersection(plot.bounds) == site
+  claim has_true_part(
+    district.rects.filter_map(rect => rect.intersection(site)),
+    district,
+    plot,
+    footprint,
+  )
+
+  pieces_match(district.rects, plot, footprint, site)
+}
+
+proof fn pieces_match(rects: [Rect], plot: Plot, footprint: Rect, site: Rect) {
+  require footprint.intersection(plot.bounds) == site
+
+  spec pieces = rects.filter_map(rect => rect.intersection(site))
+  spec reached = rects.filter(rect => reaches(rect, plot, footprint))
+  claim pieces.size == reached.size
+  claim every i, piece in pieces { is_piece_of(piece, reached[i], plot, footprint) }
+
+  decreases rects.size
+
+  if rects.last() is some(last) {
+    pieces_match(rects[..rects.size - 1], plot, footprint, site)
+    one_piece(last, plot, footprint, site)
+  }
+}
+
+proof fn one_piece(rect: Rect, plot: Plot, footprint: Rect, site: Rect) {
+  require footprint.intersection(plot.bounds) == site
+  claim reaches(rect, plot, footprint) == (rect.intersection(site) is not none)
+  claim if rect.intersection(site) is some(piece) { is_piece_of(piece, rect, plot, footprint) }
+
+  if rect.intersection(site) is some(piece) { prove piece.has(piece.west, piece.south) }
+}
+
+// Together, the pieces are just the footprint's part in the district.
+spec fn make_the_part(pieces: [Rect], district: District, plot: Plot, footprint: Rect) -> Bool {
+  (every piece in pieces { plot.bounds.contains(piece) and footprint.contains(piece) })
+    and every x in footprint.west..footprint.east {
+      every y in footprint.south..footprint.north {
+        is_covered(pieces, x, y) == is_in_part(district, plot, footprint, x, y)
+      }
+    }
+}
+
+proof fn pieces_make_the_part(pieces: [Rect], district: District, plot: Plot, footprint: Rect) {
+  require has_true_part(pieces, district, plot, footprint)
+  claim make_the_part(pieces, district, plot, footprint)
+
+  spec reached = district.rects.filter(rect => reaches(rect, plot, footprint))
+  prove every i, piece in pieces { plot.bounds.contains(piece) and footprint.contains(piece) } by {
+    piece_is_inside(piece, reached[i], plot, footprint)
+  }
+
+  prove every x in footprint.west..footprint.east {
+    every y in footprint.south..footprint.north {
+      is_covered(pieces, x, y) == is_in_part(district, plot, footprint, x, y)
+    }
+  } by {
+    prove is_covered(pieces, x, y) == (plot.bounds.has(x, y) and is_covered(reached, x, y))
+    prove if plot.bounds.has(x, y) {
+      is_covered(reached, x, y) == is_covered(district.rects, x, y)
+    }
+  }
+}
+
+pub proof fn piece_is_inside(piece: Rect, rect: Rect, plot: Plot, footprint: Rect) {
+  require is_piece_of(piece, rect, plot, footprint)
+  claim plot.bounds.contains(piece) and footprint.contains(piece)
+
+  prove piece.has(piece.west, piece.south) and piece.has(piece.east - 1, piece.north - 1)
+}
+
+spec fn has_bare_square(piece: Rect, plot: Plot) -> Bool {
+  any x in piece.west..piece.east {
+    any y in piece.south..piece.north { not is_covered(plot.buildings, x, y) }
+  }
+}
+
+// Whichever boundary it is, one of two opposite corners is a piece's nearest square.
+proof fn nearest_corner(boundary: Boundary, plot: Plot, piece: Rect) {
+  require plot.bounds.contains(piece)
+  claim every x in piece.west..piece.east {
+    every y in piece.south..piece.north {
+      gap(plot, boundary, x, y) >= plot.distance(boundary, piece)
+    }
+  }
+
+  claim gap(plot, boundary, piece.west, piece.south) == plot.distance(boundary, piece)
+    or gap(plot, boundary, piece.east - 1, piece.north - 1) == plot.distance(boundary, piece)
+}
+
+proof fn nearest_piece(
+  least: Int,
+  boundary: Boundary,
+  district: District,
+  plot: Plot,
+  footprint: Rect,
+  pieces: [Rect],
+) {
+  require make_the_part(pieces, district, plot, footprint)
+  require every piece in pieces { least <= plot.distance(boundary, piece) }
+  require any piece in pieces { least == plot.distance(boundary, piece) }
+  claim is_least_gap(least, boundary, district, plot, footprint)
+
+  prove every piece in pieces {
+    every x in piece.west..piece.east {
+      every y in piece.south..piece.north { gap(plot, boundary, x, y) >= least }
+    }
+  } by {
+    nearest_corner(boundary, plot, piece)
+  }
+
+  if pieces.first_where(piece => least == plot.distance(boundary, piece)) is some(piece) {
+    nearest_corner(boundary, plot, piece)
+    prove is_covered(pieces, piece.west, piece.south)
+      and is_covered(pieces, piece.east - 1, piece.north - 1)
+    prove is_in_part(district, plot, footprint, piece.west, piece.south)
+      and is_in_part(district, plot, footprint, piece.east - 1, piece.north - 1)
+  }
+}
+
+// A slope is lowest over the nearest square.
+proof fn nearest_decides_slope(
+  slope: Slope,
+  least: Distance,
+  district: District,
+  plot: Plot,
+  footprint: Rect,
+  height: Int,
+) {
+  require is_least_gap(least, slope.from, district, plot, footprint)
+  claim breaks(:slope(slope), district, plot, footprint, height)
+    == (height > slope.height_at(least))
+}
+
+// If the rule is about the box as a whole, any square of its part will do, or for a cap any new
+// one.
+proof fn any_square_decides(
+  rule: Rule,
+  district: District,
+  plot: Plot,
+  footprint: Rect,
+  height: Int,
+  pieces: [Rect],
+) {
+  require not pieces.is_empty(), make_the_part(pieces, district, plot, footprint)
+
+  spec is_new = any piece in pieces { has_bare_square(piece, plot) }
+  spec built = built_squares(district, plot, footprint)
+  spec is_broken = breaks(rule, district, plot, footprint, height)
+  claim match rule {
+    :max_height(limit) => is_broken == (height > limit)
+    :max_built_area(limit) => is_broken == (is_new and built > limit)
+    :max_coverage(percent) =>
+      is_broken == (is_new and built * 100 > land_squares(district, plot) * percent)
+    :slope(_) | :setback(_, _) => true
+  }
+
+  prove is_covered(pieces, pieces[0].west, pieces[0].south)
+  prove is_in_part(district, plot, footprint, pieces[0].west, pieces[0].south)
+}
 
 // If the findings match the rules one for one, the broken ones do too.
 proof fn same_are_broken(
@@ -26,5 +190,28 @@ proof fn same_are_broken(
 
   if not rules.is_empty() {
     same_are_broken(district, plot, proposal, rules[..rules.size - 1], findings[..rules.size - 1])
+  }
+}
+
+// Leaving out rules that aren't broken changes nothing.
+proof fn skipped_are_kept(
+  district: District,
+  plot: Plot,
+  proposal: Proposal,
+  rules: [Rule],
+  skips_caps: Bool,
+) {
+  require not skips_caps or every rule in rules {
+    not rule.is_cap() or not breaks(rule, district, plot, proposal.footprint, proposal.height)
+  }
+
+  claim rules
+      .filter(rule => not (skips_caps and rule.is_cap()))
+      .filter(rule => breaks(rule, district, plot, proposal.footprint, proposal.height))
+    == rules.filter(rule => breaks(rule, district, plot, proposal.footprint, proposal.height))
+  decreases rules.size
+
+  if not rules.is_empty() {
+    skipped_are_kept(district, plot, proposal, rules[..rules.size - 1], skips_caps)
   }
 }
