@@ -1,9 +1,10 @@
 // What a resident relies on, stated with nothing but calls of `check`.
 
+import ./coverage { is_covered }
 import ./geometry { Rect }
 import ./meaning {
-  Subject, breaks, broken_rules, ground_subjects, has_true_numbers, has_true_part, rule_subjects,
-  subject_of, subjects,
+  Subject, built_squares, is_in_part, land_squares, breaks, broken_rules, ground_subjects,
+  has_true_numbers, has_true_part, rule_subjects, subject_of, subjects,
 }
 import ./plan { Plan, have_unique_names }
 import ./plot { Height, Plot, Proposal }
@@ -70,4 +71,49 @@ pub proof fn numbers_show_the_fault(plan: Plan, plot: Plot, asked: Proposal, fin
   } by {
     true_numbers_show_fault(finding, district, plot, asked)
   }
+}
+
+// Whether a footprint has a square in a district, and on the plot, that no building stands on.
+spec fn covers_new_ground(district: District, plot: Plot, footprint: Rect) -> Bool {
+  any x in footprint.west..footprint.east {
+    any y in footprint.south..footprint.north {
+      is_in_part(district, plot, footprint, x, y) and not is_covered(plot.buildings, x, y)
+    }
+  }
+}
+
+// Nobody is told of a cap where they only build upward, however far over it they already are.
+pub proof fn building_upward_breaks_no_cap(
+  plan: Plan,
+  plot: Plot,
+  asked: Proposal,
+  district: District,
+  finding: Finding,
+) {
+  require (plan.zones + plan.overlays).has(district),
+    not covers_new_ground(district, plot, asked.footprint)
+  require check(plan, plot, asked).violations.has(:broken_rule(finding)),
+    finding.district == district.name
+  claim finding.rule is not :max_built_area(_) | :max_coverage(_)
+}
+
+// Nobody may add any ground that leaves a zone or overlay over a cap, at any height.
+pub proof fn new_ground_over_a_cap_is_refused(
+  plan: Plan,
+  plot: Plot,
+  asked: Proposal,
+  district: District,
+  cap: Rule,
+) {
+  spec built = built_squares(district, plot, asked.footprint)
+
+  require (plan.zones + plan.overlays).has(district), district.rules.has(cap)
+  require covers_new_ground(district, plot, asked.footprint)
+  require (cap is :max_built_area(limit) and built > limit)
+    or (cap is :max_coverage(percent) and built * 100 > land_squares(district, plot) * percent)
+
+  claim not check(plan, plot, asked).violations.is_empty()
+  claim check(plan, plot, asked).tallest is none
+
+  prove every height: Height { breaks(cap, district, plot, asked.footprint, height) }
 }
