@@ -18,6 +18,12 @@ pub spec fn squares_under_both(window: Rect, rects: [Rect], cover: [Rect]) -> In
   window.count_squares((x, y) => is_covered(rects, x, y) and is_covered(cover, x, y))
 }
 
+pub spec fn same_ground(a: [Rect], b: [Rect]) -> Bool {
+  every x: Int {
+    every y: Int { is_covered(a, x, y) == is_covered(b, x, y) }
+  }
+}
+
 pub spec fn are_disjoint(rects: [Rect]) -> Bool {
   every i in 0..rects.size {
     every j in 0..i { not rects[i].overlaps(rects[j]) }

@@ -1,17 +1,19 @@
 // What a resident relies on, stated with nothing but calls of `check`.
 
-import ./coverage { is_covered }
+import ./coverage { is_covered, same_ground, same_ground_counts_alike, count_uncovered }
 import ./geometry { Rect }
 import ./meaning {
-  Subject, built_squares, is_in_part, land_squares, breaks, broken_rules, ground_subjects,
+  Subject, is_allowed, is_on_zoned_plot, keeps_all, has_true_areas, unzoned_squares, is_least_gap,
+  without_repeats, built_squares, is_in_part, land_squares, breaks, broken_rules, ground_subjects,
   has_true_numbers, has_true_part, rule_subjects, subject_of, subjects,
 }
-import ./plan { Plan, have_unique_names }
+import ./plan { Plan, rects_of, have_unique_names }
 import ./plot { Height, Plot, Proposal }
 import ./plotfit { check }
+import ./report { Violation }
 import ./rules { District, Finding, Rule }
 
-part proofs/proved
+part proofs/proved, proofs/cutting
 
 // Someone who's told a tallest height can come back with it, or with any lower one, and pass. They
 // can't with a greater one, or with any at all if they were told none.
@@ -116,4 +118,62 @@ pub proof fn new_ground_over_a_cap_is_refused(
   claim check(plan, plot, asked).tallest is none
 
   prove every height: Height { breaks(cap, district, plot, asked.footprint, height) }
+}
+
+// Two districts that differ at most in how their ground is cut into rectangles.
+spec fn is_recut(a: District, b: District) -> Bool {
+  a.name == b.name and a.rules == b.rules and same_ground(a.rects, b.rects)
+}
+
+spec fn are_recut(a: [District], b: [District]) -> Bool {
+  a.size == b.size and every i in 0..a.size { is_recut(a[i], b[i]) }
+}
+
+spec fn differ_only_in_pieces(a: Violation, b: Violation) -> Bool {
+  if a is :broken_rule(one) and b is :broken_rule(other) {
+    one.district == other.district
+      and one.rule == other.rule
+      and one.limit == other.limit
+      and one.actual == other.actual
+  } else {
+    a == b
+  }
+}
+
+// How the map service cuts up its zones and overlays changes nothing but the pieces to highlight.
+pub proof fn cutting_changes_no_answer(plan: Plan, recut: Plan, plot: Plot, asked: Proposal) {
+  spec one = check(plan, plot, asked)
+  spec other = check(recut, plot, asked)
+
+  require are_recut(plan.zones, recut.zones), are_recut(plan.overlays, recut.overlays)
+
+  claim one.tallest == other.tallest
+  claim one.violations.size == other.violations.size
+  claim every i, violation in one.violations {
+    differ_only_in_pieces(violation, other.violations[i])
+  }
+
+  spec districts = plan.zones + plan.overlays
+  spec others = recut.zones + recut.overlays
+  prove are_recut(districts, others)
+  recut_zones_cover_alike(plan, recut, plot, asked.footprint)
+  prove every height: Height {
+    is_allowed(plan, plot, asked.footprint, height)
+      == is_allowed(recut, plot, asked.footprint, height)
+  } by {
+    recut_districts_keep_alike(districts, others, plot, asked.footprint, height)
+  }
+
+  recut_subjects_agree(districts, others, plot, asked)
+  prove subjects(plan, plot, asked) == subjects(recut, plot, asked)
+  prove one.violations.size == other.violations.size
+  prove every i, violation in one.violations {
+    differ_only_in_pieces(violation, other.violations[i])
+  } by {
+    prove subject_of(violation) == subjects(plan, plot, asked)[i]
+    prove subject_of(other.violations[i]) == subjects(plan, plot, asked)[i]
+    if violation is :broken_rule(a) and other.violations[i] is :broken_rule(b) {
+      recut_findings_agree(a, b, districts, others, plot, asked)
+    }
+  }
 }

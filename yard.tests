@@ -167,3 +167,28 @@ test "a new story still has to keep heights, slopes and setbacks" {
     tallest: none,
   }
 }
+
+fn without_pieces(report: Report) -> Report {
+  violations = report.violations.map(violation => {
+    :broken_rule(finding) = violation else return violation
+    Violation.broken_rule(Finding { ..finding, pieces: [] })
+  })
+
+  Report { ..report, violations }
+}
+
+test "the yard gives the same answers if it's cut the other way, or in three" {
+  slope = Slope { from: :left, base: 100, rise: 1, run: 3 }
+  yard = erf([:max_coverage(33), :max_built_area(300_000), :slope(slope), :setback(:rear, 750)])
+  rects: List<Rect> = each(
+    [rect(0, 1500, 700, 3000), rect(700, 500, 1000, 3000)],
+    [rect(333, 1500, 1000, 3000), beside_house, rect(0, 1500, 333, 3000)],
+  )
+
+  (west, south) = (each(0, 332, 699, 700), each(499, 1499, 2000))
+  footprint = rect(west, south, 900, each(2001, 2300))
+  buildings = [house, rect(300, 2000, 1000, 2300)]
+  as_given = ask(Plan.compile([wonen(), yard], []), footprint, 300, buildings)
+  recut = ask(Plan.compile([wonen(), District { ..yard, rects }], []), footprint, 300, buildings)
+  expect without_pieces(recut) == without_pieces(as_given)
+}

@@ -304,3 +304,28 @@ proof fn last_adds_cover_to_column(rects: [Rect], cover: [Rect], x: Int, from: I
 
   if from < to { last_adds_cover_to_column(rects, cover, x, from, to - 1) }
 }
+
+pub proof fn same_ground_counts_alike(window: Rect, a: [Rect], b: [Rect], cover: [Rect]) {
+  require same_ground(a, b)
+  claim covered_squares(window, a) == covered_squares(window, b)
+  claim squares_under_both(window, a, cover) == squares_under_both(window, b, cover)
+
+  same_columns(window, a, b, cover, window.east)
+}
+
+proof fn same_columns(window: Rect, a: [Rect], b: [Rect], cover: [Rect], to: Int) {
+  require same_ground(a, b), to <= window.east
+  claim in_columns(window, a, window.west, to) == in_columns(window, b, window.west, to)
+  claim both_in_columns(window, a, cover, to) == both_in_columns(window, b, cover, to)
+  decreases to - window.west
+
+  if window.west < to {
+    same_columns(window, a, b, cover, to - 1)
+    same_column(a, to - 1, b, to - 1, window.south, window.north)
+    count_same(
+      range_list(window.south, window.north),
+      y => is_covered(a, to - 1, y) and is_covered(cover, to - 1, y),
+      y => is_covered(b, to - 1, y) and is_covered(cover, to - 1, y),
+    )
+  }
+}

@@ -1,0 +1,166 @@
+// Why it doesn't matter how a zone or overlay is cut into rectangles.
+
+part of proved
+
+proof fn recut_ground_is_the_same(a: [District], b: [District]) {
+  require are_recut(a, b)
+  claim same_ground(rects_of(a), rects_of(b))
+  decreases a.size
+
+  if not a.is_empty() {
+    recut_ground_is_the_same(a[..a.size - 1], b[..a.size - 1])
+    last_joins_the_ground(a)
+    last_joins_the_ground(b)
+  }
+}
+
+proof fn last_joins_the_ground(districts: [District]) {
+  require not districts.is_empty()
+
+  spec last = districts.size - 1
+  claim every x: Int {
+    every y: Int {
+      is_covered(rects_of(districts), x, y)
+        == (is_covered(rects_of(districts[..last]), x, y)
+          or is_covered(districts[last].rects, x, y))
+    }
+  }
+
+  prove rects_of(districts) == rects_of(districts[..last]) + districts[last].rects
+}
+
+proof fn recut_zones_cover_alike(a: Plan, b: Plan, plot: Plot, footprint: Rect) {
+  require are_recut(a.zones, b.zones)
+  claim is_on_zoned_plot(a, plot, footprint) == is_on_zoned_plot(b, plot, footprint)
+  claim unzoned_squares(a, plot, footprint) == unzoned_squares(b, plot, footprint)
+
+  recut_ground_is_the_same(a.zones, b.zones)
+  count_uncovered(footprint, plot.bounds, rects_of(a.zones))
+  count_uncovered(footprint, plot.bounds, rects_of(b.zones))
+  if footprint.intersection(plot.bounds) is some(site) {
+    same_ground_counts_alike(site, rects_of(a.zones), rects_of(b.zones), [])
+  }
+}
+
+proof fn recut_breaks_alike(
+  rule: Rule,
+  a: District,
+  b: District,
+  plot: Plot,
+  footprint: Rect,
+  height: Int,
+) {
+  require is_recut(a, b)
+  claim breaks(rule, a, plot, footprint, height) == breaks(rule, b, plot, footprint, height)
+
+  same_ground_counts_alike(plot.bounds, a.rects, b.rects, plot.buildings + [footprint])
+}
+
+proof fn recut_districts_keep_alike(
+  a: [District],
+  b: [District],
+  plot: Plot,
+  footprint: Rect,
+  height: Int,
+) {
+  require are_recut(a, b)
+  claim keeps_all(a, plot, footprint, height) == keeps_all(b, plot, footprint, height)
+
+  prove every i in 0..a.size {
+    every rule in a[i].rules {
+      breaks(rule, a[i], plot, footprint, height) == breaks(rule, b[i], plot, footprint, height)
+    }
+  } by {
+    recut_breaks_alike(rule, a[i], b[i], plot, footprint, height)
+  }
+}
+
+proof fn recut_subjects_agree(a: [District], b: [District], plot: Plot, asked: Proposal) {
+  require are_recut(a, b)
+  claim rule_subjects(a, plot, asked) == rule_subjects(b, plot, asked)
+  decreases a.size
+
+  if not a.is_empty() {
+    recut_subjects_agree(a[..a.size - 1], b[..a.size - 1], plot, asked)
+    recut_broken_rules_agree(a[a.size - 1], b[a.size - 1], plot, asked)
+  }
+}
+
+proof fn recut_broken_rules_agree(a: District, b: District, plot: Plot, asked: Proposal) {
+  require is_recut(a, b)
+  claim broken_rules(a, plot, asked) == broken_rules(b, plot, asked)
+
+  prove every rule in without_repeats(a.rules) {
+    breaks(rule, a, plot, asked.footprint, asked.height)
+      == breaks(rule, b, plot, asked.footprint, asked.height)
+  } by {
+    recut_breaks_alike(rule, a, b, plot, asked.footprint, asked.height)
+  }
+
+  filter_same(
+    without_repeats(a.rules),
+    rule => breaks(rule, a, plot, asked.footprint, asked.height),
+    rule => breaks(rule, b, plot, asked.footprint, asked.height),
+  )
+}
+
+// Names are unique, so two findings with one name are about the same district.
+proof fn recut_findings_agree(
+  one: Finding,
+  other: Finding,
+  a: [District],
+  b: [District],
+  plot: Plot,
+  asked: Proposal,
+) {
+  require are_recut(a, b), have_unique_names(a)
+  require one.district == other.district, one.rule == other.rule
+  require any district in a {
+    district.name == one.district and has_true_numbers(one, district, plot, asked)
+  }
+
+  require any district in b {
+    district.name == other.district and has_true_numbers(other, district, plot, asked)
+  }
+
+  claim one.limit == other.limit and one.actual == other.actual
+
+  if b.find_where(
+    district => district.name == other.district and has_true_numbers(other, district, plot, asked)
+  ) is some(i) {
+    prove has_true_numbers(one, a[i], plot, asked)
+    recut_numbers_agree(one, other, a[i], b[i], plot, asked)
+  }
+}
+
+proof fn recut_numbers_agree(
+  one: Finding,
+  other: Finding,
+  a: District,
+  b: District,
+  plot: Plot,
+  asked: Proposal,
+) {
+  require is_recut(a, b), one.rule == other.rule
+  require has_true_numbers(one, a, plot, asked), has_true_numbers(other, b, plot, asked)
+  claim one.limit == other.limit and one.actual == other.actual
+
+  same_ground_counts_alike(plot.bounds, a.rects, b.rects, plot.buildings + [asked.footprint])
+  recut_breaks_alike(one.rule, a, b, plot, asked.footprint, other.limit)
+  recut_breaks_alike(one.rule, a, b, plot, asked.footprint, other.limit + 1)
+  taller_breaks_too(one.rule, a, plot, asked.footprint, one.limit + 1, other.limit)
+  taller_breaks_too(one.rule, a, plot, asked.footprint, other.limit + 1, one.limit)
+}
+
+proof fn taller_breaks_too(
+  rule: Rule,
+  district: District,
+  plot: Plot,
+  footprint: Rect,
+  low: Int,
+  high: Int,
+) {
+  claim if low <= high and breaks(rule, district, plot, footprint, low) {
+    breaks(rule, district, plot, footprint, high)
+  }
+}
