@@ -71,7 +71,6 @@ pub fn area_under_both(window: Rect, rects: [Rect], cover: [Rect]) -> SquareCm {
     invariant area == squares_under_both(window, rects[..at], cover)
 
     proof last_adds_its_cover(window, rects[..at + 1], cover)
-    proof both_are_bounded(window, rects[..at + 1], cover, window.east)
     if rect.intersection(window) is some(piece) { area += covered_area(piece, cover) }
   }
 

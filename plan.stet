@@ -167,11 +167,7 @@ fn patches_of(districts: [District]) -> List<Patch> {
 
   var patches = List<Patch>()
   for owner, district in districts {
-    invariant every patch in patches { is_from(patch, districts) and patch.owner < owner }
     invariant patches.all_distinct(patch => patch)
-    invariant every i in 0..owner {
-      every j in 0..districts[i].rects.size { has_patch(patches, i, j) }
-    }
 
     for index, rect in district.rects {
       invariant every patch in patches {
@@ -179,12 +175,9 @@ fn patches_of(districts: [District]) -> List<Patch> {
           and (patch.owner < owner or (patch.owner == owner and patch.index < index))
       }
 
-      invariant patches.all_distinct(patch => patch)
       invariant every i in 0..owner {
         every j in 0..districts[i].rects.size { has_patch(patches, i, j) }
       }
-
-      invariant every j in 0..index { has_patch(patches, owner, j) }
 
       patches.push(Patch { rect, owner, index })
     }
@@ -204,7 +197,6 @@ fn refuse_overlaps(districts: [District]) fails PlanError {
   claim if fails :overlaps_itself(name) { name_a_self_overlap(name, districts) }
 
   from_west = patches_of(districts).sorted_by(patch => patch.rect.west)
-  prove are_patches_of(from_west, districts)
   proof patches_decide(from_west, districts)
   for at, patch in from_west {
     invariant every i in 0..at {

@@ -7,8 +7,8 @@ import ./coverage {
 }
 import ./geometry { Rect, a_piece_is_smaller, max_length }
 import ./meaning {
-  breaks, broken_rules, ground_subjects, has_true_areas, has_true_numbers, has_true_part,
-  is_allowed, is_on_zoned_plot, keeps_all, off_plot_squares, rule_subjects, subject_of, subjects,
+  breaks, ground_subjects, has_true_areas, has_true_numbers, has_true_part, is_allowed,
+  is_on_zoned_plot, keeps_all, off_plot_squares, rule_subjects, subject_of, subjects,
   unzoned_squares,
 }
 import ./plan { Plan, rects_of }
@@ -108,12 +108,6 @@ fn all_findings(plan: Plan, plot: Plot, proposal: Proposal) -> List<Finding> {
 
   in_zones = findings_in(plan.zones, plot, proposal)
   in_overlays = findings_in(plan.overlays, plot, proposal)
-  prove every district in plan.zones + plan.overlays {
-    district.is_measured_in(in_zones + in_overlays, plot, proposal)
-  }
-
-  proof broken_in_both(in_zones, in_overlays)
-  proof flat_map_join(plan.zones, plan.overlays, district => broken_rules(district, plot, proposal))
   in_zones + in_overlays
 }
 
@@ -127,18 +121,7 @@ fn findings_in(districts: [District], plot: Plot, proposal: Proposal) -> List<Fi
   claim broken_among(result) == rule_subjects(districts, plot, proposal)
 
   var findings = List<Finding>()
-  for at, district in districts {
-    invariant every finding in findings {
-      any done in districts { finding.is_right(done, plot, proposal) }
-    }
-
-    invariant every done in districts[..at] { done.is_measured_in(findings, plot, proposal) }
-    invariant broken_among(findings) == rule_subjects(districts[..at], plot, proposal)
-
-    more = district.findings(plot, proposal)
-    proof broken_in_both(findings, more)
-    findings.append(more)
-  }
+  for district in districts { findings.append(district.findings(plot, proposal)) }
 
   findings
 }

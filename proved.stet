@@ -1,13 +1,13 @@
 // What a resident relies on, stated with nothing but calls of `check`.
 
-import ./coverage { is_covered, same_ground, same_ground_counts_alike, count_uncovered }
+import ./coverage { is_covered, same_ground, same_ground_counts_alike }
 import ./geometry { Rect }
 import ./meaning {
-  Subject, is_allowed, is_on_zoned_plot, keeps_all, has_true_areas, unzoned_squares, is_least_gap,
-  without_repeats, built_squares, is_in_part, land_squares, breaks, broken_rules, ground_subjects,
-  has_true_numbers, has_true_part, rule_subjects, subject_of, subjects,
+  breaks, broken_rules, built_squares, has_true_numbers, has_true_part, is_allowed, is_in_part,
+  is_on_zoned_plot, keeps_all, land_squares, rule_subjects, subject_of, subjects, unzoned_squares,
+  without_repeats,
 }
-import ./plan { Plan, rects_of, have_unique_names }
+import ./plan { Plan, have_unique_names, rects_of }
 import ./plot { Height, Plot, Proposal }
 import ./plotfit { check }
 import ./report { Violation }
@@ -155,7 +155,6 @@ pub proof fn cutting_changes_no_answer(plan: Plan, recut: Plan, plot: Plot, aske
 
   spec districts = plan.zones + plan.overlays
   spec others = recut.zones + recut.overlays
-  prove are_recut(districts, others)
   recut_zones_cover_alike(plan, recut, plot, asked.footprint)
   prove every height: Height {
     is_allowed(plan, plot, asked.footprint, height)
@@ -165,8 +164,6 @@ pub proof fn cutting_changes_no_answer(plan: Plan, recut: Plan, plot: Plot, aske
   }
 
   recut_subjects_agree(districts, others, plot, asked)
-  prove subjects(plan, plot, asked) == subjects(recut, plot, asked)
-  prove one.violations.size == other.violations.size
   prove every i, violation in one.violations {
     differ_only_in_pieces(violation, other.violations[i])
   } by {

@@ -6,8 +6,8 @@ import ./coverage {
 }
 import ./geometry { Length, Rect, SquareCm, max_length }
 import ./meaning {
-  Subject, breaks, broken_rules, gap, has_true_numbers, has_true_part, is_in_part, is_least_gap,
-  gap, reaches, is_piece_of, square_keeps, built_squares, land_squares, without_repeats,
+  Subject, breaks, broken_rules, built_squares, gap, has_true_numbers, has_true_part, is_in_part,
+  is_least_gap, is_piece_of, land_squares, reaches, without_repeats,
 }
 import ./plot { Boundary, Distance, Height, Plot, Proposal }
 
@@ -186,27 +186,10 @@ fn District.measure(self, rule: Rule, plot: Plot, proposal: Proposal, pieces: [R
   }
 
   spec footprint = proposal.footprint
-  prove if rule is :slope(slope) {
-    is_least_gap(plot.least_distance(slope.from, pieces), slope.from, self, plot, footprint)
+  prove every side: Boundary {
+    is_least_gap(plot.least_distance(side, pieces), side, self, plot, footprint)
   } by {
-    if rule is :slope(slope) {
-      nearest_piece(
-        plot.least_distance(slope.from, pieces),
-        slope.from,
-        self,
-        plot,
-        footprint,
-        pieces,
-      )
-    }
-  }
-
-  prove if rule is :setback(boundary, _) {
-    is_least_gap(actual, boundary, self, plot, footprint)
-  } by {
-    if rule is :setback(boundary, _) {
-      nearest_piece(actual, boundary, self, plot, footprint, pieces)
-    }
+    nearest_piece(plot.least_distance(side, pieces), side, self, plot, footprint, pieces)
   }
 
   prove every height: Int {
@@ -218,14 +201,8 @@ fn District.measure(self, rule: Rule, plot: Plot, proposal: Proposal, pieces: [R
   } by {
     any_square_decides(rule, self, plot, footprint, height, pieces)
     if rule is :slope(slope) {
-      nearest_decides_slope(
-        slope,
-        plot.least_distance(slope.from, pieces),
-        self,
-        plot,
-        footprint,
-        height,
-      )
+      spec least = plot.least_distance(slope.from, pieces)
+      nearest_decides_slope(slope, least, self, plot, footprint, height)
     }
   }
 

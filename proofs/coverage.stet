@@ -236,16 +236,6 @@ proof fn uncovered_column(bounds: Rect, rects: [Rect], x: Int, from: Int, to: In
   if from < to { uncovered_column(bounds, rects, x, from, to - 1) }
 }
 
-proof fn both_are_bounded(window: Rect, rects: [Rect], cover: [Rect], to: Int) {
-  require window.west <= to
-  claim 0
-    <= both_in_columns(window, rects, cover, to)
-    <= (to - window.west) * (window.north - window.south)
-  decreases to - window.west
-
-  if window.west < to { both_are_bounded(window, rects, cover, to - 1) }
-}
-
 // A rectangle that's apart from the earlier ones adds all that's covered of it.
 proof fn last_adds_its_cover(window: Rect, rects: [Rect], cover: [Rect]) {
   require last_is_apart(rects)
@@ -309,23 +299,4 @@ pub proof fn same_ground_counts_alike(window: Rect, a: [Rect], b: [Rect], cover:
   require same_ground(a, b)
   claim covered_squares(window, a) == covered_squares(window, b)
   claim squares_under_both(window, a, cover) == squares_under_both(window, b, cover)
-
-  same_columns(window, a, b, cover, window.east)
-}
-
-proof fn same_columns(window: Rect, a: [Rect], b: [Rect], cover: [Rect], to: Int) {
-  require same_ground(a, b), to <= window.east
-  claim in_columns(window, a, window.west, to) == in_columns(window, b, window.west, to)
-  claim both_in_columns(window, a, cover, to) == both_in_columns(window, b, cover, to)
-  decreases to - window.west
-
-  if window.west < to {
-    same_columns(window, a, b, cover, to - 1)
-    same_column(a, to - 1, b, to - 1, window.south, window.north)
-    count_same(
-      range_list(window.south, window.north),
-      y => is_covered(a, to - 1, y) and is_covered(cover, to - 1, y),
-      y => is_covered(b, to - 1, y) and is_covered(cover, to - 1, y),
-    )
-  }
 }

@@ -7,26 +7,7 @@ proof fn recut_ground_is_the_same(a: [District], b: [District]) {
   claim same_ground(rects_of(a), rects_of(b))
   decreases a.size
 
-  if not a.is_empty() {
-    recut_ground_is_the_same(a[..a.size - 1], b[..a.size - 1])
-    last_joins_the_ground(a)
-    last_joins_the_ground(b)
-  }
-}
-
-proof fn last_joins_the_ground(districts: [District]) {
-  require not districts.is_empty()
-
-  spec last = districts.size - 1
-  claim every x: Int {
-    every y: Int {
-      is_covered(rects_of(districts), x, y)
-        == (is_covered(rects_of(districts[..last]), x, y)
-          or is_covered(districts[last].rects, x, y))
-    }
-  }
-
-  prove rects_of(districts) == rects_of(districts[..last]) + districts[last].rects
+  if not a.is_empty() { recut_ground_is_the_same(a[..a.size - 1], b[..a.size - 1]) }
 }
 
 proof fn recut_zones_cover_alike(a: Plan, b: Plan, plot: Plot, footprint: Rect) {
@@ -35,11 +16,6 @@ proof fn recut_zones_cover_alike(a: Plan, b: Plan, plot: Plot, footprint: Rect) 
   claim unzoned_squares(a, plot, footprint) == unzoned_squares(b, plot, footprint)
 
   recut_ground_is_the_same(a.zones, b.zones)
-  count_uncovered(footprint, plot.bounds, rects_of(a.zones))
-  count_uncovered(footprint, plot.bounds, rects_of(b.zones))
-  if footprint.intersection(plot.bounds) is some(site) {
-    same_ground_counts_alike(site, rects_of(a.zones), rects_of(b.zones), [])
-  }
 }
 
 proof fn recut_breaks_alike(
@@ -128,7 +104,6 @@ proof fn recut_findings_agree(
   if b.find_where(
     district => district.name == other.district and has_true_numbers(other, district, plot, asked)
   ) is some(i) {
-    prove has_true_numbers(one, a[i], plot, asked)
     recut_numbers_agree(one, other, a[i], b[i], plot, asked)
   }
 }
@@ -148,6 +123,8 @@ proof fn recut_numbers_agree(
   same_ground_counts_alike(plot.bounds, a.rects, b.rects, plot.buildings + [asked.footprint])
   recut_breaks_alike(one.rule, a, b, plot, asked.footprint, other.limit)
   recut_breaks_alike(one.rule, a, b, plot, asked.footprint, other.limit + 1)
+
+  // If either height limit were the lower, the other's would break the rule.
   taller_breaks_too(one.rule, a, plot, asked.footprint, one.limit + 1, other.limit)
   taller_breaks_too(one.rule, a, plot, asked.footprint, other.limit + 1, one.limit)
 }

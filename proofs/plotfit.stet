@@ -17,10 +17,6 @@ proof fn count_ground(plan: Plan, plot: Plot, footprint: Rect) {
   count_uncovered(footprint, plot.bounds, zones)
 }
 
-proof fn broken_in_both(a: [Finding], b: [Finding]) {
-  claim broken_among(a + b) == broken_among(a) + broken_among(b)
-}
-
 // If each rule has its finding and each finding is right, the findings alone give the verdict.
 proof fn findings_decide(
   districts: [District],

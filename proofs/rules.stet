@@ -24,18 +24,7 @@ proof fn pieces_match(rects: [Rect], plot: Plot, footprint: Rect, site: Rect) {
 
   decreases rects.size
 
-  if rects.last() is some(last) {
-    pieces_match(rects[..rects.size - 1], plot, footprint, site)
-    one_piece(last, plot, footprint, site)
-  }
-}
-
-proof fn one_piece(rect: Rect, plot: Plot, footprint: Rect, site: Rect) {
-  require footprint.intersection(plot.bounds) == site
-  claim reaches(rect, plot, footprint) == (rect.intersection(site) is not none)
-  claim if rect.intersection(site) is some(piece) { is_piece_of(piece, rect, plot, footprint) }
-
-  if rect.intersection(site) is some(piece) { prove piece.has(piece.west, piece.south) }
+  if rects.last() is some(last) { pieces_match(rects[..rects.size - 1], plot, footprint, site) }
 }
 
 // Together, the pieces are just the footprint's part in the district.
@@ -56,20 +45,9 @@ proof fn pieces_make_the_part(pieces: [Rect], district: District, plot: Plot, fo
   prove every i, piece in pieces { plot.bounds.contains(piece) and footprint.contains(piece) } by {
     piece_is_inside(piece, reached[i], plot, footprint)
   }
-
-  prove every x in footprint.west..footprint.east {
-    every y in footprint.south..footprint.north {
-      is_covered(pieces, x, y) == is_in_part(district, plot, footprint, x, y)
-    }
-  } by {
-    prove is_covered(pieces, x, y) == (plot.bounds.has(x, y) and is_covered(reached, x, y))
-    prove if plot.bounds.has(x, y) {
-      is_covered(reached, x, y) == is_covered(district.rects, x, y)
-    }
-  }
 }
 
-pub proof fn piece_is_inside(piece: Rect, rect: Rect, plot: Plot, footprint: Rect) {
+proof fn piece_is_inside(piece: Rect, rect: Rect, plot: Plot, footprint: Rect) {
   require is_piece_of(piece, rect, plot, footprint)
   claim plot.bounds.contains(piece) and footprint.contains(piece)
 
@@ -108,20 +86,8 @@ proof fn nearest_piece(
   require any piece in pieces { least == plot.distance(boundary, piece) }
   claim is_least_gap(least, boundary, district, plot, footprint)
 
-  prove every piece in pieces {
-    every x in piece.west..piece.east {
-      every y in piece.south..piece.north { gap(plot, boundary, x, y) >= least }
-    }
-  } by {
-    nearest_corner(boundary, plot, piece)
-  }
-
   if pieces.first_where(piece => least == plot.distance(boundary, piece)) is some(piece) {
     nearest_corner(boundary, plot, piece)
-    prove is_covered(pieces, piece.west, piece.south)
-      and is_covered(pieces, piece.east - 1, piece.north - 1)
-    prove is_in_part(district, plot, footprint, piece.west, piece.south)
-      and is_in_part(district, plot, footprint, piece.east - 1, piece.north - 1)
   }
 }
 
@@ -163,7 +129,6 @@ proof fn any_square_decides(
   }
 
   prove is_covered(pieces, pieces[0].west, pieces[0].south)
-  prove is_in_part(district, plot, footprint, pieces[0].west, pieces[0].south)
 }
 
 // If the findings match the rules one for one, the broken ones do too.
