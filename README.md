@@ -1,6 +1,6 @@
 # What Fits on This Plot
 
-A library for a Rust map service. It compiles a plan of rectangular zones and overlays. Given a plot, its buildings and a proposed box, it returns each violation, and the tallest version that's allowed on that footprint.
+A library for a Rust map service. It compiles a plan of zones and overlays, each made of one or more rectangles. Given a plot, its buildings and a proposed box, it returns each violation, and the tallest version that's allowed on that footprint.
 
 ## Try it
 Build the crate, and ask the small caller in hosts/rust about a made-up street. The numbers are the footprint's west, south, east and north sides, and the height.
@@ -23,7 +23,11 @@ use stet_plotfit::{check, Boundary, Direction, District, Plan, Plot, Proposal, R
 fn main() -> Result<(), Box<dyn std::error::Error>> {
     let bounds = Rect { west: 0, south: 0, east: 1000, north: 3000 };
     let rules = vec![Rule::MaxHeight(300), Rule::Setback(Boundary::Rear, 100)];
-    let plan = Plan::compile(&[District { name: "Tuin".into(), bounds, rules }], &[])?;
+    let rects = vec![
+        Rect { west: 700, south: 500, east: 1000, north: 1500 }, // beside the house
+        Rect { west: 0, south: 1500, east: 1000, north: 3000 },  // behind it
+    ];
+    let plan = Plan::compile(&[District { name: "Tuin".into(), rects, rules }], &[])?;
 
     let plot = Plot { bounds, street: Direction::South, buildings: vec![] };
     let footprint = Rect { west: 100, south: 2600, east: 400, north: 2900 };
@@ -37,7 +41,7 @@ fn main() -> Result<(), Box<dyn std::error::Error>> {
 }
 ```
 
-`Plan::compile` takes the zones, and then the overlays. Zones mustn't overlap, each needs a `MaxHeight`, and no name may be used twice. Overlays may lie anywhere, and add their rules to the zones'. Compile once, and share the plan between threads.
+`Plan::compile` takes the zones, and then the overlays. Zones mustn't overlap, each needs a `MaxHeight`, and no name may be used twice. Overlays may lie anywhere, and add their rules to the zones'. A zone or overlay needs at least one rectangle. Its rectangles may touch or lie apart, but mustn't overlap. Compile once, and share the plan between threads.
 
 | Rule | The part of the box in that zone or overlay has to |
 |-|-|
@@ -47,22 +51,26 @@ fn main() -> Result<(), Box<dyn std::error::Error>> {
 | `MaxBuiltArea(a)` | leave at most `a` of the plot's ground there built on, counting the buildings that stand |
 | `MaxCoverage(p)` | do the same, for `p` percent of that ground |
 
-The boundaries are `Front`, `Rear`, `Left` and `Right`, as seen from the street. Each zone and overlay has a cap to itself, so an area that's given as two rectangles gets its cap twice. A box also has to be wholly on the plot and on zoned land. A broken rule comes with its zone or overlay, the part of the footprint to highlight, the limit and the actual value. `tallest` is `None` if no height would pass, as when the footprint breaks a setback or a cap.
+The boundaries are `Front`, `Rear`, `Left` and `Right`, as seen from the street. Each rule applies to all of a zone's or overlay's rectangles together, so give an L-shaped yard as one zone: as two, it would get its cap twice. A cap is only held against a box that covers new ground there, so a house that's over its cap may still be built upward. A box also has to be wholly on the plot and on zoned land. A broken rule comes with its zone or overlay, the `pieces` of the footprint to highlight (one for each rectangle that it reaches on the plot), the limit and the actual value. `tallest` is `None` if no height would pass, as when the footprint breaks a setback or a cap.
 
-An empty rectangle, a height under 1 cm, or a coordinate or length beyond 10,000 km is rejected as an invalid argument. NOTES.md has the choices that the spec left open.
+**A plot has to be a rectangle along the map's axes.** Passing the rectangle around a crooked plot can give a wrong "yes": a box on the neighbor's corner of it can pass, distances come out too long, and a percentage is of too much ground.
+
+An empty rectangle, a height under 1 cm, or a coordinate or length beyond 10,000 km is rejected as an invalid argument. NOTES.md has the rules that the spec doesn't give.
 
 ## What's proved
 meaning.stet says what each rule asks of a single square centimeter. For every plan, plot and box:
 - A box has no violations exactly when each square centimeter of it is on the plot, is in a zone, and keeps the rules of each zone and overlay that it's in.
 - If a tallest height is reported, the box passes at that height and at each lower one, and fails at each greater one. If none is reported, it fails at every height.
 - Every broken rule is reported with the name of its zone or overlay, and no other rule is.
-- A broken rule's part is exactly the piece of the footprint that's on the plot and in that zone or overlay. So a neighbor's land is never highlighted.
-- Its limit is the greatest height, the least distance or the greatest built area that keeps the rule there. Its actual value is the box's height, the part's distance from the boundary, or the built area. Neither is negative, and the actual value is always on the wrong side of the limit.
-- A cap is held against the exact number of square centimeters that are built on, each counted once.
+- A broken rule has one piece for each rectangle of its zone or overlay that the footprint reaches on the plot, in the plan's order. Each is exactly the footprint's ground that's on the plot and in that rectangle. So a neighbor's land is never highlighted.
+- Its limit is the greatest height, the least distance or the greatest built area that keeps the rule there. Its actual value is the box's height, the distance from the boundary to the nearest piece, or the built area. Neither is negative, and the actual value is always on the wrong side of the limit.
+- A cap is held against the exact number of square centimeters that are built on, each counted once, on the plot's ground in all the rectangles of its zone or overlay. A percentage is of all that ground, rounded down once.
+- A box that covers no new ground in a zone or overlay is told of no cap of it. One that covers any, and leaves it over a cap, never passes, and gets no tallest height.
+- If two plans differ only in how their zones and overlays are cut into rectangles, they give the same tallest height and the same violations, with the same limits and actual values. Only the pieces may differ.
 - Ground that's off the plot is reported as that, and never as unzoned. Each of the two is reported just when there is some, with its exact area.
 - No violation is listed twice, and they come in the order that NOTES.md gives. Slopes with different numbers count as different rules, even if they're equally steep, so two lines can read the same.
 - A box that reaches onto a neighbor's land never passes, and gets no tallest height.
-- A plan is refused exactly when zones overlap, a zone has no `MaxHeight`, or a name is used twice, spelled exactly alike. The reason that's given is true of the zones or overlays that it names. Otherwise the plan keeps all of them as given.
+- A plan is refused exactly when zones overlap, a zone or overlay has no rectangles or overlaps itself, a zone has no `MaxHeight`, or a name is used twice, spelled exactly alike. The reason that's given is true of the zones or overlays that it names. Otherwise the plan keeps all of them as given.
 - Every call ends, and nothing overflows or panics, unless the system runs out of memory or won't provide random bytes.
 
 ### Where the proofs stop
@@ -82,6 +90,7 @@ The tests also compare whole reports with those of a slow model, on random plans
 The ranges of the arguments that Rust passes, on every call.
 
 ## Speed
-With 100,000 zones, compiling takes about 0.15 s and checking a shed about 3 ms, since a check looks at each zone once. Two costs grow with the square of their input:
-- The buildings on one plot. For each cap, 1,000 take 10 ms, 10,000 take about 1 s, and 30,000 take 11 s.
-- Compiling zones that lie north and south of each other. A column of 10,000 takes 0.1 s, two columns of 50,000 take 7 s, and one of 100,000 takes 18 s.
+With 100,000 rectangles, whether in as many zones or in a few, compiling takes under 0.15 s and checking a shed 1 to 3 ms, since a check goes through all the rectangles. Three cases are slower:
+- Many buildings on one plot. For each cap, 1,000 take 10 ms, 10,000 take about 1 s, and 30,000 take 5 to 11 s. If the box stands over all of them, looking for new ground takes as long as one more cap.
+- Many buildings on a plot that also spans many rectangles of a capped zone or overlay, since each rectangle is measured against each building. With 100,000 rectangles and 1,000 buildings, a cap takes 0.1 s.
+- Compiling rectangles that lie north and south of each other, in the zones or in one overlay. A column of 10,000 takes 0.1 s, two columns of 50,000 take 5 to 7 s, and one of 100,000 takes 12 to 18 s.
