@@ -4,8 +4,8 @@
 None. The owner has settled those of the independent review, and the answers are among the rules below.
 
 ## Rules that must always hold
-1. If I'm told a tallest height, my box passes at that height and at any lower one.
-2. I'm never told less than I may build: one centimeter more fails, and if I'm told no height, none passes.
+1. If I'm told a tallest height, my box passes at it with the same roof, and at any lower one that leaves 1 cm of wall.
+2. I'm never told less than I may build: one centimeter more fails, and if I'm told no height, none passes with the same roof.
 3. A box that crosses zones satisfies each zone and overlay on the part inside it, and no rule is held against a part outside it.
 4. Ground under several footprints counts once, to the square centimeter.
 5. I'm told once of every rule that my box breaks, and of none that it doesn't.
@@ -14,6 +14,7 @@ None. The owner has settled those of the independent review, and the answers are
 8. If a plan is refused, the reason is true of the zones or overlays that it names.
 9. How a zone or overlay is cut into rectangles never changes whether my box passes, its tallest height, or any limit or actual value.
 10. A box that covers no new ground in a zone or overlay breaks no cap of it, and any other box that leaves it over a cap is refused.
+11. No point of a roof that passes is above a height limit or slope of the zone or overlay under it, and I'm told of such a rule only if some point is.
 
 ## Other rules
 ### Plans
@@ -27,14 +28,26 @@ None. The owner has settled those of the independent review, and the answers are
 
 ### Plots and boxes
 - Plots and footprints are rectangles along the map's axes.
-- Distances are from the plot's boundaries, and not the zone's. A slope or a setback goes by the nearest point of the box's whole part in that zone or overlay.
+- Distances are from the plot's boundaries, and not the zone's. A setback goes by the nearest point of the box's whole part in that zone or overlay.
 - Buildings that already stand only matter to caps, and only where they're on the plot. One that's wholly off the plot is ignored. They aren't checked themselves.
 - A cap counts all that's built on the plot's ground in any of the rectangles, even those that the box doesn't reach. A percentage is of all that ground, rounded down once.
-- New ground is ground on the plot that no standing building covers. With even 1 cm² of it in a zone or overlay, a box is held to that one's caps, against all that's built on. Heights, slopes and setbacks apply with or without it.
+- New ground is ground on the plot that no standing building covers. With even 1 cm² of it in a zone or overlay, a box is held to that one's caps, against all that's built on. The other rules apply with or without it.
 - A limit may be met exactly. One that falls between whole centimeters, or square centimeters, is rounded down.
+
+### Roofs
+- A box has a flat top or a roof, and its height is that of its highest point. The eaves are at that height less the rise, and a flat top's are at its full height.
+- A ridge is level, and runs north-south or east-west across the whole footprint. On each side of it, one flat face falls evenly to the eaves at the footprint's edge. A ridge on an edge makes a lean-to, with one face. Nothing overhangs.
+- The whole footprint shapes the roof, even where it's off the plot.
+- A ridge outside the footprint, a rise under 1 cm, or a rise that leaves the eaves under 1 cm is an invalid argument.
+- A height limit or a slope is held against the unrounded roof over the box's part in that zone or overlay, edges included.
+- Its actual value is the roof's highest point over that part, rounded up. Its limit is that value less the fewest whole centimeters that the box must come down, even if the walls aren't that tall. So a slope's limit needn't be the slope's own height at any point.
+- An eaves limit applies wherever the box has a part, even if no low edge lies there. It doesn't stand in for a zone's height limit.
+- A pitch limit applies to each face that's over at least 1 cm² of the part, and a flat top always keeps it. Its actual value is the roof's rise. Its limit is the greatest whole rise that would keep it with the same ridge, or 0 if only a flat top would.
+- The tallest height is for the same footprint, ridge and rise, so only the walls change. There's none if the roof is too steep, or if the eaves would have to be under 1 cm.
+- Setbacks, caps and new ground go by the footprint alone.
 
 ### Reports
 - The part of a box that's off the plot is reported once, as that. The other rules are applied to the rest.
 - A broken rule is reported once, with one piece to highlight for each rectangle that the footprint reaches on the plot, in the plan's order.
-- A rule that one zone or overlay gives twice is reported once, in the place of its first mention. Slopes with different numbers are different rules, even if they're equally steep.
+- A rule that one zone or overlay gives twice is reported once, in the place of its first mention. Slopes or pitch limits with different numbers are different rules, even if they're equally steep.
 - Violations come in this order: off the plot, unzoned, the zones' rules, the overlays' rules. Zones, overlays and rules keep the order that the plan gave them.
