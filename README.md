@@ -31,7 +31,7 @@ fn main() -> Result<(), Box<dyn std::error::Error>> {
 
     let plot = Plot { bounds, street: Direction::South, buildings: vec![] };
     let footprint = Rect { west: 100, south: 2600, east: 400, north: 2900 };
-    let report = check(&plan, &plot, &Proposal { footprint, height: 320 })?;
+    let report = check(&plan, &plot, &Proposal { footprint, height: 320, roof: None })?;
 
     for violation in &report.violations {
         println!("{violation}"); // Tuin: 3.20 m tall, but the limit is 3.00 m

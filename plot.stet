@@ -1,6 +1,7 @@
 // A resident's land, and what they'd like to build on it.
 
-import ./geometry { Rect, max_length }
+import ./geometry { Length, Rect, max_length }
+import ./roof { Roof }
 
 pub type Direction = north | east | south | west
 
@@ -18,8 +19,17 @@ pub data Plot {
 // A building's height above the ground, in centimeters.
 pub type Height = Int where 1 <= it <= max_length
 
-// A box with a flat top.
-pub data Proposal { footprint: Rect, height: Height }
+// A box with a roof, or else a flat top. Its height is that of its highest point.
+pub data Proposal { footprint: Rect, height: Height, roof: Roof? = none }
+  where roof is not some(pitched) or pitched.ridge.is_over(footprint),
+    "a roof's ridge has to be within the footprint",
+    roof is not some(pitched) or pitched.rise < height,
+    "a roof's rise has to leave the eaves at least 1 cm high"
+
+// How far the box's highest point is above its eaves.
+pub fn Proposal.rise(self) -> Length {
+  if @roof is some(roof) { roof.rise } else { 0 }
+}
 
 table side_of(boundary: Boundary, street: Direction) -> Direction {
   :front | :north => :north

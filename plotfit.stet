@@ -18,7 +18,8 @@ import ./rules { District, Finding, broken_among }
 
 part proofs/plotfit
 
-// Returns each violation of the proposal, and the tallest version that's allowed on its footprint.
+// Returns each violation of the proposal, and the tallest version that's allowed on its footprint
+// with the same roof.
 export fn check(plan: Plan, plot: Plot, proposal: Proposal) -> Report {
   spec districts = plan.zones + plan.overlays
 
@@ -27,9 +28,13 @@ export fn check(plan: Plan, plot: Plot, proposal: Proposal) -> Report {
   // The verdict and the tallest height are exact.
   claim result.violations.is_empty() == is_allowed(plan, plot, proposal.footprint, proposal.height)
   claim every height: Height {
-    is_allowed(plan, plot, proposal.footprint, height)
-      == (result.tallest is some(tallest) and height <= tallest)
+    if height > proposal.rise() {
+      is_allowed(plan, plot, proposal.footprint, height)
+        == (result.tallest is some(tallest) and height <= tallest)
+    }
   }
+
+  claim if result.tallest is some(tallest) { tallest > proposal.rise() }
 
   // Ground that's off the plot or unzoned is reported as that, to the square centimeter.
   claim has_true_areas(result.violations, plan, plot, proposal.footprint)
@@ -66,7 +71,7 @@ export fn check(plan: Plan, plot: Plot, proposal: Proposal) -> Report {
   misplaced = ground_violations(plan, plot, proposal.footprint)
   findings = all_findings(plan, plot, proposal)
   proof findings_decide(districts, findings, plot, proposal)
-  tallest = if misplaced.is_empty() { tallest_allowed(findings) } else { none }
+  tallest = if misplaced.is_empty() { tallest_allowed(findings, proposal) } else { none }
   Report { violations: misplaced + rule_violations(findings), tallest }
 }
 
@@ -140,14 +145,19 @@ fn rule_violations(findings: [Finding]) -> List<Violation> {
   findings.filter(finding => finding.is_broken()).map(finding => Violation.broken_rule(finding))
 }
 
-fn tallest_allowed(findings: [Finding]) -> Height? {
+fn tallest_allowed(findings: [Finding], proposal: Proposal) -> Height? {
   claim every height: Height {
-    (result is some(tallest) and height <= tallest)
-      == every finding in findings { finding.allows(height) }
+    if height > proposal.rise() {
+      (result is some(tallest) and height <= tallest)
+        == every finding in findings { finding.allows(height) }
+    }
   }
+
+  claim if result is some(tallest) { tallest > proposal.rise() }
 
   var lowest = max_length
   for finding in findings { lowest = min(lowest, finding.ceiling()) }
 
-  Height.of(lowest)
+  // The roof stays as it is, and needs at least 1 cm of wall.
+  if lowest > proposal.rise() { lowest } else { none }
 }

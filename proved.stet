@@ -15,9 +15,10 @@ import ./rules { District, Finding, Rule }
 
 part proofs/proved, proofs/cutting
 
-// Someone who's told a tallest height can come back with it, or with any lower one, and pass. They
-// can't with a greater one, or with any at all if they were told none.
+// Someone who's told a tallest height can come back with it, or with any lower one that leaves
+// 1 cm of wall, and pass. They can't with a greater one, or with any at all if they were told none.
 pub proof fn tallest_height_passes(plan: Plan, plot: Plot, asked: Proposal, height: Height) {
+  require height > asked.rise()
   claim check(plan, plot, Proposal { ..asked, height }).violations.is_empty()
     == (check(plan, plot, asked).tallest is some(tallest) and height <= tallest)
 }

@@ -26,7 +26,8 @@ pub Violation is Shown {
 pub data Report {
   // The proposal passes if there are none.
   violations: List<Violation>,
-  // The greatest height at which this footprint passes, or none if it fails at every height.
+  // The greatest height at which this footprint passes with the same ridge and rise, or none if it
+  // fails at every height that leaves 1 cm of wall.
   tallest: Height?,
 }
 

@@ -18,7 +18,8 @@ fn ask(args: &[String]) -> Result<String, Box<dyn Error>> {
     let [address, west, south, east, north, height] = args else { return Err(USAGE.into()) };
     let footprint = rect(cm(west)?, cm(south)?, cm(east)?, cm(north)?);
     let plot = plot_at(address).ok_or(format!("there's no plot at {address}"))?;
-    let report = check(&lindelaan()?, &plot, &Proposal { footprint, height: cm(height)? })?;
+    let report =
+        check(&lindelaan()?, &plot, &Proposal { footprint, height: cm(height)?, roof: None })?;
     Ok(answer(&report))
 }
 

@@ -30,11 +30,11 @@ fn up_to_a_hundred_thousand_zones() {
         let bounds = rect(0, 0, columns * 1000, rows * 1000);
         let plot = Plot { bounds, street: Direction::South, buildings: vec![] };
 
-        let shed = Proposal { footprint: rect(0, 0, 300, 200), height: 250 };
+        let shed = Proposal { footprint: rect(0, 0, 300, 200), height: 250, roof: None };
         let report = timed("  a shed", || check(&plan, &plot, &shed)).unwrap();
         assert_eq!((report.violations.len(), report.tallest), (0, Some(columns * rows)));
 
-        let hall = Proposal { footprint: bounds, height: 250 };
+        let hall = Proposal { footprint: bounds, height: 250, roof: None };
         let report = timed("  a box over all of them", || check(&plan, &plot, &hall)).unwrap();
         assert_eq!((report.violations.len(), report.tallest), (249, Some(1)));
     }
@@ -55,11 +55,11 @@ fn up_to_a_hundred_thousand_rectangles_in_four_zones() {
         let bounds = rect(0, 0, columns * 1000, rows * 1000);
         let plot = Plot { bounds, street: Direction::South, buildings: vec![] };
 
-        let shed = Proposal { footprint: rect(0, 0, 300, 200), height: 250 };
+        let shed = Proposal { footprint: rect(0, 0, 300, 200), height: 250, roof: None };
         let report = timed("  a shed", || check(&plan, &plot, &shed)).unwrap();
         assert_eq!((report.violations.len(), report.tallest), (0, Some(300)));
 
-        let hall = Proposal { footprint: bounds, height: 250 };
+        let hall = Proposal { footprint: bounds, height: 250, roof: None };
         let report = timed("  a box over all of them", || check(&plan, &plot, &hall)).unwrap();
         assert_eq!((report.violations.len(), report.tallest), (4, None));
         let ground = columns * rows / 4 * 1_000_000;
@@ -79,13 +79,13 @@ fn ten_thousand_overlapping_buildings() {
 
     // Each is a centimeter north and east of the one before, and so adds a thin L.
     let buildings: Vec<_> = (0..10_000).map(|at| rect(at, at, at + 5000, at + 5000)).collect();
-    let story = Proposal { footprint: buildings[0], height: 250 };
+    let story = Proposal { footprint: buildings[0], height: 250, roof: None };
     let plot = Plot { bounds, street: Direction::South, buildings };
     let report = timed("a story on 10,000 buildings", || check(&plan, &plot, &story)).unwrap();
     assert_eq!((report.violations, report.tallest), (vec![], Some(300)));
 
     // The second building covers all of the extra column but its southernmost square.
-    let wider = Proposal { footprint: rect(0, 0, 5001, 5000), height: 250 };
+    let wider = Proposal { footprint: rect(0, 0, 5001, 5000), height: 250, roof: None };
     let report = timed("with 1 cm² of new ground", || check(&plan, &plot, &wider)).unwrap();
     let [Violation::BrokenRule(finding)] = &report.violations[..] else { panic!("{report:?}") };
     assert_eq!(finding.actual, 5000 * 5000 + 9999 * 9999 + 1);

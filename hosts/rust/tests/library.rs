@@ -2,7 +2,7 @@
 use map_service::{district, lindelaan, plot_at, rect};
 use std::thread;
 use stet_plotfit::{check, stet, Boundary, Finding, Plan, PlanError, Proposal, Rule, Violation};
-use stet_plotfit::{Direction, Plot, Slope};
+use stet_plotfit::{Direction, Plot, Ridge, Roof, Slope};
 
 #[test]
 fn a_bad_plan_arrives_as_its_own_error() {
@@ -29,7 +29,7 @@ fn a_bad_plan_arrives_as_its_own_error() {
 fn each_violation_arrives_with_its_part_and_numbers() {
     let (plan, plot) = (lindelaan().unwrap(), plot_at("Lindelaan 3").unwrap());
     let footprint = rect(1900, 2550, 2010, 3050);
-    let report = check(&plan, &plot, &Proposal { footprint, height: 260 }).unwrap();
+    let report = check(&plan, &plot, &Proposal { footprint, height: 260, roof: None }).unwrap();
 
     let on_dike = |rule, limit, actual| {
         let pieces = vec![rect(1900, 2600, 2000, 3050)];
@@ -49,7 +49,7 @@ fn the_pieces_of_a_shed_in_an_l_shaped_yard_arrive_in_the_order_of_the_plan() {
     let yard = district("Erf", &rects, &[Rule::MaxHeight(300), Rule::MaxBuiltArea(300_000)]);
     let plan = Plan::compile(&[yard], &[]).unwrap();
     let plot = Plot { bounds: rect(0, 0, 1000, 3000), street: Direction::South, buildings: vec![] };
-    let shed = Proposal { footprint: rect(700, 700, 1000, 2300), height: 300 };
+    let shed = Proposal { footprint: rect(700, 700, 1000, 2300), height: 300, roof: None };
 
     let report = check(&plan, &plot, &shed).unwrap();
     let [violation @ Violation::BrokenRule(finding)] = &report.violations[..] else {
@@ -71,11 +71,45 @@ fn a_rectangle_that_is_empty_or_off_the_map_is_rejected() {
 #[test]
 fn a_bad_height_is_rejected_and_the_plan_still_works() {
     let (plan, plot) = (lindelaan().unwrap(), plot_at("Lindelaan 1").unwrap());
-    let ask = |height| check(&plan, &plot, &Proposal { footprint: rect(0, 400, 9, 409), height });
+    let ask = |height| {
+        check(&plan, &plot, &Proposal { footprint: rect(0, 400, 9, 409), height, roof: None })
+    };
     for height in [0, -1, 1_000_000_001, i64::MAX] {
         assert_eq!(ask(height).unwrap_err().kind, stet::ErrorKind::InvalidArgument);
     }
     assert_eq!(ask(1).unwrap().tallest, Some(900));
+}
+
+#[test]
+fn a_roof_that_does_not_fit_its_box_is_rejected_with_the_reason() {
+    let (plan, plot) = (lindelaan().unwrap(), plot_at("Lindelaan 1").unwrap());
+    let ask = |ridge, rise| {
+        let roof = Some(Roof { ridge, rise });
+        check(&plan, &plot, &Proposal { footprint: rect(0, 2400, 400, 3000), height: 450, roof })
+    };
+    let (x, y) = (Ridge::NorthSouth, Ridge::EastWest);
+    for (ridge, rise) in [(x(0), 1), (x(400), 449), (y(2400), 1), (y(3000), 449)] {
+        assert!(ask(ridge, rise).is_ok());
+    }
+
+    let outside = "ridge has to be within the footprint";
+    let (bad_rise, no_wall) = ("rise has to be from 1 cm", "leave the eaves at least 1 cm high");
+    for (ridge, rise, reason) in [
+        (x(-1), 180, outside),
+        (x(401), 180, outside),
+        (x(2700), 180, outside),
+        (y(2399), 180, outside),
+        (y(3001), 180, outside),
+        (y(200), 180, outside),
+        (x(200), 0, bad_rise),
+        (x(200), i64::MIN, bad_rise),
+        (x(200), i64::MAX, bad_rise),
+        (x(200), 450, no_wall),
+    ] {
+        let error = ask(ridge, rise).unwrap_err();
+        assert_eq!(error.kind, stet::ErrorKind::InvalidArgument);
+        assert!(error.to_string().contains(reason), "{error}");
+    }
 }
 
 /// README.md's 10,000 km. The proofs take their ranges from the library's own types, so they
@@ -119,7 +153,7 @@ fn a_question_is_answered_to_the_edges_of_the_map_and_no_further() {
         Plan::compile(&[district("all", &[map], &[Rule::MaxHeight(FARTHEST)])], &[]).unwrap();
     let ask = |bounds, building, footprint| {
         let plot = Plot { bounds, street: Direction::South, buildings: vec![map, building] };
-        check(&plan, &plot, &Proposal { footprint, height: FARTHEST })
+        check(&plan, &plot, &Proposal { footprint, height: FARTHEST, roof: None })
     };
     let report = ask(map, map, map).unwrap();
     assert_eq!((report.violations, report.tallest), (vec![], Some(FARTHEST)));
@@ -139,7 +173,9 @@ fn threads_share_a_plan_and_each_tallest_height_is_the_last_that_passes() {
             scope.spawn(move || {
                 for south in 100..2800 {
                     let footprint = rect(west, south, west + 200, south + 200);
-                    let ask = |height| check(plan, plot, &Proposal { footprint, height }).unwrap();
+                    let ask = |height| {
+                        check(plan, plot, &Proposal { footprint, height, roof: None }).unwrap()
+                    };
                     let tallest = ask(1).tallest.unwrap();
                     assert_eq!(ask(tallest).violations, []);
                     assert_ne!(ask(tallest + 1).violations, []);
