@@ -14,6 +14,8 @@ pub type Length = Int where 0 <= it <= max_length
 // An area in square centimeters.
 pub type SquareCm = Int where it >= 0
 
+pub data Point { x: Coordinate, y: Coordinate }
+
 // A rectangle along the map's axes. Its sides are lines with no thickness, so one from 0 to 300 is
 // 300 cm wide, and doesn't overlap one that starts at 300.
 pub data Rect { west: Coordinate, south: Coordinate, east: Coordinate, north: Coordinate }
@@ -36,6 +38,11 @@ pub fn Rect.area(self) -> SquareCm {
 
 pub fn Rect.contains(self, other: Rect) -> Bool {
   @west <= other.west and other.east <= @east and @south <= other.south and other.north <= @north
+}
+
+// A point on a side counts.
+pub fn Rect.has_point(self, point: Point) -> Bool {
+  @west <= point.x <= @east and @south <= point.y <= @north
 }
 
 pub fn Rect.overlaps(self, other: Rect) -> Bool {

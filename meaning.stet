@@ -8,9 +8,10 @@ import ./plot { Boundary, Plot, Proposal }
 import ./report { Violation }
 import ./rules { District, Finding, Rule }
 
-pub spec fn is_allowed(plan: Plan, plot: Plot, footprint: Rect, height: Int) -> Bool {
-  is_on_zoned_plot(plan, plot, footprint)
-    and keeps_all(plan.zones + plan.overlays, plot, footprint, height)
+// Here and below, a `height` stands in for the proposal's own. Its footprint, ridge and rise stay.
+pub spec fn is_allowed(plan: Plan, plot: Plot, proposal: Proposal, height: Int) -> Bool {
+  is_on_zoned_plot(plan, plot, proposal.footprint)
+    and keeps_all(plan.zones + plan.overlays, plot, proposal, height)
 }
 
 pub spec fn is_on_zoned_plot(plan: Plan, plot: Plot, footprint: Rect) -> Bool {
@@ -51,9 +52,9 @@ pub spec fn has_true_areas(
     }
 }
 
-pub spec fn keeps_all(districts: [District], plot: Plot, footprint: Rect, height: Int) -> Bool {
+pub spec fn keeps_all(districts: [District], plot: Plot, proposal: Proposal, height: Int) -> Bool {
   every district in districts {
-    every rule in district.rules { not breaks(rule, district, plot, footprint, height) }
+    every rule in district.rules { not breaks(rule, district, plot, proposal, height) }
   }
 }
 
@@ -62,36 +63,81 @@ pub spec fn breaks(
   rule: Rule,
   district: District,
   plot: Plot,
-  footprint: Rect,
+  proposal: Proposal,
   height: Int,
 ) -> Bool {
   opaque
 
+  footprint = proposal.footprint
   any x in footprint.west..footprint.east {
     any y in footprint.south..footprint.north {
       is_in_part(district, plot, footprint, x, y)
-        and not square_keeps(rule, district, plot, footprint, height, x, y)
+        and not square_keeps(rule, district, plot, proposal, height, x, y)
     }
   }
 }
 
+// The roof over one square is flat, since a ridge lies on a whole centimeter. So it's under a limit
+// just when it is at the square's four corners.
 pub spec fn square_keeps(
   rule: Rule,
   district: District,
   plot: Plot,
-  footprint: Rect,
+  proposal: Proposal,
   height: Int,
   x: Int,
   y: Int,
 ) -> Bool {
-  built = built_squares(district, plot, footprint)
+  built = built_squares(district, plot, proposal.footprint)
   is_old_ground = is_covered(plot.buildings, x, y)
   match rule {
-    :max_height(limit) => height <= limit
+    :max_height(limit) => square_is_at_most(limit, proposal, height, x, y)
     :slope(slope) => (height - slope.base) * slope.run <= gap(plot, slope.from, x, y) * slope.rise
     :setback(boundary, least) => gap(plot, boundary, x, y) >= least
     :max_built_area(limit) => is_old_ground or built <= limit
     :max_coverage(percent) => is_old_ground or built * 100 <= land_squares(district, plot) * percent
+  }
+}
+
+// The exact height of the box's top over a point, as a numerator and a denominator.
+pub spec fn top_at(proposal: Proposal, height: Int, x: Int, y: Int) -> (Int, Int) {
+  roof = proposal.roof else return (height, 1)
+  (at, low, ridge, high) = match roof.ridge {
+    :north_south(ridge_x) => (x, proposal.footprint.west, ridge_x, proposal.footprint.east)
+    :east_west(ridge_y) => (y, proposal.footprint.south, ridge_y, proposal.footprint.north)
+  }
+
+  if at == ridge { return (height, 1) }
+
+  // From its low edge, a face goes up by the rise over its width.
+  (from_edge, width) = if at < ridge { (at - low, ridge - low) } else { (high - at, high - ridge) }
+  ((height - roof.rise) * width + roof.rise * from_edge, width)
+}
+
+pub spec fn point_is_at_most(level: Int, proposal: Proposal, height: Int, x: Int, y: Int) -> Bool {
+  opaque
+
+  (top, denominator) = top_at(proposal, height, x, y)
+  top <= level * denominator
+}
+
+pub spec fn square_is_at_most(level: Int, proposal: Proposal, height: Int, x: Int, y: Int) -> Bool {
+  point_is_at_most(level, proposal, height, x, y)
+    and point_is_at_most(level, proposal, height, x + 1, y)
+    and point_is_at_most(level, proposal, height, x, y + 1)
+    and point_is_at_most(level, proposal, height, x + 1, y + 1)
+}
+
+// Whether the box is higher than `level` anywhere over its part in a district.
+pub spec fn rises_above(level: Int, district: District, plot: Plot, proposal: Proposal) -> Bool {
+  opaque
+
+  footprint = proposal.footprint
+  any x in footprint.west..footprint.east {
+    any y in footprint.south..footprint.north {
+      is_in_part(district, plot, footprint, x, y)
+        and not square_is_at_most(level, proposal, proposal.height, x, y)
+    }
   }
 }
 
@@ -143,15 +189,22 @@ pub spec fn has_true_numbers(
   (limit, actual) = (finding.limit, finding.actual)
   built = built_squares(district, plot, proposal.footprint)
   match finding.rule {
-    :max_height(_) | :slope(_) => actual == proposal.height
-      and not breaks(finding.rule, district, plot, proposal.footprint, limit)
-      and breaks(finding.rule, district, plot, proposal.footprint, limit + 1)
+    :max_height(greatest) => limit == greatest and is_peak(actual, district, plot, proposal)
+    :slope(_) => actual == proposal.height
+      and not breaks(finding.rule, district, plot, proposal, limit)
+      and breaks(finding.rule, district, plot, proposal, limit + 1)
     :setback(boundary, least) =>
       limit == least and is_least_gap(actual, boundary, district, plot, proposal.footprint)
     :max_built_area(cap) => limit == cap and actual == built
     :max_coverage(percent) =>
       limit * 100 <= land_squares(district, plot) * percent < (limit + 1) * 100 and actual == built
   }
+}
+
+// The box's highest point over its part in a district, rounded up.
+pub spec fn is_peak(peak: Int, district: District, plot: Plot, proposal: Proposal) -> Bool {
+  not rises_above(peak, district, plot, proposal)
+    and rises_above(peak - 1, district, plot, proposal)
 }
 
 pub spec fn is_least_gap(
@@ -220,7 +273,7 @@ pub spec fn rule_subjects(districts: [District], plot: Plot, proposal: Proposal)
 
 pub spec fn broken_rules(district: District, plot: Plot, proposal: Proposal) -> [Subject] {
   without_repeats(district.rules)
-    .filter(rule => breaks(rule, district, plot, proposal.footprint, proposal.height))
+    .filter(rule => breaks(rule, district, plot, proposal, proposal.height))
     .map(rule => Subject.broken_rule(district.name, rule))
 }
 

@@ -8,6 +8,7 @@ import ./plan { Plan }
 import ./plot { Boundary, Direction, Plot, Proposal }
 import ./plotfit { check }
 import ./report { Violation }
+import ./roof { Ridge, Roof }
 import ./rules { District, Finding, Rule, Slope }
 
 type Square = (Int, Int)
@@ -53,6 +54,37 @@ fn outline(of: [Square]) -> Rect {
   rect(xs[0], ys[0], xs[of.size - 1] + 1, ys[of.size - 1] + 1)
 }
 
+fn corners(of: [Square]) -> List<(Int, Int)> {
+  of.flat_map(((x, y)) => [(x, y), (x + 1, y), (x, y + 1), (x + 1, y + 1)])
+}
+
+// No generated footprint is over 8 cm wide, so a roof's height over a corner is a whole number of
+// 840ths of a centimeter.
+const scale = 840
+
+// Returns the box's height over a corner, in those units, if it were `height` tall. A roof is the
+// lower of the planes that go through its ridge and an eave.
+fn top_over(corner: (Int, Int), box: Proposal, height: Int) -> Int {
+  roof = box.roof else return height * scale
+  (at, ridge, eaves) = match roof.ridge {
+    :north_south(x) => (corner.0, x, [box.footprint.west, box.footprint.east])
+    :east_west(y) => (corner.1, y, [box.footprint.south, box.footprint.north])
+  }
+
+  planes = eaves
+    .filter(eave => eave != ridge)
+    .map(eave => height * scale - roof.rise * scale * (at - ridge) / (eave - ridge))
+  planes.min() else panic("a roof has a face")
+}
+
+// If the box doesn't fit, lowers it until it does. Returns the limit, and the highest point over
+// `under` rounded up.
+fn too_tall(box: Proposal, under: [Square], fits: fn(Int) -> Bool) -> (Int, Int)? {
+  (lowered, _) = try exceeded(box.height, fits)
+  peak = try corners(under).map(corner => top_over(corner, box, box.height).ceil_div(scale)).max()
+  (peak - (box.height - lowered), peak)
+}
+
 // If `actual` doesn't fit, counts down to the greatest number that does, and returns the two.
 fn exceeded(actual: Int, fits: fn(Int) -> Bool) -> (Int, Int)? {
   if fits(actual) { return none }
@@ -77,7 +109,9 @@ fn breach(rule: Rule, district: District, plot: Plot, box: Proposal) -> Finding?
   })
 
   (limit, actual) = match rule {
-    :max_height(limit) => try exceeded(box.height, height => height <= limit)
+    :max_height(limit) => try too_tall(box, under, height => {
+      corners(under).all(corner => top_over(corner, box, height) <= limit * scale)
+    })
     :slope(slope) => try exceeded(box.height, height => under.all(square => {
       (height - slope.base) * slope.run <= steps_to(slope.from, square, plot) * slope.rise
     }))
@@ -148,6 +182,17 @@ fn draw_rule(edit rng: random.Rng) -> Rule {
   }
 }
 
+// Gives two boxes in three a roof.
+fn draw_roof(edit rng: random.Rng, footprint: Rect) -> Roof? {
+  ridge: Ridge = match rng.below(3) {
+    0 => :north_south(footprint.west + rng.below(footprint.east - footprint.west + 1))
+    1 => :east_west(footprint.south + rng.below(footprint.north - footprint.south + 1))
+    else => return none
+  }
+
+  Roof { ridge, rise: 1 + rng.below(5) }
+}
+
 // Returns one to four rectangles, in no order.
 fn draw_disjoint_rects(edit rng: random.Rng) -> List<Rect> {
   var rects = List<Rect>()
@@ -204,11 +249,16 @@ test "violations and the tallest height agree with the model" (seed: u64) {
 
     plan = Plan.compile(zones, overlays)
     footprint = draw_rect(edit rng, -4, 4)
-    tallest = check(plan, plot, Proposal { footprint, height: 1 }).tallest
-    if tallest is not none { with_height += 1 }
+    roof = draw_roof(edit rng, footprint)
+    lowest = (roof?.rise else 0) + 1
+    tallest = check(plan, plot, Proposal { footprint, height: lowest, roof }).tallest
+    if tallest is some(limit) {
+      with_height += 1
+      expect lowest <= limit <= top_height
+    }
 
-    for height in 1..=top_height + 1 {
-      box = Proposal { footprint, height }
+    for height in lowest..=top_height + 1 {
+      box = Proposal { footprint, height, roof }
       report = check(plan, plot, box)
       expected = violations(zones, overlays, plot, box)
       expect report.violations == expected

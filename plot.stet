@@ -31,6 +31,20 @@ pub fn Proposal.rise(self) -> Length {
   if @roof is some(roof) { roof.rise } else { 0 }
 }
 
+// Returns the height of the box's highest point over `pieces`, rounded up.
+pub fn Proposal.peak(self, pieces: [Rect]) -> Height {
+  proved require not pieces.is_empty(), every piece in pieces { @footprint.contains(piece) }
+
+  roof = @roof else return @height
+  var least_drop: Int = roof.rise
+  for piece in pieces {
+    drop = roof.drop_at(@footprint, roof.ridge.nearest_point(piece))
+    least_drop = min(least_drop, drop.numerator / drop.denominator)
+  }
+
+  @height - least_drop
+}
+
 table side_of(boundary: Boundary, street: Direction) -> Direction {
   :front | :north => :north
   :front | :east  => :east

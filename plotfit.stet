@@ -26,10 +26,10 @@ export fn check(plan: Plan, plot: Plot, proposal: Proposal) -> Report {
   claim terminates
 
   // The verdict and the tallest height are exact.
-  claim result.violations.is_empty() == is_allowed(plan, plot, proposal.footprint, proposal.height)
+  claim result.violations.is_empty() == is_allowed(plan, plot, proposal, proposal.height)
   claim every height: Height {
     if height > proposal.rise() {
-      is_allowed(plan, plot, proposal.footprint, height)
+      is_allowed(plan, plot, proposal, height)
         == (result.tallest is some(tallest) and height <= tallest)
     }
   }
@@ -42,7 +42,7 @@ export fn check(plan: Plan, plot: Plot, proposal: Proposal) -> Report {
   // Every broken rule is reported.
   claim every district in districts {
     every rule in district.rules {
-      if breaks(rule, district, plot, proposal.footprint, proposal.height) {
+      if breaks(rule, district, plot, proposal, proposal.height) {
         any violation in result.violations {
           violation is :broken_rule(finding)
             and finding.district == district.name
@@ -58,7 +58,7 @@ export fn check(plan: Plan, plot: Plot, proposal: Proposal) -> Report {
       any district in districts {
         finding.district == district.name
           and district.rules.has(finding.rule)
-          and breaks(finding.rule, district, plot, proposal.footprint, proposal.height)
+          and breaks(finding.rule, district, plot, proposal, proposal.height)
           and has_true_part(finding.pieces, district, plot, proposal.footprint)
           and has_true_numbers(finding, district, plot, proposal)
       }
@@ -149,15 +149,15 @@ fn tallest_allowed(findings: [Finding], proposal: Proposal) -> Height? {
   claim every height: Height {
     if height > proposal.rise() {
       (result is some(tallest) and height <= tallest)
-        == every finding in findings { finding.allows(height) }
+        == every finding in findings { finding.allows(height - proposal.height) }
     }
   }
 
   claim if result is some(tallest) { tallest > proposal.rise() }
 
-  var lowest = max_length
-  for finding in findings { lowest = min(lowest, finding.ceiling()) }
+  var lowest: i128 = max_length
+  for finding in findings { lowest = min(lowest, finding.ceiling(proposal.height)) }
 
   // The roof stays as it is, and needs at least 1 cm of wall.
-  if lowest > proposal.rise() { lowest } else { none }
+  if lowest > proposal.rise() { Int(lowest) } else { none }
 }

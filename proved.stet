@@ -66,7 +66,7 @@ pub proof fn numbers_show_the_fault(plan: Plan, plot: Plot, asked: Proposal, fin
   }
 
   prove every district in plan.zones + plan.overlays {
-    if breaks(finding.rule, district, plot, asked.footprint, asked.height)
+    if breaks(finding.rule, district, plot, asked, asked.height)
         and has_true_part(finding.pieces, district, plot, asked.footprint)
         and has_true_numbers(finding, district, plot, asked) {
       shows_fault(finding)
@@ -118,7 +118,7 @@ pub proof fn new_ground_over_a_cap_is_refused(
   claim not check(plan, plot, asked).violations.is_empty()
   claim check(plan, plot, asked).tallest is none
 
-  prove every height: Height { breaks(cap, district, plot, asked.footprint, height) }
+  prove every height: Height { breaks(cap, district, plot, asked, height) }
 }
 
 // Two districts that differ at most in how their ground is cut into rectangles.
@@ -158,10 +158,9 @@ pub proof fn cutting_changes_no_answer(plan: Plan, recut: Plan, plot: Plot, aske
   spec others = recut.zones + recut.overlays
   recut_zones_cover_alike(plan, recut, plot, asked.footprint)
   prove every height: Height {
-    is_allowed(plan, plot, asked.footprint, height)
-      == is_allowed(recut, plot, asked.footprint, height)
+    is_allowed(plan, plot, asked, height) == is_allowed(recut, plot, asked, height)
   } by {
-    recut_districts_keep_alike(districts, others, plot, asked.footprint, height)
+    recut_districts_keep_alike(districts, others, plot, asked, height)
   }
 
   recut_subjects_agree(districts, others, plot, asked)

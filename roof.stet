@@ -1,6 +1,6 @@
 // The shape of a pitched roof.
 
-import ./geometry { Coordinate, Rect, max_length }
+import ./geometry { Coordinate, Point, Rect, max_length }
 
 // A level line across the whole footprint. One that runs north-south lies at an x, and one that
 // runs east-west at a y.
@@ -13,9 +13,51 @@ pub type Rise = Int where 1 <= it <= max_length, "a roof's rise has to be from 1
 // ridge on an edge makes a lean-to, with one face.
 pub data Roof { ridge: Ridge, rise: Rise }
 
-pub fn Ridge.is_over(self, footprint: Rect) -> Bool {
+fn Ridge.at(self) -> Coordinate {
   match self {
-    :north_south(x) => footprint.west <= x <= footprint.east
-    :east_west(y) => footprint.south <= y <= footprint.north
+    :north_south(x) => x
+    :east_west(y) => y
+  }
+}
+
+// Returns the two sides of a rectangle that run the same way as the ridge, the lesser first.
+fn Ridge.sides(self, of: Rect) -> (Coordinate, Coordinate) {
+  match self {
+    :north_south(_) => (of.west, of.east)
+    :east_west(_) => (of.south, of.north)
+  }
+}
+
+pub fn Ridge.is_over(self, footprint: Rect) -> Bool {
+  (low, high) = @sides(footprint)
+  low <= @at() <= high
+}
+
+// Returns a point of `piece`, edges included, that's nearest the ridge. The roof is highest there.
+pub fn Ridge.nearest_point(self, piece: Rect) -> Point {
+  match self {
+    :north_south(x) => Point { x: x.clamp(piece.west, piece.east), y: piece.south }
+    :east_west(y) => Point { x: piece.west, y: y.clamp(piece.south, piece.north) }
+  }
+}
+
+// How far a roof is below its ridge, as an exact fraction of centimeters.
+pub data Drop {
+  numerator: Int where 0 <= it <= 2 * max_length * max_length,
+  denominator: Int where 1 <= it <= 2 * max_length,
+}
+
+pub fn Roof.drop_at(self, footprint: Rect, point: Point) -> Drop {
+  proved require @ridge.is_over(footprint), footprint.has_point(point)
+
+  (low, high) = @ridge.sides(footprint)
+  ridge = @ridge.at()
+  at = if @ridge is :north_south(_) { point.x } else { point.y }
+  if at < ridge {
+    Drop { numerator: @rise * (ridge - at), denominator: ridge - low }
+  } else if at > ridge {
+    Drop { numerator: @rise * (at - ridge), denominator: high - ridge }
+  } else {
+    Drop { numerator: 0, denominator: 1 }
   }
 }

@@ -58,7 +58,8 @@ pub data Finding {
   // What the rule comes to on that part: the greatest height or the least distance in centimeters,
   // or the greatest built area in square centimeters.
   limit: Int,
-  // What the proposal has, in the same unit. A built area includes the buildings that stand.
+  // What the proposal has, in the same unit. A height is the highest point over that part, rounded
+  // up. A built area includes the buildings that stand.
   actual: Int,
 }
 
@@ -71,16 +72,17 @@ pub spec fn Finding.is_right(self, district: District, plot: Plot, proposal: Pro
     and district.rules.has(@rule)
     and has_true_part(@pieces, district, plot, proposal.footprint)
     and has_true_numbers(self, district, plot, proposal)
-    and @is_broken() == breaks(@rule, district, plot, proposal.footprint, proposal.height)
+    and @is_broken() == breaks(@rule, district, plot, proposal, proposal.height)
     and every height: Height {
-      @allows(height) == not breaks(@rule, district, plot, proposal.footprint, height)
+      @allows(height - proposal.height) == not breaks(@rule, district, plot, proposal, height)
     }
 }
 
-// Whether, going by a finding's numbers, its footprint would keep the rule at some height.
-pub spec fn Finding.allows(self, height: Int) -> Bool {
+// Whether, going by a finding's numbers, its box would keep the rule with walls that are `extra`
+// taller.
+pub spec fn Finding.allows(self, extra: Int) -> Bool {
   match @rule {
-    :max_height(_) | :slope(_) => height <= @limit
+    :max_height(_) | :slope(_) => @actual + extra <= @limit
     :setback(_, _) => @actual >= @limit
     :max_built_area(_) | :max_coverage(_) => @actual <= @limit
   }
@@ -96,7 +98,7 @@ pub spec fn District.is_measured_in(
   every rule in @rules {
     (any finding in findings {
       finding.rule == rule and finding.is_right(self, plot, proposal)
-    }) or every height: Height { not breaks(rule, self, plot, proposal.footprint, height) }
+    }) or every height: Height { not breaks(rule, self, plot, proposal, height) }
   }
 }
 
@@ -125,13 +127,12 @@ pub fn District.findings(self, plot: Plot, proposal: Proposal) -> List<Finding> 
   skips_caps = distinct.any(rule => rule.is_cap()) and not has_new_ground(plot, pieces)
   rules = distinct.filter(rule => not (skips_caps and rule.is_cap()))
   prove every rule in @rules {
-    rules.has(rule)
-      or every height: Height { not breaks(rule, self, plot, proposal.footprint, height) }
+    rules.has(rule) or every height: Height { not breaks(rule, self, plot, proposal, height) }
   } by {
     prove every height: Height {
-      rules.has(rule) or not breaks(rule, self, plot, proposal.footprint, height)
+      rules.has(rule) or not breaks(rule, self, plot, proposal, height)
     } by {
-      any_square_decides(rule, self, plot, proposal.footprint, height, pieces)
+      any_square_decides(rule, self, plot, proposal, height, pieces)
     }
   }
 
@@ -177,7 +178,7 @@ fn District.measure(self, rule: Rule, plot: Plot, proposal: Proposal, pieces: [R
 
   proof pieces_make_the_part(pieces, self, plot, proposal.footprint)
   (limit, actual) = match rule {
-    :max_height(limit) => (limit, proposal.height)
+    :max_height(limit) => (limit, proposal.peak(pieces))
     :slope(slope) => (slope.height_at(plot.least_distance(slope.from, pieces)), proposal.height)
     :setback(boundary, least) => (least, plot.least_distance(boundary, pieces))
     :max_built_area(limit) => (limit, @built_area(plot, proposal))
@@ -193,16 +194,16 @@ fn District.measure(self, rule: Rule, plot: Plot, proposal: Proposal, pieces: [R
   }
 
   prove every height: Int {
-    breaks(rule, self, plot, footprint, height) == match rule {
-      :max_height(_) | :slope(_) => height > limit
+    breaks(rule, self, plot, proposal, height) == match rule {
+      :max_height(_) | :slope(_) => actual + height - proposal.height > limit
       :setback(_, _) => actual < limit
       :max_built_area(_) | :max_coverage(_) => actual > limit
     }
   } by {
-    any_square_decides(rule, self, plot, footprint, height, pieces)
+    any_square_decides(rule, self, plot, proposal, height, pieces)
     if rule is :slope(slope) {
       spec least = plot.least_distance(slope.from, pieces)
-      nearest_decides_slope(slope, least, self, plot, footprint, height)
+      nearest_decides_slope(slope, least, self, plot, proposal, height)
     }
   }
 
@@ -223,8 +224,7 @@ fn share_of(area: SquareCm, percent: Percent) -> SquareCm { Int(i128(area) * per
 fn Slope.height_at(self, distance: Distance) -> Int { @base + distance * @rise / @run }
 
 pub fn Finding.is_broken(self) -> Bool {
-  // For the rules that depend on the height, `actual` is the proposal's.
-  claim result == not @allows(@actual)
+  claim result == not @allows(0)
 
   match @rule {
     :max_height(_) | :slope(_) | :max_built_area(_) | :max_coverage(_) => @actual > @limit
@@ -232,12 +232,13 @@ pub fn Finding.is_broken(self) -> Bool {
   }
 }
 
-// Returns the greatest height at which the footprint would keep this rule, or 0 if there's none.
-pub fn Finding.ceiling(self) -> Int {
-  claim every height: Height { (height <= result) == @allows(height) }
+// Returns the greatest height at which the box would keep this rule, or 0 if there's none. It was
+// measured at the height `asked`.
+pub fn Finding.ceiling(self, asked: Height) -> i128 {
+  claim every height: Height { (height <= result) == @allows(height - asked) }
 
   match @rule {
-    :max_height(_) | :slope(_) => @limit
+    :max_height(_) | :slope(_) => i128(asked) + @limit - @actual
     :setback(_, _) | :max_built_area(_) | :max_coverage(_) => if @is_broken() {
       0
     } else {

@@ -44,3 +44,42 @@ test "the tallest height has to leave 1 cm of wall" {
   expect ask(plan, shed(300, rise: 299)) == Report { violations: [], tallest: 300 }
   expect ask(plan, shed(rise: 300)) == Report { violations: [too_tall], tallest: none }
 }
+
+fn wording(report: Report) -> List<Text> { report.violations.map(violation => "{violation}") }
+
+fn overlay(name: Str, rects: [Rect], rule: Rule) -> District {
+  District { name, rects, rules: [rule] }
+}
+
+test "a lean-to is held to a zone's limit where it enters that zone, rounded up" {
+  plan = plan_with(erf(limit: 300))
+  roof = Roof { ridge: :east_west(1300), rise: 101 }
+  lean_to = Proposal { footprint: rect(0, 1300, 700, 1800), height: 400, roof }
+  report = ask(plan, lean_to)
+  too_tall = broken("Erf", :max_height(300), [rect(0, 1500, 700, 1800)], 300, 360)
+  expect report == Report { violations: [too_tall], tallest: 340 }
+  expect wording(report) == ["Erf: 3.60 m tall, but the limit is 3.00 m"]
+
+  // At 341 it enters at 300.6.
+  expect ask(plan, Proposal { ..lean_to, height: 340 }).violations == []
+  expect wording(ask(plan, Proposal { ..lean_to, height: 341 }))
+    == ["Erf: 3.01 m tall, but the limit is 3.00 m"]
+}
+
+test "the highest of an overlay's pieces decides, and the ridge between them doesn't" {
+  rects = [rect(0, 2400, 50, 3000), rect(300, 2400, 400, 3000)]
+  plan = plan_with(erf(), [overlay("Zicht", rects, :max_height(300))])
+  expect ask(plan, shed())
+    == Report { violations: [broken("Zicht", :max_height(300), rects, 300, 360)], tallest: 390 }
+
+  // The roof may touch the limit.
+  expect ask(plan, shed(390)).violations == []
+}
+
+test "ground that's off the plot shapes the roof, but isn't held to a limit" {
+  roof = Roof { ridge: :north_south(1200), rise: 200 }
+  lean_to = Proposal { footprint: rect(800, 2400, 1200, 3000), height: 450, roof }
+  too_tall = broken("Erf", :max_height(300), [rect(800, 2400, 1000, 3000)], 300, 350)
+  expect ask(plan_with(erf(limit: 300)), lean_to)
+    == Report { violations: [:off_plot(120_000), too_tall], tallest: none }
+}

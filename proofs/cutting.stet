@@ -23,31 +23,31 @@ proof fn recut_breaks_alike(
   a: District,
   b: District,
   plot: Plot,
-  footprint: Rect,
+  asked: Proposal,
   height: Int,
 ) {
   require is_recut(a, b)
-  claim breaks(rule, a, plot, footprint, height) == breaks(rule, b, plot, footprint, height)
+  claim breaks(rule, a, plot, asked, height) == breaks(rule, b, plot, asked, height)
 
-  same_ground_counts_alike(plot.bounds, a.rects, b.rects, plot.buildings + [footprint])
+  same_ground_counts_alike(plot.bounds, a.rects, b.rects, plot.buildings + [asked.footprint])
 }
 
 proof fn recut_districts_keep_alike(
   a: [District],
   b: [District],
   plot: Plot,
-  footprint: Rect,
+  asked: Proposal,
   height: Int,
 ) {
   require are_recut(a, b)
-  claim keeps_all(a, plot, footprint, height) == keeps_all(b, plot, footprint, height)
+  claim keeps_all(a, plot, asked, height) == keeps_all(b, plot, asked, height)
 
   prove every i in 0..a.size {
     every rule in a[i].rules {
-      breaks(rule, a[i], plot, footprint, height) == breaks(rule, b[i], plot, footprint, height)
+      breaks(rule, a[i], plot, asked, height) == breaks(rule, b[i], plot, asked, height)
     }
   } by {
-    recut_breaks_alike(rule, a[i], b[i], plot, footprint, height)
+    recut_breaks_alike(rule, a[i], b[i], plot, asked, height)
   }
 }
 
@@ -67,16 +67,15 @@ proof fn recut_broken_rules_agree(a: District, b: District, plot: Plot, asked: P
   claim broken_rules(a, plot, asked) == broken_rules(b, plot, asked)
 
   prove every rule in without_repeats(a.rules) {
-    breaks(rule, a, plot, asked.footprint, asked.height)
-      == breaks(rule, b, plot, asked.footprint, asked.height)
+    breaks(rule, a, plot, asked, asked.height) == breaks(rule, b, plot, asked, asked.height)
   } by {
-    recut_breaks_alike(rule, a, b, plot, asked.footprint, asked.height)
+    recut_breaks_alike(rule, a, b, plot, asked, asked.height)
   }
 
   filter_same(
     without_repeats(a.rules),
-    rule => breaks(rule, a, plot, asked.footprint, asked.height),
-    rule => breaks(rule, b, plot, asked.footprint, asked.height),
+    rule => breaks(rule, a, plot, asked, asked.height),
+    rule => breaks(rule, b, plot, asked, asked.height),
   )
 }
 
@@ -121,23 +120,23 @@ proof fn recut_numbers_agree(
   claim one.limit == other.limit and one.actual == other.actual
 
   same_ground_counts_alike(plot.bounds, a.rects, b.rects, plot.buildings + [asked.footprint])
-  recut_breaks_alike(one.rule, a, b, plot, asked.footprint, other.limit)
-  recut_breaks_alike(one.rule, a, b, plot, asked.footprint, other.limit + 1)
+  recut_breaks_alike(one.rule, a, b, plot, asked, other.limit)
+  recut_breaks_alike(one.rule, a, b, plot, asked, other.limit + 1)
 
   // If either height limit were the lower, the other's would break the rule.
-  taller_breaks_too(one.rule, a, plot, asked.footprint, one.limit + 1, other.limit)
-  taller_breaks_too(one.rule, a, plot, asked.footprint, other.limit + 1, one.limit)
+  taller_breaks_too(one.rule, a, plot, asked, one.limit + 1, other.limit)
+  taller_breaks_too(one.rule, a, plot, asked, other.limit + 1, one.limit)
 }
 
 proof fn taller_breaks_too(
   rule: Rule,
   district: District,
   plot: Plot,
-  footprint: Rect,
+  asked: Proposal,
   low: Int,
   high: Int,
 ) {
-  claim if low <= high and breaks(rule, district, plot, footprint, low) {
-    breaks(rule, district, plot, footprint, high)
+  claim if low <= high and breaks(rule, district, plot, asked, low) {
+    breaks(rule, district, plot, asked, high)
   }
 }

@@ -29,16 +29,16 @@ proof fn findings_decide(
   }
 
   require every district in districts { district.is_measured_in(findings, plot, proposal) }
-  claim keeps_all(districts, plot, proposal.footprint, proposal.height)
+  claim keeps_all(districts, plot, proposal, proposal.height)
     == every finding in findings { not finding.is_broken() }
   claim every height: Height {
-    keeps_all(districts, plot, proposal.footprint, height)
-      == every finding in findings { finding.allows(height) }
+    keeps_all(districts, plot, proposal, height)
+      == every finding in findings { finding.allows(height - proposal.height) }
   }
 
   claim every district in districts {
     every rule in district.rules {
-      if breaks(rule, district, plot, proposal.footprint, proposal.height) {
+      if breaks(rule, district, plot, proposal, proposal.height) {
         any finding in findings {
           finding.is_broken() and finding.district == district.name and finding.rule == rule
         }

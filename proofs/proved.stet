@@ -46,7 +46,7 @@ proof fn true_numbers_show_fault(
   plot: Plot,
   asked: Proposal,
 ) {
-  require breaks(finding.rule, district, plot, asked.footprint, asked.height)
+  require breaks(finding.rule, district, plot, asked, asked.height)
   require has_true_part(finding.pieces, district, plot, asked.footprint)
   require has_true_numbers(finding, district, plot, asked)
   claim shows_fault(finding)

@@ -97,12 +97,11 @@ proof fn nearest_decides_slope(
   least: Distance,
   district: District,
   plot: Plot,
-  footprint: Rect,
+  proposal: Proposal,
   height: Int,
 ) {
-  require is_least_gap(least, slope.from, district, plot, footprint)
-  claim breaks(:slope(slope), district, plot, footprint, height)
-    == (height > slope.height_at(least))
+  require is_least_gap(least, slope.from, district, plot, proposal.footprint)
+  claim breaks(:slope(slope), district, plot, proposal, height) == (height > slope.height_at(least))
 }
 
 // If the rule is about the box as a whole, any square of its part will do, or for a cap any new
@@ -111,21 +110,20 @@ proof fn any_square_decides(
   rule: Rule,
   district: District,
   plot: Plot,
-  footprint: Rect,
+  proposal: Proposal,
   height: Int,
   pieces: [Rect],
 ) {
-  require not pieces.is_empty(), make_the_part(pieces, district, plot, footprint)
+  require not pieces.is_empty(), make_the_part(pieces, district, plot, proposal.footprint)
 
   spec is_new = any piece in pieces { has_bare_square(piece, plot) }
-  spec built = built_squares(district, plot, footprint)
-  spec is_broken = breaks(rule, district, plot, footprint, height)
+  spec built = built_squares(district, plot, proposal.footprint)
+  spec is_broken = breaks(rule, district, plot, proposal, height)
   claim match rule {
-    :max_height(limit) => is_broken == (height > limit)
     :max_built_area(limit) => is_broken == (is_new and built > limit)
     :max_coverage(percent) =>
       is_broken == (is_new and built * 100 > land_squares(district, plot) * percent)
-    :slope(_) | :setback(_, _) => true
+    :max_height(_) | :slope(_) | :setback(_, _) => true
   }
 
   prove is_covered(pieces, pieces[0].west, pieces[0].south)
@@ -143,13 +141,12 @@ proof fn same_are_broken(
   require every i, finding in findings {
     finding.district == district.name
       and finding.rule == rules[i]
-      and finding.is_broken()
-        == breaks(rules[i], district, plot, proposal.footprint, proposal.height)
+      and finding.is_broken() == breaks(rules[i], district, plot, proposal, proposal.height)
   }
 
   claim broken_among(findings)
     == rules
-      .filter(rule => breaks(rule, district, plot, proposal.footprint, proposal.height))
+      .filter(rule => breaks(rule, district, plot, proposal, proposal.height))
       .map(rule => Subject.broken_rule(district.name, rule))
   decreases rules.size
 
@@ -167,13 +164,13 @@ proof fn skipped_are_kept(
   skips_caps: Bool,
 ) {
   require not skips_caps or every rule in rules {
-    not rule.is_cap() or not breaks(rule, district, plot, proposal.footprint, proposal.height)
+    not rule.is_cap() or not breaks(rule, district, plot, proposal, proposal.height)
   }
 
   claim rules
       .filter(rule => not (skips_caps and rule.is_cap()))
-      .filter(rule => breaks(rule, district, plot, proposal.footprint, proposal.height))
-    == rules.filter(rule => breaks(rule, district, plot, proposal.footprint, proposal.height))
+      .filter(rule => breaks(rule, district, plot, proposal, proposal.height))
+    == rules.filter(rule => breaks(rule, district, plot, proposal, proposal.height))
   decreases rules.size
 
   if not rules.is_empty() {
