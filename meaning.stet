@@ -6,7 +6,7 @@ import ./geometry { Rect }
 import ./plan { Plan, rects_of }
 import ./plot { Boundary, Plot, Proposal }
 import ./report { Violation }
-import ./rules { District, Finding, Rule }
+import ./rules { District, Finding, Rule, Slope }
 
 // Here and below, a `height` stands in for the proposal's own. Its footprint, ridge and rise stay.
 pub spec fn is_allowed(plan: Plan, plot: Plot, proposal: Proposal, height: Int) -> Bool {
@@ -92,7 +92,7 @@ pub spec fn square_keeps(
   is_old_ground = is_covered(plot.buildings, x, y)
   match rule {
     :max_height(limit) => square_is_at_most(limit, proposal, height, x, y)
-    :slope(slope) => (height - slope.base) * slope.run <= gap(plot, slope.from, x, y) * slope.rise
+    :slope(slope) => square_is_under(slope, plot, proposal, height, x, y)
     :setback(boundary, least) => gap(plot, boundary, x, y) >= least
     :max_built_area(limit) => is_old_ground or built <= limit
     :max_coverage(percent) => is_old_ground or built * 100 <= land_squares(district, plot) * percent
@@ -126,6 +126,35 @@ pub spec fn square_is_at_most(level: Int, proposal: Proposal, height: Int, x: In
     and point_is_at_most(level, proposal, height, x + 1, y)
     and point_is_at_most(level, proposal, height, x, y + 1)
     and point_is_at_most(level, proposal, height, x + 1, y + 1)
+}
+
+pub spec fn point_is_under(
+  slope: Slope,
+  plot: Plot,
+  proposal: Proposal,
+  height: Int,
+  x: Int,
+  y: Int,
+) -> Bool {
+  opaque
+
+  (top, denominator) = top_at(proposal, height, x, y)
+  (top - slope.base * denominator) * slope.run
+    <= point_gap(plot, slope.from, x, y) * slope.rise * denominator
+}
+
+pub spec fn square_is_under(
+  slope: Slope,
+  plot: Plot,
+  proposal: Proposal,
+  height: Int,
+  x: Int,
+  y: Int,
+) -> Bool {
+  point_is_under(slope, plot, proposal, height, x, y)
+    and point_is_under(slope, plot, proposal, height, x + 1, y)
+    and point_is_under(slope, plot, proposal, height, x, y + 1)
+    and point_is_under(slope, plot, proposal, height, x + 1, y + 1)
 }
 
 // Whether the box is higher than `level` anywhere over its part in a district.
@@ -179,7 +208,7 @@ pub spec fn is_piece_of(piece: Rect, rect: Rect, plot: Plot, footprint: Rect) ->
 }
 
 // A finding's limit is the last whole number that keeps its rule, and its actual value is the
-// proposal's own.
+// proposal's own. For a slope, the two differ by just what the box has to come down.
 pub spec fn has_true_numbers(
   finding: Finding,
   district: District,
@@ -187,12 +216,13 @@ pub spec fn has_true_numbers(
   proposal: Proposal,
 ) -> Bool {
   (limit, actual) = (finding.limit, finding.actual)
+  lowered = proposal.height - (actual - limit)
   built = built_squares(district, plot, proposal.footprint)
   match finding.rule {
     :max_height(greatest) => limit == greatest and is_peak(actual, district, plot, proposal)
-    :slope(_) => actual == proposal.height
-      and not breaks(finding.rule, district, plot, proposal, limit)
-      and breaks(finding.rule, district, plot, proposal, limit + 1)
+    :slope(_) => is_peak(actual, district, plot, proposal)
+      and not breaks(finding.rule, district, plot, proposal, lowered)
+      and breaks(finding.rule, district, plot, proposal, lowered + 1)
     :setback(boundary, least) =>
       limit == least and is_least_gap(actual, boundary, district, plot, proposal.footprint)
     :max_built_area(cap) => limit == cap and actual == built
@@ -228,8 +258,13 @@ pub spec fn is_least_gap(
 
 // The centimeters between a square and a boundary of the plot.
 pub spec fn gap(plot: Plot, boundary: Boundary, x: Int, y: Int) -> Int {
-  (west, east) = (x - plot.bounds.west, plot.bounds.east - (x + 1))
-  (south, north) = (y - plot.bounds.south, plot.bounds.north - (y + 1))
+  min(point_gap(plot, boundary, x, y), point_gap(plot, boundary, x + 1, y + 1))
+}
+
+// The same for a point, such as a square's corner.
+pub spec fn point_gap(plot: Plot, boundary: Boundary, x: Int, y: Int) -> Int {
+  (west, east) = (x - plot.bounds.west, plot.bounds.east - x)
+  (south, north) = (y - plot.bounds.south, plot.bounds.north - y)
   (front, left, rear, right) = match plot.street {
     :south => (south, west, north, east)
     :west => (west, north, east, south)

@@ -16,8 +16,8 @@ type Square = (Int, Int)
 // No generated zone allows more than this.
 const top_height = 9
 
-// Counts the steps from a square to a boundary of the plot.
-fn steps_to(boundary: Boundary, from: Square, plot: Plot) -> Int {
+// Counts the steps from a square or a corner to a boundary of the plot.
+fn steps_to(boundary: Boundary, from: (Int, Int), plot: Plot, is_corner: Bool = false) -> Int {
   (ahead_x, ahead_y) = match plot.street {
     :south => (0, 1)
     :north => (0, -1)
@@ -32,10 +32,12 @@ fn steps_to(boundary: Boundary, from: Square, plot: Plot) -> Int {
     :right => (ahead_y, -ahead_x)
   }
 
+  // A plot has one more row and column of corners than of squares.
+  (bounds, more) = (plot.bounds, if is_corner { 1 } else { 0 })
+  within = rect(bounds.west, bounds.south, bounds.east + more, bounds.north + more)
+
   var steps = 0
-  while is_in((from.0 + (steps + 1) * step_x, from.1 + (steps + 1) * step_y), plot.bounds) {
-    steps += 1
-  }
+  while is_in((from.0 + (steps + 1) * step_x, from.1 + (steps + 1) * step_y), within) { steps += 1 }
 
   steps
 }
@@ -112,8 +114,9 @@ fn breach(rule: Rule, district: District, plot: Plot, box: Proposal) -> Finding?
     :max_height(limit) => try too_tall(box, under, height => {
       corners(under).all(corner => top_over(corner, box, height) <= limit * scale)
     })
-    :slope(slope) => try exceeded(box.height, height => under.all(square => {
-      (height - slope.base) * slope.run <= steps_to(slope.from, square, plot) * slope.rise
+    :slope(slope) => try too_tall(box, under, height => corners(under).all(corner => {
+      (top_over(corner, box, height) - slope.base * scale) * slope.run
+        <= steps_to(slope.from, corner, plot, is_corner: true) * slope.rise * scale
     }))
     :setback(boundary, least) => {
       nearest = try under.map(square => steps_to(boundary, square, plot)).min()

@@ -1,6 +1,6 @@
 // A resident's land, and what they'd like to build on it.
 
-import ./geometry { Length, Rect, max_length }
+import ./geometry { Length, Point, Rect, max_length }
 import ./roof { Roof }
 
 pub type Direction = north | east | south | west
@@ -89,4 +89,25 @@ pub fn Plot.least_distance(self, boundary: Boundary, pieces: [Rect]) -> Distance
   for piece in pieces { least = min(least, @distance(boundary, piece)) }
 
   least
+}
+
+pub fn Plot.distance_to(self, boundary: Boundary, point: Point) -> Distance {
+  proved require @bounds.has_point(point)
+
+  match side_of(boundary, @street) {
+    :north => @bounds.north - point.y
+    :east => @bounds.east - point.x
+    :south => point.y - @bounds.south
+    :west => point.x - @bounds.west
+  }
+}
+
+// Moves a point of `piece` straight toward a boundary, as far as the piece goes.
+pub fn Plot.toward(self, boundary: Boundary, piece: Rect, point: Point) -> Point {
+  match side_of(boundary, @street) {
+    :north => Point { ..point, y: piece.north }
+    :east => Point { ..point, x: piece.east }
+    :south => Point { ..point, y: piece.south }
+    :west => Point { ..point, x: piece.west }
+  }
 }

@@ -10,6 +10,7 @@ import ./meaning {
   is_least_gap, is_piece_of, land_squares, reaches, without_repeats,
 }
 import ./plot { Boundary, Distance, Height, Plot, Proposal }
+import ./roof { Drop, Roof }
 
 part proofs/rules
 
@@ -56,7 +57,8 @@ pub data Finding {
   // each of its rectangles that the footprint reaches there, in the plan's order.
   pieces: List<Rect>,
   // What the rule comes to on that part: the greatest height or the least distance in centimeters,
-  // or the greatest built area in square centimeters.
+  // or the greatest built area in square centimeters. For a slope, it's `actual` less the fewest
+  // whole centimeters that the box has to come down.
   limit: Int,
   // What the proposal has, in the same unit. A height is the highest point over that part, rounded
   // up. A built area includes the buildings that stand.
@@ -179,7 +181,10 @@ fn District.measure(self, rule: Rule, plot: Plot, proposal: Proposal, pieces: [R
   proof pieces_make_the_part(pieces, self, plot, proposal.footprint)
   (limit, actual) = match rule {
     :max_height(limit) => (limit, proposal.peak(pieces))
-    :slope(slope) => (slope.height_at(plot.least_distance(slope.from, pieces)), proposal.height)
+    :slope(slope) => {
+      peak = proposal.peak(pieces)
+      (peak - (proposal.height - slope.tallest_under(plot, proposal, pieces)), peak)
+    }
     :setback(boundary, least) => (least, plot.least_distance(boundary, pieces))
     :max_built_area(limit) => (limit, @built_area(plot, proposal))
     :max_coverage(percent) =>
@@ -219,6 +224,36 @@ fn District.built_area(self, plot: Plot, proposal: Proposal) -> SquareCm {
 }
 
 fn share_of(area: SquareCm, percent: Percent) -> SquareCm { Int(i128(area) * percent / 100) }
+
+// Returns the greatest height at which the box would stay under this slope, over `pieces`.
+fn Slope.tallest_under(self, plot: Plot, proposal: Proposal, pieces: [Rect]) -> Int {
+  roof = proposal.roof else return @height_at(plot.least_distance(@from, pieces))
+
+  var tallest = @tallest_over(pieces[0], plot, proposal.footprint, roof)
+  for piece in pieces[1..] {
+    tallest = min(tallest, @tallest_over(piece, plot, proposal.footprint, roof))
+  }
+
+  tallest
+}
+
+// A roof that's raised first touches the slope either where it's highest, or straight from there
+// toward the boundary, at the piece's edge.
+fn Slope.tallest_over(self, piece: Rect, plot: Plot, footprint: Rect, roof: Roof) -> Int {
+  highest = roof.ridge.nearest_point(piece)
+  edge = plot.toward(@from, piece, highest)
+  min(
+    @height_plus(plot.distance_to(@from, highest), roof.drop_at(footprint, highest)),
+    @height_plus(plot.distance_to(@from, edge), roof.drop_at(footprint, edge)),
+  )
+}
+
+// Returns the slope's height plus a roof's drop. Only the sum is rounded down, since the two
+// fractions may add up to a centimeter.
+fn Slope.height_plus(self, distance: Distance, drop: Drop) -> Int {
+  sum = i128(distance * @rise) * drop.denominator + i128(drop.numerator) * @run
+  @base + Int(sum / (drop.denominator * @run))
+}
 
 // Rounds down, since a box of the next whole height would stick through the slope.
 fn Slope.height_at(self, distance: Distance) -> Int { @base + distance * @rise / @run }

@@ -1,13 +1,13 @@
 // A shed with a pitched roof, at the end of an L-shaped yard.
 
-import ./geometry { Length, Rect }
+import ./geometry { Length, Rect, max_length }
 import ./helpers { rect }
 import ./plan { Plan }
 import ./plot { Height, Plot, Proposal }
 import ./plotfit { check }
 import ./report { Report, Violation }
 import ./roof { Ridge, Rise, Roof }
-import ./rules { District, Finding, Rule }
+import ./rules { District, Finding, Rule, Slope }
 
 const house = rect(0, 500, 700, 1500)
 const shed_ground = rect(0, 2400, 400, 3000)
@@ -82,4 +82,46 @@ test "ground that's off the plot shapes the roof, but isn't held to a limit" {
   too_tall = broken("Erf", :max_height(300), [rect(800, 2400, 1000, 3000)], 300, 350)
   expect ask(plan_with(erf(limit: 300)), lean_to)
     == Report { violations: [:off_plot(120_000), too_tall], tallest: none }
+}
+
+test "a roof that falls toward a boundary fits under a slope that a gable or a flat top breaks" {
+  slope = Rule.slope(Slope { from: :left, base: 300, rise: 1, run: 1 })
+  plan = plan_with(erf([slope]))
+  expect ask(plan, shed()) == Report { violations: [], tallest: 480 }
+
+  report = ask(plan, each(shed(ridge: :east_west(2700)), Proposal { ..shed(), roof: none }))
+  expect report
+    == Report { violations: [broken("Erf", slope, [shed_ground], 300, 450)], tallest: 300 }
+  expect wording(report) == ["Erf: 4.50 m tall, but the slope from the left boundary allows 3.00 m"]
+}
+
+test "a ridge may break a slope that the eaves are under" {
+  slope = Rule.slope(Slope { from: :left, base: 300, rise: 1, run: 3 })
+  expect ask(plan_with(erf([slope])), shed())
+    == Report { violations: [broken("Erf", slope, [shed_ground], 366, 450)], tallest: 366 }
+}
+
+test "where the eaves break a slope, the limit shows how far the box has to come down" {
+  slope = Rule.slope(Slope { from: :left, base: 250, rise: 2, run: 1 })
+  expect ask(plan_with(erf([slope])), shed())
+    == Report { violations: [broken("Erf", slope, [shed_ground], 430, 450)], tallest: 430 }
+}
+
+test "neither the roof nor the slope is rounded before they're compared" {
+  // At x 1 the slope is 200.9 high, and the roof is 179.1 below its ridge.
+  slope = Rule.slope(Slope { from: :left, base: 199, rise: 19, run: 10 })
+  plan = plan_with(erf(), [overlay("Zon", [rect(1, 2400, 400, 3000)], slope)])
+  expect ask(plan, shed(380)) == Report { violations: [], tallest: 380 }
+}
+
+test "the largest roof under the steepest slope doesn't overflow" {
+  map = rect(-max_length, -max_length, max_length, max_length)
+  corner = Rect { ..map, west: max_length - 1 }
+  slope = Slope { from: :left, base: max_length, rise: max_length, run: each(1, max_length) }
+  all = District { name: "all", rects: [map], rules: [:max_height(max_length), :slope(slope)] }
+  plan = Plan.compile([all], [overlay("edge", [corner], :slope(slope))])
+  roof = Roof { ridge: :north_south(each(-max_length, max_length)), rise: max_length - 1 }
+  box = Proposal { footprint: map, height: max_length, roof }
+  expect check(plan, Plot { bounds: map, street: :south, buildings: [] }, box)
+    == Report { violations: [], tallest: max_length }
 }
