@@ -96,7 +96,12 @@ pub spec fn square_keeps(
     :setback(boundary, least) => gap(plot, boundary, x, y) >= least
     :max_built_area(limit) => is_old_ground or built <= limit
     :max_coverage(percent) => is_old_ground or built * 100 <= land_squares(district, plot) * percent
+    :max_eaves(limit) => eaves(proposal, height) <= limit
   }
+}
+
+pub spec fn eaves(proposal: Proposal, height: Int) -> Int {
+  if proposal.roof is some(roof) { height - roof.rise } else { height }
 }
 
 // The exact height of the box's top over a point, as a numerator and a denominator.
@@ -111,7 +116,7 @@ pub spec fn top_at(proposal: Proposal, height: Int, x: Int, y: Int) -> (Int, Int
 
   // From its low edge, a face goes up by the rise over its width.
   (from_edge, width) = if at < ridge { (at - low, ridge - low) } else { (high - at, high - ridge) }
-  ((height - roof.rise) * width + roof.rise * from_edge, width)
+  (eaves(proposal, height) * width + roof.rise * from_edge, width)
 }
 
 pub spec fn point_is_at_most(level: Int, proposal: Proposal, height: Int, x: Int, y: Int) -> Bool {
@@ -228,6 +233,7 @@ pub spec fn has_true_numbers(
     :max_built_area(cap) => limit == cap and actual == built
     :max_coverage(percent) =>
       limit * 100 <= land_squares(district, plot) * percent < (limit + 1) * 100 and actual == built
+    :max_eaves(greatest) => limit == greatest and actual == eaves(proposal, proposal.height)
   }
 }
 

@@ -125,6 +125,7 @@ fn breach(rule: Rule, district: District, plot: Plot, box: Proposal) -> Finding?
     }
     :max_built_area(limit) => try exceeded(built, area => area <= limit)
     :max_coverage(percent) => try exceeded(built, area => area * 100 <= land.size * percent)
+    :max_eaves(limit) => try exceeded(box.height - (box.roof?.rise else 0), eaves => eaves <= limit)
   }
 
   pieces = district.rects
@@ -171,7 +172,7 @@ fn draw_rect(edit rng: random.Rng, low: Int, high: Int) -> Rect {
 
 fn draw_rule(edit rng: random.Rng) -> Rule {
   boundary = Boundary.all[rng.below(4)]
-  match rng.below(5) {
+  match rng.below(6) {
     0 => :max_height(rng.below(12))
     1 => :slope(Slope {
       from: boundary,
@@ -181,7 +182,8 @@ fn draw_rule(edit rng: random.Rng) -> Rule {
     })
     2 => :setback(boundary, rng.below(4))
     3 => :max_built_area(rng.below(30))
-    else => :max_coverage(rng.below(101))
+    4 => :max_coverage(rng.below(101))
+    else => :max_eaves(rng.below(7))
   }
 }
 

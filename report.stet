@@ -41,6 +41,7 @@ fn explain(finding: Finding) -> Text {
     :max_built_area(_) => "{square_meters(actual)} built on, but the cap is {square_meters(limit)}"
     :max_coverage(percent) =>
       "{square_meters(actual)} built on, but the cap of {percent}% is {square_meters(limit)}"
+    :max_eaves(_) => "eaves at {meters(actual)}, but the limit is {meters(limit)}"
   }
 }
 

@@ -36,11 +36,14 @@ pub type Rule =
   | max_built_area(SquareCm)
   // The same, as a share of that ground.
   | max_coverage(Percent)
+  // The eaves may be this high at most, even if no low edge lies in this zone or overlay. A flat
+  // top's eaves are at its full height.
+  | max_eaves(Length)
 
 fn Rule.is_cap(self) -> Bool {
   match self {
     :max_built_area(_) | :max_coverage(_) => true
-    :max_height(_) | :slope(_) | :setback(_, _) => false
+    :max_height(_) | :slope(_) | :setback(_, _) | :max_eaves(_) => false
   }
 }
 
@@ -60,8 +63,8 @@ pub data Finding {
   // or the greatest built area in square centimeters. For a slope, it's `actual` less the fewest
   // whole centimeters that the box has to come down.
   limit: Int,
-  // What the proposal has, in the same unit. A height is the highest point over that part, rounded
-  // up. A built area includes the buildings that stand.
+  // What the proposal has, in the same unit. Its height is that of its highest point over that
+  // part, rounded up. A built area includes the buildings that stand.
   actual: Int,
 }
 
@@ -84,7 +87,7 @@ pub spec fn Finding.is_right(self, district: District, plot: Plot, proposal: Pro
 // taller.
 pub spec fn Finding.allows(self, extra: Int) -> Bool {
   match @rule {
-    :max_height(_) | :slope(_) => @actual + extra <= @limit
+    :max_height(_) | :slope(_) | :max_eaves(_) => @actual + extra <= @limit
     :setback(_, _) => @actual >= @limit
     :max_built_area(_) | :max_coverage(_) => @actual <= @limit
   }
@@ -189,6 +192,7 @@ fn District.measure(self, rule: Rule, plot: Plot, proposal: Proposal, pieces: [R
     :max_built_area(limit) => (limit, @built_area(plot, proposal))
     :max_coverage(percent) =>
       (share_of(disjoint_area(plot.bounds, @rects), percent), @built_area(plot, proposal))
+    :max_eaves(limit) => (limit, proposal.height - proposal.rise())
   }
 
   spec footprint = proposal.footprint
@@ -200,7 +204,7 @@ fn District.measure(self, rule: Rule, plot: Plot, proposal: Proposal, pieces: [R
 
   prove every height: Int {
     breaks(rule, self, plot, proposal, height) == match rule {
-      :max_height(_) | :slope(_) => actual + height - proposal.height > limit
+      :max_height(_) | :slope(_) | :max_eaves(_) => actual + height - proposal.height > limit
       :setback(_, _) => actual < limit
       :max_built_area(_) | :max_coverage(_) => actual > limit
     }
@@ -262,7 +266,8 @@ pub fn Finding.is_broken(self) -> Bool {
   claim result == not @allows(0)
 
   match @rule {
-    :max_height(_) | :slope(_) | :max_built_area(_) | :max_coverage(_) => @actual > @limit
+    :max_height(_) | :slope(_) | :max_built_area(_) | :max_coverage(_) | :max_eaves(_) =>
+      @actual > @limit
     :setback(_, _) => @actual < @limit
   }
 }
@@ -273,7 +278,7 @@ pub fn Finding.ceiling(self, asked: Height) -> i128 {
   claim every height: Height { (height <= result) == @allows(height - asked) }
 
   match @rule {
-    :max_height(_) | :slope(_) => i128(asked) + @limit - @actual
+    :max_height(_) | :slope(_) | :max_eaves(_) => i128(asked) + @limit - @actual
     :setback(_, _) | :max_built_area(_) | :max_coverage(_) => if @is_broken() {
       0
     } else {

@@ -125,3 +125,41 @@ test "the largest roof under the steepest slope doesn't overflow" {
   expect check(plan, Plot { bounds: map, street: :south, buildings: [] }, box)
     == Report { violations: [], tallest: max_length }
 }
+
+test "an eaves limit is held against the walls, which for a flat top are the whole box" {
+  rule = Rule.max_eaves(300)
+  plan = plan_with(erf([rule]))
+  report = ask(plan, shed(480, rise: 160))
+  expect report
+    == Report { violations: [broken("Erf", rule, [shed_ground], 300, 320)], tallest: 460 }
+  expect wording(report) == ["Erf: eaves at 3.20 m, but the limit is 3.00 m"]
+  expect ask(plan, shed(460, rise: 160)).violations == []
+  expect ask(plan, Proposal { footprint: shed_ground, height: 480 })
+    == Report { violations: [broken("Erf", rule, [shed_ground], 300, 480)], tallest: 300 }
+}
+
+test "an eaves limit applies even where no low edge lies, but not where the box has no part" {
+  rule = Rule.max_eaves(250)
+  middle = rect(150, 2400, 250, 3000)
+  expect ask(plan_with(erf(), [overlay("Bomen", [middle], rule)]), shed(480, rise: 160))
+    == Report { violations: [broken("Bomen", rule, [middle], 250, 320)], tallest: 410 }
+
+  beside = overlay("Bomen", [rect(400, 2400, 500, 3000)], rule)
+  expect ask(plan_with(erf(), [beside]), shed(480, rise: 160))
+    == Report { violations: [], tallest: 500 }
+}
+
+test "a house that's over its cap may get a roof, if its eaves are low enough" {
+  rule = Rule.max_eaves(600)
+  plan = Plan.compile([wonen([:max_built_area(600_000), rule]), erf()], [])
+  roof = Roof { ridge: :east_west(1000), rise: 350 }
+  box = Proposal { footprint: house, height: 900, roof }
+  expect ask(plan, box) == Report { violations: [], tallest: 900 }
+  expect ask(plan, Proposal { ..box, roof: Roof { ..roof, rise: 250 } })
+    == Report { violations: [broken("Wonen", rule, [house], 600, 650)], tallest: 850 }
+}
+
+test "an eaves limit of 0 allows no height, and no eaves limit stands in for a height limit" {
+  expect ask(plan_with(erf([:max_eaves(0)])), shed()).tallest is none
+  expect plan_with(District { ..erf(), rules: [:max_eaves(300)] }) fails :no_height_limit("Erf")
+}

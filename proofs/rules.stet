@@ -123,6 +123,7 @@ proof fn any_square_decides(
     :max_built_area(limit) => is_broken == (is_new and built > limit)
     :max_coverage(percent) =>
       is_broken == (is_new and built * 100 > land_squares(district, plot) * percent)
+    :max_eaves(limit) => is_broken == (height - proposal.rise() > limit)
     :max_height(_) | :slope(_) | :setback(_, _) => true
   }
 

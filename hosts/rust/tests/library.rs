@@ -122,7 +122,7 @@ fn each_number_in_a_rule_is_accepted_to_the_ends_of_its_range_and_no_further() {
         Rule::Slope(Slope { from: Boundary::Left, base, rise, run })
     }
 
-    let ranges: [(fn(i64) -> Rule, i64, i64); 7] = [
+    let ranges: [(fn(i64) -> Rule, i64, i64); 8] = [
         (Rule::MaxHeight, 0, FARTHEST),
         (|base| slope(base, 1, 1), 0, FARTHEST),
         (|rise| slope(1, rise, 1), 0, FARTHEST),
@@ -130,6 +130,7 @@ fn each_number_in_a_rule_is_accepted_to_the_ends_of_its_range_and_no_further() {
         (|least| Rule::Setback(Boundary::Rear, least), 0, FARTHEST),
         (Rule::MaxBuiltArea, 0, i64::MAX),
         (Rule::MaxCoverage, 0, 100),
+        (Rule::MaxEaves, 0, FARTHEST),
     ];
     for (rule, low, high) in ranges {
         for number in [low - 1, low, high, high.saturating_add(1)] {
