@@ -6,7 +6,8 @@ import ./geometry { Rect }
 import ./plan { Plan, rects_of }
 import ./plot { Boundary, Plot, Proposal }
 import ./report { Violation }
-import ./rules { District, Finding, Rule, Slope }
+import ./roof { Ridge }
+import ./rules { District, Finding, Pitch, Rule, Slope }
 
 // Here and below, a `height` stands in for the proposal's own. Its footprint, ridge and rise stay.
 pub spec fn is_allowed(plan: Plan, plot: Plot, proposal: Proposal, height: Int) -> Bool {
@@ -97,6 +98,16 @@ pub spec fn square_keeps(
     :max_built_area(limit) => is_old_ground or built <= limit
     :max_coverage(percent) => is_old_ground or built * 100 <= land_squares(district, plot) * percent
     :max_eaves(limit) => eaves(proposal, height) <= limit
+    :max_pitch(pitch) => proposal.roof is not some(roof)
+      or roof.rise * pitch.run <= face_width(proposal.footprint, roof.ridge, x, y) * pitch.rise
+  }
+}
+
+// The width of the face that's over a square.
+pub spec fn face_width(footprint: Rect, ridge: Ridge, x: Int, y: Int) -> Int {
+  match ridge {
+    :north_south(at) => if x < at { at - footprint.west } else { footprint.east - at }
+    :east_west(at) => if y < at { at - footprint.south } else { footprint.north - at }
   }
 }
 
@@ -234,6 +245,32 @@ pub spec fn has_true_numbers(
     :max_coverage(percent) =>
       limit * 100 <= land_squares(district, plot) * percent < (limit + 1) * 100 and actual == built
     :max_eaves(greatest) => limit == greatest and actual == eaves(proposal, proposal.height)
+    :max_pitch(pitch) => if proposal.roof is some(roof) {
+      actual == roof.rise
+        and not is_too_steep(limit, pitch, district, plot, proposal.footprint, roof.ridge)
+        and is_too_steep(limit + 1, pitch, district, plot, proposal.footprint, roof.ridge)
+    } else {
+      limit == 0 and actual == 0
+    }
+  }
+}
+
+// Whether a roof with this ridge would break a pitch limit, if it had this rise.
+pub spec fn is_too_steep(
+  rise: Int,
+  pitch: Pitch,
+  district: District,
+  plot: Plot,
+  footprint: Rect,
+  ridge: Ridge,
+) -> Bool {
+  opaque
+
+  any x in footprint.west..footprint.east {
+    any y in footprint.south..footprint.north {
+      is_in_part(district, plot, footprint, x, y)
+        and rise * pitch.run > face_width(footprint, ridge, x, y) * pitch.rise
+    }
   }
 }
 

@@ -9,7 +9,7 @@ import ./plot { Boundary, Direction, Plot, Proposal }
 import ./plotfit { check }
 import ./report { Violation }
 import ./roof { Ridge, Roof }
-import ./rules { District, Finding, Rule, Slope }
+import ./rules { District, Finding, Pitch, Rule, Slope }
 
 type Square = (Int, Int)
 
@@ -126,6 +126,15 @@ fn breach(rule: Rule, district: District, plot: Plot, box: Proposal) -> Finding?
     :max_built_area(limit) => try exceeded(built, area => area <= limit)
     :max_coverage(percent) => try exceeded(built, area => area * 100 <= land.size * percent)
     :max_eaves(limit) => try exceeded(box.height - (box.roof?.rise else 0), eaves => eaves <= limit)
+    :max_pitch(pitch) => {
+      // A face's steepness is how much the roof climbs across one square, in proportion to its
+      // rise.
+      own_rise = (try box.roof).rise
+      try exceeded(own_rise, rise => under.all(((x, y)) => {
+        climb = top_over((x + 1, y + 1), box, box.height) - top_over((x, y), box, box.height)
+        climb.abs() * rise * pitch.run <= pitch.rise * scale * own_rise
+      }))
+    }
   }
 
   pieces = district.rects
@@ -172,7 +181,7 @@ fn draw_rect(edit rng: random.Rng, low: Int, high: Int) -> Rect {
 
 fn draw_rule(edit rng: random.Rng) -> Rule {
   boundary = Boundary.all[rng.below(4)]
-  match rng.below(6) {
+  match rng.below(7) {
     0 => :max_height(rng.below(12))
     1 => :slope(Slope {
       from: boundary,
@@ -183,7 +192,8 @@ fn draw_rule(edit rng: random.Rng) -> Rule {
     2 => :setback(boundary, rng.below(4))
     3 => :max_built_area(rng.below(30))
     4 => :max_coverage(rng.below(101))
-    else => :max_eaves(rng.below(7))
+    5 => :max_eaves(rng.below(7))
+    else => :max_pitch(Pitch { rise: rng.below(5), run: 1 + rng.below(3) })
   }
 }
 

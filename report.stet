@@ -42,6 +42,7 @@ fn explain(finding: Finding) -> Text {
     :max_coverage(percent) =>
       "{square_meters(actual)} built on, but the cap of {percent}% is {square_meters(limit)}"
     :max_eaves(_) => "eaves at {meters(actual)}, but the limit is {meters(limit)}"
+    :max_pitch(_) => "the roof rises {meters(actual)}, but the pitch limit allows {meters(limit)}"
   }
 }
 

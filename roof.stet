@@ -41,11 +41,26 @@ pub fn Ridge.nearest_point(self, piece: Rect) -> Point {
   }
 }
 
-// How far a roof is below its ridge, as an exact fraction of centimeters.
-pub data Drop {
-  numerator: Int where 0 <= it <= 2 * max_length * max_length,
-  denominator: Int where 1 <= it <= 2 * max_length,
+// How far a face reaches from the ridge to its eaves, across the ground.
+pub type Width = Int where 1 <= it <= 2 * max_length
+
+// Returns the width of the narrowest face that's over any of `piece`'s area, and so the steepest.
+pub fn Ridge.narrowest_face(self, footprint: Rect, piece: Rect) -> Width {
+  proved require @is_over(footprint), footprint.contains(piece)
+
+  (low, high) = @sides(footprint)
+  (from, to) = @sides(piece)
+  if to <= @at() {
+    @at() - low
+  } else if from >= @at() {
+    high - @at()
+  } else {
+    min(@at() - low, high - @at())
+  }
 }
+
+// How far a roof is below its ridge, as an exact fraction of centimeters.
+pub data Drop { numerator: Int where 0 <= it <= 2 * max_length * max_length, denominator: Width }
 
 pub fn Roof.drop_at(self, footprint: Rect, point: Point) -> Drop {
   proved require @ridge.is_over(footprint), footprint.has_point(point)

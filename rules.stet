@@ -16,12 +16,15 @@ part proofs/rules
 
 pub type Percent = Int where 0 <= it <= 100
 
-// A slope's horizontal step, in centimeters.
+// A slope's or a pitch's horizontal step, in centimeters.
 pub type Run = Int where 1 <= it <= max_length
 
 // A ceiling that starts at height `base` on a boundary of the plot, and goes up by `rise` for each
 // `run` away from it. For 45 degrees, the two are equal.
 pub data Slope { from: Boundary, base: Length, rise: Length, run: Run }
+
+// The steepest that a roof may be: it goes up by at most `rise` for each `run`.
+pub data Pitch { rise: Length, run: Run }
 
 // A limit on the part of a building that's inside a zone or an overlay.
 pub type Rule =
@@ -39,11 +42,13 @@ pub type Rule =
   // The eaves may be this high at most, even if no low edge lies in this zone or overlay. A flat
   // top's eaves are at its full height.
   | max_eaves(Length)
+  // No face of the roof that's over this zone or overlay may be steeper. A flat top keeps any.
+  | max_pitch(Pitch)
 
 fn Rule.is_cap(self) -> Bool {
   match self {
     :max_built_area(_) | :max_coverage(_) => true
-    :max_height(_) | :slope(_) | :setback(_, _) | :max_eaves(_) => false
+    :max_height(_) | :slope(_) | :setback(_, _) | :max_eaves(_) | :max_pitch(_) => false
   }
 }
 
@@ -59,9 +64,9 @@ pub data Finding {
   // The part of the footprint that's on the plot and in that zone or overlay, as one piece for
   // each of its rectangles that the footprint reaches there, in the plan's order.
   pieces: List<Rect>,
-  // What the rule comes to on that part: the greatest height or the least distance in centimeters,
-  // or the greatest built area in square centimeters. For a slope, it's `actual` less the fewest
-  // whole centimeters that the box has to come down.
+  // What the rule comes to on that part: the greatest height or rise or the least distance in
+  // centimeters, or the greatest built area in square centimeters. For a slope, it's `actual` less
+  // the fewest whole centimeters that the box has to come down.
   limit: Int,
   // What the proposal has, in the same unit. Its height is that of its highest point over that
   // part, rounded up. A built area includes the buildings that stand.
@@ -89,7 +94,7 @@ pub spec fn Finding.allows(self, extra: Int) -> Bool {
   match @rule {
     :max_height(_) | :slope(_) | :max_eaves(_) => @actual + extra <= @limit
     :setback(_, _) => @actual >= @limit
-    :max_built_area(_) | :max_coverage(_) => @actual <= @limit
+    :max_built_area(_) | :max_coverage(_) | :max_pitch(_) => @actual <= @limit
   }
 }
 
@@ -193,6 +198,7 @@ fn District.measure(self, rule: Rule, plot: Plot, proposal: Proposal, pieces: [R
     :max_coverage(percent) =>
       (share_of(disjoint_area(plot.bounds, @rects), percent), @built_area(plot, proposal))
     :max_eaves(limit) => (limit, proposal.height - proposal.rise())
+    :max_pitch(pitch) => (pitch.greatest_rise(proposal, pieces), proposal.rise())
   }
 
   spec footprint = proposal.footprint
@@ -206,7 +212,7 @@ fn District.measure(self, rule: Rule, plot: Plot, proposal: Proposal, pieces: [R
     breaks(rule, self, plot, proposal, height) == match rule {
       :max_height(_) | :slope(_) | :max_eaves(_) => actual + height - proposal.height > limit
       :setback(_, _) => actual < limit
-      :max_built_area(_) | :max_coverage(_) => actual > limit
+      :max_built_area(_) | :max_coverage(_) | :max_pitch(_) => actual > limit
     }
   } by {
     any_square_decides(rule, self, plot, proposal, height, pieces)
@@ -262,12 +268,25 @@ fn Slope.height_plus(self, distance: Distance, drop: Drop) -> Int {
 // Rounds down, since a box of the next whole height would stick through the slope.
 fn Slope.height_at(self, distance: Distance) -> Int { @base + distance * @rise / @run }
 
+// Returns the greatest rise that would keep this pitch over `pieces`, with the same ridge. A flat
+// top has no ridge, so it gets its own rise of 0.
+fn Pitch.greatest_rise(self, proposal: Proposal, pieces: [Rect]) -> Int {
+  roof = proposal.roof else return 0
+
+  var narrowest = roof.ridge.narrowest_face(proposal.footprint, pieces[0])
+  for piece in pieces[1..] {
+    narrowest = min(narrowest, roof.ridge.narrowest_face(proposal.footprint, piece))
+  }
+
+  narrowest * @rise / @run
+}
+
 pub fn Finding.is_broken(self) -> Bool {
   claim result == not @allows(0)
 
   match @rule {
-    :max_height(_) | :slope(_) | :max_built_area(_) | :max_coverage(_) | :max_eaves(_) =>
-      @actual > @limit
+    :max_height(_) | :slope(_) | :max_eaves(_) | :max_pitch(_) => @actual > @limit
+    :max_built_area(_) | :max_coverage(_) => @actual > @limit
     :setback(_, _) => @actual < @limit
   }
 }
@@ -279,7 +298,7 @@ pub fn Finding.ceiling(self, asked: Height) -> i128 {
 
   match @rule {
     :max_height(_) | :slope(_) | :max_eaves(_) => i128(asked) + @limit - @actual
-    :setback(_, _) | :max_built_area(_) | :max_coverage(_) => if @is_broken() {
+    :setback(_, _) | :max_built_area(_) | :max_coverage(_) | :max_pitch(_) => if @is_broken() {
       0
     } else {
       max_length

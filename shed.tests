@@ -7,7 +7,7 @@ import ./plot { Height, Plot, Proposal }
 import ./plotfit { check }
 import ./report { Report, Violation }
 import ./roof { Ridge, Rise, Roof }
-import ./rules { District, Finding, Rule, Slope }
+import ./rules { District, Finding, Pitch, Rule, Slope }
 
 const house = rect(0, 500, 700, 1500)
 const shed_ground = rect(0, 2400, 400, 3000)
@@ -46,6 +46,8 @@ test "the tallest height has to leave 1 cm of wall" {
 }
 
 fn wording(report: Report) -> List<Text> { report.violations.map(violation => "{violation}") }
+
+fn pitch(rise: Length, run: Length) -> Rule { :max_pitch(Pitch { rise, run }) }
 
 fn overlay(name: Str, rects: [Rect], rule: Rule) -> District {
   District { name, rects, rules: [rule] }
@@ -114,11 +116,12 @@ test "neither the roof nor the slope is rounded before they're compared" {
   expect ask(plan, shed(380)) == Report { violations: [], tallest: 380 }
 }
 
-test "the largest roof under the steepest slope doesn't overflow" {
+test "the largest roof under the steepest slope and pitch doesn't overflow" {
   map = rect(-max_length, -max_length, max_length, max_length)
   corner = Rect { ..map, west: max_length - 1 }
   slope = Slope { from: :left, base: max_length, rise: max_length, run: each(1, max_length) }
-  all = District { name: "all", rects: [map], rules: [:max_height(max_length), :slope(slope)] }
+  rules: List<Rule> = [:max_height(max_length), :slope(slope), pitch(max_length, slope.run)]
+  all = District { name: "all", rects: [map], rules }
   plan = Plan.compile([all], [overlay("edge", [corner], :slope(slope))])
   roof = Roof { ridge: :north_south(each(-max_length, max_length)), rise: max_length - 1 }
   box = Proposal { footprint: map, height: max_length, roof }
@@ -162,4 +165,42 @@ test "a house that's over its cap may get a roof, if its eaves are low enough" {
 test "an eaves limit of 0 allows no height, and no eaves limit stands in for a height limit" {
   expect ask(plan_with(erf([:max_eaves(0)])), shed()).tallest is none
   expect plan_with(District { ..erf(), rules: [:max_eaves(300)] }) fails :no_height_limit("Erf")
+}
+
+test "no height helps a roof whose narrower face is too steep" {
+  plan = plan_with(erf([pitch(10, 7)]))
+  report = ask(plan, shed(ridge: :north_south(100)))
+  too_steep = broken("Erf", pitch(10, 7), [shed_ground], 142, 180)
+  expect report == Report { violations: [too_steep], tallest: none }
+  expect wording(report) == ["Erf: the roof rises 1.80 m, but the pitch limit allows 1.42 m"]
+
+  gentler = each(shed(ridge: :north_south(100), rise: 142), shed(ridge: :north_south(0)))
+  expect ask(plan, gentler) == Report { violations: [], tallest: 500 }
+}
+
+test "a pitch limit only applies to a face that's over some of its ground" {
+  box = shed(ridge: :north_south(100))
+  dijk = overlay("Dijk", [rect(100, 2400, 1000, 3000)], pitch(1, 1))
+  expect ask(plan_with(erf(), [dijk]), box) == Report { violations: [], tallest: 500 }
+
+  wider = District { ..dijk, rects: [rect(99, 2400, 1000, 3000)] }
+  too_steep = broken("Dijk", pitch(1, 1), [rect(99, 2400, 400, 3000)], 100, 180)
+  expect ask(plan_with(erf(), [wider]), box) == Report { violations: [too_steep], tallest: none }
+}
+
+test "a pitch limit that rises 0 allows only a flat top" {
+  plan = plan_with(erf([pitch(0, 1)]))
+  expect ask(plan, Proposal { ..shed(), roof: none }) == Report { violations: [], tallest: 500 }
+  expect ask(plan, shed(rise: 1)).violations == [broken("Erf", pitch(0, 1), [shed_ground], 0, 1)]
+}
+
+test "eaves and pitch limits are told once each, in the plan's order" {
+  eaves = Rule.max_eaves(200)
+  plan = plan_with(erf([pitch(1, 2), eaves, pitch(2, 4), pitch(1, 2), eaves], 400))
+  expect ask(plan, shed()).violations == [
+    broken("Erf", :max_height(400), [shed_ground], 400, 450),
+    broken("Erf", pitch(1, 2), [shed_ground], 100, 180),
+    broken("Erf", eaves, [shed_ground], 200, 270),
+    broken("Erf", pitch(2, 4), [shed_ground], 100, 180),
+  ]
 }

@@ -124,7 +124,7 @@ proof fn any_square_decides(
     :max_coverage(percent) =>
       is_broken == (is_new and built * 100 > land_squares(district, plot) * percent)
     :max_eaves(limit) => is_broken == (height - proposal.rise() > limit)
-    :max_height(_) | :slope(_) | :setback(_, _) => true
+    :max_height(_) | :slope(_) | :setback(_, _) | :max_pitch(_) => true
   }
 
   prove is_covered(pieces, pieces[0].west, pieces[0].south)

@@ -2,7 +2,7 @@
 use map_service::{district, lindelaan, plot_at, rect};
 use std::thread;
 use stet_plotfit::{check, stet, Boundary, Finding, Plan, PlanError, Proposal, Rule, Violation};
-use stet_plotfit::{Direction, Plot, Ridge, Roof, Slope};
+use stet_plotfit::{Direction, Pitch, Plot, Ridge, Roof, Slope};
 
 #[test]
 fn a_bad_plan_arrives_as_its_own_error() {
@@ -122,7 +122,7 @@ fn each_number_in_a_rule_is_accepted_to_the_ends_of_its_range_and_no_further() {
         Rule::Slope(Slope { from: Boundary::Left, base, rise, run })
     }
 
-    let ranges: [(fn(i64) -> Rule, i64, i64); 8] = [
+    let ranges: [(fn(i64) -> Rule, i64, i64); 10] = [
         (Rule::MaxHeight, 0, FARTHEST),
         (|base| slope(base, 1, 1), 0, FARTHEST),
         (|rise| slope(1, rise, 1), 0, FARTHEST),
@@ -131,6 +131,8 @@ fn each_number_in_a_rule_is_accepted_to_the_ends_of_its_range_and_no_further() {
         (Rule::MaxBuiltArea, 0, i64::MAX),
         (Rule::MaxCoverage, 0, 100),
         (Rule::MaxEaves, 0, FARTHEST),
+        (|rise| Rule::MaxPitch(Pitch { rise, run: 1 }), 0, FARTHEST),
+        (|run| Rule::MaxPitch(Pitch { rise: 1, run }), 1, FARTHEST),
     ];
     for (rule, low, high) in ranges {
         for number in [low - 1, low, high, high.saturating_add(1)] {
