@@ -2,7 +2,7 @@
 use std::error::Error;
 use stet_plotfit::Boundary::{Front, Left, Rear, Right};
 use stet_plotfit::Rule::{self, MaxBuiltArea, MaxCoverage, MaxHeight, Setback};
-use stet_plotfit::{Direction, District, Plan, Plot, Rect, Report, Slope};
+use stet_plotfit::{Direction, District, Plan, Plot, Rect, Report, Roof, Slope};
 
 /// Takes centimeters east and north of the map's origin.
 pub fn rect(west: i64, south: i64, east: i64, north: i64) -> Rect {
@@ -43,14 +43,23 @@ pub fn plot_at(address: &str) -> Option<Plot> {
     Some(Plot { bounds, street: Direction::South, buildings })
 }
 
-/// Words a report for a resident.
-pub fn answer(report: &Report) -> String {
+fn meters(cm: i64) -> String {
+    format!("{}.{:02} m", cm / 100, cm % 100)
+}
+
+/// Words a report for a resident, who asked about a box with this roof or with a flat top.
+pub fn answer(report: &Report, roof: Option<&Roof>) -> String {
     let verdict = if report.violations.is_empty() { "It fits." } else { "It doesn't fit:" };
     let mut lines = vec![verdict.to_string()];
     lines.extend(report.violations.iter().map(|violation| format!("- {violation}")));
-    lines.push(match report.tallest {
-        Some(cm) => format!("The tallest on this footprint is {}.{:02} m.", cm / 100, cm % 100),
-        None => "No height is allowed on this footprint.".to_string(),
+    lines.push(match (report.tallest, roof) {
+        (Some(cm), None) => format!("The tallest on this footprint is {}.", meters(cm)),
+        (Some(cm), Some(roof)) => {
+            let (tallest, eaves) = (meters(cm), meters(cm - roof.rise));
+            format!("The tallest on this footprint is {tallest}, with eaves at {eaves}.")
+        }
+        (None, None) => "No height is allowed on this footprint.".to_string(),
+        (None, Some(_)) => "No height is allowed on this footprint with this roof.".to_string(),
     });
     lines.join("\n")
 }

@@ -47,6 +47,42 @@ fn a_second_shed_by_the_dike_gets_every_violation() {
 }
 
 #[test]
+fn a_shed_with_a_roof_is_told_its_eaves_too() {
+    assert_eq!(
+        ask("Lindelaan 1", "0 2400 400 3000 450 x 200 180").unwrap(),
+        "It fits.\nThe tallest on this footprint is 4.80 m, with eaves at 3.00 m.\n"
+    );
+    assert_eq!(
+        ask("Lindelaan 1", "0 2400 400 3000 450 y 2700 180").unwrap(),
+        "It doesn't fit:\n\
+         - Achtertuin: 4.50 m tall, but the slope from the left boundary allows 3.00 m\n\
+         The tallest on this footprint is 3.00 m, with eaves at 1.20 m.\n"
+    );
+}
+
+#[test]
+fn a_roof_that_leaves_no_room_for_walls_gets_no_height() {
+    assert_eq!(
+        ask("Lindelaan 1", "0 2400 400 3000 450 y 2700 300").unwrap(),
+        "It doesn't fit:\n\
+         - Achtertuin: 4.50 m tall, but the slope from the left boundary allows 3.00 m\n\
+         No height is allowed on this footprint with this roof.\n"
+    );
+}
+
+#[test]
+fn a_bad_roof_is_refused() {
+    let refusal = |roof| ask("Lindelaan 1", &format!("0 2400 400 3000 450 {roof}")).unwrap_err();
+    for roof in ["x", "x 200", "z 200 180", "x 200 180 1"] {
+        assert!(refusal(roof).starts_with("usage"));
+    }
+    assert_eq!(refusal("x 200 1.8"), "1.8 isn't a whole number\n");
+    assert!(refusal("x 401 180").contains("ridge has to be within the footprint"));
+    assert!(refusal("x 200 0").contains("rise has to be from 1 cm"));
+    assert!(refusal("x 200 450").contains("leave the eaves at least 1 cm high"));
+}
+
+#[test]
 fn a_bad_question_is_refused() {
     assert_eq!(ask("Lindelaan 2", "0 0 1 1 1").unwrap_err(), "there's no plot at Lindelaan 2\n");
     assert_eq!(ask("Lindelaan 1", "0 0 1 1 2.5").unwrap_err(), "2.5 isn't a whole number\n");
