@@ -2,6 +2,7 @@
 use map_service::{district, rect};
 use std::time::Instant;
 use stet_plotfit::{check, Direction, District, Plan, Plot, Proposal, Rule, Violation};
+use stet_plotfit::{Boundary, Pitch, Ridge, Roof, Slope};
 
 fn timed<T>(what: &str, work: impl FnOnce() -> T) -> T {
     let start = Instant::now();
@@ -69,6 +70,40 @@ fn up_to_a_hundred_thousand_rectangles_in_four_zones() {
             assert!(finding.pieces == zone.rects);
         }
     }
+}
+
+#[test]
+fn one_roof_over_a_hundred_thousand_rectangles() {
+    let rects: Vec<_> = grid(400, 250).iter().map(|zone| zone.rects[0]).collect();
+    let rules = [
+        Rule::MaxHeight(800),
+        Rule::Slope(Slope { from: Boundary::Left, base: 300, rise: 1, run: 300 }),
+        Rule::MaxEaves(400),
+        Rule::MaxPitch(Pitch { rise: 1, run: 1000 }),
+    ];
+    let plan = Plan::compile(&[district("all", &rects, &rules)], &[]).unwrap();
+    let bounds = rect(0, 0, 400_000, 250_000);
+    let plot = Plot { bounds, street: Direction::South, buildings: vec![] };
+    let numbers = |what, footprint, roof| {
+        let hall = Proposal { footprint, height: 900, roof };
+        let report = timed(what, || check(&plan, &plot, &hall)).unwrap();
+        let of = |violation: &Violation| match violation {
+            Violation::BrokenRule(finding) => (finding.limit, finding.actual),
+            _ => panic!("{violation}"),
+        };
+        report.violations.iter().map(of).collect::<Vec<_>>()
+    };
+
+    let roof = |x| Some(Roof { ridge: Ridge::NorthSouth(x), rise: 450 });
+    assert_eq!(
+        numbers("a shed with a roof", rect(0, 0, 300, 200), roof(150)),
+        [(800, 900), (300, 900), (400, 450), (0, 450)]
+    );
+    assert_eq!(numbers("a flat top over all", bounds, None), [(800, 900), (300, 900), (400, 900)]);
+    assert_eq!(
+        numbers("a roof over all", bounds, roof(250_500)),
+        [(800, 900), (750, 900), (400, 450), (149, 450)]
+    );
 }
 
 #[test]
