@@ -174,14 +174,20 @@ pub spec fn square_is_under(
 }
 
 // Whether the box is higher than `level` anywhere over its part in a district.
-pub spec fn rises_above(level: Int, district: District, plot: Plot, proposal: Proposal) -> Bool {
+pub spec fn rises_above(
+  level: Int,
+  district: District,
+  plot: Plot,
+  proposal: Proposal,
+  height: Int,
+) -> Bool {
   opaque
 
   footprint = proposal.footprint
   any x in footprint.west..footprint.east {
     any y in footprint.south..footprint.north {
       is_in_part(district, plot, footprint, x, y)
-        and not square_is_at_most(level, proposal, proposal.height, x, y)
+        and not square_is_at_most(level, proposal, height, x, y)
     }
   }
 }
@@ -276,8 +282,8 @@ pub spec fn is_too_steep(
 
 // The box's highest point over its part in a district, rounded up.
 pub spec fn is_peak(peak: Int, district: District, plot: Plot, proposal: Proposal) -> Bool {
-  not rises_above(peak, district, plot, proposal)
-    and rises_above(peak - 1, district, plot, proposal)
+  not rises_above(peak, district, plot, proposal, proposal.height)
+    and rises_above(peak - 1, district, plot, proposal, proposal.height)
 }
 
 pub spec fn is_least_gap(

@@ -34,15 +34,18 @@ pub fn Proposal.rise(self) -> Length {
 // Returns the height of the box's highest point over `pieces`, rounded up.
 pub fn Proposal.peak(self, pieces: [Rect]) -> Height {
   proved require not pieces.is_empty(), every piece in pieces { @footprint.contains(piece) }
-
-  roof = @roof else return @height
-  var least_drop: Int = roof.rise
-  for piece in pieces {
-    drop = roof.drop_at(@footprint, roof.ridge.nearest_point(piece))
-    least_drop = min(least_drop, drop.numerator / drop.denominator)
+  claim if @roof is some(roof) {
+    (every piece in pieces { result >= @height - roof.least_drop(@footprint, piece) })
+      and any piece in pieces { result == @height - roof.least_drop(@footprint, piece) }
+  } else {
+    result == @height
   }
 
-  @height - least_drop
+  roof = @roof else return @height
+  var least = roof.least_drop(@footprint, pieces[0])
+  for piece in pieces { least = min(least, roof.least_drop(@footprint, piece)) }
+
+  @height - least
 }
 
 table side_of(boundary: Boundary, street: Direction) -> Direction {

@@ -7,7 +7,7 @@ import ./coverage {
 }
 import ./geometry { Rect, a_piece_is_smaller, max_length }
 import ./meaning {
-  breaks, ground_subjects, has_true_areas, has_true_numbers, has_true_part, is_allowed,
+  breaks, eaves, ground_subjects, has_true_areas, has_true_numbers, has_true_part, is_allowed,
   is_on_zoned_plot, keeps_all, off_plot_squares, rule_subjects, subject_of, subjects,
   unzoned_squares,
 }
@@ -25,16 +25,16 @@ export fn check(plan: Plan, plot: Plot, proposal: Proposal) -> Report {
 
   claim terminates
 
-  // The verdict and the tallest height are exact.
+  // The verdict and the tallest height are exact, for every height that leaves 1 cm of wall.
   claim result.violations.is_empty() == is_allowed(plan, plot, proposal, proposal.height)
   claim every height: Height {
-    if height > proposal.rise() {
+    if eaves(proposal, height) >= 1 {
       is_allowed(plan, plot, proposal, height)
         == (result.tallest is some(tallest) and height <= tallest)
     }
   }
 
-  claim if result.tallest is some(tallest) { tallest > proposal.rise() }
+  claim if result.tallest is some(tallest) { eaves(proposal, tallest) >= 1 }
 
   // Ground that's off the plot or unzoned is reported as that, to the square centimeter.
   claim has_true_areas(result.violations, plan, plot, proposal.footprint)

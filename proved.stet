@@ -3,24 +3,34 @@
 import ./coverage { is_covered, same_ground, same_ground_counts_alike }
 import ./geometry { Rect }
 import ./meaning {
-  breaks, broken_rules, built_squares, has_true_numbers, has_true_part, is_allowed, is_in_part,
-  is_on_zoned_plot, keeps_all, land_squares, rule_subjects, subject_of, subjects, unzoned_squares,
-  without_repeats,
+  breaks, broken_rules, built_squares, eaves, has_true_numbers, has_true_part, is_allowed,
+  is_in_part, is_on_zoned_plot, is_peak, is_too_steep, keeps_all, land_squares, point_gap,
+  point_is_at_most, point_is_under, rises_above, rule_subjects, square_is_at_most, square_is_under,
+  square_keeps, subject_of, subjects, top_at, unzoned_squares, without_repeats,
 }
 import ./plan { Plan, have_unique_names, rects_of }
 import ./plot { Height, Plot, Proposal }
 import ./plotfit { check }
 import ./report { Violation }
-import ./rules { District, Finding, Rule }
+import ./roof { Ridge }
+import ./rules { District, Finding, Pitch, Rule, Slope }
 
-part proofs/proved, proofs/cutting
+part proofs/proved, proofs/cutting, proofs/heights
 
 // Someone who's told a tallest height can come back with it, or with any lower one that leaves
 // 1 cm of wall, and pass. They can't with a greater one, or with any at all if they were told none.
 pub proof fn tallest_height_passes(plan: Plan, plot: Plot, asked: Proposal, height: Height) {
-  require height > asked.rise()
+  require eaves(asked, height) >= 1
   claim check(plan, plot, Proposal { ..asked, height }).violations.is_empty()
     == (check(plan, plot, asked).tallest is some(tallest) and height <= tallest)
+
+  own_height_is_ignored(
+    plan.zones + plan.overlays,
+    plot,
+    asked,
+    Proposal { ..asked, height },
+    height,
+  )
 }
 
 // Whatever the plan says, nobody is told that they may build on a neighbor's land.

@@ -1,6 +1,6 @@
 // The shape of a pitched roof.
 
-import ./geometry { Coordinate, Point, Rect, max_length }
+import ./geometry { Coordinate, Length, Point, Rect, max_length }
 
 // A level line across the whole footprint. One that runs north-south lies at an x, and one that
 // runs east-west at a y.
@@ -59,11 +59,27 @@ pub fn Ridge.narrowest_face(self, footprint: Rect, piece: Rect) -> Width {
   }
 }
 
+// The same for any of `pieces`.
+pub fn Ridge.narrowest_over(self, footprint: Rect, pieces: [Rect]) -> Width {
+  proved require @is_over(footprint)
+  proved require not pieces.is_empty(), every piece in pieces { footprint.contains(piece) }
+  claim every piece in pieces { result <= @narrowest_face(footprint, piece) }
+  claim any piece in pieces { result == @narrowest_face(footprint, piece) }
+
+  var narrowest = @narrowest_face(footprint, pieces[0])
+  for piece in pieces {
+    narrowest = min(narrowest, @narrowest_face(footprint, piece))
+  }
+
+  narrowest
+}
+
 // How far a roof is below its ridge, as an exact fraction of centimeters.
 pub data Drop { numerator: Int where 0 <= it <= 2 * max_length * max_length, denominator: Width }
 
 pub fn Roof.drop_at(self, footprint: Rect, point: Point) -> Drop {
   proved require @ridge.is_over(footprint), footprint.has_point(point)
+  claim result.numerator <= @rise * result.denominator
 
   (low, high) = @ridge.sides(footprint)
   ridge = @ridge.at()
@@ -75,4 +91,13 @@ pub fn Roof.drop_at(self, footprint: Rect, point: Point) -> Drop {
   } else {
     Drop { numerator: 0, denominator: 1 }
   }
+}
+
+// Returns how far the roof's highest point over `piece` is below the ridge, rounded down.
+pub fn Roof.least_drop(self, footprint: Rect, piece: Rect) -> Length {
+  proved require @ridge.is_over(footprint), footprint.contains(piece)
+  claim result <= @rise
+
+  drop = @drop_at(footprint, @ridge.nearest_point(piece))
+  drop.numerator / drop.denominator
 }

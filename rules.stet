@@ -4,15 +4,17 @@ import ./coverage {
   are_disjoint, area_under_both, covered_area, covered_squares, disjoint_area,
   full_area_means_no_gap, is_covered,
 }
-import ./geometry { Length, Rect, SquareCm, max_length }
+import ./geometry { Length, Point, Rect, SquareCm, max_length }
 import ./meaning {
-  Subject, breaks, broken_rules, built_squares, gap, has_true_numbers, has_true_part, is_in_part,
-  is_least_gap, is_piece_of, land_squares, reaches, without_repeats,
+  Subject, breaks, broken_rules, built_squares, face_width, gap, has_true_numbers, has_true_part,
+  is_in_part, is_least_gap, is_peak, is_piece_of, is_too_steep, land_squares, point_gap,
+  point_is_at_most, point_is_under, reaches, rises_above, square_is_at_most, square_is_under,
+  top_at, without_repeats,
 }
 import ./plot { Boundary, Distance, Height, Plot, Proposal }
-import ./roof { Drop, Roof }
+import ./roof { Drop, Ridge, Roof }
 
-part proofs/rules
+part proofs/rules, proofs/roofs
 
 pub type Percent = Int where 0 <= it <= 100
 
@@ -216,9 +218,17 @@ fn District.measure(self, rule: Rule, plot: Plot, proposal: Proposal, pieces: [R
     }
   } by {
     any_square_decides(rule, self, plot, proposal, height, pieces)
-    if rule is :slope(slope) {
-      spec least = plot.least_distance(slope.from, pieces)
-      nearest_decides_slope(slope, least, self, plot, proposal, height)
+    roof_decides(rule, self, plot, proposal, height, pieces)
+  }
+
+  proof {
+    spec peak = proposal.peak(pieces)
+    peak_decides(peak, self, plot, proposal, proposal.height, pieces)
+    peak_decides(peak - 1, self, plot, proposal, proposal.height, pieces)
+    prove is_peak(peak, self, plot, proposal)
+    if rule is :max_pitch(pitch) and proposal.roof is some(roof) {
+      narrowest_decides_pitch(limit, pitch, self, plot, proposal, roof, pieces)
+      narrowest_decides_pitch(limit + 1, pitch, self, plot, proposal, roof, pieces)
     }
   }
 
@@ -237,10 +247,27 @@ fn share_of(area: SquareCm, percent: Percent) -> SquareCm { Int(i128(area) * per
 
 // Returns the greatest height at which the box would stay under this slope, over `pieces`.
 fn Slope.tallest_under(self, plot: Plot, proposal: Proposal, pieces: [Rect]) -> Int {
+  proved require not pieces.is_empty()
+  proved require every piece in pieces {
+    plot.bounds.contains(piece) and proposal.footprint.contains(piece)
+  }
+
+  claim 0 <= result <= 5 * max_length * max_length
+  claim if proposal.roof is some(roof) {
+    (every piece in pieces {
+      result <= @tallest_over(piece, plot, proposal.footprint, roof)
+    })
+      and any piece in pieces {
+        result == @tallest_over(piece, plot, proposal.footprint, roof)
+      }
+  } else {
+    result == @height_at(plot.least_distance(@from, pieces))
+  }
+
   roof = proposal.roof else return @height_at(plot.least_distance(@from, pieces))
 
   var tallest = @tallest_over(pieces[0], plot, proposal.footprint, roof)
-  for piece in pieces[1..] {
+  for piece in pieces {
     tallest = min(tallest, @tallest_over(piece, plot, proposal.footprint, roof))
   }
 
@@ -250,6 +277,11 @@ fn Slope.tallest_under(self, plot: Plot, proposal: Proposal, pieces: [Rect]) -> 
 // A roof that's raised first touches the slope either where it's highest, or straight from there
 // toward the boundary, at the piece's edge.
 fn Slope.tallest_over(self, piece: Rect, plot: Plot, footprint: Rect, roof: Roof) -> Int {
+  proved require roof.ridge.is_over(footprint),
+    footprint.contains(piece),
+    plot.bounds.contains(piece)
+  claim 0 <= result <= 5 * max_length * max_length
+
   highest = roof.ridge.nearest_point(piece)
   edge = plot.toward(@from, piece, highest)
   min(
@@ -261,6 +293,8 @@ fn Slope.tallest_over(self, piece: Rect, plot: Plot, footprint: Rect, roof: Roof
 // Returns the slope's height plus a roof's drop. Only the sum is rounded down, since the two
 // fractions may add up to a centimeter.
 fn Slope.height_plus(self, distance: Distance, drop: Drop) -> Int {
+  claim 0 <= result <= 5 * max_length * max_length
+
   sum = i128(distance * @rise) * drop.denominator + i128(drop.numerator) * @run
   @base + Int(sum / (drop.denominator * @run))
 }
@@ -271,14 +305,10 @@ fn Slope.height_at(self, distance: Distance) -> Int { @base + distance * @rise /
 // Returns the greatest rise that would keep this pitch over `pieces`, with the same ridge. A flat
 // top has no ridge, so it gets its own rise of 0.
 fn Pitch.greatest_rise(self, proposal: Proposal, pieces: [Rect]) -> Int {
+  proved require not pieces.is_empty(), every piece in pieces { proposal.footprint.contains(piece) }
+
   roof = proposal.roof else return 0
-
-  var narrowest = roof.ridge.narrowest_face(proposal.footprint, pieces[0])
-  for piece in pieces[1..] {
-    narrowest = min(narrowest, roof.ridge.narrowest_face(proposal.footprint, piece))
-  }
-
-  narrowest * @rise / @run
+  roof.ridge.narrowest_over(proposal.footprint, pieces) * @rise / @run
 }
 
 pub fn Finding.is_broken(self) -> Bool {

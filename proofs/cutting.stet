@@ -120,23 +120,61 @@ proof fn recut_numbers_agree(
   claim one.limit == other.limit and one.actual == other.actual
 
   same_ground_counts_alike(plot.bounds, a.rects, b.rects, plot.buildings + [asked.footprint])
-  recut_breaks_alike(one.rule, a, b, plot, asked, other.limit)
-  recut_breaks_alike(one.rule, a, b, plot, asked, other.limit + 1)
+  if one.rule is :max_height(_) | :slope(_) {
+    recut_peaks_agree(one.actual, other.actual, a, b, plot, asked)
+  }
 
-  // If either height limit were the lower, the other's would break the rule.
-  taller_breaks_too(one.rule, a, plot, asked, one.limit + 1, other.limit)
-  taller_breaks_too(one.rule, a, plot, asked, other.limit + 1, one.limit)
+  // If either limit were the lower, the other's would break the rule.
+  if one.rule is :slope(slope) {
+    spec in_a = asked.height - (one.actual - one.limit)
+    spec in_b = asked.height - (other.actual - other.limit)
+    recut_breaks_alike(one.rule, a, b, plot, asked, in_b)
+    recut_breaks_alike(one.rule, a, b, plot, asked, in_b + 1)
+    taller_breaks_too(slope, a, plot, asked, in_a + 1, in_b)
+    taller_breaks_too(slope, a, plot, asked, in_b + 1, in_a)
+  }
+
+  if one.rule is :max_pitch(pitch) and asked.roof is some(roof) {
+    recut_is_as_steep(other.limit, pitch, a, b, plot, asked.footprint, roof.ridge)
+    recut_is_as_steep(other.limit + 1, pitch, a, b, plot, asked.footprint, roof.ridge)
+    steeper_is_too_steep(one.limit + 1, other.limit, pitch, a, plot, asked.footprint, roof.ridge)
+    steeper_is_too_steep(other.limit + 1, one.limit, pitch, a, plot, asked.footprint, roof.ridge)
+  }
 }
 
-proof fn taller_breaks_too(
-  rule: Rule,
-  district: District,
+proof fn recut_peaks_agree(
+  one: Int,
+  other: Int,
+  a: District,
+  b: District,
   plot: Plot,
   asked: Proposal,
-  low: Int,
-  high: Int,
 ) {
-  claim if low <= high and breaks(rule, district, plot, asked, low) {
-    breaks(rule, district, plot, asked, high)
-  }
+  require is_recut(a, b), is_peak(one, a, plot, asked), is_peak(other, b, plot, asked)
+  claim one == other
+
+  recut_rises_alike(other, a, b, plot, asked)
+  recut_rises_alike(other - 1, a, b, plot, asked)
+  rises_above_less(one, other - 1, a, plot, asked)
+  rises_above_less(other, one - 1, a, plot, asked)
+}
+
+proof fn recut_rises_alike(level: Int, a: District, b: District, plot: Plot, asked: Proposal) {
+  require is_recut(a, b)
+  claim rises_above(level, a, plot, asked, asked.height)
+    == rises_above(level, b, plot, asked, asked.height)
+}
+
+proof fn recut_is_as_steep(
+  rise: Int,
+  pitch: Pitch,
+  a: District,
+  b: District,
+  plot: Plot,
+  footprint: Rect,
+  ridge: Ridge,
+) {
+  require is_recut(a, b)
+  claim is_too_steep(rise, pitch, a, plot, footprint, ridge)
+    == is_too_steep(rise, pitch, b, plot, footprint, ridge)
 }

@@ -91,7 +91,7 @@ proof fn nearest_piece(
   }
 }
 
-// A slope is lowest over the nearest square.
+// A slope is lowest over the nearest square, which decides for a flat top.
 proof fn nearest_decides_slope(
   slope: Slope,
   least: Distance,
@@ -100,8 +100,31 @@ proof fn nearest_decides_slope(
   proposal: Proposal,
   height: Int,
 ) {
-  require is_least_gap(least, slope.from, district, plot, proposal.footprint)
+  require proposal.roof is none, is_least_gap(least, slope.from, district, plot, proposal.footprint)
   claim breaks(:slope(slope), district, plot, proposal, height) == (height > slope.height_at(least))
+
+  spec footprint = proposal.footprint
+  prove every x in footprint.west..footprint.east {
+    every y in footprint.south..footprint.north {
+      square_is_under(slope, plot, proposal, height, x, y)
+        == ((height - slope.base) * slope.run <= gap(plot, slope.from, x, y) * slope.rise)
+    }
+  } by {
+    flat_square_is_under(slope, plot, proposal, height, x, y)
+  }
+}
+
+pub proof fn flat_square_is_under(
+  slope: Slope,
+  plot: Plot,
+  proposal: Proposal,
+  height: Int,
+  x: Int,
+  y: Int,
+) {
+  require proposal.roof is none
+  claim square_is_under(slope, plot, proposal, height, x, y)
+    == ((height - slope.base) * slope.run <= gap(plot, slope.from, x, y) * slope.rise)
 }
 
 // If the rule is about the box as a whole, any square of its part will do, or for a cap any new
