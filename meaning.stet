@@ -312,8 +312,13 @@ pub spec fn gap(plot: Plot, boundary: Boundary, x: Int, y: Int) -> Int {
 
 // The same for a point, such as a square's corner.
 pub spec fn point_gap(plot: Plot, boundary: Boundary, x: Int, y: Int) -> Int {
-  (west, east) = (x - plot.bounds.west, plot.bounds.east - x)
-  (south, north) = (y - plot.bounds.south, plot.bounds.north - y)
+  fine_gap(plot, boundary, x, y, 1)
+}
+
+// Here the point and the result are in steps, of which `per_cm` make a centimeter.
+pub spec fn fine_gap(plot: Plot, boundary: Boundary, x: Int, y: Int, per_cm: Int) -> Int {
+  (west, east) = (x - plot.bounds.west * per_cm, plot.bounds.east * per_cm - x)
+  (south, north) = (y - plot.bounds.south * per_cm, plot.bounds.north * per_cm - y)
   (front, left, rear, right) = match plot.street {
     :south => (south, west, north, east)
     :west => (west, north, east, south)

@@ -1,12 +1,12 @@
 // What a resident relies on, stated with nothing but calls of `check`.
 
 import ./coverage { is_covered, same_ground, same_ground_counts_alike }
-import ./geometry { Rect }
+import ./geometry { Length, Rect }
 import ./meaning {
-  breaks, broken_rules, built_squares, eaves, has_true_numbers, has_true_part, is_allowed,
-  is_in_part, is_on_zoned_plot, is_peak, is_too_steep, keeps_all, land_squares, point_gap,
-  point_is_at_most, point_is_under, rises_above, rule_subjects, square_is_at_most, square_is_under,
-  square_keeps, subject_of, subjects, top_at, unzoned_squares, without_repeats,
+  breaks, broken_rules, built_squares, eaves, face_width, fine_gap, has_true_numbers, has_true_part,
+  is_allowed, is_in_part, is_on_zoned_plot, is_peak, is_too_steep, keeps_all, land_squares,
+  point_gap, point_is_at_most, point_is_under, rises_above, rule_subjects, square_is_at_most,
+  square_is_under, square_keeps, subject_of, subjects, top_at, unzoned_squares, without_repeats,
 }
 import ./plan { Plan, have_unique_names, rects_of }
 import ./plot { Height, Plot, Proposal }
@@ -15,7 +15,7 @@ import ./report { Violation }
 import ./roof { Ridge }
 import ./rules { District, Finding, Pitch, Rule, Slope }
 
-part proofs/proved, proofs/cutting, proofs/heights
+part proofs/proved, proofs/cutting, proofs/heights, proofs/points
 
 // Someone who's told a tallest height can come back with it, or with any lower one that leaves
 // 1 cm of wall, and pass. They can't with a greater one, or with any at all if they were told none.
@@ -31,6 +31,126 @@ pub proof fn tallest_height_passes(plan: Plan, plot: Plot, asked: Proposal, heig
     Proposal { ..asked, height },
     height,
   )
+}
+
+// Any point on the map, however fine: it's at `x / per_cm` and `y / per_cm` centimeters.
+pub spec data Spot { x: Int, y: Int, per_cm: Int } where per_cm >= 1
+
+spec fn corner(x: Int, y: Int) -> Spot { Spot { x, y, per_cm: 1 } }
+
+// The square's edges count.
+spec fn Spot.is_on_square(self, x: Int, y: Int) -> Bool {
+  x * @per_cm <= @x <= (x + 1) * @per_cm and y * @per_cm <= @y <= (y + 1) * @per_cm
+}
+
+// A height limit is a slope that doesn't rise.
+spec fn level(limit: Length) -> Slope { Slope { from: :front, base: limit, rise: 0, run: 1 } }
+
+spec fn ceiling_of(rule: Rule) -> Slope? {
+  match rule {
+    :max_height(limit) => level(limit)
+    :slope(slope) => slope
+    else => none
+  }
+}
+
+// Whether a plane that falls from the ridge by the rise over `width` is above a ceiling, at a point
+// that's `down` steps from the ridge and `distance` steps from the ceiling's boundary.
+spec fn plane_is_above(
+  ceiling: Slope,
+  asked: Proposal,
+  distance: Int,
+  width: Int,
+  down: Int,
+  per_cm: Int,
+) -> Bool {
+  rise = asked.roof?.rise else 0
+  ((asked.height - ceiling.base) * per_cm * width - rise * down) * ceiling.run
+    > distance * ceiling.rise * width
+}
+
+// This describes a roof apart from meaning.stet: it's the lower of its faces' planes, so it's above
+// a ceiling where each of them is.
+spec fn sticks_out(ceiling: Slope, plot: Plot, asked: Proposal, spot: Spot) -> Bool {
+  opaque
+
+  (footprint, per_cm) = (asked.footprint, spot.per_cm)
+  distance = fine_gap(plot, ceiling.from, spot.x, spot.y, per_cm)
+  roof = asked.roof else return plane_is_above(ceiling, asked, distance, 1, 0, per_cm)
+  (before, after, past) = match roof.ridge {
+    :north_south(x) => (x - footprint.west, footprint.east - x, spot.x - x * per_cm)
+    :east_west(y) => (y - footprint.south, footprint.north - y, spot.y - y * per_cm)
+  }
+
+  (before == 0 or plane_is_above(ceiling, asked, distance, before, -past, per_cm))
+    and (after == 0 or plane_is_above(ceiling, asked, distance, after, past, per_cm))
+}
+
+// No point of a roof that passes is above a height limit or slope of a zone or overlay under it.
+pub proof fn nothing_that_passes_sticks_out(
+  plan: Plan,
+  plot: Plot,
+  asked: Proposal,
+  district: District,
+  rule: Rule,
+  x: Int,
+  y: Int,
+  spot: Spot,
+) {
+  require check(plan, plot, asked).violations.is_empty()
+  require (plan.zones + plan.overlays).has(district), district.rules.has(rule)
+  require asked.footprint.has(x, y), is_covered(district.rects, x, y), spot.is_on_square(x, y)
+  claim if ceiling_of(rule) is some(ceiling) { not sticks_out(ceiling, plot, asked, spot) }
+
+  prove is_in_part(district, plot, asked.footprint, x, y)
+  prove not breaks(rule, district, plot, asked, asked.height)
+
+  if ceiling_of(rule) is some(ceiling) {
+    prove square_keeps(rule, district, plot, asked, asked.height, x, y)
+    ceiling_decides_square(rule, ceiling, district, plot, asked, x, y)
+    spot_is_under(ceiling, plot, asked, x, y, spot)
+  }
+}
+
+spec fn has_corner_out(ceiling: Slope, plot: Plot, asked: Proposal, x: Int, y: Int) -> Bool {
+  sticks_out(ceiling, plot, asked, corner(x, y))
+    or sticks_out(ceiling, plot, asked, corner(x + 1, y))
+    or sticks_out(ceiling, plot, asked, corner(x, y + 1))
+    or sticks_out(ceiling, plot, asked, corner(x + 1, y + 1))
+}
+
+spec fn sticks_out_in(district: District, ceiling: Slope, plot: Plot, asked: Proposal) -> Bool {
+  opaque
+
+  any x in asked.footprint.west..asked.footprint.east {
+    any y in asked.footprint.south..asked.footprint.north {
+      is_in_part(district, plot, asked.footprint, x, y)
+        and has_corner_out(ceiling, plot, asked, x, y)
+    }
+  }
+}
+
+// Nobody is told of a height limit or slope unless some point of their roof is above it there.
+pub proof fn told_only_if_it_sticks_out(
+  plan: Plan,
+  plot: Plot,
+  asked: Proposal,
+  finding: Finding,
+  ceiling: Slope,
+) {
+  require check(plan, plot, asked).violations.has(:broken_rule(finding))
+  require ceiling_of(finding.rule) == ceiling
+  claim any district in plan.zones + plan.overlays {
+    district.name == finding.district and sticks_out_in(district, ceiling, plot, asked)
+  }
+
+  prove every district in plan.zones + plan.overlays {
+    if breaks(finding.rule, district, plot, asked, asked.height) {
+      sticks_out_in(district, ceiling, plot, asked)
+    }
+  } by {
+    broken_means_a_corner_sticks_out(finding.rule, ceiling, district, plot, asked)
+  }
 }
 
 // Whatever the plan says, nobody is told that they may build on a neighbor's land.
