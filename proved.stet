@@ -3,17 +3,18 @@
 import ./coverage { is_covered, same_ground, same_ground_counts_alike }
 import ./geometry { Length, Rect }
 import ./meaning {
-  breaks, broken_rules, built_squares, eaves, face_width, fine_gap, has_true_numbers, has_true_part,
-  is_allowed, is_in_part, is_on_zoned_plot, is_peak, is_too_steep, keeps_all, land_squares,
-  point_gap, point_is_at_most, point_is_under, rises_above, rule_subjects, square_is_at_most,
-  square_is_under, square_keeps, subject_of, subjects, top_at, unzoned_squares, without_repeats,
+  breaks, broken_rules, built_squares, eaves, face_width, fine_gap, gap, has_true_numbers,
+  has_true_part, is_allowed, is_in_part, is_on_zoned_plot, is_peak, is_too_steep, keeps_all,
+  land_squares, point_gap, point_is_at_most, point_is_under, rises_above, rule_subjects,
+  square_is_at_most, square_is_under, square_keeps, subject_of, subjects, top_at, unzoned_squares,
+  without_repeats,
 }
 import ./plan { Plan, have_unique_names, rects_of }
 import ./plot { Height, Plot, Proposal }
 import ./plotfit { check }
 import ./report { Violation }
 import ./roof { Ridge }
-import ./rules { District, Finding, Pitch, Rule, Slope }
+import ./rules { District, Finding, Pitch, Rule, Slope, flat_square_is_under }
 
 part proofs/proved, proofs/cutting, proofs/heights, proofs/points
 
@@ -151,6 +152,36 @@ pub proof fn told_only_if_it_sticks_out(
   } by {
     broken_means_a_corner_sticks_out(finding.rule, ceiling, district, plot, asked)
   }
+}
+
+// For a flat top, height limits and slopes go by the box's one height, and by each square's nearest
+// side. It's told its own height, and the greatest that keeps the rule.
+pub proof fn flat_top_goes_by_its_height(
+  finding: Finding,
+  district: District,
+  plot: Plot,
+  asked: Proposal,
+  height: Int,
+  x: Int,
+  y: Int,
+) {
+  spec keeps = square_keeps(finding.rule, district, plot, asked, height, x, y)
+
+  require asked.roof is none
+
+  claim if finding.rule is :max_height(limit) { keeps == (height <= limit) }
+  claim if finding.rule is :slope(slope) {
+    keeps == ((height - slope.base) * slope.run <= gap(plot, slope.from, x, y) * slope.rise)
+  }
+
+  claim if finding.rule is :max_height(_) | :slope(_)
+      and has_true_numbers(finding, district, plot, asked) {
+    finding.actual == asked.height
+      and not breaks(finding.rule, district, plot, asked, finding.limit)
+      and breaks(finding.rule, district, plot, asked, finding.limit + 1)
+  }
+
+  if finding.rule is :slope(slope) { flat_square_is_under(slope, plot, asked, height, x, y) }
 }
 
 // Whatever the plan says, nobody is told that they may build on a neighbor's land.
