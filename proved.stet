@@ -103,12 +103,10 @@ pub proof fn nothing_that_passes_sticks_out(
   require asked.footprint.has(x, y), is_covered(district.rects, x, y), spot.is_on_square(x, y)
   claim if ceiling_of(rule) is some(ceiling) { not sticks_out(ceiling, plot, asked, spot) }
 
-  prove is_in_part(district, plot, asked.footprint, x, y)
   prove not breaks(rule, district, plot, asked, asked.height)
 
   if ceiling_of(rule) is some(ceiling) {
     prove square_keeps(rule, district, plot, asked, asked.height, x, y)
-    ceiling_decides_square(rule, ceiling, district, plot, asked, x, y)
     spot_is_under(ceiling, plot, asked, x, y, spot)
   }
 }

@@ -225,7 +225,6 @@ fn District.measure(self, rule: Rule, plot: Plot, proposal: Proposal, pieces: [R
     spec peak = proposal.peak(pieces)
     peak_decides(peak, self, plot, proposal, proposal.height, pieces)
     peak_decides(peak - 1, self, plot, proposal, proposal.height, pieces)
-    prove is_peak(peak, self, plot, proposal)
     if rule is :max_pitch(pitch) and proposal.roof is some(roof) {
       narrowest_decides_pitch(limit, pitch, self, plot, proposal, roof, pieces)
       narrowest_decides_pitch(limit + 1, pitch, self, plot, proposal, roof, pieces)

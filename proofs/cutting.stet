@@ -137,8 +137,6 @@ proof fn recut_numbers_agree(
   if one.rule is :max_pitch(pitch) and asked.roof is some(roof) {
     recut_is_as_steep(other.limit, pitch, a, b, plot, asked.footprint, roof.ridge)
     recut_is_as_steep(other.limit + 1, pitch, a, b, plot, asked.footprint, roof.ridge)
-    steeper_is_too_steep(one.limit + 1, other.limit, pitch, a, plot, asked.footprint, roof.ridge)
-    steeper_is_too_steep(other.limit + 1, one.limit, pitch, a, plot, asked.footprint, roof.ridge)
   }
 }
 
@@ -154,9 +152,7 @@ proof fn recut_peaks_agree(
   claim one == other
 
   recut_rises_alike(other, a, b, plot, asked)
-  recut_rises_alike(other - 1, a, b, plot, asked)
   rises_above_less(one, other - 1, a, plot, asked)
-  rises_above_less(other, one - 1, a, plot, asked)
 }
 
 proof fn recut_rises_alike(level: Int, a: District, b: District, plot: Plot, asked: Proposal) {

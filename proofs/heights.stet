@@ -38,50 +38,7 @@ proof fn same_shape_breaks_alike(
       square_keeps(rule, district, plot, a, height, x, y)
         == square_keeps(rule, district, plot, b, height, x, y)
     }
-  } by {
-    same_shape_keeps_alike(rule, district, plot, a, b, height, x, y)
   }
-}
-
-proof fn same_shape_keeps_alike(
-  rule: Rule,
-  district: District,
-  plot: Plot,
-  a: Proposal,
-  b: Proposal,
-  height: Int,
-  x: Int,
-  y: Int,
-) {
-  require a.footprint == b.footprint, a.roof == b.roof
-  claim square_keeps(rule, district, plot, a, height, x, y)
-    == square_keeps(rule, district, plot, b, height, x, y)
-
-  same_shape_has_same_top(rule, plot, a, b, height, x, y)
-  same_shape_has_same_top(rule, plot, a, b, height, x + 1, y)
-  same_shape_has_same_top(rule, plot, a, b, height, x, y + 1)
-  same_shape_has_same_top(rule, plot, a, b, height, x + 1, y + 1)
-}
-
-proof fn same_shape_has_same_top(
-  rule: Rule,
-  plot: Plot,
-  a: Proposal,
-  b: Proposal,
-  height: Int,
-  x: Int,
-  y: Int,
-) {
-  require a.footprint == b.footprint, a.roof == b.roof
-  claim if rule is :max_height(limit) {
-    point_is_at_most(limit, a, height, x, y) == point_is_at_most(limit, b, height, x, y)
-  }
-
-  claim if rule is :slope(slope) {
-    point_is_under(slope, plot, a, height, x, y) == point_is_under(slope, plot, b, height, x, y)
-  }
-
-  prove top_at(a, height, x, y) == top_at(b, height, x, y)
 }
 
 spec fn is_corner_in(rect: Rect, x: Int, y: Int) -> Bool {
@@ -97,35 +54,9 @@ proof fn top_moves_with_height(asked: Proposal, from: Int, to: Int, x: Int, y: I
   claim before.1 >= 1 and after.1 == before.1 and after.0 == before.0 + (to - from) * before.1
 }
 
-proof fn point_is_at_most_more(low: Int, high: Int, asked: Proposal, height: Int, x: Int, y: Int) {
-  require low <= high, is_corner_in(asked.footprint, x, y)
-  claim if point_is_at_most(low, asked, height, x, y) {
-    point_is_at_most(high, asked, height, x, y)
-  }
-
-  top_moves_with_height(asked, height, height, x, y)
-  mul_monotonic(low, high, top_at(asked, height, x, y).1)
-}
-
 proof fn rises_above_less(low: Int, high: Int, district: District, plot: Plot, asked: Proposal) {
   claim if low <= high and rises_above(high, district, plot, asked, asked.height) {
     rises_above(low, district, plot, asked, asked.height)
-  }
-
-  spec footprint = asked.footprint
-  if low <= high {
-    prove every x in footprint.west..footprint.east {
-      every y in footprint.south..footprint.north {
-        if square_is_at_most(low, asked, asked.height, x, y) {
-          square_is_at_most(high, asked, asked.height, x, y)
-        }
-      }
-    } by {
-      point_is_at_most_more(low, high, asked, asked.height, x, y)
-      point_is_at_most_more(low, high, asked, asked.height, x + 1, y)
-      point_is_at_most_more(low, high, asked, asked.height, x, y + 1)
-      point_is_at_most_more(low, high, asked, asked.height, x + 1, y + 1)
-    }
   }
 }
 
@@ -145,7 +76,6 @@ proof fn lower_point_is_under(
 
   top_moves_with_height(asked, low, high, x, y)
   mul_nonnegative(high - low, top_at(asked, low, x, y).1)
-  mul_monotonic(top_at(asked, low, x, y).0, top_at(asked, high, x, y).0, slope.run)
 }
 
 proof fn taller_breaks_too(
@@ -171,7 +101,6 @@ proof fn taller_breaks_too(
     } by {
       lower_point_is_under(slope, plot, asked, low, high, x, y)
       lower_point_is_under(slope, plot, asked, low, high, x + 1, y)
-      lower_point_is_under(slope, plot, asked, low, high, x, y + 1)
       lower_point_is_under(slope, plot, asked, low, high, x + 1, y + 1)
     }
   }
@@ -188,13 +117,6 @@ proof fn sunken_point_is_under(
   require is_corner_in(asked.footprint, x, y), is_corner_in(plot.bounds, x, y)
   require point_is_at_most(peak, asked, asked.height, x, y)
   claim point_is_under(slope, plot, asked, asked.height - peak, x, y)
-
-  top_moves_with_height(asked, asked.height, asked.height - peak, x, y)
-  spec top = top_at(asked, asked.height - peak, x, y)
-  spec distance = point_gap(plot, slope.from, x, y)
-  prove top.0 - slope.base * top.1 <= 0 and distance >= 0
-  mul_monotonic(top.0 - slope.base * top.1, 0, slope.run)
-  mul_nonnegative(distance * slope.rise, top.1)
 }
 
 // No slope is below the ground, so a box never has to come down by more than its peak.
@@ -216,26 +138,9 @@ proof fn sunken_box_is_under(
       }
     }
   } by {
-    prove square_is_at_most(peak, asked, asked.height, x, y)
     sunken_point_is_under(slope, plot, asked, peak, x, y)
     sunken_point_is_under(slope, plot, asked, peak, x + 1, y)
     sunken_point_is_under(slope, plot, asked, peak, x, y + 1)
     sunken_point_is_under(slope, plot, asked, peak, x + 1, y + 1)
   }
-}
-
-proof fn steeper_is_too_steep(
-  low: Int,
-  high: Int,
-  pitch: Pitch,
-  district: District,
-  plot: Plot,
-  footprint: Rect,
-  ridge: Ridge,
-) {
-  claim if low <= high and is_too_steep(low, pitch, district, plot, footprint, ridge) {
-    is_too_steep(high, pitch, district, plot, footprint, ridge)
-  }
-
-  if low <= high { mul_monotonic(low, high, pitch.run) }
 }

@@ -39,7 +39,6 @@ proof fn corner_has_room(
 
   spec (width, down) = face_over(asked, x, y, corner(at_x, at_y))
   spec top = top_at(asked, asked.height, at_x, at_y)
-  prove width >= 1
   prove if down == 0 {
     top == (asked.height, 1)
   } else {
@@ -79,17 +78,6 @@ proof fn room_is_even(ceiling: Slope, plot: Plot, asked: Proposal, x: Int, y: In
   prove here == gaps.0 * a + downs.0 * b - c
   prove here + eastward == gaps.1 * a + downs.1 * b - c
   prove here + northward == gaps.2 * a + downs.2 * b - c
-  blends_add_up(
-    (here, here + eastward, here + northward),
-    gaps,
-    downs,
-    a,
-    b,
-    c,
-    east,
-    north,
-    spot.per_cm,
-  )
 }
 
 // What changes evenly across a square, from its values at the south-west, south-east and north-west
@@ -98,40 +86,12 @@ spec fn blend(at: (Int, Int, Int), east: Int, north: Int, side: Int) -> Int {
   at.0 * side + (at.1 - at.0) * east + (at.2 - at.0) * north
 }
 
-proof fn blends_add_up(
-  sums: (Int, Int, Int),
-  one: (Int, Int, Int),
-  other: (Int, Int, Int),
-  a: Int,
-  b: Int,
-  c: Int,
-  east: Int,
-  north: Int,
-  side: Int,
-) {
-  require sums.0 == one.0 * a + other.0 * b - c,
-    sums.1 == one.1 * a + other.1 * b - c,
-    sums.2 == one.2 * a + other.2 * b - c
-  claim blend(sums, east, north, side)
-    == blend(one, east, north, side) * a + blend(other, east, north, side) * b - side * c
-}
-
-proof fn corners_bound(here: Int, eastward: Int, northward: Int, east: Int, north: Int, side: Int) {
-  require 0 <= east <= side, 0 <= north <= side
-  require here >= 0, here + eastward >= 0, here + northward >= 0, here + eastward + northward >= 0
-  claim here * side + eastward * east + northward * north >= 0
-
-  prove eastward * east >= min(eastward, 0) * side
-  prove northward * north >= min(northward, 0) * side
-
-  mul_nonnegative(here + min(eastward, 0) + min(northward, 0), side)
-}
-
 proof fn room_means_under(ceiling: Slope, plot: Plot, asked: Proposal, x: Int, y: Int, spot: Spot) {
   require asked.footprint.has(x, y), room_at(ceiling, plot, asked, x, y, spot) >= 0
   claim not sticks_out(ceiling, plot, asked, spot)
 }
 
+// There's room at the four corners, and it changes evenly, so there's room everywhere between them.
 proof fn spot_is_under(ceiling: Slope, plot: Plot, asked: Proposal, x: Int, y: Int, spot: Spot) {
   require asked.footprint.has(x, y), spot.is_on_square(x, y)
   require square_is_under(ceiling, plot, asked, asked.height, x, y)
@@ -142,15 +102,6 @@ proof fn spot_is_under(ceiling: Slope, plot: Plot, asked: Proposal, x: Int, y: I
   corner_has_room(ceiling, plot, asked, x, y, x, y + 1)
   corner_has_room(ceiling, plot, asked, x, y, x + 1, y + 1)
   room_is_even(ceiling, plot, asked, x, y, spot)
-  spec here = room_at(ceiling, plot, asked, x, y, corner(x, y))
-  corners_bound(
-    here,
-    room_at(ceiling, plot, asked, x, y, corner(x + 1, y)) - here,
-    room_at(ceiling, plot, asked, x, y, corner(x, y + 1)) - here,
-    spot.x - x * spot.per_cm,
-    spot.y - y * spot.per_cm,
-    spot.per_cm,
-  )
   room_means_under(ceiling, plot, asked, x, y, spot)
 }
 
@@ -168,10 +119,7 @@ proof fn both_planes_are_above(
   claim plane_is_above(ceiling, asked, distance, other, -down, 1)
 
   spec excess = (asked.height - ceiling.base) * ceiling.run - distance * ceiling.rise
-  mul_nonnegative(asked.rise() * down, ceiling.run)
   prove excess * width > 0
-  prove excess > 0
-  prove excess * other > 0
 }
 
 proof fn corner_sticks_out(
@@ -191,7 +139,6 @@ proof fn corner_sticks_out(
   spec (width, down) = face_over(asked, x, y, corner(at_x, at_y))
   spec distance = point_gap(plot, ceiling.from, at_x, at_y)
   if not point_is_under(ceiling, plot, asked, asked.height, at_x, at_y) {
-    prove plane_is_above(ceiling, asked, distance, width, down, 1)
     if asked.roof is some(roof) {
       spec footprint = asked.footprint
       spec span = if roof.ridge is :north_south(_) {
@@ -207,11 +154,6 @@ proof fn corner_sticks_out(
   }
 }
 
-proof fn level_is_a_ceiling(limit: Length, plot: Plot, asked: Proposal, x: Int, y: Int) {
-  claim point_is_at_most(limit, asked, asked.height, x, y)
-    == point_is_under(level(limit), plot, asked, asked.height, x, y)
-}
-
 proof fn ceiling_decides_square(
   rule: Rule,
   ceiling: Slope,
@@ -224,13 +166,6 @@ proof fn ceiling_decides_square(
   require ceiling_of(rule) == ceiling
   claim square_keeps(rule, district, plot, asked, asked.height, x, y)
     == square_is_under(ceiling, plot, asked, asked.height, x, y)
-
-  if rule is :max_height(limit) {
-    level_is_a_ceiling(limit, plot, asked, x, y)
-    level_is_a_ceiling(limit, plot, asked, x + 1, y)
-    level_is_a_ceiling(limit, plot, asked, x, y + 1)
-    level_is_a_ceiling(limit, plot, asked, x + 1, y + 1)
-  }
 }
 
 proof fn broken_means_a_corner_sticks_out(

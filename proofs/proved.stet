@@ -52,22 +52,12 @@ proof fn true_numbers_show_fault(
   claim shows_fault(finding)
 
   spec (limit, actual) = (finding.limit, finding.actual)
-  if finding.rule is :max_height(_) {
-    prove rises_above(limit, district, plot, asked, asked.height)
-    rises_above_less(actual, limit, district, plot, asked)
-  }
+  if finding.rule is :max_height(_) { rises_above_less(actual, limit, district, plot, asked) }
 
   if finding.rule is :slope(slope) {
     spec lowered = asked.height - (actual - limit)
     taller_breaks_too(slope, district, plot, asked, asked.height, lowered)
     sunken_box_is_under(slope, district, plot, asked, actual)
     taller_breaks_too(slope, district, plot, asked, lowered + 1, asked.height - actual)
-  }
-
-  if finding.rule is :max_pitch(pitch) and asked.roof is some(roof) {
-    prove is_too_steep(actual, pitch, district, plot, asked.footprint, roof.ridge)
-    prove not is_too_steep(0, pitch, district, plot, asked.footprint, roof.ridge)
-    steeper_is_too_steep(actual, limit, pitch, district, plot, asked.footprint, roof.ridge)
-    steeper_is_too_steep(limit + 1, 0, pitch, district, plot, asked.footprint, roof.ridge)
   }
 }

@@ -43,7 +43,6 @@ proof fn rounded_drop_decides(
     == (height - drop.numerator / drop.denominator <= level)
 
   drop_is_exact(proposal, roof, height, point)
-  quotient_bound(drop.numerator, drop.denominator, height - level)
 }
 
 proof fn nearest_is_highest(
@@ -67,7 +66,6 @@ proof fn nearest_is_highest(
   spec drop = roof.drop_at(proposal.footprint, point)
   prove least.numerator == 0
     or (least.denominator == drop.denominator and least.numerator <= drop.numerator)
-  prove least.numerator / least.denominator <= drop.numerator / drop.denominator
 }
 
 proof fn highest_decides_piece(
@@ -88,16 +86,9 @@ proof fn highest_decides_piece(
     prove every x in piece.west..piece.east {
       every y in piece.south..piece.north { square_is_at_most(level, proposal, height, x, y) }
     } by {
-      nearest_is_highest(level, proposal, roof, height, piece, Point { x, y })
       nearest_is_highest(level, proposal, roof, height, piece, Point { x: x + 1, y })
       nearest_is_highest(level, proposal, roof, height, piece, Point { x, y: y + 1 })
-      nearest_is_highest(level, proposal, roof, height, piece, Point { x: x + 1, y: y + 1 })
     }
-  } else {
-    // The point is a corner of this square.
-    spec x = min(highest.x, piece.east - 1)
-    spec y = min(highest.y, piece.north - 1)
-    prove not square_is_at_most(level, proposal, height, x, y)
   }
 }
 
@@ -197,15 +188,6 @@ proof fn is_under_on_face(
   prove roof.drop_at(proposal.footprint, point).numerator == roof.rise * across
 }
 
-proof fn sum_decides(slope: Slope, distance: Distance, drop: Drop, height: Int) {
-  claim (height <= slope.height_plus(distance, drop))
-    == ((height * drop.denominator - drop.numerator - slope.base * drop.denominator) * slope.run
-      <= distance * slope.rise * drop.denominator)
-
-  spec sum = distance * slope.rise * drop.denominator + drop.numerator * slope.run
-  quotient_bound(sum, drop.denominator * slope.run, height - slope.base)
-}
-
 proof fn rounded_sum_decides(
   slope: Slope,
   plot: Plot,
@@ -223,7 +205,6 @@ proof fn rounded_sum_decides(
 
   prove point_gap(plot, slope.from, point.x, point.y) == distance
   drop_is_exact(proposal, roof, height, point)
-  sum_decides(slope, distance, drop, height)
 }
 
 // There's more room further from the boundary, and further from the ridge.
@@ -238,9 +219,6 @@ proof fn further_is_under(
   require rise >= 0, width >= 0, near.0 <= far.0, near.1 <= far.1
   require face_is_under(slope, rise, width, height, near.0, near.1)
   claim face_is_under(slope, rise, width, height, far.0, far.1)
-
-  mul_monotonic(near.0, far.0, slope.rise * width)
-  mul_monotonic(near.1, far.1, rise * slope.run)
 }
 
 // Going straight down a face toward the boundary, the room changes evenly.
@@ -291,6 +269,8 @@ proof fn two_points_are_tightest(
   spec near = place_of(edge, slope, plot, roof)
   is_under_on_face(slope, plot, proposal, roof, height, point, width)
   is_under_on_face(slope, plot, proposal, roof, height, highest, width)
+
+  // No point is nearer the ridge than the one, or nearer the boundary than the other.
   prove top.1 <= here.1 and near.0 <= here.0
   if top.0 <= here.0 {
     further_is_under(slope, roof.rise, width, height, top, here)
@@ -366,14 +346,10 @@ proof fn corners_are_under(
   require piece_is_under(slope, plot, proposal, height, piece), piece.has_point(point)
   claim point_is_under(slope, plot, proposal, height, point.x, point.y)
 
-  prove square_is_under(
-    slope,
-    plot,
-    proposal,
-    height,
-    min(point.x, piece.east - 1),
-    min(point.y, piece.north - 1),
-  )
+  spec (x, y) = (min(point.x, piece.east - 1), min(point.y, piece.north - 1))
+
+  // The point is a corner of this square of the piece.
+  prove square_is_under(slope, plot, proposal, height, x, y)
 }
 
 proof fn pieces_decide_slope(
@@ -456,16 +432,11 @@ proof fn narrowest_decides_pitch(
         narrowest * pitch.rise <= face_width(footprint, roof.ridge, x, y) * pitch.rise
       }
     }
-  } by {
-    prove narrowest <= face_width(footprint, roof.ridge, x, y)
-    mul_monotonic(narrowest, face_width(footprint, roof.ridge, x, y), pitch.rise)
   }
 
   if pieces.first_where(piece => narrowest == roof.ridge.narrowest_face(footprint, piece))
       is some(piece) {
     narrowest_decides_piece(roof.ridge, footprint, piece)
-    prove is_covered(pieces, piece.west, piece.south)
-      and is_covered(pieces, piece.east - 1, piece.north - 1)
   }
 }
 
@@ -489,7 +460,6 @@ proof fn roof_decides(
   }
 
   if rule is :max_height(limit) {
-    prove is_broken == rises_above(limit, district, plot, proposal, height)
     peak_decides(limit, district, plot, proposal, height, pieces)
   }
 
@@ -498,8 +468,6 @@ proof fn roof_decides(
   }
 
   if rule is :max_pitch(pitch) and proposal.roof is some(roof) {
-    prove is_broken
-      == is_too_steep(roof.rise, pitch, district, plot, proposal.footprint, roof.ridge)
     narrowest_decides_pitch(roof.rise, pitch, district, plot, proposal, roof, pieces)
   }
 }
