@@ -41,7 +41,7 @@ None. The owner has settled those of the independent review, and the answers are
 - A ridge outside the footprint, a rise under 1 cm, or a rise that leaves the eaves under 1 cm is an invalid argument.
 - A height limit or a slope is held against the unrounded roof over the box's part in that zone or overlay, edges included.
 - Its actual value is the roof's highest point over that part, rounded up. Its limit is that value less the fewest whole centimeters that the box must come down, even if the walls aren't that tall. So a slope's limit needn't be the slope's own height at any point.
-- An eaves limit applies wherever the box has a part, even if no low edge lies there. It doesn't stand in for a zone's height limit.
+- An eaves limit applies wherever the box has a part, even if no low edge lies there: under rule 3, each part has the whole box's eaves. An eaves limit doesn't stand in for a zone's height limit.
 - A pitch limit applies to each face that's over at least 1 cm² of the part, and a flat top always keeps it. Its actual value is the roof's rise. Its limit is the greatest whole rise that would keep it with the same ridge, or 0 if only a flat top would.
 - The tallest height is for the same footprint, ridge and rise, so only the walls change. There's none if the roof is too steep, or if the eaves would have to be under 1 cm.
 - Setbacks, caps and new ground go by the footprint alone.

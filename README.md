@@ -1,6 +1,6 @@
 # What Fits on This Plot
 
-A library for a Rust map service. It compiles a plan of zones and overlays, each made of one or more rectangles. Given a plot, its buildings and a proposed box, it returns each violation, and the tallest version that's allowed on that footprint.
+A library for a Rust map service. It compiles a plan of zones and overlays, each made of one or more rectangles. Given a plot, its buildings and a proposed box with a flat top or a pitched roof, it returns each violation, and the tallest version that's allowed on that footprint.
 
 ## Try it
 Build the crate, and ask the small caller in hosts/rust about a made-up street. The numbers are the footprint's west, south, east and north sides, and the height.
@@ -14,11 +14,20 @@ It doesn't fit:
 The tallest on this footprint is 3.50 m.
 ```
 
+For a roof, add `x` for a ridge that runs north-south or `y` for one that runs east-west, then that coordinate of the ridge, and the rise.
+
+    cargo run -q --manifest-path hosts/rust/Cargo.toml -- "Lindelaan 1" 0 2400 400 3000 450 x 200 180
+
+```text
+It fits.
+The tallest on this footprint is 4.80 m, with eaves at 3.00 m.
+```
+
 ## Use it
 Add `stet_plotfit = { path = "dist/rust" }` to your dependencies. Lengths are whole centimeters, and areas are square centimeters.
 
 ```rust
-use stet_plotfit::{check, Boundary, Direction, District, Plan, Plot, Proposal, Rect, Rule};
+use stet_plotfit::{check, Boundary, Direction, District, Plan, Plot, Proposal, Rect, Ridge, Roof, Rule};
 
 fn main() -> Result<(), Box<dyn std::error::Error>> {
     let bounds = Rect { west: 0, south: 0, east: 1000, north: 3000 };
@@ -31,7 +40,8 @@ fn main() -> Result<(), Box<dyn std::error::Error>> {
 
     let plot = Plot { bounds, street: Direction::South, buildings: vec![] };
     let footprint = Rect { west: 100, south: 2600, east: 400, north: 2900 };
-    let report = check(&plan, &plot, &Proposal { footprint, height: 320, roof: None })?;
+    let roof = Some(Roof { ridge: Ridge::NorthSouth(250), rise: 100 }); // or None, for a flat top
+    let report = check(&plan, &plot, &Proposal { footprint, height: 320, roof })?;
 
     for violation in &report.violations {
         println!("{violation}"); // Tuin: 3.20 m tall, but the limit is 3.00 m
@@ -50,25 +60,32 @@ fn main() -> Result<(), Box<dyn std::error::Error>> {
 | `Setback(boundary, d)` | keep at least `d` from that boundary of the plot |
 | `MaxBuiltArea(a)` | leave at most `a` of the plot's ground there built on, counting the buildings that stand |
 | `MaxCoverage(p)` | do the same, for `p` percent of that ground |
+| `MaxEaves(h)` | have its eaves at most `h` high, even if no low edge lies there. A flat top's are at its full height |
+| `MaxPitch(Pitch { rise, run })` | have no face over it that goes up more than `rise` for each `run` |
 
-The boundaries are `Front`, `Rear`, `Left` and `Right`, as seen from the street. Each rule applies to all of a zone's or overlay's rectangles together, so give an L-shaped yard as one zone: as two, it would get its cap twice. A cap is only held against a box that covers new ground there, so a house that's over its cap may still be built upward. A box also has to be wholly on the plot and on zoned land. A broken rule comes with its zone or overlay, the `pieces` of the footprint to highlight (one for each rectangle that it reaches on the plot), the limit and the actual value. `tallest` is `None` if no height would pass, as when the footprint breaks a setback or a cap.
+A box's `height` is that of its highest point. A roof's ridge runs across the whole footprint, `NorthSouth` at an x or `EastWest` at a y, and its eaves are `rise` lower, at the footprint's edges. A ridge on an edge makes a lean-to. Height limits and slopes are held against the exact roof over the part, edges included. Their actual value is its highest point there, rounded up, and their limit is that less what the box has to come down.
+
+The boundaries are `Front`, `Rear`, `Left` and `Right`, as seen from the street. Each rule applies to all of a zone's or overlay's rectangles together, so give an L-shaped yard as one zone: as two, it would get its cap twice. A cap is only held against a box that covers new ground there, so a house that's over its cap may still be built upward. A box also has to be wholly on the plot and on zoned land. A broken rule comes with its zone or overlay, the `pieces` of the footprint to highlight (one for each rectangle that it reaches on the plot), the limit and the actual value. `tallest` is for the same ridge and rise, so only the walls change. It's `None` if no height would pass, as when the footprint breaks a setback or a cap, the roof is too steep, or there's no room for 1 cm of wall.
 
 **A plot has to be a rectangle along the map's axes.** Passing the rectangle around a crooked plot can give a wrong "yes": a box on the neighbor's corner of it can pass, distances come out too long, and a percentage is of too much ground.
 
-An empty rectangle, a height under 1 cm, or a coordinate or length beyond 10,000 km is rejected as an invalid argument. NOTES.md has the rules that the spec doesn't give.
+An empty rectangle, a height under 1 cm, or a coordinate or length beyond 10,000 km is rejected as an invalid argument. So is a ridge outside the footprint, a rise under 1 cm, or one that leaves the eaves under 1 cm. NOTES.md has the rules that the spec doesn't give.
 
 ## What's proved
-meaning.stet says what each rule asks of a single square centimeter. For every plan, plot and box:
+meaning.stet says what each rule asks of a single square centimeter, and of the roof over it. For every plan, plot and box:
 - A box has no violations exactly when each square centimeter of it is on the plot, is in a zone, and keeps the rules of each zone and overlay that it's in.
-- If a tallest height is reported, the box passes at that height and at each lower one, and fails at each greater one. If none is reported, it fails at every height.
+- No point of a roof that passes is above a height limit or slope of a zone or overlay under it, including points between whole centimeters. Such a rule is only reported if some point over the box's part there is above it.
+- If a tallest height is reported, it leaves 1 cm of wall. With the same roof, the box passes at that height and at each lower one that does, and fails at each greater one. If none is reported, it fails at every height that leaves 1 cm of wall.
 - Every broken rule is reported with the name of its zone or overlay, and no other rule is.
 - A broken rule has one piece for each rectangle of its zone or overlay that the footprint reaches on the plot, in the plan's order. Each is exactly the footprint's ground that's on the plot and in that rectangle. So a neighbor's land is never highlighted.
-- Its limit is the greatest height, the least distance or the greatest built area that keeps the rule there. Its actual value is the box's height, the distance from the boundary to the nearest piece, or the built area. Neither is negative, and the actual value is always on the wrong side of the limit.
+- Its actual value is the box's highest point over the pieces, rounded up, or the height of its eaves, its rise, the distance from the boundary to the nearest piece, or the built area.
+- Its limit is the plan's own height or distance, the greatest built area that keeps the rule there, or the greatest rise that does with the same ridge. For a slope, it's the actual value less the fewest whole centimeters that the box must come down. Neither number is negative, and the actual value is always on the wrong side of the limit.
+- For a flat top, the actual value of a height limit or slope is the box's height, and the limit is the greatest height that keeps the rule.
 - A cap is held against the exact number of square centimeters that are built on, each counted once, on the plot's ground in all the rectangles of its zone or overlay. A percentage is of all that ground, rounded down once.
 - A box that covers no new ground in a zone or overlay is told of no cap of it. One that covers any, and leaves it over a cap, never passes, and gets no tallest height.
 - If two plans differ only in how their zones and overlays are cut into rectangles, they give the same tallest height and the same violations, with the same limits and actual values. Only the pieces may differ.
 - Ground that's off the plot is reported as that, and never as unzoned. Each of the two is reported just when there is some, with its exact area.
-- No violation is listed twice, and they come in the order that NOTES.md gives. Slopes with different numbers count as different rules, even if they're equally steep, so two lines can read the same.
+- No violation is listed twice, and they come in the order that NOTES.md gives. Slopes or pitch limits with different numbers count as different rules, even if they're equally steep, so two lines can read the same.
 - A box that reaches onto a neighbor's land never passes, and gets no tallest height.
 - A plan is refused exactly when zones overlap, a zone or overlay has no rectangles or overlaps itself, a zone has no `MaxHeight`, or a name is used twice, spelled exactly alike. The reason that's given is true of the zones or overlays that it names. Otherwise the plan keeps all of them as given.
 - Every call ends, and nothing overflows or panics, unless the system runs out of memory or won't provide random bytes.
@@ -81,16 +98,16 @@ meaning.stet says what each rule asks of a single square centimeter. For every p
 
 ## What's only tested
 - The wording of each violation and of each reason for refusing a plan, and that it rounds no number.
-- Which numbers are accepted as arguments, at both ends of each range.
-- The Rust caller, passing values to and from Rust, and sharing a plan between threads.
+- Which numbers are accepted as arguments, at both ends of each range, and which roofs are, with the reason for rejecting one.
+- The Rust caller and the eaves that it gives, passing values to and from Rust, and sharing a plan between threads.
 
-The tests also compare whole reports with those of a slow model, on random plans.
+The tests also compare whole reports with those of a slow model, on random plans and roofs.
 
 ## What's checked at run time
-The ranges of the arguments that Rust passes, on every call.
+The ranges of the arguments that Rust passes, and that a roof fits its box, on every call.
 
 ## Speed
-With 100,000 rectangles, whether in as many zones or in a few, compiling takes under 0.15 s and checking a shed 1 to 3 ms, since a check goes through all the rectangles. Three cases are slower:
+With 100,000 rectangles, whether in as many zones or in a few, compiling takes under 0.15 s and checking a shed 1 to 3 ms, with or without a roof, since a check goes through all the rectangles. Three cases are slower:
 - Many buildings on one plot. For each cap, 1,000 take 10 ms, 10,000 take about 1 s, and 30,000 take 5 to 11 s. If the box stands over all of them, looking for new ground takes as long as one more cap.
 - Many buildings on a plot that also spans many rectangles of a capped zone or overlay, since each rectangle is measured against each building. With 100,000 rectangles and 1,000 buildings, a cap takes 0.1 s.
 - Compiling rectangles that lie north and south of each other, in the zones or in one overlay. A column of 10,000 takes 0.1 s, two columns of 50,000 take 5 to 7 s, and one of 100,000 takes 12 to 18 s.
