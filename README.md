@@ -107,7 +107,7 @@ The tests also compare whole reports with those of a slow model, on random plans
 The ranges of the arguments that Rust passes, and that a roof fits its box, on every call.
 
 ## Speed
-With 100,000 rectangles, whether in as many zones or in a few, compiling takes under 0.15 s and checking a shed 1 to 3 ms, with or without a roof, since a check goes through all the rectangles. Three cases are slower:
+With 100,000 rectangles, whether in as many zones or in a few, compiling takes under 0.15 s and checking a shed 1 to 5 ms, with or without a roof, since a check goes through all the rectangles. Three cases are slower:
 - Many buildings on one plot. For each cap, 1,000 take 10 ms, 10,000 take about 1 s, and 30,000 take 5 to 11 s. If the box stands over all of them, looking for new ground takes as long as one more cap.
 - Many buildings on a plot that also spans many rectangles of a capped zone or overlay, since each rectangle is measured against each building. With 100,000 rectangles and 1,000 buildings, a cap takes 0.1 s.
 - Compiling rectangles that lie north and south of each other, in the zones or in one overlay. A column of 10,000 takes 0.1 s, two columns of 50,000 take 5 to 7 s, and one of 100,000 takes 12 to 18 s.
