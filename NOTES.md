@@ -1,7 +1,7 @@
 # Notes
 
 ## Open questions
-None. The owner has settled those of the independent review, and the answers are among the rules below.
+- What should a resident hear if the moved box wouldn't pass either? The ticket on setbacks takes a suggestion's height from the height limits, slopes and eaves limits alone. But the move can take a box off the plot, onto unzoned land, over a cap, under a pitch limit or into a setback, or leave no room for 1 cm of wall. A height there would break rule 1, and SPEC.md's "a proposal at that height passes". So there's no suggestion in those cases, and no other place is tried. For example, a shed that's 9.50 m wide on a 10 m plot isn't told to move 1 m from the left boundary, which would put it on the neighbor's land.
 
 ## Rules that must always hold
 1. If I'm told a tallest height, my box passes at it with the same roof, and at any lower one that leaves 1 cm of wall.
@@ -15,6 +15,8 @@ None. The owner has settled those of the independent review, and the answers are
 9. How a zone or overlay is cut into rectangles never changes whether my box passes, its tallest height, or any limit or actual value.
 10. A box that covers no new ground in a zone or overlay breaks no cap of it, and any other box that leaves it over a cap is refused.
 11. No point of a roof that passes is above a height limit or slope of the zone or overlay under it, and I'm told of such a rule only if some point is.
+12. The suggested box is mine, only moved: it has the same size, and its roof has the same shape.
+13. A suggestion changes neither my violations nor the tallest height on my own footprint.
 
 ## Other rules
 ### Plans
@@ -51,3 +53,9 @@ None. The owner has settled those of the independent review, and the answers are
 - A broken rule is reported once, with one piece to highlight for each rectangle that the footprint reaches on the plot, in the plan's order.
 - A rule that one zone or overlay gives twice is reported once, in the place of its first mention. Slopes or pitch limits with different numbers are different rules, even if they're equally steep.
 - Violations come in this order: off the plot, unzoned, the zones' rules, the overlays' rules. Zones, overlays and rules keep the order that the plan gave them.
+
+### Suggestions
+- A box gets a suggestion when exactly one violation is a setback, any others are of height limits, slopes or eaves limits, and the moved box passes at some height. The same setback in a zone and in an overlay is two violations.
+- The box moves straight away from that setback's boundary, by the violation's limit less its actual value, even if a shorter move would take it out of that zone or overlay. Its roof moves with it.
+- The suggested height is the tallest at the new place with the same rise, so rules 1 and 9 hold for it, and one centimeter more fails. It may be more or less than the height that was asked for.
+- Like any box, a suggested one may overlap a building that stands.
