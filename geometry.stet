@@ -16,6 +16,9 @@ pub type SquareCm = Int where it >= 0
 
 pub data Point { x: Coordinate, y: Coordinate }
 
+// How far something moves to the east or the north. If it's negative, to the west or the south.
+pub type Shift = Int where -max_length <= it <= max_length
+
 // A rectangle along the map's axes. Its sides are lines with no thickness, so one from 0 to 300 is
 // 300 cm wide, and doesn't overlap one that starts at 300.
 pub data Rect { west: Coordinate, south: Coordinate, east: Coordinate, north: Coordinate }
@@ -78,4 +81,14 @@ pub fn Rect.intersection(self, other: Rect) -> Rect? {
 
 pub fn Rect.shared_area(self, other: Rect) -> SquareCm {
   if @intersection(other) is some(both) { both.area() } else { 0 }
+}
+
+// Returns none if the rectangle would leave the map.
+pub fn Rect.moved(self, x: Shift, y: Shift) -> Rect? {
+  Rect {
+    west: try Coordinate.of(@west + x),
+    south: try Coordinate.of(@south + y),
+    east: try Coordinate.of(@east + x),
+    north: try Coordinate.of(@north + y),
+  }
 }

@@ -114,3 +114,17 @@ pub fn Plot.toward(self, boundary: Boundary, piece: Rect, point: Point) -> Point
     :west => Point { ..point, x: piece.west }
   }
 }
+
+// Moves a box straight away from a boundary, roof and all. Returns none if it would leave the map.
+pub fn Plot.move_away(self, boundary: Boundary, box: Proposal, distance: Length) -> Proposal? {
+  (x, y) = match side_of(boundary, @street) {
+    :north => (0, -distance)
+    :east => (-distance, 0)
+    :south => (0, distance)
+    :west => (distance, 0)
+  }
+
+  footprint = try box.footprint.moved(x, y)
+  roof = box.roof else return Proposal { ..box, footprint }
+  Proposal { ..box, footprint, roof: Roof { ..roof, ridge: try roof.ridge.moved(x, y) } }
+}

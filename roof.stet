@@ -1,6 +1,6 @@
 // The shape of a pitched roof.
 
-import ./geometry { Coordinate, Length, Point, Rect, max_length }
+import ./geometry { Coordinate, Length, Point, Rect, Shift, max_length }
 
 // A level line across the whole footprint. One that runs north-south lies at an x, and one that
 // runs east-west at a y.
@@ -31,6 +31,14 @@ fn Ridge.sides(self, of: Rect) -> (Coordinate, Coordinate) {
 pub fn Ridge.is_over(self, footprint: Rect) -> Bool {
   (low, high) = @sides(footprint)
   low <= @at() <= high
+}
+
+// Moving along a ridge leaves it where it is. Returns none if it would leave the map.
+pub fn Ridge.moved(self, x: Shift, y: Shift) -> Ridge? {
+  match self {
+    :north_south(at) => :north_south(try Coordinate.of(at + x))
+    :east_west(at) => :east_west(try Coordinate.of(at + y))
+  }
 }
 
 // Returns a point of `piece`, edges included, that's nearest the ridge. The roof is highest there.
