@@ -5,21 +5,21 @@ must not panic
 import ./coverage {
   are_disjoint, count_outside, count_uncovered, covered_squares, full_area_means_no_gap,
 }
-import ./geometry { Rect, a_piece_is_smaller, max_length }
+import ./geometry { Length, Rect, a_piece_is_smaller, max_length }
 import ./meaning {
   breaks, eaves, ground_subjects, has_true_areas, has_true_numbers, has_true_part, is_allowed,
   is_on_zoned_plot, keeps_all, off_plot_squares, rule_subjects, subject_of, subjects,
   unzoned_squares,
 }
 import ./plan { Plan, rects_of }
-import ./plot { Height, Plot, Proposal }
-import ./report { Report, Violation }
+import ./plot { Boundary, Height, Plot, Proposal }
+import ./report { Report, Suggestion, Violation }
 import ./rules { District, Finding, broken_among }
 
 part proofs/plotfit
 
 // Returns each violation of the proposal, and the tallest version that's allowed on its footprint
-// with the same roof.
+// with the same roof. If the box is too close to one boundary, it also says how far to move.
 export fn check(plan: Plan, plot: Plot, proposal: Proposal) -> Report {
   spec districts = plan.zones + plan.overlays
 
@@ -72,7 +72,39 @@ export fn check(plan: Plan, plot: Plot, proposal: Proposal) -> Report {
   findings = all_findings(plan, plot, proposal)
   proof findings_decide(districts, findings, plot, proposal)
   tallest = if misplaced.is_empty() { tallest_allowed(findings, proposal) } else { none }
-  Report { violations: misplaced + rule_violations(findings), tallest }
+  violations = misplaced + rule_violations(findings)
+  suggestion = suggest(plan, plot, proposal, violations)
+  Report { violations, tallest, suggestion }
+}
+
+fn suggest(plan: Plan, plot: Plot, proposal: Proposal, violations: [Violation]) -> Suggestion? {
+  (boundary, distance) = try shortfall(violations)
+  moved = try plot.move_away(boundary, proposal, distance)
+
+  // The move may break a rule that no height mends, and a box has to pass at any height that it's
+  // told. So the new place is held to all the rules.
+  if not ground_violations(plan, plot, moved.footprint).is_empty() { return none }
+  tallest = try tallest_allowed(all_findings(plan, plot, moved), moved)
+  Suggestion { boundary, distance, footprint: moved.footprint, roof: moved.roof, tallest }
+}
+
+// Returns the boundary that a box is too close to, and by how much, if it breaks just one setback
+// and is otherwise at most too tall.
+fn shortfall(violations: [Violation]) -> (Boundary, Length)? {
+  var found: (Boundary, Length)? = none
+  for violation in violations {
+    :broken_rule(finding) = violation else return none
+    match finding.rule {
+      :max_height(_) | :slope(_) | :max_eaves(_) => {}
+      :max_built_area(_) | :max_coverage(_) | :max_pitch(_) => return none
+      :setback(boundary, _) => {
+        if found is not none { return none }
+        found = (boundary, finding.limit - finding.actual)
+      }
+    }
+  }
+
+  found
 }
 
 // Finds the ground under a footprint where nothing may stand, whatever the rules say.

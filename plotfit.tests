@@ -85,8 +85,10 @@ test "a box may stand on the setback line, and no height helps one that's over i
   expect ask(plan_with([rule]), rect(0, 2700, 300, 2900), 250) == passes_up_to(300)
 
   shed = rect(0, 2700, 300, 2901)
+  footprint = rect(0, 2699, 300, 2900)
+  suggestion = Suggestion { boundary: :rear, distance: 1, footprint, roof: none, tallest: 300 }
   expect ask(plan_with([rule]), shed, 250)
-    == Report { violations: [broken("garden", rule, shed, 100, 99)], tallest: none }
+    == Report { violations: [broken("garden", rule, shed, 100, 99)], tallest: none, suggestion }
 }
 
 test "a setback is measured to the part that's in its zone" {

@@ -1,7 +1,8 @@
 // The answer that a resident gets.
 
-import ./geometry { SquareCm }
-import ./plot { Height }
+import ./geometry { Length, Rect, SquareCm }
+import ./plot { Boundary, Height }
+import ./roof { Roof }
 import ./rules { Finding }
 
 // One reason why a proposal can't be built.
@@ -29,6 +30,20 @@ pub data Report {
   // The greatest height at which this footprint passes with the same ridge and rise, or none if it
   // fails at every height that leaves 1 cm of wall.
   tallest: Height?,
+  // Where the box could go, if it breaks one setback and is otherwise at most too tall. There's
+  // none if it would fail there too, at every height.
+  suggestion: Suggestion? = none,
+}
+
+// The same box, moved straight away from a boundary that it was too close to.
+pub data Suggestion {
+  boundary: Boundary,
+  // How far it was moved: the setback's limit less its actual value.
+  distance: Length,
+  footprint: Rect,
+  roof: Roof?,
+  // The greatest height at which it passes there. That may be more or less than was asked for.
+  tallest: Height,
 }
 
 fn explain(finding: Finding) -> Text {

@@ -3,9 +3,9 @@
 import ./geometry { Rect }
 import ./helpers { rect }
 import ./plan { Plan }
-import ./plot { Height, Plot, Proposal }
+import ./plot { Boundary, Height, Plot, Proposal }
 import ./plotfit { check }
-import ./report { Report, Violation }
+import ./report { Report, Suggestion, Violation }
 import ./rules { District, Finding, Rule, Slope }
 
 const house = rect(0, 500, 700, 1500)
@@ -84,9 +84,22 @@ test "a slope or a setback goes by the nearest piece, and is reported once" {
     tallest: 250,
   }
 
-  setback = Rule.setback(each(:front, :rear), 1600)
-  expect ask(plan_with([setback]), footprint)
-    == never_passes(broken("Erf", setback, pieces, 1600, 1000))
+  // A move away from the rear would end on unzoned land.
+  boundary = each(Boundary.front, Boundary.rear)
+  setback = Rule.setback(boundary, 1600)
+  moved = Suggestion {
+    boundary,
+    distance: 600,
+    footprint: rect(700, 1600, 1000, 2600),
+    roof: none,
+    tallest: 300,
+  }
+
+  expect ask(plan_with([setback]), footprint) == Report {
+    violations: [broken("Erf", setback, pieces, 1600, 1000)],
+    tallest: none,
+    suggestion: if boundary == :front { moved } else { none },
+  }
 }
 
 test "the corner that an L leaves open isn't in its zone" {

@@ -1,0 +1,200 @@
+// A shed that's too close to a boundary, and where it could go.
+
+import ./geometry { Length, Rect, max_length }
+import ./helpers { rect }
+import ./plan { Plan }
+import ./plot { Boundary, Direction, Height, Plot, Proposal }
+import ./plotfit { check }
+import ./report { Report, Suggestion }
+import ./roof { Ridge, Roof }
+import ./rules { District, Finding, Pitch, Rule, Slope }
+
+const house = rect(0, 500, 700, 1500)
+const shed_ground = rect(0, 2400, 400, 2800)
+const moved_ground = rect(100, 2400, 500, 2800)
+const left_setback = Rule.setback(:left, 100)
+const left_slope = Rule.slope(Slope { from: :left, base: 300, rise: 1, run: 1 })
+
+fn plan_with(erf_rules: [Rule], overlays: [District] = []) -> Plan {
+  wonen = District { name: "Wonen", rects: [house], rules: [:max_height(900)] }
+  rects = [rect(700, 500, 1000, 1500), rect(0, 1500, 1000, 3000)]
+  erf = District { name: "Erf", rects, rules: [:max_height(500)] + erf_rules }
+  Plan.compile([wonen, erf], overlays)
+}
+
+fn overlay(name: Str, ground: Rect, rules: [Rule]) -> District {
+  District { name, rects: [ground], rules }
+}
+
+fn shed(footprint: Rect = shed_ground, height: Height = 450) -> Proposal {
+  Proposal { footprint, height }
+}
+
+fn roofed(ridge: Ridge) -> Proposal { Proposal { ..shed(), roof: Roof { ridge, rise: 180 } } }
+
+fn ask(plan: Plan, box: Proposal = shed(), street: Direction = :south) -> Report {
+  check(plan, Plot { bounds: rect(0, 0, 1000, 3000), street, buildings: [house] }, box)
+}
+
+fn flat(boundary: Boundary, distance: Length, footprint: Rect, tallest: Height) -> Suggestion {
+  Suggestion { boundary, distance, footprint, roof: none, tallest }
+}
+
+fn broken_rules(report: Report) -> List<Rule> {
+  report.violations.map(violation => {
+    :broken_rule(finding) = violation else panic("the box is on zoned ground of its plot")
+    finding.rule
+  })
+}
+
+test "a shed that's too close keeps its violation and gets no height, but is told where to go" {
+  rule = Rule.setback(:rear, 100)
+  footprint = rect(300, 2560, 700, 2960)
+  too_close = Finding { district: "Erf", rule, pieces: [footprint], limit: 100, actual: 40 }
+  expect ask(plan_with([rule]), shed(footprint)) == Report {
+    violations: [:broken_rule(too_close)],
+    tallest: none,
+    suggestion: flat(:rear, 60, rect(300, 2500, 700, 2900), 500),
+  }
+}
+
+test "a slope is measured again at the new place" {
+  report = ask(plan_with([left_setback, left_slope]))
+  expect broken_rules(report) == [left_setback, left_slope]
+  expect report.suggestion == flat(:left, 100, moved_ground, 400)
+}
+
+test "a roof moves with its shed, and is held to slopes and eaves limits there" {
+  plan = plan_with([left_setback, left_slope, :max_eaves(280)])
+  (ridge, moved_ridge, tallest) = each(
+    (Ridge.north_south(200), Ridge.north_south(300), 460),
+    (Ridge.east_west(2600), Ridge.east_west(2600), 400),
+  )
+  roof = Roof { ridge: moved_ridge, rise: 180 }
+  expect ask(plan, roofed(ridge)).suggestion
+    == Suggestion { boundary: :left, distance: 100, footprint: moved_ground, roof, tallest }
+}
+
+test "a shed that's also over a height limit and an eaves limit gets a suggestion" {
+  report = ask(plan_with([left_setback, :max_eaves(280)]), shed(height: 600))
+  expect broken_rules(report) == [:max_height(500), left_setback, :max_eaves(280)]
+  expect report.suggestion == flat(:left, 100, moved_ground, 280)
+}
+
+test "a move may be 1 cm, and its direction goes by the street" {
+  plan = plan_with([left_setback])
+  expect ask(plan, shed(rect(99, 2400, 499, 2800))).suggestion == flat(:left, 1, moved_ground, 500)
+  expect ask(plan, shed(rect(600, 2400, 1000, 2800)), :north).suggestion
+    == flat(:left, 100, rect(500, 2400, 900, 2800), 500)
+}
+
+test "an overlay's height limit applies only if the moved shed is still in it" {
+  dijk = rect(0, 2700, 1000, 3000)
+  (setback, expected) = each(
+    (200, flat(:rear, 100, rect(300, 2400, 700, 2800), 250)),
+    (300, flat(:rear, 200, rect(300, 2300, 700, 2700), 500)),
+  )
+  plan = plan_with([], [overlay("Dijk", dijk, [:max_height(250), :setback(:rear, setback)])])
+  expect ask(plan, shed(rect(300, 2500, 700, 2900), 240)).suggestion == expected
+}
+
+test "a shed that breaks no setback gets no suggestion" {
+  expect ask(plan_with([left_setback]), shed(moved_ground, each(450, 600))).suggestion is none
+}
+
+test "a second setback, or a cap, means no suggestion" {
+  other = each(Rule.setback(:rear, 300), Rule.max_built_area(100_000))
+  report = ask(plan_with([left_setback, other]))
+  expect broken_rules(report) == [left_setback, other]
+  expect report.suggestion is none
+}
+
+test "the same setback counts twice if an overlay has it too, but once if one zone repeats it" {
+  pad = overlay("Pad", rect(0, 1500, 200, 3000), [left_setback])
+  expect ask(plan_with([left_setback], [pad])).suggestion is none
+  expect ask(plan_with([left_setback, left_setback])).suggestion
+    == flat(:left, 100, moved_ground, 500)
+}
+
+test "any other violation means no suggestion, even if the move would mend it" {
+  rule =
+    each(Rule.max_built_area(0), Rule.max_coverage(0), Rule.max_pitch(Pitch { rise: 0, run: 1 }))
+  plan = plan_with([left_setback], [overlay("Pad", rect(0, 1500, 100, 3000), [rule])])
+  report = ask(plan, roofed(:north_south(200)))
+  expect broken_rules(report) == [left_setback, rule]
+  expect report.suggestion is none
+}
+
+test "a shed that starts on unzoned land gets no suggestion, even if the move would take it off" {
+  report = ask(plan_with([:setback(:front, 600)]), shed(rect(700, 450, 1000, 850)))
+  expect report.violations.size == 2 and report.violations[0] == :unzoned(15_000)
+  expect report.suggestion is none
+}
+
+// In the rest, the shed breaks just one setback, but would fail at the new place too.
+
+fn expect_no_way_out(report: Report, setback: Rule) {
+  expect broken_rules(report) == [setback]
+  expect report.suggestion is none
+}
+
+test "a shed isn't sent onto the neighbor's land" {
+  plan = plan_with([left_setback])
+  expect ask(plan, shed(rect(0, 2400, 900, 2800))).suggestion
+    == flat(:left, 100, rect(100, 2400, 1000, 2800), 500)
+  expect_no_way_out(ask(plan, shed(rect(0, 2400, 901, 2800))), left_setback)
+}
+
+test "a shed isn't sent onto unzoned land" {
+  setback = Rule.setback(:rear, 2101)
+  expect_no_way_out(ask(plan_with([setback]), shed(rect(700, 600, 1000, 1000))), setback)
+}
+
+test "a shed isn't sent into the opposite setback" {
+  plan = plan_with([left_setback, :setback(:right, 501)])
+  expect_no_way_out(ask(plan), left_setback)
+}
+
+test "a shed isn't sent into an overlay whose cap, pitch limit or setback it would break" {
+  rule = each(
+    Rule.max_built_area(399),
+    Rule.max_coverage(0),
+    Rule.max_pitch(Pitch { rise: 1, run: 2 }),
+    Rule.setback(:rear, 201),
+  )
+  plan = plan_with([left_setback], [overlay("Bomen", rect(499, 1500, 1000, 3000), [rule])])
+  expect_no_way_out(ask(plan, roofed(:north_south(200))), left_setback)
+}
+
+test "a story isn't sent off its house, onto new ground that's over a cap" {
+  wonen =
+    overlay("Wonen", rect(0, 0, 1000, 3000), [:max_height(900), :max_built_area(0), left_setback])
+  expect_no_way_out(ask(Plan.compile([wonen], []), shed(house)), left_setback)
+}
+
+test "a shed isn't moved if more of it would follow into the same setback" {
+  setback = Rule.setback(:left, 300)
+  plan = plan_with([], [overlay("Pad", rect(200, 1500, 1000, 3000), [setback])])
+  expect_no_way_out(ask(plan), setback)
+}
+
+test "a shed isn't sent where its roof leaves no room for a wall" {
+  box = roofed(:east_west(2600))
+  trees = rect(499, 1500, 1000, 3000)
+  roomy = plan_with([left_setback], [overlay("Bomen", trees, [:max_height(181)])])
+  expect ask(roomy, box).suggestion?.tallest == 181
+  low = plan_with([left_setback], [overlay("Bomen", trees, [:max_height(180)])])
+  expect_no_way_out(ask(low, box), left_setback)
+}
+
+test "the longest move works, and a shed isn't sent off the map" {
+  setback = Rule.setback(:left, max_length)
+  map = rect(-max_length, 0, max_length, 400)
+  plan = Plan.compile([overlay("all", map, [:max_height(500), setback])], [])
+  box = shed(rect(-max_length, 0, 0, 400))
+  expect check(plan, Plot { bounds: map, street: :south, buildings: [] }, box).suggestion
+    == flat(:left, max_length, rect(0, 0, max_length, 400), 500)
+
+  east_half = Plot { bounds: Rect { ..map, west: 0 }, street: :south, buildings: [] }
+  expect_no_way_out(check(plan, east_half, shed(rect(0, 0, 1, 400))), setback)
+}
