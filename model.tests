@@ -7,7 +7,7 @@ import ./helpers { rect, squares }
 import ./plan { Plan }
 import ./plot { Boundary, Direction, Plot, Proposal }
 import ./plotfit { check }
-import ./report { Violation }
+import ./report { Report, Suggestion, Violation }
 import ./roof { Ridge, Roof }
 import ./rules { District, Finding, Pitch, Rule, Slope }
 
@@ -16,8 +16,8 @@ type Square = (Int, Int)
 // No generated zone allows more than this.
 const top_height = 9
 
-// Counts the steps from a square or a corner to a boundary of the plot.
-fn steps_to(boundary: Boundary, from: (Int, Int), plot: Plot, is_corner: Bool = false) -> Int {
+// Returns one step toward a boundary of the plot.
+fn step_toward(boundary: Boundary, plot: Plot) -> (Int, Int) {
   (ahead_x, ahead_y) = match plot.street {
     :south => (0, 1)
     :north => (0, -1)
@@ -25,12 +25,17 @@ fn steps_to(boundary: Boundary, from: (Int, Int), plot: Plot, is_corner: Bool = 
     :east => (-1, 0)
   }
 
-  (step_x, step_y) = match boundary {
+  match boundary {
     :rear => (ahead_x, ahead_y)
     :front => (-ahead_x, -ahead_y)
     :left => (-ahead_y, ahead_x)
     :right => (ahead_y, -ahead_x)
   }
+}
+
+// Counts the steps from a square or a corner to a boundary of the plot.
+fn steps_to(boundary: Boundary, from: (Int, Int), plot: Plot, is_corner: Bool = false) -> Int {
+  (step_x, step_y) = step_toward(boundary, plot)
 
   // A plot has one more row and column of corners than of squares.
   (bounds, more) = (plot.bounds, if is_corner { 1 } else { 0 })
@@ -172,6 +177,51 @@ fn violations(
   found
 }
 
+fn is_about_height(violation: Violation) -> Bool {
+  violation is :broken_rule(finding) and finding.rule is :max_height(_) | :slope(_) | :max_eaves(_)
+}
+
+// Returns the move that's worth trying for these violations, as a boundary and a distance.
+fn move_for(found: [Violation]) -> (Boundary, Int)? {
+  [:broken_rule(finding)] =
+    found.filter(violation => not is_about_height(violation)) else return none
+  :setback(boundary, _) = finding.rule else return none
+  (boundary, finding.limit - finding.actual)
+}
+
+fn suggestion(
+  zones: [District],
+  overlays: [District],
+  plot: Plot,
+  box: Proposal,
+  found: [Violation],
+) -> Suggestion? {
+  (boundary, distance) = try move_for(found)
+  (step_x, step_y) = step_toward(boundary, plot)
+  (by_x, by_y) = (-step_x * distance, -step_y * distance)
+  footprint = outline(squares(box.footprint).map(((x, y)) => (x + by_x, y + by_y)))
+  roof = box.roof.map(own => Roof {
+    ..own,
+    ridge: match own.ridge {
+      :north_south(x) => :north_south(x + by_x)
+      :east_west(y) => :east_west(y + by_y)
+    },
+  })
+
+  // The height goes by height limits, slopes and eaves limits alone, but the box has to pass at it.
+  for height in reverse (roof?.rise else 0) + 1..=top_height {
+    there = violations(zones, overlays, plot, Proposal { footprint, height, roof })
+    if there.any(violation => is_about_height(violation)) { continue }
+    if there.is_empty() {
+      return Suggestion { boundary, distance, footprint, roof, tallest: height }
+    }
+
+    break
+  }
+
+  none
+}
+
 // Returns a rectangle between `low` and `high` on both axes.
 fn draw_rect(edit rng: random.Rng, low: Int, high: Int) -> Rect {
   west = low + rng.below(high - low)
@@ -244,24 +294,30 @@ fn draw_zones(edit rng: random.Rng) -> List<District> {
   zones
 }
 
+fn draw_overlays(edit rng: random.Rng) -> List<District> {
+  List.filled_by(rng.below(3), at => {
+    District {
+      name: "overlay {at}",
+      rects: draw_disjoint_rects(edit rng),
+      rules: List.filled_by(1 + rng.below(2), _ => draw_rule(edit rng)),
+    }
+  })
+}
+
+fn draw_plot(edit rng: random.Rng) -> Plot {
+  Plot {
+    bounds: rect(-3 - rng.below(3), -3 - rng.below(3), 3 + rng.below(3), 3 + rng.below(3)),
+    street: Direction.all[rng.below(4)],
+    buildings: List.filled_by(rng.below(4), _ => draw_rect(edit rng, -6, 6)),
+  }
+}
+
 test "violations and the tallest height agree with the model" (seed: u64) {
   var rng = random.new(seed), with_height = 0
   for _ in 0..100 {
     zones = draw_zones(edit rng)
-    overlays = List.filled_by(rng.below(3), at => {
-      District {
-        name: "overlay {at}",
-        rects: draw_disjoint_rects(edit rng),
-        rules: List.filled_by(1 + rng.below(2), _ => draw_rule(edit rng)),
-      }
-    })
-
-    plot = Plot {
-      bounds: rect(-3 - rng.below(3), -3 - rng.below(3), 3 + rng.below(3), 3 + rng.below(3)),
-      street: Direction.all[rng.below(4)],
-      buildings: List.filled_by(rng.below(4), _ => draw_rect(edit rng, -6, 6)),
-    }
-
+    overlays = draw_overlays(edit rng)
+    plot = draw_plot(edit rng)
     plan = Plan.compile(zones, overlays)
     footprint = draw_rect(edit rng, -4, 4)
     roof = draw_roof(edit rng, footprint)
@@ -278,10 +334,42 @@ test "violations and the tallest height agree with the model" (seed: u64) {
       expected = violations(zones, overlays, plot, box)
       expect report.violations == expected
       expect report.tallest == tallest
+      expect report.suggestion == suggestion(zones, overlays, plot, box, expected)
       expect expected.is_empty() == (tallest is some(limit) and height <= limit)
     }
   }
 
   // The comparison would say little if all the footprints passed, or none did.
   expect 0 < with_height < 100
+}
+
+// Few of the boxes above break just one setback, so here a smaller box meets one more.
+test "suggestions agree with the model, and pass if they're taken" (seed: u64) {
+  var rng = random.new(seed), given = 0, withheld = 0
+  for _ in 0..300 {
+    zones = draw_zones(edit rng)
+    setback = Rule.setback(Boundary.all[rng.below(4)], 2 + rng.below(5))
+    path = District { name: "path", rects: [rect(-9, -9, 9, 9)], rules: [setback] }
+    overlays = draw_overlays(edit rng) + [path]
+    plot = draw_plot(edit rng)
+    footprint = draw_rect(edit rng, -3, 3)
+    roof = draw_roof(edit rng, footprint)
+    box = Proposal { footprint, height: (roof?.rise else 0) + 1 + rng.below(5), roof }
+
+    plan = Plan.compile(zones, overlays)
+    report = check(plan, plot, box)
+    expected = violations(zones, overlays, plot, box)
+    expect report.violations == expected
+    expect report.suggestion == suggestion(zones, overlays, plot, box, expected)
+    if report.suggestion is some(moved) {
+      given += 1
+      taken = Proposal { footprint: moved.footprint, height: moved.tallest, roof: moved.roof }
+      expect check(plan, plot, taken) == Report { violations: [], tallest: moved.tallest }
+    } else if move_for(expected) is not none {
+      withheld += 1
+    }
+  }
+
+  // The comparison would say little if no move ever helped, or each did.
+  expect given > 0 and withheld > 0
 }
