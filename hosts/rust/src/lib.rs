@@ -2,7 +2,7 @@
 use std::error::Error;
 use stet_plotfit::Boundary::{Front, Left, Rear, Right};
 use stet_plotfit::Rule::{self, MaxBuiltArea, MaxCoverage, MaxHeight, Setback};
-use stet_plotfit::{Direction, District, Plan, Plot, Rect, Report, Roof, Slope};
+use stet_plotfit::{Direction, District, Plan, Plot, Rect, Report, Roof, Slope, Suggestion};
 
 /// Takes centimeters east and north of the map's origin.
 pub fn rect(west: i64, south: i64, east: i64, north: i64) -> Rect {
@@ -47,19 +47,37 @@ fn meters(cm: i64) -> String {
     format!("{}.{:02} m", cm / 100, cm % 100)
 }
 
+fn height_with_eaves(cm: i64, roof: Option<&Roof>) -> String {
+    match roof {
+        None => meters(cm),
+        Some(roof) => format!("{}, with eaves at {}", meters(cm), meters(cm - roof.rise)),
+    }
+}
+
+fn advice(suggestion: &Suggestion) -> String {
+    let boundary = match suggestion.boundary {
+        Front => "front",
+        Rear => "rear",
+        Left => "left",
+        Right => "right",
+    };
+    let distance = meters(suggestion.distance);
+    let tallest = height_with_eaves(suggestion.tallest, suggestion.roof.as_ref());
+    format!("Moved {distance} away from the {boundary} boundary, the tallest is {tallest}.")
+}
+
 /// Words a report for a resident, who asked about a box with this roof or with a flat top.
 pub fn answer(report: &Report, roof: Option<&Roof>) -> String {
     let verdict = if report.violations.is_empty() { "It fits." } else { "It doesn't fit:" };
     let mut lines = vec![verdict.to_string()];
     lines.extend(report.violations.iter().map(|violation| format!("- {violation}")));
     lines.push(match (report.tallest, roof) {
-        (Some(cm), None) => format!("The tallest on this footprint is {}.", meters(cm)),
-        (Some(cm), Some(roof)) => {
-            let (tallest, eaves) = (meters(cm), meters(cm - roof.rise));
-            format!("The tallest on this footprint is {tallest}, with eaves at {eaves}.")
+        (Some(cm), _) => {
+            format!("The tallest on this footprint is {}.", height_with_eaves(cm, roof))
         }
         (None, None) => "No height is allowed on this footprint.".to_string(),
         (None, Some(_)) => "No height is allowed on this footprint with this roof.".to_string(),
     });
+    lines.extend(report.suggestion.as_ref().map(advice));
     lines.join("\n")
 }

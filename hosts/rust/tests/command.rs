@@ -71,6 +71,35 @@ fn a_roof_that_leaves_no_room_for_walls_gets_no_height() {
 }
 
 #[test]
+fn a_shed_that_is_too_close_to_the_dike_is_told_how_far_to_move() {
+    assert_eq!(
+        ask("Lindelaan 3", "1500 2800 1800 3100 240").unwrap(),
+        "It doesn't fit:\n\
+         - Dijk: 1.00 m from the rear boundary, but 2.00 m is required\n\
+         No height is allowed on this footprint.\n\
+         Moved 1.00 m away from the rear boundary, the tallest is 2.50 m.\n"
+    );
+    assert_eq!(
+        ask("Lindelaan 3", "1500 2800 1800 3100 240 y 2950 80").unwrap(),
+        "It doesn't fit:\n\
+         - Dijk: 1.00 m from the rear boundary, but 2.00 m is required\n\
+         No height is allowed on this footprint with this roof.\n\
+         Moved 1.00 m away from the rear boundary, the tallest is 2.50 m, with eaves at 1.70 m.\n"
+    );
+}
+
+#[test]
+fn a_shed_is_not_told_to_move_where_it_would_break_a_cap() {
+    // It covers 77% of the plot's ground in Wonen, and 1 m farther back it would cover 85%.
+    assert_eq!(
+        ask("Lindelaan 1", "0 0 1000 1400 100").unwrap(),
+        "It doesn't fit:\n\
+         - Voortuin: 0.00 m from the front boundary, but 1.00 m is required\n\
+         No height is allowed on this footprint.\n"
+    );
+}
+
+#[test]
 fn a_bad_roof_is_refused() {
     let refusal = |roof| ask("Lindelaan 1", &format!("0 2400 400 3000 450 {roof}")).unwrap_err();
     for roof in ["x", "x 200", "z 200 180", "x 200 180 1"] {

@@ -1,8 +1,8 @@
 //! Tests of what crosses between Rust and the library.
-use map_service::{district, lindelaan, plot_at, rect};
+use map_service::{answer, district, lindelaan, plot_at, rect};
 use std::thread;
 use stet_plotfit::{check, stet, Boundary, Finding, Plan, PlanError, Proposal, Rule, Violation};
-use stet_plotfit::{Direction, Pitch, Plot, Ridge, Roof, Slope};
+use stet_plotfit::{Direction, Pitch, Plot, Ridge, Roof, Slope, Suggestion};
 
 #[test]
 fn a_bad_plan_arrives_as_its_own_error() {
@@ -57,6 +57,32 @@ fn the_pieces_of_a_shed_in_an_l_shaped_yard_arrive_in_the_order_of_the_plan() {
     };
     assert_eq!(violation.to_string(), "Erf: 48 m² built on, but the cap is 30 m²");
     assert_eq!(finding.pieces, [rect(700, 1500, 1000, 2300), rect(700, 700, 1000, 1500)]);
+}
+
+#[test]
+fn a_suggestion_arrives_with_its_moved_box_and_is_worded_with_its_boundary() {
+    let bounds = rect(0, 0, 1000, 1000);
+    let plot = Plot { bounds, street: Direction::South, buildings: vec![] };
+    let roof = |x| Some(Roof { ridge: Ridge::NorthSouth(x), rise: 80 });
+    let shed = Proposal { footprint: rect(400, 400, 600, 600), height: 240, roof: roof(500) };
+    for (boundary, word, footprint, ridge) in [
+        (Boundary::Front, "front", rect(400, 405, 600, 605), 500),
+        (Boundary::Rear, "rear", rect(400, 395, 600, 595), 500),
+        (Boundary::Left, "left", rect(405, 400, 605, 600), 505),
+        (Boundary::Right, "right", rect(395, 400, 595, 600), 495),
+    ] {
+        let rules = [Rule::MaxHeight(300), Rule::Setback(boundary, 405)];
+        let plan = Plan::compile(&[district("Erf", &[bounds], &rules)], &[]).unwrap();
+        let report = check(&plan, &plot, &shed).unwrap();
+        let moved =
+            Suggestion { boundary, distance: 5, footprint, roof: roof(ridge), tallest: 300 };
+        assert_eq!(report.suggestion, Some(moved));
+
+        let last_line = format!(
+            "\nMoved 0.05 m away from the {word} boundary, the tallest is 3.00 m, with eaves at 2.20 m."
+        );
+        assert!(answer(&report, shed.roof.as_ref()).ends_with(&last_line));
+    }
 }
 
 #[test]
