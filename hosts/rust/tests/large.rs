@@ -107,6 +107,26 @@ fn one_roof_over_a_hundred_thousand_rectangles() {
 }
 
 #[test]
+fn a_move_over_a_hundred_thousand_zones() {
+    let bounds = rect(0, 0, 400_000, 250_000);
+    let path = district("path", &[bounds], &[Rule::Setback(Boundary::Left, 1000)]);
+    let plan = Plan::compile(&grid(400, 250), &[path]).unwrap();
+    let plot = Plot { bounds, street: Direction::South, buildings: vec![] };
+    let ask = |what, footprint| {
+        let proposal = Proposal { footprint, height: 250, roof: None };
+        let report = timed(what, || check(&plan, &plot, &proposal)).unwrap();
+        let moved = report.suggestion.unwrap();
+        (report.violations.len(), moved.footprint, moved.tallest)
+    };
+
+    assert_eq!(ask("moving a shed", rect(0, 0, 300, 200)), (1, rect(1000, 0, 1300, 200), 99_999));
+    assert_eq!(
+        ask("moving a box over nearly all", rect(0, 0, 399_000, 250_000)),
+        (249, rect(1000, 0, 400_000, 250_000), 1)
+    );
+}
+
+#[test]
 fn ten_thousand_overlapping_buildings() {
     let bounds = rect(0, 0, 20_000, 20_000);
     let zone = district("yard", &[bounds], &[Rule::MaxHeight(300), Rule::MaxBuiltArea(0)]);
