@@ -4,9 +4,9 @@
 import ./coverage { covered_squares, is_covered, squares_under_both }
 import ./geometry { Rect }
 import ./plan { Plan, rects_of }
-import ./plot { Boundary, Plot, Proposal }
-import ./report { Violation }
-import ./roof { Ridge }
+import ./plot { Boundary, Height, Plot, Proposal }
+import ./report { Suggestion, Violation }
+import ./roof { Ridge, Roof }
 import ./rules { District, Finding, Pitch, Rule, Slope }
 
 // Here and below, a `height` stands in for the proposal's own. Its footprint, ridge and rise stay.
@@ -374,4 +374,93 @@ pub spec fn without_repeats(rules: [Rule]) -> [Rule] {
   last = rules.last() else return []
   earlier = rules[..rules.size - 1]
   if earlier.has(last) { without_repeats(earlier) } else { without_repeats(earlier) + [last] }
+}
+
+pub spec fn is_too_tall(violation: Violation) -> Bool {
+  violation is :broken_rule(finding) and finding.rule is :max_height(_) | :slope(_) | :max_eaves(_)
+}
+
+pub spec fn is_too_close(violation: Violation, boundary: Boundary, distance: Int) -> Bool {
+  violation is :broken_rule(finding)
+    and finding.rule is :setback(from, _)
+    and from == boundary
+    and distance == finding.limit - finding.actual
+}
+
+// One violation says that the box is this much too close, and any others that it's too tall.
+pub spec fn calls_for_move(violations: [Violation], boundary: Boundary, distance: Int) -> Bool {
+  any i in 0..violations.size {
+    is_too_close(violations[i], boundary, distance)
+      and every j in 0..violations.size { j == i or is_too_tall(violations[j]) }
+  }
+}
+
+// Whether a footprint and a roof are those of a box that's moved straight away from a boundary.
+pub spec fn is_moved_away(
+  footprint: Rect,
+  roof: Roof?,
+  box: Proposal,
+  plot: Plot,
+  boundary: Boundary,
+  distance: Int,
+) -> Bool {
+  opaque
+
+  from = box.footprint
+  (x, y) = (footprint.west - from.west, footprint.south - from.south)
+  point_gap(plot, boundary, footprint.west, footprint.south)
+      == point_gap(plot, boundary, from.west, from.south) + distance
+    and max(x, -x) + max(y, -y) == distance
+    and footprint.east == from.east + x
+    and footprint.north == from.north + y
+    and match (box.roof, roof) {
+      (none, none) => true
+      (some(own), some(moved)) => moved.rise == own.rise and match own.ridge {
+        :north_south(at) => moved.ridge is :north_south(to) and to == at + x
+        :east_west(at) => moved.ridge is :east_west(to) and to == at + y
+      }
+      else => false
+    }
+}
+
+// A suggestion is the move that the violations call for, and its height leaves 1 cm of wall.
+pub spec fn is_true_move(
+  suggestion: Suggestion,
+  violations: [Violation],
+  plot: Plot,
+  asked: Proposal,
+) -> Bool {
+  Suggestion { boundary, distance, footprint, roof, tallest } = suggestion
+  calls_for_move(violations, boundary, distance)
+    and is_moved_away(footprint, roof, asked, plot, boundary, distance)
+    and eaves(asked, tallest) >= 1
+}
+
+// If the violations call for a move, the moved box is allowed just up to the suggested height. So
+// there's no suggestion only if it's allowed at none.
+pub spec fn has_true_height(
+  suggestion: Suggestion?,
+  violations: [Violation],
+  plan: Plan,
+  plot: Plot,
+  asked: Proposal,
+) -> Bool {
+  opaque
+
+  every boundary: Boundary {
+    every distance: Int {
+      every moved: Proposal {
+        if calls_for_move(violations, boundary, distance)
+            and is_moved_away(moved.footprint, moved.roof, asked, plot, boundary, distance)
+            and moved.height == asked.height {
+          every height: Height {
+            if eaves(moved, height) >= 1 {
+              is_allowed(plan, plot, moved, height)
+                == (suggestion is some(given) and height <= given.tallest)
+            }
+          }
+        }
+      }
+    }
+  }
 }

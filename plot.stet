@@ -1,6 +1,7 @@
 // A resident's land, and what they'd like to build on it.
 
 import ./geometry { Length, Point, Rect, max_length }
+import ./meaning { is_moved_away }
 import ./roof { Roof }
 
 pub type Direction = north | east | south | west
@@ -117,6 +118,18 @@ pub fn Plot.toward(self, boundary: Boundary, piece: Rect, point: Point) -> Point
 
 // Moves a box straight away from a boundary, roof and all. Returns none if it would leave the map.
 pub fn Plot.move_away(self, boundary: Boundary, box: Proposal, distance: Length) -> Proposal? {
+  claim if result is some(moved) {
+    is_moved_away(moved.footprint, moved.roof, box, self, boundary, distance)
+      and moved.height == box.height
+  }
+
+  claim every moved: Proposal {
+    if is_moved_away(moved.footprint, moved.roof, box, self, boundary, distance)
+        and moved.height == box.height {
+      result == moved
+    }
+  }
+
   (x, y) = match side_of(boundary, @street) {
     :north => (0, -distance)
     :east => (-distance, 0)

@@ -7,9 +7,9 @@ import ./coverage {
 }
 import ./geometry { Length, Rect, a_piece_is_smaller, max_length }
 import ./meaning {
-  breaks, eaves, ground_subjects, has_true_areas, has_true_numbers, has_true_part, is_allowed,
-  is_on_zoned_plot, keeps_all, off_plot_squares, rule_subjects, subject_of, subjects,
-  unzoned_squares,
+  breaks, calls_for_move, has_true_height, is_too_close, is_too_tall, is_true_move, eaves,
+  ground_subjects, has_true_areas, has_true_numbers, has_true_part, is_allowed, is_on_zoned_plot,
+  keeps_all, off_plot_squares, rule_subjects, subject_of, subjects, unzoned_squares,
 }
 import ./plan { Plan, rects_of }
 import ./plot { Boundary, Height, Plot, Proposal }
@@ -68,31 +68,72 @@ export fn check(plan: Plan, plot: Plot, proposal: Proposal) -> Report {
   // They come in the order of the plan.
   claim result.violations.map(violation => subject_of(violation)) == subjects(plan, plot, proposal)
 
+  // A suggestion is given just when the violations call for a move, and the moved box can pass.
+  claim if result.suggestion is some(given) {
+    is_true_move(given, result.violations, plot, proposal)
+  }
+
+  claim has_true_height(result.suggestion, result.violations, plan, plot, proposal)
+
   misplaced = ground_violations(plan, plot, proposal.footprint)
   findings = all_findings(plan, plot, proposal)
   proof findings_decide(districts, findings, plot, proposal)
   tallest = if misplaced.is_empty() { tallest_allowed(findings, proposal) } else { none }
   violations = misplaced + rule_violations(findings)
+  proof setbacks_fall_short(violations, districts, plot, proposal)
   suggestion = suggest(plan, plot, proposal, violations)
   Report { violations, tallest, suggestion }
 }
 
 fn suggest(plan: Plan, plot: Plot, proposal: Proposal, violations: [Violation]) -> Suggestion? {
+  proved require every violation in violations { is_short_by_a_length(violation) }
+  claim if result is some(given) { is_true_move(given, violations, plot, proposal) }
+  claim has_true_height(result, violations, plan, plot, proposal)
+
   (boundary, distance) = try shortfall(violations)
   moved = try plot.move_away(boundary, proposal, distance)
-
-  // The move may break a rule that no height mends, and a box has to pass at any height that it's
-  // told. So the new place is held to all the rules.
-  if not ground_violations(plan, plot, moved.footprint).is_empty() { return none }
-  tallest = try tallest_allowed(all_findings(plan, plot, moved), moved)
+  tallest = try tallest_passing(plan, plot, moved)
   Suggestion { boundary, distance, footprint: moved.footprint, roof: moved.roof, tallest }
+}
+
+// A move may break a rule that no height mends, and a box has to pass at any height that it's told.
+// So the new place is held to all the rules, and not just to those on height.
+fn tallest_passing(plan: Plan, plot: Plot, moved: Proposal) -> Height? {
+  claim every height: Height {
+    if eaves(moved, height) >= 1 {
+      is_allowed(plan, plot, moved, height) == (result is some(tallest) and height <= tallest)
+    }
+  }
+
+  claim if result is some(tallest) { eaves(moved, tallest) >= 1 }
+
+  if not ground_violations(plan, plot, moved.footprint).is_empty() { return none }
+  findings = all_findings(plan, plot, moved)
+  proof findings_decide(plan.zones + plan.overlays, findings, plot, moved)
+  tallest_allowed(findings, moved)
 }
 
 // Returns the boundary that a box is too close to, and by how much, if it breaks just one setback
 // and is otherwise at most too tall.
 fn shortfall(violations: [Violation]) -> (Boundary, Length)? {
+  proved require every violation in violations { is_short_by_a_length(violation) }
+  claim if result is some((boundary, distance)) { calls_for_move(violations, boundary, distance) }
+  claim every boundary: Boundary {
+    every distance: Int {
+      if calls_for_move(violations, boundary, distance) {
+        result is some(move) and move.0 == boundary and move.1 == distance
+      }
+    }
+  }
+
   var found: (Boundary, Length)? = none
-  for violation in violations {
+  for at, violation in violations {
+    invariant if found is some((boundary, distance)) {
+      calls_for_move(violations[..at], boundary, distance)
+    } else {
+      every i in 0..at { is_too_tall(violations[i]) }
+    }
+
     :broken_rule(finding) = violation else return none
     match finding.rule {
       :max_height(_) | :slope(_) | :max_eaves(_) => {}
