@@ -3,16 +3,16 @@
 import ./coverage { is_covered, same_ground, same_ground_counts_alike }
 import ./geometry { Length, Rect }
 import ./meaning {
-  breaks, broken_rules, built_squares, eaves, face_width, fine_gap, gap, has_true_numbers,
-  has_true_part, is_allowed, is_in_part, is_on_zoned_plot, is_peak, is_too_steep, keeps_all,
-  land_squares, point_gap, point_is_at_most, point_is_under, rises_above, rule_subjects,
-  square_is_at_most, square_is_under, square_keeps, subject_of, subjects, top_at, unzoned_squares,
-  without_repeats,
+  calls_for_move, has_true_height, is_true_move, is_moved_away, is_too_close, is_too_tall, breaks,
+  broken_rules, built_squares, eaves, face_width, fine_gap, gap, has_true_numbers, has_true_part,
+  is_allowed, is_in_part, is_on_zoned_plot, is_peak, is_too_steep, keeps_all, land_squares,
+  point_gap, point_is_at_most, point_is_under, rises_above, rule_subjects, square_is_at_most,
+  square_is_under, square_keeps, subject_of, subjects, top_at, unzoned_squares, without_repeats,
 }
 import ./plan { Plan, have_unique_names, rects_of }
-import ./plot { Height, Plot, Proposal }
+import ./plot { Boundary, Height, Plot, Proposal }
 import ./plotfit { check }
-import ./report { Violation }
+import ./report { Suggestion, Violation }
 import ./roof { Ridge }
 import ./rules { District, Finding, Pitch, Rule, Slope, flat_square_is_under }
 
@@ -32,6 +32,61 @@ pub proof fn tallest_height_passes(plan: Plan, plot: Plot, asked: Proposal, heig
     Proposal { ..asked, height },
     height,
   )
+}
+
+// Someone who's given a suggestion can come back with that box, at its height or at any lower one
+// that leaves 1 cm of wall, and pass. They can't with a greater one.
+pub proof fn suggested_height_passes(
+  plan: Plan,
+  plot: Plot,
+  asked: Proposal,
+  given: Suggestion,
+  taken: Proposal,
+) {
+  require check(plan, plot, asked).suggestion == given
+  require taken.footprint == given.footprint, taken.roof == given.roof
+  claim check(plan, plot, taken).violations.is_empty() == (taken.height <= given.tallest)
+
+  spec moved = Proposal { ..taken, height: asked.height }
+  own_height_is_ignored(plan.zones + plan.overlays, plot, moved, taken, taken.height)
+}
+
+// The suggested box can be asked about, and it's never on a neighbor's land.
+pub proof fn suggestion_is_on_my_plot(plan: Plan, plot: Plot, asked: Proposal, given: Suggestion) {
+  require check(plan, plot, asked).suggestion == given
+  claim if given.roof is some(roof) {
+    roof.ridge.is_over(given.footprint) and roof.rise < given.tallest
+  }
+
+  claim plot.bounds.contains(given.footprint)
+
+  spec footprint = given.footprint
+  spec moved = Proposal { footprint, height: asked.height, roof: given.roof }
+  prove is_allowed(plan, plot, moved, given.tallest)
+  prove footprint.has(footprint.west, footprint.south)
+    and footprint.has(footprint.east - 1, footprint.north - 1)
+}
+
+// The suggested box is mine, only moved: it's as wide and as deep, and with the same height, its
+// top is as high over each point.
+pub proof fn suggested_box_is_mine(
+  plan: Plan,
+  plot: Plot,
+  asked: Proposal,
+  given: Suggestion,
+  taken: Proposal,
+  x: Int,
+  y: Int,
+) {
+  spec (own, moved) = (asked.footprint, given.footprint)
+
+  require check(plan, plot, asked).suggestion == given
+  require taken.footprint == given.footprint, taken.roof == given.roof
+
+  claim moved.east - moved.west == own.east - own.west
+  claim moved.north - moved.south == own.north - own.south
+  claim top_at(taken, taken.height, moved.west + x, moved.south + y)
+    == top_at(asked, taken.height, own.west + x, own.south + y)
 }
 
 // Any point on the map, however fine: it's at `x / per_cm` and `y / per_cm` centimeters.
@@ -308,6 +363,7 @@ pub proof fn cutting_changes_no_answer(plan: Plan, recut: Plan, plot: Plot, aske
   require are_recut(plan.zones, recut.zones), are_recut(plan.overlays, recut.overlays)
 
   claim one.tallest == other.tallest
+  claim one.suggestion == other.suggestion
   claim one.violations.size == other.violations.size
   claim every i, violation in one.violations {
     differ_only_in_pieces(violation, other.violations[i])
@@ -332,4 +388,12 @@ pub proof fn cutting_changes_no_answer(plan: Plan, recut: Plan, plot: Plot, aske
       recut_findings_agree(a, b, districts, others, plot, asked)
     }
   }
+
+  recut_moves_agree(one.violations, other.violations)
+  recut_suggests_as_much(
+    one.suggestion, other.suggestion, one.violations, other.violations, plan, recut, plot, asked,
+  )
+  recut_suggests_as_much(
+    other.suggestion, one.suggestion, other.violations, one.violations, recut, plan, plot, asked,
+  )
 }

@@ -174,3 +174,53 @@ proof fn recut_is_as_steep(
   claim is_too_steep(rise, pitch, a, plot, footprint, ridge)
     == is_too_steep(rise, pitch, b, plot, footprint, ridge)
 }
+
+spec fn call_for_the_same_move(a: [Violation], b: [Violation]) -> Bool {
+  every boundary: Boundary {
+    every distance: Int {
+      calls_for_move(a, boundary, distance) == calls_for_move(b, boundary, distance)
+    }
+  }
+}
+
+proof fn recut_moves_agree(a: [Violation], b: [Violation]) {
+  require a.size == b.size, every i, violation in a { differ_only_in_pieces(violation, b[i]) }
+  claim call_for_the_same_move(a, b)
+}
+
+// If one plan gives a suggestion, the other gives the same move, and at least that height.
+proof fn recut_suggests_as_much(
+  one: Suggestion?,
+  other: Suggestion?,
+  in_a: [Violation],
+  in_b: [Violation],
+  a: Plan,
+  b: Plan,
+  plot: Plot,
+  asked: Proposal,
+) {
+  require are_recut(a.zones, b.zones), are_recut(a.overlays, b.overlays)
+  require call_for_the_same_move(in_a, in_b)
+  require has_true_height(one, in_a, a, plot, asked), has_true_height(other, in_b, b, plot, asked)
+  require if one is some(given) { is_true_move(given, in_a, plot, asked) }
+  require if other is some(given) { is_true_move(given, in_b, plot, asked) }
+  claim if one is some(given) {
+    other is some(also)
+      and also.tallest >= given.tallest
+      and Suggestion { ..also, tallest: given.tallest } == given
+  }
+
+  if one is some(given) {
+    spec moved = Proposal { footprint: given.footprint, height: asked.height, roof: given.roof }
+    recut_zones_cover_alike(a, b, plot, moved.footprint)
+    recut_districts_keep_alike(
+      a.zones + a.overlays,
+      b.zones + b.overlays,
+      plot,
+      moved,
+      given.tallest,
+    )
+    prove is_allowed(a, plot, moved, given.tallest)
+    prove is_allowed(b, plot, moved, given.tallest)
+  }
+}
