@@ -63,6 +63,8 @@ pub proof fn suggestion_is_on_my_plot(plan: Plan, plot: Plot, asked: Proposal, g
   spec footprint = given.footprint
   spec moved = Proposal { footprint, height: asked.height, roof: given.roof }
   prove is_allowed(plan, plot, moved, given.tallest)
+
+  // Each square of an allowed box is on the plot, and these two corners span the rest.
   prove footprint.has(footprint.west, footprint.south)
     and footprint.has(footprint.east - 1, footprint.north - 1)
 }
