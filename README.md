@@ -1,6 +1,6 @@
 # What Fits on This Plot
 
-A library for a Rust map service. It compiles a plan of zones and overlays, each made of one or more rectangles. Given a plot, its buildings and a proposed box with a flat top or a pitched roof, it returns each violation, and the tallest version that's allowed on that footprint.
+A library for a Rust map service. It compiles a plan of zones and overlays, each made of one or more rectangles. Given a plot, its buildings and a proposed box with a flat top or a pitched roof, it returns each violation, and the tallest version that's allowed on that footprint. If the box is too close to one boundary, it also says how far to move, and how tall the box could be there.
 
 ## Try it
 Build the crate, and ask the small caller in hosts/rust about a made-up street. The numbers are the footprint's west, south, east and north sides, and the height.
@@ -21,6 +21,17 @@ For a roof, add `x` for a ridge that runs north-south or `y` for one that runs e
 ```text
 It fits.
 The tallest on this footprint is 4.80 m, with eaves at 3.00 m.
+```
+
+A shed that's too close to a boundary is told where it could go.
+
+    cargo run -q --manifest-path hosts/rust/Cargo.toml -- "Lindelaan 3" 1500 2800 1800 3100 240
+
+```text
+It doesn't fit:
+- Dijk: 1.00 m from the rear boundary, but 2.00 m is required
+No height is allowed on this footprint.
+Moved 1.00 m away from the rear boundary, the tallest is 2.50 m.
 ```
 
 ## Use it
@@ -67,6 +78,8 @@ A box's `height` is that of its highest point. A roof's ridge runs across the wh
 
 The boundaries are `Front`, `Rear`, `Left` and `Right`, as seen from the street. Each rule applies to all of a zone's or overlay's rectangles together, so give an L-shaped yard as one zone: as two, it would get its cap twice. A cap is only held against a box that covers new ground there, so a house that's over its cap may still be built upward. A box also has to be wholly on the plot and on zoned land. A broken rule comes with its zone or overlay, the `pieces` of the footprint to highlight (one for each rectangle that it reaches on the plot), the limit and the actual value. `tallest` is for the same ridge and rise, so only the walls change. It's `None` if no height would pass, as when the footprint breaks a setback or a cap, the roof is too steep, or there's no room for 1 cm of wall.
 
+A report has a `suggestion` when exactly one violation is a setback, and any others are of height limits, slopes or eaves limits. The box moves straight away from that `boundary`, by the `distance` that it falls short. The suggestion has the moved `footprint` and `roof`, and the `tallest` height there with the same rise, which may be more or less than was asked for. It's `None` if the moved box would fail at every height, as when it would be off the plot, over a cap or in another setback. No other place is tried.
+
 **A plot has to be a rectangle along the map's axes.** Passing the rectangle around a crooked plot can give a wrong "yes": a box on the neighbor's corner of it can pass, distances come out too long, and a percentage is of too much ground.
 
 An empty rectangle, a height under 1 cm, or a coordinate or length beyond 10,000 km is rejected as an invalid argument. So is a ridge outside the footprint, a rise under 1 cm, or one that leaves the eaves under 1 cm. NOTES.md has the rules that the spec doesn't give.
@@ -76,6 +89,9 @@ meaning.stet says what each rule asks of a single square centimeter, and of the 
 - A box has no violations exactly when each square centimeter of it is on the plot, is in a zone, and keeps the rules of each zone and overlay that it's in.
 - No point of a roof that passes is above a height limit or slope of a zone or overlay under it, including points between whole centimeters. Such a rule is only reported if some point over the box's part there is above it.
 - If a tallest height is reported, it leaves 1 cm of wall. With the same roof, the box passes at that height and at each lower one that does, and fails at each greater one. If none is reported, it fails at every height that leaves 1 cm of wall.
+- A suggestion is given exactly when one violation is a setback, any others are of height limits, slopes or eaves limits, and the box passes at some height once it's moved straight away from that boundary, by the violation's limit less its actual value. The suggestion has that boundary and distance, and the box at that place.
+- The suggested box has the same size, and its roof has the same shape. It's wholly on the plot. Its height leaves 1 cm of wall, and it passes at that height and at each lower one that does, and fails at each greater one.
+- A suggestion changes neither the violations nor the tallest height: all that's said of those here holds with or without one.
 - Every broken rule is reported with the name of its zone or overlay, and no other rule is.
 - A broken rule has one piece for each rectangle of its zone or overlay that the footprint reaches on the plot, in the plan's order. Each is exactly the footprint's ground that's on the plot and in that rectangle. So a neighbor's land is never highlighted.
 - Its actual value is the box's highest point over the pieces, rounded up, or the height of its eaves, its rise, the distance from the boundary to the nearest piece, or the built area.
@@ -83,7 +99,7 @@ meaning.stet says what each rule asks of a single square centimeter, and of the 
 - For a flat top, the actual value of a height limit or slope is the box's height, and the limit is the greatest height that keeps the rule.
 - A cap is held against the exact number of square centimeters that are built on, each counted once, on the plot's ground in all the rectangles of its zone or overlay. A percentage is of all that ground, rounded down once.
 - A box that covers no new ground in a zone or overlay is told of no cap of it. One that covers any, and leaves it over a cap, never passes, and gets no tallest height.
-- If two plans differ only in how their zones and overlays are cut into rectangles, they give the same tallest height and the same violations, with the same limits and actual values. Only the pieces may differ.
+- If two plans differ only in how their zones and overlays are cut into rectangles, they give the same tallest height, the same suggestion and the same violations, with the same limits and actual values. Only the pieces may differ.
 - Ground that's off the plot is reported as that, and never as unzoned. Each of the two is reported just when there is some, with its exact area.
 - No violation is listed twice, and they come in the order that NOTES.md gives. Slopes or pitch limits with different numbers count as different rules, even if they're equally steep, so two lines can read the same.
 - A box that reaches onto a neighbor's land never passes, and gets no tallest height.
@@ -99,7 +115,7 @@ meaning.stet says what each rule asks of a single square centimeter, and of the 
 ## What's only tested
 - The wording of each violation and of each reason for refusing a plan, and that it rounds no number.
 - Which numbers are accepted as arguments, at both ends of each range, and which roofs are, with the reason for rejecting one.
-- The Rust caller and the eaves that it gives, passing values to and from Rust, and sharing a plan between threads.
+- The Rust caller, with the eaves that it gives and its wording of a suggestion, passing values to and from Rust, and sharing a plan between threads.
 
 The tests also compare whole reports with those of a slow model, on random plans and roofs.
 
@@ -107,7 +123,7 @@ The tests also compare whole reports with those of a slow model, on random plans
 The ranges of the arguments that Rust passes, and that a roof fits its box, on every call.
 
 ## Speed
-With 100,000 rectangles, whether in as many zones or in a few, compiling takes under 0.15 s and checking a shed 1 to 5 ms, with or without a roof, since a check goes through all the rectangles. Three cases are slower:
+With 100,000 rectangles, whether in as many zones or in a few, compiling takes under 0.15 s and checking a shed 1 to 5 ms, with or without a roof, since a check goes through all the rectangles. A box that's moved for a suggestion is checked a second time, at its new place. Three cases are slower:
 - Many buildings on one plot. For each cap, 1,000 take 10 ms, 10,000 take about 1 s, and 30,000 take 5 to 11 s. If the box stands over all of them, looking for new ground takes as long as one more cap.
 - Many buildings on a plot that also spans many rectangles of a capped zone or overlay, since each rectangle is measured against each building. With 100,000 rectangles and 1,000 buildings, a cap takes 0.1 s.
 - Compiling rectangles that lie north and south of each other, in the zones or in one overlay. A column of 10,000 takes 0.1 s, two columns of 50,000 take 5 to 7 s, and one of 100,000 takes 12 to 18 s.
