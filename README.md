@@ -78,38 +78,65 @@ A box's `height` is that of its highest point. A roof's ridge runs across the wh
 
 The boundaries are `Front`, `Rear`, `Left` and `Right`, as seen from the street. Each rule applies to all of a zone's or overlay's rectangles together, so give an L-shaped yard as one zone: as two, it would get its cap twice. A cap is only held against a box that covers new ground there, so a house that's over its cap may still be built upward. A box also has to be wholly on the plot and on zoned land. A broken rule comes with its zone or overlay, the `pieces` of the footprint to highlight (one for each rectangle that it reaches on the plot), the limit and the actual value. `tallest` is for the same ridge and rise, so only the walls change. It's `None` if no height would pass, as when the footprint breaks a setback or a cap, the roof is too steep, or there's no room for 1 cm of wall.
 
-A report has a `suggestion` when exactly one violation is a setback, and any others are of height limits, slopes or eaves limits. The box moves straight away from that `boundary`, by the `distance` that it falls short. The suggestion has the moved `footprint` and `roof`, and the `tallest` height there with the same rise, which may be more or less than was asked for. It's `None` if the moved box would fail at every height, as when it would be off the plot, over a cap or in another setback. No other place is tried.
+A report has a `suggestion` when exactly one violation is a setback, and any others are of height limits, slopes or eaves limits. The box moves straight away from that `boundary`, by the `distance` that it falls short. The suggestion has the moved `footprint` and `roof`, and the `tallest` height there with the same rise, which may be more or less than was asked for. It's `None` if the moved box would fail at every height, as when it would be off the plot, over a cap, in another setback or still in the same one. No other place is tried, so `None` doesn't mean that the box fits nowhere, and a shorter move than the suggested one may do. The new place may be inside a building that stands, and the report doesn't say so.
 
 **A plot has to be a rectangle along the map's axes.** Passing the rectangle around a crooked plot can give a wrong "yes": a box on the neighbor's corner of it can pass, distances come out too long, and a percentage is of too much ground.
 
 An empty rectangle, a height under 1 cm, or a coordinate or length beyond 10,000 km is rejected as an invalid argument. So is a ridge outside the footprint, a rise under 1 cm, or one that leaves the eaves under 1 cm. NOTES.md has the rules that the spec doesn't give.
 
 ## What's proved
-meaning.stet says what each rule asks of a single square centimeter, and of the roof over it. For every plan, plot and box:
-- A box has no violations exactly when each square centimeter of it is on the plot, is in a zone, and keeps the rules of each zone and overlay that it's in.
-- No point of a roof that passes is above a height limit or slope of a zone or overlay under it, including points between whole centimeters. Such a rule is only reported if some point over the box's part there is above it.
-- If a tallest height is reported, it leaves 1 cm of wall. With the same roof, the box passes at that height and at each lower one that does, and fails at each greater one. If none is reported, it fails at every height that leaves 1 cm of wall.
-- A suggestion is given exactly when one violation is a setback, any others are of height limits, slopes or eaves limits, and the box passes at some height once it's moved straight away from that boundary, by the violation's limit less its actual value. The suggestion has that boundary and distance, and the box at that place.
-- The suggested box has the same size, and its roof has the same shape. It's wholly on the plot. Its height leaves 1 cm of wall, and it passes at that height and at each lower one that does, and fails at each greater one.
-- A suggestion changes neither the violations nor the tallest height: all that's said of those here holds with or without one.
-- Every broken rule is reported with the name of its zone or overlay, and no other rule is.
-- A broken rule has one piece for each rectangle of its zone or overlay that the footprint reaches on the plot, in the plan's order. Each is exactly the footprint's ground that's on the plot and in that rectangle. So a neighbor's land is never highlighted.
-- Its actual value is the box's highest point over the pieces, rounded up, or the height of its eaves, its rise, the distance from the boundary to the nearest piece, or the built area.
-- Its limit is the plan's own height or distance, the greatest built area that keeps the rule there, or the greatest rise that does with the same ridge. For a slope, it's the actual value less the fewest whole centimeters that the box must come down. Neither number is negative, and the actual value is always on the wrong side of the limit.
-- For a flat top, the actual value of a height limit or slope is the box's height, and the limit is the greatest height that keeps the rule.
-- A cap is held against the exact number of square centimeters that are built on, each counted once, on the plot's ground in all the rectangles of its zone or overlay. A percentage is of all that ground, rounded down once.
-- A box that covers no new ground in a zone or overlay is told of no cap of it. One that covers any, and leaves it over a cap, never passes, and gets no tallest height.
-- If two plans differ only in how their zones and overlays are cut into rectangles, they give the same tallest height, the same suggestion and the same violations, with the same limits and actual values. Only the pieces may differ.
-- Ground that's off the plot is reported as that, and never as unzoned. Each of the two is reported just when there is some, with its exact area.
-- No violation is listed twice, and they come in the order that NOTES.md gives. Slopes or pitch limits with different numbers count as different rules, even if they're equally steep, so two lines can read the same.
-- A box that reaches onto a neighbor's land never passes, and gets no tallest height.
-- A plan is refused exactly when zones overlap, a zone or overlay has no rectangles or overlaps itself, a zone has no `MaxHeight`, or a name is used twice, spelled exactly alike. The reason that's given is true of the zones or overlays that it names. Otherwise the plan keeps all of them as given.
-- Every call ends, and nothing overflows or panics, unless the system runs out of memory or won't provide random bytes.
+These hold for every plan, plot and box that's accepted as an argument. A box passes when it has no violations. Where its height is changed below, it keeps its footprint, ridge and rise, and has at least 1 cm of wall.
+
+**Whether a box passes**
+- It passes exactly when each square centimeter of it is on the plot, is in a zone, and keeps the rules of each zone and overlay that it's in.
+- No point of a passing roof is above a height limit or slope that applies there, even between whole centimeters. Such a rule is only reported if some point is above it.
+- A cap counts each built square centimeter once, on all of the plot's ground in its zone or overlay. A percentage is of all that ground, rounded down once.
+- A box that covers no new ground in a zone or overlay breaks none of its caps.
+- A box fails at every height if it reaches off the plot, or if it covers new ground in a zone or overlay and leaves that over a cap.
+
+**The tallest height**
+- It leaves at least 1 cm of wall. The box passes at that height and below, and fails above it.
+- If none is reported, the box fails at every height.
+
+**Violations**
+- Every broken rule is reported, with the name of its zone or overlay, and no other rule is.
+- Ground that's off the plot is reported with its exact area, and so is unzoned ground on the plot. Neither is reported if there is none.
+- No violation is listed twice, and they come in the order that NOTES.md gives. Two lines can still read the same, since slopes or pitch limits with different numbers are different rules, even if they're equally steep.
+- The pieces to highlight are exactly the footprint's ground that's on the plot and in the rule's zone or overlay. There's one for each rectangle that it reaches, in the plan's order.
+- A broken rule's two numbers are those in this table. Neither is negative, and the actual value is always on the wrong side of the limit.
+
+| Rule | Actual value | Limit |
+|-|-|-|
+| Height limit | the box's highest point over the pieces, rounded up | the plan's height |
+| Slope | the same | the actual value, less the fewest whole centimeters that the box must come down |
+| Eaves limit | the height of the eaves | the plan's height |
+| Pitch limit | the roof's rise | the greatest rise that keeps the rule with the same ridge |
+| Setback | the distance from the boundary to the nearest piece | the plan's distance |
+| Cap | the built area, old and new together | the greatest area that keeps the rule |
+
+For a flat top, the first two rows come to the box's own height, and the greatest height that keeps the rule.
+
+**Suggestions**
+- The box is moved straight away from the boundary of the setback that it breaks, by the limit less the actual value. The suggestion gives that boundary, that distance and the new place.
+- There's a suggestion exactly when one violation is a setback, any others are of height limits, slopes or eaves limits, and the moved box passes at some height.
+- The moved box has the same size, its roof has the same shape, and it's wholly on the plot.
+- The suggested height leaves at least 1 cm of wall. The moved box passes at that height and below, and fails above it.
+- A suggestion changes neither the violations nor the tallest height on the box's own footprint.
+
+**Plans**
+- A plan is refused exactly when zones overlap, a zone or overlay has no rectangles or overlaps itself, a zone has no `MaxHeight`, or a name is used twice, spelled exactly alike. The reason that's given is true of the zones or overlays that it names.
+- A plan that's accepted keeps its zones and overlays as they were given.
+- Cutting a zone or overlay into other rectangles can change the pieces to highlight, and nothing else in a report.
+
+**Crashes**
+- Compiling and checking always end, and nothing overflows or panics, unless the system runs out of memory or won't provide random bytes.
 
 ### Where the proofs stop
+- Passing only means keeping the plan's rules. A box that passes, or one that's suggested, may overlap a building that stands.
+- The proofs take the plot and its buildings as given. A box is only kept off a neighbor's land if the plot's rectangle has none of it.
+- They take meaning.stet as the law. It says what each rule asks of one square centimeter and the roof over it, and which side of a plot is its left.
+- They don't say which arguments are accepted, such as which roofs fit a box. That's only tested.
 - They end at the `Report` or `PlanError` that the Stet code returns, before it's put into words or passed to Rust.
-- They take meaning.stet as the law, including which side of a plot is its left. The helpers that both it and the code call, such as a rectangle's area, are proved against single squares.
-- They take the plot and its buildings as given. "A neighbor's land" is whatever lies outside the plot's rectangle.
 - They don't say which fault is named if a plan has several, or how much time or memory a call takes.
 
 ## What's only tested
