@@ -36,6 +36,15 @@ fn ask(plan: Plan, box: Proposal = shed(), street: Direction = :south) -> Report
   check(plan, Plot { bounds: rect(0, 0, 1000, 3000), street, buildings: [house] }, box)
 }
 
+// Asks about a flat box of 250, on a plot with these buildings.
+fn ask_among(buildings: [Rect], plan: Plan, footprint: Rect = shed_ground) -> Report {
+  check(
+    plan,
+    Plot { bounds: rect(0, 0, 1000, 3000), street: :south, buildings },
+    shed(footprint, 250),
+  )
+}
+
 fn flat(boundary: Boundary, distance: Length, footprint: Rect, tallest: Height) -> Suggestion {
   Suggestion { boundary, distance, footprint, roof: none, tallest }
 }
@@ -131,7 +140,7 @@ test "a shed that starts on unzoned land gets no suggestion, even if the move wo
   expect report.suggestion is none
 }
 
-// In the rest, the shed breaks just one setback, but would fail at the new place too.
+// In the rest, the shed breaks just one setback, but can't go to the new place.
 
 fn expect_no_way_out(report: Report, setback: Rule) {
   expect broken_rules(report) == [setback]
@@ -143,6 +152,26 @@ test "a shed isn't sent onto the neighbor's land" {
   expect ask(plan, shed(rect(0, 2400, 900, 2800))).suggestion
     == flat(:left, 100, rect(100, 2400, 1000, 2800), 500)
   expect_no_way_out(ask(plan, shed(rect(0, 2400, 901, 2800))), left_setback)
+}
+
+test "a shed isn't sent into the house" {
+  setback = Rule.setback(:right, 300)
+  expect_no_way_out(ask_among([house], plan_with([setback]), rect(800, 800, 1000, 1200)), setback)
+}
+
+test "a shed may be sent against a garage, but not onto 1 cm² of it" {
+  plan = plan_with([left_setback])
+  expect ask_among([house, rect(500, 2400, 1000, 3000)], plan).suggestion
+    == flat(:left, 100, moved_ground, 500)
+  garage = each(rect(400, 2400, 1000, 3000), rect(499, 2799, 1000, 3000))
+  expect_no_way_out(ask_among([house, garage], plan), left_setback)
+}
+
+test "an extension may be sent along the house's wall, but not if it overlaps the house" {
+  plan = plan_with([left_setback])
+  expect ask_among([house], plan, rect(0, 1500, 400, 1800)).suggestion
+    == flat(:left, 100, rect(100, 1500, 500, 1800), 500)
+  expect_no_way_out(ask_among([house], plan, rect(0, 1480, 400, 1800)), left_setback)
 }
 
 test "a shed isn't sent onto unzoned land" {
