@@ -69,6 +69,19 @@ pub proof fn suggestion_is_on_my_plot(plan: Plan, plot: Plot, asked: Proposal, g
     and footprint.has(footprint.east - 1, footprint.north - 1)
 }
 
+// Nobody is sent onto a building that stands, even if their own footprint is on it.
+pub proof fn suggestion_is_clear_of_buildings(
+  plan: Plan,
+  plot: Plot,
+  asked: Proposal,
+  given: Suggestion,
+  x: Int,
+  y: Int,
+) {
+  require check(plan, plot, asked).suggestion == given, given.footprint.has(x, y)
+  claim not is_covered(plot.buildings, x, y)
+}
+
 // The suggested box is mine, only moved: it's as wide and as deep, and with the same height, its
 // top is as high over each point.
 pub proof fn suggested_box_is_mine(
