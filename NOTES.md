@@ -17,6 +17,7 @@
 11. No point of a roof that passes is above a height limit or slope of the zone or overlay under it, and I'm told of such a rule only if some point is.
 12. The suggested box is mine, only moved: it has the same size, and its roof has the same shape.
 13. A suggestion changes neither my violations nor the tallest height on my own footprint.
+14. A suggested box passes at its height, and overlaps no standing building.
 
 ## Other rules
 ### Plans
@@ -31,7 +32,7 @@
 ### Plots and boxes
 - Plots and footprints are rectangles along the map's axes.
 - Distances are from the plot's boundaries, and not the zone's. A setback goes by the nearest point of the box's whole part in that zone or overlay.
-- Buildings that already stand only matter to caps, and only where they're on the plot. One that's wholly off the plot is ignored. They aren't checked themselves.
+- Buildings that already stand only matter to caps and suggestions, and only where they're on the plot. A box may overlap one and pass. One that's wholly off the plot is ignored. They aren't checked themselves.
 - A cap counts all that's built on the plot's ground in any of the rectangles, even those that the box doesn't reach. A percentage is of all that ground, rounded down once.
 - New ground is ground on the plot that no standing building covers. With even 1 cm² of it in a zone or overlay, a box is held to that one's caps, against all that's built on. The other rules apply with or without it.
 - A limit may be met exactly. One that falls between whole centimeters, or square centimeters, is rounded down.
@@ -58,4 +59,4 @@
 - A box gets a suggestion when exactly one violation is a setback, any others are of height limits, slopes or eaves limits, and the moved box passes at some height. The same setback in a zone and in an overlay is two violations.
 - The box moves straight away from that setback's boundary, by the violation's limit less its actual value, even if a shorter move would take it out of that zone or overlay. Its roof moves with it.
 - The suggested height is the tallest at the new place with the same rise, so rules 1 and 9 hold for it, and one centimeter more fails. It may be more or less than the height that was asked for.
-- Like any box, a suggested one may overlap a building that stands.
+- There's no suggestion if the moved footprint overlaps a standing building by even 1 cm², whether or not the box's own footprint does. It may touch one.

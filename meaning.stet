@@ -423,7 +423,15 @@ pub spec fn is_moved_away(
     }
 }
 
-// A suggestion is the move that the violations call for, and its height leaves 1 cm of wall.
+// Whether no building stands on any square of a footprint.
+pub spec fn is_vacant(plot: Plot, footprint: Rect) -> Bool {
+  every x in footprint.west..footprint.east {
+    every y in footprint.south..footprint.north { not is_covered(plot.buildings, x, y) }
+  }
+}
+
+// A suggestion is the move that the violations call for, to a vacant place, and its height leaves
+// 1 cm of wall.
 pub spec fn is_true_move(
   suggestion: Suggestion,
   violations: [Violation],
@@ -433,11 +441,12 @@ pub spec fn is_true_move(
   Suggestion { boundary, distance, footprint, roof, tallest } = suggestion
   calls_for_move(violations, boundary, distance)
     and is_moved_away(footprint, roof, asked, plot, boundary, distance)
+    and is_vacant(plot, footprint)
     and eaves(asked, tallest) >= 1
 }
 
-// If the violations call for a move, the moved box is allowed just up to the suggested height. So
-// there's no suggestion only if it's allowed at none.
+// If the violations call for a move to a vacant place, the moved box is allowed just up to the
+// suggested height. So there's then no suggestion only if it's allowed at none.
 pub spec fn has_true_height(
   suggestion: Suggestion?,
   violations: [Violation],
@@ -452,7 +461,8 @@ pub spec fn has_true_height(
       every moved: Proposal {
         if calls_for_move(violations, boundary, distance)
             and is_moved_away(moved.footprint, moved.roof, asked, plot, boundary, distance)
-            and moved.height == asked.height {
+            and moved.height == asked.height
+            and is_vacant(plot, moved.footprint) {
           every height: Height {
             if eaves(moved, height) >= 1 {
               is_allowed(plan, plot, moved, height)

@@ -55,6 +55,10 @@ fn is_in_district(square: Square, district: District) -> Bool {
   district.rects.any(area => is_in(square, area))
 }
 
+fn is_built_on(square: Square, plot: Plot) -> Bool {
+  plot.buildings.any(building => is_in(square, building))
+}
+
 // Returns the smallest rectangle around some squares.
 fn outline(of: [Square]) -> Rect {
   (xs, ys) = (of.map(square => square.0).sorted(), of.map(square => square.1).sorted())
@@ -108,12 +112,10 @@ fn breach(rule: Rule, district: District, plot: Plot, box: Proposal) -> Finding?
   under = land.filter(square => is_in(square, box.footprint))
   if under.is_empty() { return none }
 
-  is_upward = under.all(square => plot.buildings.any(building => is_in(square, building)))
+  is_upward = under.all(square => is_built_on(square, plot))
   if is_upward and rule is :max_built_area(_) | :max_coverage(_) { return none }
 
-  built = land.count(square => {
-    is_in(square, box.footprint) or plot.buildings.any(building => is_in(square, building))
-  })
+  built = land.count(square => is_in(square, box.footprint) or is_built_on(square, plot))
 
   (limit, actual) = match rule {
     :max_height(limit) => try too_tall(box, under, height => {
@@ -200,6 +202,8 @@ fn suggestion(
   (step_x, step_y) = step_toward(boundary, plot)
   (by_x, by_y) = (-step_x * distance, -step_y * distance)
   footprint = outline(squares(box.footprint).map(((x, y)) => (x + by_x, y + by_y)))
+  if squares(footprint).any(square => is_built_on(square, plot)) { return none }
+
   roof = box.roof.map(own => Roof {
     ..own,
     ridge: match own.ridge {

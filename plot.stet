@@ -1,7 +1,7 @@
 // A resident's land, and what they'd like to build on it.
 
 import ./geometry { Length, Point, Rect, max_length }
-import ./meaning { is_moved_away }
+import ./meaning { is_moved_away, is_vacant }
 import ./roof { Roof }
 
 pub type Direction = north | east | south | west
@@ -15,6 +15,13 @@ pub data Plot {
   street: Direction,
   // The footprints of the buildings that already stand there.
   buildings: List<Rect>,
+}
+
+// A building that only touches `ground` isn't on it.
+pub fn Plot.has_building_on(self, ground: Rect) -> Bool {
+  claim result == not is_vacant(self, ground)
+
+  @buildings.any(building => ground.overlaps(building))
 }
 
 // A building's height above the ground, in centimeters.

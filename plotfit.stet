@@ -68,7 +68,7 @@ export fn check(plan: Plan, plot: Plot, proposal: Proposal) -> Report {
   // They come in the order of the plan.
   claim result.violations.map(violation => subject_of(violation)) == subjects(plan, plot, proposal)
 
-  // A suggestion is given just when the violations call for a move, and the moved box can pass.
+  // A suggestion is given just when the violations call for a move, and the moved box can be built.
   claim if result.suggestion is some(given) {
     is_true_move(given, result.violations, plot, proposal)
   }
@@ -92,6 +92,7 @@ fn suggest(plan: Plan, plot: Plot, proposal: Proposal, violations: [Violation]) 
 
   (boundary, distance) = try shortfall(violations)
   moved = try plot.move_away(boundary, proposal, distance)
+  if plot.has_building_on(moved.footprint) { return none }
   tallest = try tallest_passing(plan, plot, moved)
   Suggestion { boundary, distance, footprint: moved.footprint, roof: moved.roof, tallest }
 }
