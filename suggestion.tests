@@ -10,6 +10,7 @@ import ./roof { Ridge, Roof }
 import ./rules { District, Finding, Pitch, Rule, Slope }
 
 const house = rect(0, 500, 700, 1500)
+const erf_ground = [rect(700, 500, 1000, 1500), rect(0, 1500, 1000, 3000)]
 const shed_ground = rect(0, 2400, 400, 2800)
 const moved_ground = rect(100, 2400, 500, 2800)
 const left_setback = Rule.setback(:left, 100)
@@ -17,8 +18,7 @@ const left_slope = Rule.slope(Slope { from: :left, base: 300, rise: 1, run: 1 })
 
 fn plan_with(erf_rules: [Rule], overlays: [District] = []) -> Plan {
   wonen = District { name: "Wonen", rects: [house], rules: [:max_height(900)] }
-  rects = [rect(700, 500, 1000, 1500), rect(0, 1500, 1000, 3000)]
-  erf = District { name: "Erf", rects, rules: [:max_height(500)] + erf_rules }
+  erf = District { name: "Erf", rects: erf_ground, rules: [:max_height(500)] + erf_rules }
   Plan.compile([wonen, erf], overlays)
 }
 
@@ -193,6 +193,23 @@ test "a shed isn't sent into an overlay whose cap, pitch limit or setback it wou
   )
   plan = plan_with([left_setback], [overlay("Bomen", rect(499, 1500, 1000, 3000), [rule])])
   expect_no_way_out(ask(plan, roofed(:north_south(200))), left_setback)
+}
+
+test "a story isn't sent off its house" {
+  wonen = overlay("Wonen", house, [:max_height(900), left_setback])
+  erf = District { name: "Erf", rects: erf_ground, rules: [:max_height(500)] }
+  expect_no_way_out(ask(Plan.compile([wonen, erf], []), shed(house, 800)), left_setback)
+}
+
+test "a story isn't sent off an old shed to a clear place, but a box with any new ground is" {
+  setback = Rule.setback(:left, 300)
+  plan = plan_with([setback])
+  old_shed = rect(0, 2400, 200, 2600)
+  (west_half, east_half) = (Rect { ..old_shed, east: 100 }, Rect { ..old_shed, west: 100 })
+  buildings: List<Rect> = each([house, old_shed], [house, west_half, east_half])
+  expect ask_among(buildings, plan, rect(0, 2400, 200, 2601)).suggestion
+    == flat(:left, 300, rect(300, 2400, 500, 2601), 500)
+  expect_no_way_out(ask_among(buildings, plan, old_shed), setback)
 }
 
 test "a story isn't sent off its house, onto new ground that's over a cap" {
