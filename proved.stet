@@ -82,6 +82,15 @@ pub proof fn suggestion_is_clear_of_buildings(
   claim not is_covered(plot.buildings, x, y)
 }
 
+// Nobody is told to move a box that covers no new ground, since a story can't be moved.
+pub proof fn a_story_is_not_moved(plan: Plan, plot: Plot, asked: Proposal) {
+  require every x in asked.footprint.west..asked.footprint.east {
+    every y in asked.footprint.south..asked.footprint.north { is_covered(plot.buildings, x, y) }
+  }
+
+  claim check(plan, plot, asked).suggestion is none
+}
+
 // The suggested box is mine, only moved: it's as wide and as deep, and with the same height, its
 // top is as high over each point.
 pub proof fn suggested_box_is_mine(
