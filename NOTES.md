@@ -17,7 +17,7 @@
 11. No point of a roof that passes is above a height limit or slope of the zone or overlay under it, and I'm told of such a rule only if some point is.
 12. The suggested box is mine, only moved: it has the same size, and its roof has the same shape.
 13. A suggestion changes neither my violations nor the tallest height on my own footprint.
-14. A suggested box passes at its height, and overlaps no standing building.
+14. A suggested box passes at its height, and overlaps no standing building. I get none for a box that covers no new ground.
 
 ## Other rules
 ### Plans

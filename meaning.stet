@@ -423,6 +423,13 @@ pub spec fn is_moved_away(
     }
 }
 
+// Whether `ground` has a square that no building stands on. A new story's footprint has none.
+pub spec fn has_bare_square(ground: Rect, plot: Plot) -> Bool {
+  any x in ground.west..ground.east {
+    any y in ground.south..ground.north { not is_covered(plot.buildings, x, y) }
+  }
+}
+
 // Whether no building stands on any square of a footprint.
 pub spec fn is_vacant(plot: Plot, footprint: Rect) -> Bool {
   every x in footprint.west..footprint.east {
@@ -430,8 +437,8 @@ pub spec fn is_vacant(plot: Plot, footprint: Rect) -> Bool {
   }
 }
 
-// A suggestion is the move that the violations call for, to a vacant place, and its height leaves
-// 1 cm of wall.
+// A suggestion is the move that the violations call for, of a box that's no story, to a vacant
+// place. Its height leaves 1 cm of wall.
 pub spec fn is_true_move(
   suggestion: Suggestion,
   violations: [Violation],
@@ -441,12 +448,13 @@ pub spec fn is_true_move(
   Suggestion { boundary, distance, footprint, roof, tallest } = suggestion
   calls_for_move(violations, boundary, distance)
     and is_moved_away(footprint, roof, asked, plot, boundary, distance)
+    and has_bare_square(asked.footprint, plot)
     and is_vacant(plot, footprint)
     and eaves(asked, tallest) >= 1
 }
 
-// If the violations call for a move to a vacant place, the moved box is allowed just up to the
-// suggested height. So there's then no suggestion only if it's allowed at none.
+// If the violations call for a move to a vacant place, and the box is no story, it's allowed there
+// just up to the suggested height. So there's then no suggestion only if it's allowed at none.
 pub spec fn has_true_height(
   suggestion: Suggestion?,
   violations: [Violation],
@@ -462,6 +470,7 @@ pub spec fn has_true_height(
         if calls_for_move(violations, boundary, distance)
             and is_moved_away(moved.footprint, moved.roof, asked, plot, boundary, distance)
             and moved.height == asked.height
+            and has_bare_square(asked.footprint, plot)
             and is_vacant(plot, moved.footprint) {
           every height: Height {
             if eaves(moved, height) >= 1 {

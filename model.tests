@@ -198,6 +198,8 @@ fn suggestion(
   box: Proposal,
   found: [Violation],
 ) -> Suggestion? {
+  if squares(box.footprint).all(square => is_built_on(square, plot)) { return none }
+
   (boundary, distance) = try move_for(found)
   (step_x, step_y) = step_toward(boundary, plot)
   (by_x, by_y) = (-step_x * distance, -step_y * distance)

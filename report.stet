@@ -31,7 +31,7 @@ pub data Report {
   // fails at every height that leaves 1 cm of wall.
   tallest: Height?,
   // Where the box could go, if it breaks one setback and is otherwise at most too tall. There's
-  // none if it would overlap a building there, or fail at every height.
+  // none for a story, or if it would overlap a building there, or fail at every height.
   suggestion: Suggestion? = none,
 }
 

@@ -6,10 +6,10 @@ import ./coverage {
 }
 import ./geometry { Length, Point, Rect, SquareCm, max_length }
 import ./meaning {
-  Subject, breaks, broken_rules, built_squares, face_width, gap, has_true_numbers, has_true_part,
-  is_in_part, is_least_gap, is_peak, is_piece_of, is_too_steep, land_squares, point_gap,
-  point_is_at_most, point_is_under, reaches, rises_above, square_is_at_most, square_is_under,
-  top_at, without_repeats,
+  Subject, breaks, broken_rules, built_squares, face_width, gap, has_bare_square, has_true_numbers,
+  has_true_part, is_in_part, is_least_gap, is_peak, is_piece_of, is_too_steep, land_squares,
+  point_gap, point_is_at_most, point_is_under, reaches, rises_above, square_is_at_most,
+  square_is_under, top_at, without_repeats,
 }
 import ./plot { Boundary, Distance, Height, Plot, Proposal }
 import ./roof { Drop, Ridge, Roof }
@@ -155,7 +155,7 @@ pub fn District.findings(self, plot: Plot, proposal: Proposal) -> List<Finding> 
 }
 
 // Whether any of `pieces` has ground that no standing building covers.
-fn has_new_ground(plot: Plot, pieces: [Rect]) -> Bool {
+pub fn has_new_ground(plot: Plot, pieces: [Rect]) -> Bool {
   claim result == any piece in pieces { has_bare_square(piece, plot) }
 
   prove every piece in pieces {

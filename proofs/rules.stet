@@ -54,12 +54,6 @@ proof fn piece_is_inside(piece: Rect, rect: Rect, plot: Plot, footprint: Rect) {
   prove piece.has(piece.west, piece.south) and piece.has(piece.east - 1, piece.north - 1)
 }
 
-spec fn has_bare_square(piece: Rect, plot: Plot) -> Bool {
-  any x in piece.west..piece.east {
-    any y in piece.south..piece.north { not is_covered(plot.buildings, x, y) }
-  }
-}
-
 // Whichever boundary it is, one of two opposite corners is a piece's nearest square.
 proof fn nearest_corner(boundary: Boundary, plot: Plot, piece: Rect) {
   require plot.bounds.contains(piece)
