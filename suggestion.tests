@@ -107,6 +107,35 @@ test "an overlay's height limit applies only if the moved shed is still in it" {
   expect ask(plan, shed(rect(300, 2500, 700, 2900), 240)).suggestion == expected
 }
 
+test "a shed moves only until it has left the overlay whose setback it breaks" {
+  (dijk, rule) = (rect(0, 2900, 1000, 3000), Rule.setback(:rear, 500))
+  plan = plan_with([], [overlay("Dijk", dijk, [rule])])
+  box = shed(rect(300, 2610, 700, 2910), 250)
+  moved = flat(:rear, 10, rect(300, 2600, 700, 2900), 500)
+  pieces = [rect(300, 2900, 700, 2910)]
+  too_close = Finding { district: "Dijk", rule, pieces, limit: 500, actual: 90 }
+  expect ask(plan, box)
+    == Report { violations: [:broken_rule(too_close)], tallest: none, suggestion: moved }
+  expect ask(plan, Proposal { ..box, roof: Roof { ridge: :east_west(2760), rise: 100 } }).suggestion
+    == Suggestion { ..moved, roof: Roof { ridge: :east_west(2750), rise: 100 } }
+}
+
+test "a shed moves on until the part that follows it into an overlay keeps the setback too" {
+  plan = plan_with([], [overlay("Pad", rect(100, 1500, 1000, 3000), [:setback(:left, 200)])])
+  expect ask(plan, shed(rect(50, 2400, 450, 2800), 250)).suggestion
+    == flat(:left, 150, rect(200, 2400, 600, 2800), 500)
+}
+
+test "a shed stops short of another setback from that boundary if it fits, or else passes it" {
+  (west, east, setback, expected) = each(
+    (500, 550, 600, some(flat(:left, 100, moved_ground, 500))),
+    (450, 550, 600, some(flat(:left, 550, rect(550, 2400, 950, 2800), 500))),
+    (450, 650, 700, none),
+  )
+  sloot = overlay("Sloot", rect(west, 1500, east, 3000), [:setback(:left, setback)])
+  expect ask(plan_with([left_setback], [sloot]), shed(height: 250)).suggestion == expected
+}
+
 test "a shed that breaks no setback gets no suggestion" {
   expect ask(plan_with([left_setback]), shed(moved_ground, each(450, 600))).suggestion is none
 }
