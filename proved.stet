@@ -91,6 +91,27 @@ pub proof fn a_story_is_not_moved(plan: Plan, plot: Plot, asked: Proposal) {
   claim check(plan, plot, asked).suggestion is none
 }
 
+spec fn is_told_of_setback(violations: [Violation], boundary: Boundary) -> Bool {
+  any violation in violations {
+    violation is :broken_rule(finding) and finding.rule is :setback(from, _) and from == boundary
+  }
+}
+
+// Nobody is told to move farther than they must. If they stop short, at any height, they're told
+// of a setback from the same boundary.
+pub proof fn no_shorter_move_would_do(
+  plan: Plan,
+  plot: Plot,
+  asked: Proposal,
+  given: Suggestion,
+  nearer: Proposal,
+  distance: Int,
+) {
+  require check(plan, plot, asked).suggestion == given, distance < given.distance
+  require is_moved_away(nearer.footprint, nearer.roof, asked, plot, given.boundary, distance)
+  claim is_told_of_setback(check(plan, plot, nearer).violations, given.boundary)
+}
+
 // The suggested box is mine, only moved: it's as wide and as deep, and with the same height, its
 // top is as high over each point.
 pub proof fn suggested_box_is_mine(
