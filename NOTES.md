@@ -1,7 +1,7 @@
 # Notes
 
 ## Open questions
-- What should a resident hear if the moved box wouldn't pass either? The ticket on setbacks takes a suggestion's height from the height limits, slopes and eaves limits alone. But the move can take a box off the plot, onto unzoned land, over a cap, under a pitch limit or into a setback, or leave no room for 1 cm of wall. A height there would break rule 1, and SPEC.md's "a proposal at that height passes". So there's no suggestion in those cases, and no other place is tried. For example, a shed that's 9.50 m wide on a 10 m plot isn't told to move 1 m from the left boundary, which would put it on the neighbor's land.
+None.
 
 ## Rules that must always hold
 1. If I'm told a tallest height, my box passes at it with the same roof, and at any lower one that leaves 1 cm of wall.
@@ -18,6 +18,8 @@
 12. The suggested box is mine, only moved: it has the same size, and its roof has the same shape.
 13. A suggestion changes neither my violations nor the tallest height on my own footprint.
 14. A suggested box passes at its height, and overlaps no standing building. I get none for a box that covers no new ground.
+15. I'm never told to move farther than I must to keep the setbacks from that boundary.
+16. How zones, overlays and buildings are cut into rectangles never changes a suggestion.
 
 ## Other rules
 ### Plans
@@ -56,7 +58,8 @@
 - Violations come in this order: off the plot, unzoned, the zones' rules, the overlays' rules. Zones, overlays and rules keep the order that the plan gave them.
 
 ### Suggestions
-- A box gets a suggestion when exactly one violation is a setback, any others are of height limits, slopes or eaves limits, and the moved box passes at some height. The same setback in a zone and in an overlay is two violations.
-- The box moves straight away from that setback's boundary, by the violation's limit less its actual value, even if a shorter move would take it out of that zone or overlay. Its roof moves with it.
+- A box is moved when exactly one violation is a setback, any others are of height limits, slopes or eaves limits. The same setback in a zone and in an overlay is two violations.
+- The box moves straight away from that setback's boundary, by the fewest whole centimeters after which it breaks no setback from that boundary, in any zone or overlay. Its roof moves with it.
+- Only that place is tried. If the box would pass at no height there, there's no suggestion.
 - The suggested height is the tallest at the new place with the same rise, so rules 1 and 9 hold for it, and one centimeter more fails. It may be more or less than the height that was asked for.
 - There's no suggestion if the moved footprint overlaps a standing building by even 1 cm², whether or not the box's own footprint does. It may touch one.

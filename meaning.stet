@@ -380,18 +380,72 @@ pub spec fn is_too_tall(violation: Violation) -> Bool {
   violation is :broken_rule(finding) and finding.rule is :max_height(_) | :slope(_) | :max_eaves(_)
 }
 
-pub spec fn is_too_close(violation: Violation, boundary: Boundary, distance: Int) -> Bool {
-  violation is :broken_rule(finding)
-    and finding.rule is :setback(from, _)
-    and from == boundary
-    and distance == finding.limit - finding.actual
+pub spec fn is_too_close(violation: Violation, boundary: Boundary) -> Bool {
+  violation is :broken_rule(finding) and finding.rule is :setback(from, _) and from == boundary
 }
 
-// One violation says that the box is this much too close, and any others that it's too tall.
-pub spec fn calls_for_move(violations: [Violation], boundary: Boundary, distance: Int) -> Bool {
+// One violation says that the box is too close to this boundary, and any others that it's too tall.
+pub spec fn calls_for_move(violations: [Violation], boundary: Boundary) -> Bool {
   any i in 0..violations.size {
-    is_too_close(violations[i], boundary, distance)
+    is_too_close(violations[i], boundary)
       and every j in 0..violations.size { j == i or is_too_tall(violations[j]) }
+  }
+}
+
+// Whether a square is on the plot, and nearer to a boundary than a district that it's in allows.
+pub spec fn is_in_setback(
+  district: District,
+  plot: Plot,
+  boundary: Boundary,
+  x: Int,
+  y: Int,
+) -> Bool {
+  plot.bounds.has(x, y) and is_covered(district.rects, x, y) and any rule in district.rules {
+    rule is :setback(from, least) and from == boundary and gap(plot, boundary, x, y) < least
+  }
+}
+
+// How far east and north something goes, if it moves straight away from a boundary.
+pub spec fn shift(plot: Plot, boundary: Boundary, distance: Int) -> (Int, Int) {
+  here = point_gap(plot, boundary, 0, 0)
+  if point_gap(plot, boundary, 1, 0) > here { return (distance, 0) }
+  if point_gap(plot, boundary, -1, 0) > here { return (-distance, 0) }
+  if point_gap(plot, boundary, 0, 1) > here { (0, distance) } else { (0, -distance) }
+}
+
+// Whether a footprint would break one of a district's setbacks from a boundary, after moving this
+// far away from it.
+pub spec fn is_too_close_after(
+  distance: Int,
+  district: District,
+  plot: Plot,
+  boundary: Boundary,
+  footprint: Rect,
+) -> Bool {
+  opaque
+
+  (east, north) = shift(plot, boundary, distance)
+  any x in footprint.west + east..footprint.east + east {
+    any y in footprint.south + north..footprint.north + north {
+      is_in_setback(district, plot, boundary, x, y)
+    }
+  }
+}
+
+// After this move a footprint breaks no setback from the boundary, and after a shorter one it does.
+pub spec fn is_least_move(
+  distance: Int,
+  plan: Plan,
+  plot: Plot,
+  boundary: Boundary,
+  footprint: Rect,
+) -> Bool {
+  opaque
+
+  distance >= 0 and every tried in 0..=distance {
+    (tried < distance) == any district in plan.zones + plan.overlays {
+      is_too_close_after(tried, district, plot, boundary, footprint)
+    }
   }
 }
 
@@ -442,11 +496,13 @@ pub spec fn is_vacant(plot: Plot, footprint: Rect) -> Bool {
 pub spec fn is_true_move(
   suggestion: Suggestion,
   violations: [Violation],
+  plan: Plan,
   plot: Plot,
   asked: Proposal,
 ) -> Bool {
   Suggestion { boundary, distance, footprint, roof, tallest } = suggestion
-  calls_for_move(violations, boundary, distance)
+  calls_for_move(violations, boundary)
+    and is_least_move(distance, plan, plot, boundary, asked.footprint)
     and is_moved_away(footprint, roof, asked, plot, boundary, distance)
     and has_bare_square(asked.footprint, plot)
     and is_vacant(plot, footprint)
@@ -467,7 +523,8 @@ pub spec fn has_true_height(
   every boundary: Boundary {
     every distance: Int {
       every moved: Proposal {
-        if calls_for_move(violations, boundary, distance)
+        if calls_for_move(violations, boundary)
+            and is_least_move(distance, plan, plot, boundary, asked.footprint)
             and is_moved_away(moved.footprint, moved.roof, asked, plot, boundary, distance)
             and moved.height == asked.height
             and has_bare_square(asked.footprint, plot)

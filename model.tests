@@ -183,12 +183,33 @@ fn is_about_height(violation: Violation) -> Bool {
   violation is :broken_rule(finding) and finding.rule is :max_height(_) | :slope(_) | :max_eaves(_)
 }
 
-// Returns the move that's worth trying for these violations, as a boundary and a distance.
-fn move_for(found: [Violation]) -> (Boundary, Int)? {
+// Returns the boundary that's worth moving away from, for these violations.
+fn boundary_for(found: [Violation]) -> Boundary? {
   [:broken_rule(finding)] =
     found.filter(violation => not is_about_height(violation)) else return none
   :setback(boundary, _) = finding.rule else return none
-  (boundary, finding.limit - finding.actual)
+  boundary
+}
+
+// Moves a box 1 cm away from a boundary.
+fn step_away(boundary: Boundary, plot: Plot, box: Proposal) -> Proposal {
+  (step_x, step_y) = step_toward(boundary, plot)
+  footprint = outline(squares(box.footprint).map(((x, y)) => (x - step_x, y - step_y)))
+  roof = box.roof.map(own => Roof {
+    ..own,
+    ridge: match own.ridge {
+      :north_south(x) => :north_south(x - step_x)
+      :east_west(y) => :east_west(y - step_y)
+    },
+  })
+
+  Proposal { ..box, footprint, roof }
+}
+
+fn breaks_setback(boundary: Boundary, districts: [District], plot: Plot, box: Proposal) -> Bool {
+  districts.any(district => district.rules.any(rule => {
+    rule is :setback(from, _) and from == boundary and breach(rule, district, plot, box) is not none
+  }))
 }
 
 fn suggestion(
@@ -200,19 +221,15 @@ fn suggestion(
 ) -> Suggestion? {
   if squares(box.footprint).all(square => is_built_on(square, plot)) { return none }
 
-  (boundary, distance) = try move_for(found)
-  (step_x, step_y) = step_toward(boundary, plot)
-  (by_x, by_y) = (-step_x * distance, -step_y * distance)
-  footprint = outline(squares(box.footprint).map(((x, y)) => (x + by_x, y + by_y)))
-  if squares(footprint).any(square => is_built_on(square, plot)) { return none }
+  boundary = try boundary_for(found)
+  var moved = box, distance = 0
+  while breaks_setback(boundary, zones + overlays, plot, moved) {
+    moved = step_away(boundary, plot, moved)
+    distance += 1
+  }
 
-  roof = box.roof.map(own => Roof {
-    ..own,
-    ridge: match own.ridge {
-      :north_south(x) => :north_south(x + by_x)
-      :east_west(y) => :east_west(y + by_y)
-    },
-  })
+  (footprint, roof) = (moved.footprint, moved.roof)
+  if squares(footprint).any(square => is_built_on(square, plot)) { return none }
 
   // The height goes by height limits, slopes and eaves limits alone, but the box has to pass at it.
   for height in reverse (roof?.rise else 0) + 1..=top_height {
@@ -371,7 +388,7 @@ test "suggestions agree with the model, and pass if they're taken" (seed: u64) {
       given += 1
       taken = Proposal { footprint: moved.footprint, height: moved.tallest, roof: moved.roof }
       expect check(plan, plot, taken) == Report { violations: [], tallest: moved.tallest }
-    } else if move_for(expected) is not none {
+    } else if boundary_for(expected) is not none {
       withheld += 1
     }
   }

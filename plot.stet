@@ -123,6 +123,26 @@ pub fn Plot.toward(self, boundary: Boundary, piece: Rect, point: Point) -> Point
   }
 }
 
+// Returns how much farther from a boundary the far side of `part` is than its near side.
+pub fn Plot.depth(self, boundary: Boundary, part: Rect) -> Distance {
+  match side_of(boundary, @street) {
+    :north | :south => part.north - part.south
+    :east | :west => part.east - part.west
+  }
+}
+
+// Stretches `part` straight away from a boundary, to the plot's other side.
+pub fn Plot.lane(self, boundary: Boundary, part: Rect) -> Rect {
+  proved require @bounds.contains(part)
+
+  match side_of(boundary, @street) {
+    :north => Rect { ..part, south: @bounds.south }
+    :east => Rect { ..part, west: @bounds.west }
+    :south => Rect { ..part, north: @bounds.north }
+    :west => Rect { ..part, east: @bounds.east }
+  }
+}
+
 // Moves a box straight away from a boundary, roof and all. Returns none if it would leave the map.
 pub fn Plot.move_away(self, boundary: Boundary, box: Proposal, distance: Length) -> Proposal? {
   claim if result is some(moved) {

@@ -15,6 +15,7 @@ import ./plan { Plan, rects_of }
 import ./plot { Boundary, Height, Plot, Proposal }
 import ./report { Report, Suggestion, Violation }
 import ./rules { District, Finding, broken_among, has_new_ground }
+import ./setback { least_move }
 
 part proofs/plotfit
 
@@ -70,7 +71,7 @@ export fn check(plan: Plan, plot: Plot, proposal: Proposal) -> Report {
 
   // A suggestion is given just when the violations call for a move, and the moved box can be built.
   claim if result.suggestion is some(given) {
-    is_true_move(given, result.violations, plot, proposal)
+    is_true_move(given, result.violations, plan, plot, proposal)
   }
 
   claim has_true_height(result.suggestion, result.violations, plan, plot, proposal)
@@ -80,17 +81,18 @@ export fn check(plan: Plan, plot: Plot, proposal: Proposal) -> Report {
   proof findings_decide(districts, findings, plot, proposal)
   tallest = if misplaced.is_empty() { tallest_allowed(findings, proposal) } else { none }
   violations = misplaced + rule_violations(findings)
-  proof setbacks_fall_short(violations, districts, plot, proposal)
   suggestion = suggest(plan, plot, proposal, violations)
   Report { violations, tallest, suggestion }
 }
 
 fn suggest(plan: Plan, plot: Plot, proposal: Proposal, violations: [Violation]) -> Suggestion? {
-  proved require every violation in violations { is_short_by_a_length(violation) }
-  claim if result is some(given) { is_true_move(given, violations, plot, proposal) }
+  proved require plot.bounds.contains(proposal.footprint)
+    or any violation in violations { violation is :off_plot(_) }
+  claim if result is some(given) { is_true_move(given, violations, plan, plot, proposal) }
   claim has_true_height(result, violations, plan, plot, proposal)
 
-  (boundary, distance) = try shortfall(violations)
+  boundary = try boundary_to_leave(violations)
+  distance = least_move(plan, plot, boundary, proposal.footprint)
   moved = try plot.move_away(boundary, proposal, distance)
   if plot.has_building_on(moved.footprint) { return none }
   tallest = try tallest_passing(plan, plot, moved)
@@ -120,23 +122,15 @@ fn tallest_passing(plan: Plan, plot: Plot, moved: Proposal) -> Height? {
   tallest_allowed(findings, moved)
 }
 
-// Returns the boundary that a box is too close to, and by how much, if it breaks just one setback
-// and is otherwise at most too tall.
-fn shortfall(violations: [Violation]) -> (Boundary, Length)? {
-  proved require every violation in violations { is_short_by_a_length(violation) }
-  claim if result is some((boundary, distance)) { calls_for_move(violations, boundary, distance) }
-  claim every boundary: Boundary {
-    every distance: Int {
-      if calls_for_move(violations, boundary, distance) {
-        result is some(move) and move.0 == boundary and move.1 == distance
-      }
-    }
-  }
+// Returns the boundary that a box is too close to, if it breaks just one setback and is otherwise
+// at most too tall.
+fn boundary_to_leave(violations: [Violation]) -> Boundary? {
+  claim every boundary: Boundary { (result == boundary) == calls_for_move(violations, boundary) }
 
-  var found: (Boundary, Length)? = none
+  var found: Boundary? = none
   for at, violation in violations {
-    invariant if found is some((boundary, distance)) {
-      calls_for_move(violations[..at], boundary, distance)
+    invariant if found is some(boundary) {
+      calls_for_move(violations[..at], boundary)
     } else {
       every i in 0..at { is_too_tall(violations[i]) }
     }
@@ -147,7 +141,7 @@ fn shortfall(violations: [Violation]) -> (Boundary, Length)? {
       :max_built_area(_) | :max_coverage(_) | :max_pitch(_) => return none
       :setback(boundary, _) => {
         if found is not none { return none }
-        found = (boundary, finding.limit - finding.actual)
+        found = boundary
       }
     }
   }

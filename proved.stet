@@ -91,12 +91,6 @@ pub proof fn a_story_is_not_moved(plan: Plan, plot: Plot, asked: Proposal) {
   claim check(plan, plot, asked).suggestion is none
 }
 
-spec fn is_told_of_setback(violations: [Violation], boundary: Boundary) -> Bool {
-  any violation in violations {
-    violation is :broken_rule(finding) and finding.rule is :setback(from, _) and from == boundary
-  }
-}
-
 // Nobody is told to move farther than they must. If they stop short, at any height, they're told
 // of a setback from the same boundary.
 pub proof fn no_shorter_move_would_do(
@@ -109,7 +103,9 @@ pub proof fn no_shorter_move_would_do(
 ) {
   require check(plan, plot, asked).suggestion == given, distance < given.distance
   require is_moved_away(nearer.footprint, nearer.roof, asked, plot, given.boundary, distance)
-  claim is_told_of_setback(check(plan, plot, nearer).violations, given.boundary)
+  claim any violation in check(plan, plot, nearer).violations {
+    is_too_close(violation, given.boundary)
+  }
 }
 
 // The suggested box is mine, only moved: it's as wide and as deep, and with the same height, its

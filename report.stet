@@ -38,7 +38,7 @@ pub data Report {
 // The same box, moved straight away from a boundary that it was too close to.
 pub data Suggestion {
   boundary: Boundary,
-  // How far it was moved: the setback's limit less its actual value.
+  // How far it was moved: the fewest centimeters after which it breaks no setback from there.
   distance: Length,
   footprint: Rect,
   roof: Roof?,

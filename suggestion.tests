@@ -121,9 +121,12 @@ test "a shed moves only until it has left the overlay whose setback it breaks" {
 }
 
 test "a shed moves on until the part that follows it into an overlay keeps the setback too" {
-  plan = plan_with([], [overlay("Pad", rect(100, 1500, 1000, 3000), [:setback(:left, 200)])])
-  expect ask(plan, shed(rect(50, 2400, 450, 2800), 250)).suggestion
-    == flat(:left, 150, rect(200, 2400, 600, 2800), 500)
+  (west, setback, footprint, expected) = each(
+    (100, 200, rect(50, 2400, 450, 2800), flat(:left, 150, rect(200, 2400, 600, 2800), 500)),
+    (200, 300, shed_ground, flat(:left, 300, rect(300, 2400, 700, 2800), 500)),
+  )
+  plan = plan_with([], [overlay("Pad", rect(west, 1500, 1000, 3000), [:setback(:left, setback)])])
+  expect ask(plan, shed(footprint, 250)).suggestion == expected
 }
 
 test "a shed stops short of another setback from that boundary if it fits, or else passes it" {
@@ -245,12 +248,6 @@ test "a story isn't sent off its house, onto new ground that's over a cap" {
   wonen =
     overlay("Wonen", rect(0, 0, 1000, 3000), [:max_height(900), :max_built_area(0), left_setback])
   expect_no_way_out(ask(Plan.compile([wonen], []), shed(house)), left_setback)
-}
-
-test "a shed isn't moved if more of it would follow into the same setback" {
-  setback = Rule.setback(:left, 300)
-  plan = plan_with([], [overlay("Pad", rect(200, 1500, 1000, 3000), [setback])])
-  expect_no_way_out(ask(plan), setback)
 }
 
 test "a shed isn't sent where its roof leaves no room for a wall" {

@@ -176,11 +176,7 @@ proof fn recut_is_as_steep(
 }
 
 spec fn call_for_the_same_move(a: [Violation], b: [Violation]) -> Bool {
-  every boundary: Boundary {
-    every distance: Int {
-      calls_for_move(a, boundary, distance) == calls_for_move(b, boundary, distance)
-    }
-  }
+  every boundary: Boundary { calls_for_move(a, boundary) == calls_for_move(b, boundary) }
 }
 
 proof fn recut_moves_agree(a: [Violation], b: [Violation]) {
@@ -202,8 +198,8 @@ proof fn recut_suggests_as_much(
   require are_recut(a.zones, b.zones), are_recut(a.overlays, b.overlays)
   require call_for_the_same_move(in_a, in_b)
   require has_true_height(one, in_a, a, plot, asked), has_true_height(other, in_b, b, plot, asked)
-  require if one is some(given) { is_true_move(given, in_a, plot, asked) }
-  require if other is some(given) { is_true_move(given, in_b, plot, asked) }
+  require if one is some(given) { is_true_move(given, in_a, a, plot, asked) }
+  require if other is some(given) { is_true_move(given, in_b, b, plot, asked) }
   claim if one is some(given) {
     other is some(also)
       and also.tallest >= given.tallest

@@ -46,25 +46,3 @@ proof fn findings_decide(
     }
   }
 }
-
-spec fn is_short_by_a_length(violation: Violation) -> Bool {
-  if violation is :broken_rule(finding) and finding.rule is :setback(_, _) {
-    0 <= finding.actual < finding.limit <= max_length
-  }
-}
-
-proof fn setbacks_fall_short(
-  violations: [Violation],
-  districts: [District],
-  plot: Plot,
-  proposal: Proposal,
-) {
-  require every violation in violations {
-    if violation is :broken_rule(finding) {
-      finding.is_broken()
-        and any district in districts { finding.is_right(district, plot, proposal) }
-    }
-  }
-
-  claim every violation in violations { is_short_by_a_length(violation) }
-}
