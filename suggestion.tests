@@ -143,18 +143,29 @@ test "a shed that breaks no setback gets no suggestion" {
   expect ask(plan_with([left_setback]), shed(moved_ground, each(450, 600))).suggestion is none
 }
 
-test "a second setback, or a cap, means no suggestion" {
+test "a setback from a second boundary, or a cap, means no suggestion" {
   other = each(Rule.setback(:rear, 300), Rule.max_built_area(100_000))
   report = ask(plan_with([left_setback, other]))
   expect broken_rules(report) == [left_setback, other]
   expect report.suggestion is none
 }
 
-test "the same setback counts twice if an overlay has it too, but once if one zone repeats it" {
+test "a shed is moved if an overlay has the same setback too, or if one zone repeats it" {
   pad = overlay("Pad", rect(0, 1500, 200, 3000), [left_setback])
-  expect ask(plan_with([left_setback], [pad])).suggestion is none
   expect ask(plan_with([left_setback, left_setback])).suggestion
     == flat(:left, 100, moved_ground, 500)
+  expect ask(plan_with([left_setback], [pad]), shed(height: 250)).suggestion
+    == flat(:left, 100, moved_ground, 500)
+}
+
+test "an extension across two zones is moved to keep the setbacks of both" {
+  (in_wonen, moved) = each((100, rect(100, 1300, 500, 1800)), (250, rect(250, 1300, 650, 1800)))
+  wonen = overlay("Wonen", house, [:max_height(900), :setback(:left, in_wonen)])
+  erf = District { name: "Erf", rects: erf_ground, rules: [:max_height(500), left_setback] }
+  plan = Plan.compile([wonen, erf], [])
+  report = ask_among([rect(0, 500, 700, 1300)], plan, rect(0, 1300, 400, 1800))
+  expect broken_rules(report) == [:setback(:left, in_wonen), left_setback]
+  expect report.suggestion == flat(:left, in_wonen, moved, 500)
 }
 
 test "any other violation means no suggestion, even if the move would mend it" {
