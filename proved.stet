@@ -3,11 +3,12 @@
 import ./coverage { is_covered, same_ground, same_ground_counts_alike }
 import ./geometry { Length, Rect }
 import ./meaning {
-  calls_for_move, has_true_height, is_true_move, is_moved_away, is_too_close, is_too_tall, breaks,
-  broken_rules, built_squares, eaves, face_width, fine_gap, gap, has_true_numbers, has_true_part,
-  is_allowed, is_in_part, is_on_zoned_plot, is_peak, is_too_steep, keeps_all, land_squares,
-  point_gap, point_is_at_most, point_is_under, rises_above, rule_subjects, square_is_at_most,
-  square_is_under, square_keeps, subject_of, subjects, top_at, unzoned_squares, without_repeats,
+  has_bare_square, is_vacant, is_too_close_after, calls_for_move, has_true_height, is_true_move,
+  is_moved_away, is_too_close, is_too_tall, breaks, broken_rules, built_squares, eaves, face_width,
+  fine_gap, gap, has_true_numbers, has_true_part, is_allowed, is_in_part, is_on_zoned_plot, is_peak,
+  is_too_steep, keeps_all, land_squares, point_gap, point_is_at_most, point_is_under, rises_above,
+  rule_subjects, square_is_at_most, square_is_under, square_keeps, subject_of, subjects, top_at,
+  unzoned_squares, without_repeats,
 }
 import ./plan { Plan, have_unique_names, rects_of }
 import ./plot { Boundary, Height, Plot, Proposal }
@@ -106,6 +107,36 @@ pub proof fn no_shorter_move_would_do(
   claim any violation in check(plan, plot, nearer).violations {
     is_too_close(violation, given.boundary)
   }
+}
+
+// Nobody is told nothing when one move would do. Say that a box is only too close to one boundary,
+// and perhaps too tall, and is no story. If it passes at the first place that keeps the setbacks
+// from there, and no building is in the way, then that place is suggested.
+pub proof fn a_move_that_mends_it_is_suggested(
+  plan: Plan,
+  plot: Plot,
+  asked: Proposal,
+  boundary: Boundary,
+  distance: Int,
+  taken: Proposal,
+) {
+  spec report = check(plan, plot, asked)
+
+  require any violation in report.violations { is_too_close(violation, boundary) }
+  require every violation in report.violations {
+    is_too_close(violation, boundary) or is_too_tall(violation)
+  }
+
+  require has_bare_square(asked.footprint, plot), is_vacant(plot, taken.footprint)
+  require is_moved_away(taken.footprint, taken.roof, asked, plot, boundary, distance)
+  require check(plan, plot, taken).violations.is_empty()
+  require every shorter in 0..distance {
+    any district in plan.zones + plan.overlays {
+      is_too_close_after(shorter, district, plot, boundary, asked.footprint)
+    }
+  }
+
+  claim report.suggestion is some(given) and given.footprint == taken.footprint
 }
 
 // The suggested box is mine, only moved: it's as wide and as deep, and with the same height, its
