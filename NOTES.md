@@ -58,8 +58,8 @@ None.
 - Violations come in this order: off the plot, unzoned, the zones' rules, the overlays' rules. Zones, overlays and rules keep the order that the plan gave them.
 
 ### Suggestions
-- A box is moved when exactly one violation is a setback, any others are of height limits, slopes or eaves limits. The same setback in a zone and in an overlay is two violations.
-- The box moves straight away from that setback's boundary, by the fewest whole centimeters after which it breaks no setback from that boundary, in any zone or overlay. Its roof moves with it.
+- A box is moved when it breaks one or more setbacks, all from the same boundary, and any other violations are of height limits, slopes or eaves limits.
+- The box moves straight away from that boundary, by the fewest whole centimeters after which it breaks no setback from that boundary, in any zone or overlay. Its roof moves with it.
 - Only that place is tried. If the box would pass at no height there, there's no suggestion.
 - The suggested height is the tallest at the new place with the same rise, so rules 1 and 9 hold for it, and one centimeter more fails. It may be more or less than the height that was asked for.
 - There's no suggestion if the moved footprint overlaps a standing building by even 1 cm², whether or not the box's own footprint does. It may touch one.

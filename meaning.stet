@@ -384,12 +384,13 @@ pub spec fn is_too_close(violation: Violation, boundary: Boundary) -> Bool {
   violation is :broken_rule(finding) and finding.rule is :setback(from, _) and from == boundary
 }
 
-// One violation says that the box is too close to this boundary, and any others that it's too tall.
+// Some violations say that the box is too close to this boundary, and any others that it's too
+// tall.
 pub spec fn calls_for_move(violations: [Violation], boundary: Boundary) -> Bool {
-  any i in 0..violations.size {
-    is_too_close(violations[i], boundary)
-      and every j in 0..violations.size { j == i or is_too_tall(violations[j]) }
-  }
+  (any violation in violations { is_too_close(violation, boundary) })
+    and every violation in violations {
+      is_too_close(violation, boundary) or is_too_tall(violation)
+    }
 }
 
 // Whether a square is on the plot, and nearer to a boundary than a district that it's in allows.

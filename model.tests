@@ -185,10 +185,12 @@ fn is_about_height(violation: Violation) -> Bool {
 
 // Returns the boundary that's worth moving away from, for these violations.
 fn boundary_for(found: [Violation]) -> Boundary? {
-  [:broken_rule(finding)] =
-    found.filter(violation => not is_about_height(violation)) else return none
-  :setback(boundary, _) = finding.rule else return none
-  boundary
+  rest = found.filter(violation => not is_about_height(violation))
+  if rest.is_empty() { return none }
+
+  Boundary.all.first_where(boundary => rest.all(violation => {
+    violation is :broken_rule(finding) and finding.rule is :setback(from, _) and from == boundary
+  }))
 }
 
 // Moves a box 1 cm away from a boundary.

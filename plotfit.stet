@@ -122,8 +122,8 @@ fn tallest_passing(plan: Plan, plot: Plot, moved: Proposal) -> Height? {
   tallest_allowed(findings, moved)
 }
 
-// Returns the boundary that a box is too close to, if it breaks just one setback and is otherwise
-// at most too tall.
+// Returns the boundary that a box is too close to, if it breaks setbacks from just that one, and is
+// otherwise at most too tall.
 fn boundary_to_leave(violations: [Violation]) -> Boundary? {
   claim every boundary: Boundary { (result == boundary) == calls_for_move(violations, boundary) }
 
@@ -140,7 +140,7 @@ fn boundary_to_leave(violations: [Violation]) -> Boundary? {
       :max_height(_) | :slope(_) | :max_eaves(_) => {}
       :max_built_area(_) | :max_coverage(_) | :max_pitch(_) => return none
       :setback(boundary, _) => {
-        if found is not none { return none }
+        if found is some(earlier) and earlier != boundary { return none }
         found = boundary
       }
     }

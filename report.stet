@@ -30,8 +30,9 @@ pub data Report {
   // The greatest height at which this footprint passes with the same ridge and rise, or none if it
   // fails at every height that leaves 1 cm of wall.
   tallest: Height?,
-  // Where the box could go, if it breaks one setback and is otherwise at most too tall. There's
-  // none for a story, or if it would overlap a building there, or fail at every height.
+  // Where the box could go, if it breaks setbacks from just one boundary and is otherwise at most
+  // too tall. There's none for a new story, or if the box would overlap a building there, or fail
+  // at every height.
   suggestion: Suggestion? = none,
 }
 
