@@ -71,6 +71,20 @@ fn a_roof_that_leaves_no_room_for_walls_gets_no_height() {
 }
 
 #[test]
+fn a_roof_is_not_blamed_for_a_cap_or_a_setback_or_for_being_off_the_plot() {
+    let footprint = "No height is allowed on this footprint.";
+    let roof = "No height is allowed on this footprint with this roof.";
+    for (numbers, last_line) in [
+        ("0 1800 1000 2200 240 x 500 80", footprint),
+        ("800 2000 1100 2300 240 x 950 80", footprint),
+        ("300 50 600 350 240 x 450 100", footprint),
+        ("300 150 600 350 240 x 450 100", roof),
+    ] {
+        assert_eq!(ask("Lindelaan 1", numbers).unwrap().lines().last(), Some(last_line));
+    }
+}
+
+#[test]
 fn a_shed_that_is_too_close_to_the_dike_is_told_how_far_to_move() {
     assert_eq!(
         ask("Lindelaan 3", "1500 2800 1800 3100 240").unwrap(),
@@ -83,7 +97,7 @@ fn a_shed_that_is_too_close_to_the_dike_is_told_how_far_to_move() {
         ask("Lindelaan 3", "1500 2800 1800 3100 240 y 2950 80").unwrap(),
         "It doesn't fit:\n\
          - Dijk: 1.00 m from the rear boundary, but 2.00 m is required\n\
-         No height is allowed on this footprint with this roof.\n\
+         No height is allowed on this footprint.\n\
          Moved 1.00 m away from the rear boundary, the tallest is 2.50 m, with eaves at 1.70 m.\n"
     );
 }
