@@ -86,6 +86,36 @@ fn a_suggestion_arrives_with_its_moved_box_and_is_worded_with_its_boundary() {
 }
 
 #[test]
+fn a_roof_is_blamed_just_where_a_flat_top_would_be_allowed() {
+    let rules = [
+        Rule::MaxHeight(100),
+        Rule::Slope(Slope { from: Boundary::Left, base: 50, rise: 0, run: 1 }),
+        Rule::MaxEaves(50),
+        Rule::MaxPitch(Pitch { rise: 1, run: 2 }),
+        Rule::Setback(Boundary::Front, 600),
+        Rule::MaxBuiltArea(10_000),
+        Rule::MaxCoverage(1),
+    ];
+    let plot = Plot { bounds: rect(0, 0, 1000, 1000), street: Direction::South, buildings: vec![] };
+    let zone = district("Erf", &[rect(200, 0, 1000, 1000)], &[Rule::MaxHeight(300)]);
+    let roof = Roof { ridge: Ridge::EastWest(600), rise: 100 };
+
+    // The shed meets each pair of rules, on unzoned land, in the zone and partly off the plot.
+    for pair in rules.iter().flat_map(|a| rules.iter().map(move |b| [a.clone(), b.clone()])) {
+        let overlay = district("Pad", &[plot.bounds], &pair);
+        let plan = Plan::compile(&[zone.clone()], &[overlay]).unwrap();
+        for west in [100, 400, 900] {
+            let footprint = rect(west, 500, west + 200, 700);
+            let ask = |roof| check(&plan, &plot, &Proposal { footprint, height: 240, roof });
+            let (roofed, flat) = (ask(Some(roof.clone())).unwrap(), ask(None).unwrap());
+            let words = answer(&roofed, Some(&roof));
+            let is_at_fault = roofed.tallest.is_none() && flat.tallest.is_some();
+            assert_eq!(words.contains("with this roof"), is_at_fault, "{words}");
+        }
+    }
+}
+
+#[test]
 fn a_rectangle_that_is_empty_or_off_the_map_is_rejected() {
     for bounds in [rect(0, 0, 0, 9), rect(0, 9, 9, 0), rect(0, 0, 1_000_000_001, 9)] {
         let result = Plan::compile(&[], &[district("a", &[bounds], &[])]);
