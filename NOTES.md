@@ -1,7 +1,7 @@
 # Notes
 
 ## Open questions
-None.
+- Should the small caller still say "with this roof" where a height limit, slope or eaves limit allows 0 cm? No roof would do there either, and nor would a flat top. The ticket lists the violations that change the words and says that otherwise they stay, so they stay. The Lindelaan has no such limit.
 
 ## Rules that must always hold
 1. If I'm told a tallest height, my box passes at it with the same roof, and at any lower one that leaves 1 cm of wall.
@@ -56,6 +56,7 @@ None.
 - A broken rule is reported once, with one piece to highlight for each rectangle that the footprint reaches on the plot, in the plan's order.
 - A rule that one zone or overlay gives twice is reported once, in the place of its first mention. Slopes or pitch limits with different numbers are different rules, even if they're equally steep.
 - Violations come in this order: off the plot, unzoned, the zones' rules, the overlays' rules. Zones, overlays and rules keep the order that the plan gave them.
+- If no height is allowed, the small caller adds "with this roof" only if the box has a roof, and no violation is of a setback or a cap, or is ground that's off the plot or unzoned.
 
 ### Suggestions
 - A box is moved when it breaks one or more setbacks, all from the same boundary, and any other violations are of height limits, slopes or eaves limits.

@@ -1,7 +1,8 @@
 //! A stand-in for the map service. It keeps the addresses, and the library knows the rules.
 use std::error::Error;
 use stet_plotfit::Boundary::{Front, Left, Rear, Right};
-use stet_plotfit::Rule::{self, MaxBuiltArea, MaxCoverage, MaxHeight, Setback};
+use stet_plotfit::Rule::{self, MaxBuiltArea, MaxCoverage, MaxEaves, MaxHeight, MaxPitch, Setback};
+use stet_plotfit::Violation::{self, BrokenRule, OffPlot, Unzoned};
 use stet_plotfit::{Direction, District, Plan, Plot, Rect, Report, Roof, Slope, Suggestion};
 
 /// Takes centimeters east and north of the map's origin.
@@ -66,6 +67,17 @@ fn advice(suggestion: &Suggestion) -> String {
     format!("Moved {distance} away from the {boundary} boundary, the tallest is {tallest}.")
 }
 
+/// Whether a violation goes by the footprint alone, so that no other roof would mend it.
+fn is_about_footprint(violation: &Violation) -> bool {
+    match violation {
+        OffPlot(_) | Unzoned(_) => true,
+        BrokenRule(finding) => match finding.rule {
+            Setback(..) | MaxBuiltArea(_) | MaxCoverage(_) => true,
+            MaxHeight(_) | Rule::Slope(_) | MaxEaves(_) | MaxPitch(_) => false,
+        },
+    }
+}
+
 /// Words a report for a resident, who asked about a box with this roof or with a flat top.
 pub fn answer(report: &Report, roof: Option<&Roof>) -> String {
     let verdict = if report.violations.is_empty() { "It fits." } else { "It doesn't fit:" };
@@ -75,8 +87,10 @@ pub fn answer(report: &Report, roof: Option<&Roof>) -> String {
         (Some(cm), _) => {
             format!("The tallest on this footprint is {}.", height_with_eaves(cm, roof))
         }
-        (None, None) => "No height is allowed on this footprint.".to_string(),
-        (None, Some(_)) => "No height is allowed on this footprint with this roof.".to_string(),
+        (None, Some(_)) if !report.violations.iter().any(is_about_footprint) => {
+            "No height is allowed on this footprint with this roof.".to_string()
+        }
+        (None, _) => "No height is allowed on this footprint.".to_string(),
     });
     lines.extend(report.suggestion.as_ref().map(advice));
     lines.join("\n")
