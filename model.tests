@@ -368,7 +368,7 @@ test "violations and the tallest height agree with the model" (seed: u64) {
   expect 0 < with_height < 100
 }
 
-// Few of the boxes above break just one setback, so here a smaller box meets one more.
+// Few of the boxes above break only setbacks, so here a smaller box meets one more.
 test "suggestions agree with the model, and pass if they're taken" (seed: u64) {
   var rng = random.new(seed), given = 0, withheld = 0
   for _ in 0..300 {
@@ -397,4 +397,44 @@ test "suggestions agree with the model, and pass if they're taken" (seed: u64) {
 
   // The comparison would say little if no move ever helped, or each did.
   expect given > 0 and withheld > 0
+}
+
+// Cuts rectangles into single squares, in no order.
+fn cut_up(edit rng: random.Rng, rects: [Rect]) -> List<Rect> {
+  var pieces = rects.flat_map(area => squares(area)).map(((x, y)) => rect(x, y, x + 1, y + 1))
+  rng.shuffle(edit pieces)
+  pieces
+}
+
+// Here the setbacks are from one boundary and on scattered ground, so a box can leave one early,
+// stop between two, or have to pass several.
+test "moves among scattered setbacks agree with the model, however the ground is cut" (seed: u64) {
+  var rng = random.new(seed), shorter = 0
+  zones = [District { name: "yard", rects: [rect(-9, -9, 9, 9)], rules: [:max_height(top_height)] }]
+  for _ in 0..300 {
+    boundary = Boundary.all[rng.below(4)]
+    overlays = List.filled_by(1 + rng.below(3), at => District {
+      name: "path {at}",
+      rects: draw_disjoint_rects(edit rng),
+      rules: List.filled_by(1 + rng.below(2), _ => Rule.setback(boundary, rng.below(16))),
+    })
+
+    plot = Plot { ..draw_plot(edit rng), bounds: rect(-8, -8, 8, 8) }
+    (x, y) = (rng.below(9) - 5, rng.below(9) - 5)
+    box = Proposal { footprint: rect(x, y, x + 1 + rng.below(3), y + 1 + rng.below(3)), height: 1 }
+    found = violations(zones, overlays, plot, box)
+    expected = suggestion(zones, overlays, plot, box, found)
+    expect check(Plan.compile(zones, overlays), plot, box).suggestion == expected
+
+    recut = overlays.map(path => District { ..path, rects: cut_up(edit rng, path.rects) })
+    in_pieces = Plot { ..plot, buildings: cut_up(edit rng, plot.buildings) }
+    expect check(Plan.compile(zones, recut), in_pieces, box).suggestion == expected
+
+    if expected is some(moved) and found is [:broken_rule(finding)] {
+      if moved.distance < finding.limit - finding.actual { shorter += 1 }
+    }
+  }
+
+  // The comparison would say little if each move were just what a violation falls short by.
+  expect shorter > 0
 }

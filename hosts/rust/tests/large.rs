@@ -127,6 +127,27 @@ fn a_move_over_a_hundred_thousand_zones() {
 }
 
 #[test]
+fn a_move_past_a_hundred_thousand_ditches() {
+    // The gaps are 1 cm too narrow for the shed, and the farthest ditch comes first.
+    let ditches: Vec<_> =
+        (0..100_000).rev().map(|at| rect(at * 300, 0, at * 300 + 1, 200)).collect();
+    let bounds = rect(0, 0, 31_000_000, 1000);
+    let zones = [district("yard", &[bounds], &[Rule::MaxHeight(300)])];
+    let rules = [Rule::Setback(Boundary::Left, bounds.east)];
+    let as_one = vec![district("ditches", &ditches, &rules)];
+    let alone = |(at, ditch)| district(&format!("ditch {at}"), &[ditch], &rules);
+    let as_many = ditches.iter().copied().enumerate().map(alone).collect();
+
+    let plot = Plot { bounds, street: Direction::South, buildings: vec![] };
+    let shed = Proposal { footprint: rect(0, 0, 300, 200), height: 250, roof: None };
+    for (what, overlays) in [("in one overlay", as_one), ("in as many overlays", as_many)] {
+        let plan = Plan::compile(&zones, &overlays).unwrap();
+        let moved = timed(what, || check(&plan, &plot, &shed)).unwrap().suggestion.unwrap();
+        assert_eq!((moved.distance, moved.tallest), (99_999 * 300 + 1, 300));
+    }
+}
+
+#[test]
 fn ten_thousand_overlapping_buildings() {
     let bounds = rect(0, 0, 20_000, 20_000);
     let zone = district("yard", &[bounds], &[Rule::MaxHeight(300), Rule::MaxBuiltArea(0)]);
