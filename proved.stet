@@ -3,12 +3,12 @@
 import ./coverage { is_covered, same_ground, same_ground_counts_alike }
 import ./geometry { Length, Rect }
 import ./meaning {
-  has_bare_square, is_vacant, is_too_close_after, calls_for_move, has_true_height, is_true_move,
-  is_moved_away, is_too_close, is_too_tall, breaks, broken_rules, built_squares, eaves, face_width,
-  fine_gap, gap, has_true_numbers, has_true_part, is_allowed, is_in_part, is_on_zoned_plot, is_peak,
-  is_too_steep, keeps_all, land_squares, point_gap, point_is_at_most, point_is_under, rises_above,
-  rule_subjects, square_is_at_most, square_is_under, square_keeps, subject_of, subjects, top_at,
-  unzoned_squares, without_repeats,
+  has_bare_square, is_vacant, is_too_close_after, is_least_move, shift, calls_for_move,
+  has_true_height, is_true_move, is_moved_away, is_too_close, is_too_tall, breaks, broken_rules,
+  built_squares, eaves, face_width, fine_gap, gap, has_true_numbers, has_true_part, is_allowed,
+  is_in_part, is_on_zoned_plot, is_peak, is_too_steep, keeps_all, land_squares, point_gap,
+  point_is_at_most, point_is_under, rises_above, rule_subjects, square_is_at_most, square_is_under,
+  square_keeps, subject_of, subjects, top_at, unzoned_squares, without_repeats,
 }
 import ./plan { Plan, have_unique_names, rects_of }
 import ./plot { Boundary, Height, Plot, Proposal }
@@ -17,7 +17,7 @@ import ./report { Suggestion, Violation }
 import ./roof { Ridge }
 import ./rules { District, Finding, Pitch, Rule, Slope, flat_square_is_under }
 
-part proofs/proved, proofs/cutting, proofs/heights, proofs/points
+part proofs/proved, proofs/cutting, proofs/heights, proofs/moves, proofs/points
 
 // Someone who's told a tallest height can come back with it, or with any lower one that leaves
 // 1 cm of wall, and pass. They can't with a greater one, or with any at all if they were told none.
@@ -107,6 +107,8 @@ pub proof fn no_shorter_move_would_do(
   claim any violation in check(plan, plot, nearer).violations {
     is_too_close(violation, given.boundary)
   }
+
+  too_close_means_told(plan, plot, asked, nearer, given.boundary, distance)
 }
 
 // Nobody is told nothing when one move would do. Say that a box is only too close to one boundary,
@@ -137,6 +139,19 @@ pub proof fn a_move_that_mends_it_is_suggested(
   }
 
   claim report.suggestion is some(given) and given.footprint == taken.footprint
+
+  too_close_means_told(plan, plot, asked, taken, boundary, distance)
+  prove is_least_move(distance, plan, plot, boundary, asked.footprint)
+
+  spec moved = Proposal { ..taken, height: asked.height }
+  own_height_is_ignored(plan.zones + plan.overlays, plot, moved, taken, taken.height)
+  prove is_allowed(plan, plot, moved, taken.height)
+  prove calls_for_move(report.violations, boundary)
+  prove report.suggestion is not none
+  if report.suggestion is some(given) {
+    prove given.boundary == boundary
+    there_is_one_least_move(distance, given.distance, plan, plot, boundary, asked.footprint)
+  }
 }
 
 // The suggested box is mine, only moved: it's as wide and as deep, and with the same height, its

@@ -184,6 +184,42 @@ proof fn recut_moves_agree(a: [Violation], b: [Violation]) {
   claim call_for_the_same_move(a, b)
 }
 
+proof fn recut_is_as_close(
+  distance: Int,
+  a: District,
+  b: District,
+  plot: Plot,
+  boundary: Boundary,
+  footprint: Rect,
+) {
+  require is_recut(a, b)
+  claim is_too_close_after(distance, a, plot, boundary, footprint)
+    == is_too_close_after(distance, b, plot, boundary, footprint)
+}
+
+proof fn recut_moves_as_far(
+  distance: Int,
+  a: Plan,
+  b: Plan,
+  plot: Plot,
+  boundary: Boundary,
+  footprint: Rect,
+) {
+  require are_recut(a.zones, b.zones), are_recut(a.overlays, b.overlays)
+  require is_least_move(distance, a, plot, boundary, footprint)
+  claim is_least_move(distance, b, plot, boundary, footprint)
+
+  spec (in_a, in_b) = (a.zones + a.overlays, b.zones + b.overlays)
+  prove every tried in 0..=distance {
+    every i in 0..in_a.size {
+      is_too_close_after(tried, in_a[i], plot, boundary, footprint)
+        == is_too_close_after(tried, in_b[i], plot, boundary, footprint)
+    }
+  } by {
+    recut_is_as_close(tried, in_a[i], in_b[i], plot, boundary, footprint)
+  }
+}
+
 // If one plan gives a suggestion, the other gives the same move, and at least that height.
 proof fn recut_suggests_as_much(
   one: Suggestion?,
@@ -218,5 +254,12 @@ proof fn recut_suggests_as_much(
     )
     prove is_allowed(a, plot, moved, given.tallest)
     prove is_allowed(b, plot, moved, given.tallest)
+    recut_moves_as_far(given.distance, a, b, plot, given.boundary, asked.footprint)
+    if other is some(also) {
+      prove also.boundary == given.boundary
+      there_is_one_least_move(
+        given.distance, also.distance, b, plot, given.boundary, asked.footprint,
+      )
+    }
   }
 }
