@@ -1,6 +1,6 @@
 // What a resident relies on, stated with nothing but calls of `check`.
 
-import ./coverage { is_covered, same_ground, same_ground_counts_alike }
+import ./coverage { is_covered, same_cover_counts_alike, same_ground, same_ground_counts_alike }
 import ./geometry { Length, Rect }
 import ./meaning {
   has_bare_square, is_vacant, is_too_close_after, is_least_move, shift, calls_for_move,
@@ -17,7 +17,7 @@ import ./report { Suggestion, Violation }
 import ./roof { Ridge }
 import ./rules { District, Finding, Pitch, Rule, Slope, flat_square_is_under }
 
-part proofs/proved, proofs/cutting, proofs/heights, proofs/moves, proofs/points
+part proofs/proved, proofs/buildings, proofs/cutting, proofs/heights, proofs/moves, proofs/points
 
 // Someone who's told a tallest height can come back with it, or with any lower one that leaves
 // 1 cm of wall, and pass. They can't with a greater one, or with any at all if they were told none.
@@ -482,5 +482,35 @@ pub proof fn cutting_changes_no_answer(plan: Plan, recut: Plan, plot: Plot, aske
   )
   recut_suggests_as_much(
     other.suggestion, one.suggestion, other.violations, one.violations, recut, plan, plot, asked,
+  )
+}
+
+// Two plots that differ at most in how their buildings are cut into rectangles.
+spec fn has_same_buildings(a: Plot, b: Plot) -> Bool {
+  a.bounds == b.bounds and a.street == b.street and same_ground(a.buildings, b.buildings)
+}
+
+// How it cuts up the standing buildings changes no suggestion either.
+pub proof fn cutting_buildings_changes_no_suggestion(
+  plan: Plan,
+  plot: Plot,
+  recut: Plot,
+  asked: Proposal,
+) {
+  spec one = check(plan, plot, asked)
+  spec other = check(plan, recut, asked)
+
+  require has_same_buildings(plot, recut)
+
+  claim one.suggestion == other.suggestion
+
+  same_buildings_give_same_subjects(plan.zones + plan.overlays, plot, recut, asked)
+  prove subjects(plan, plot, asked) == subjects(plan, recut, asked)
+  same_subjects_call_for_the_same_move(one.violations, other.violations)
+  same_buildings_suggest_as_much(
+    one.suggestion, other.suggestion, one.violations, other.violations, plan, plot, recut, asked,
+  )
+  same_buildings_suggest_as_much(
+    other.suggestion, one.suggestion, other.violations, one.violations, plan, recut, plot, asked,
   )
 }

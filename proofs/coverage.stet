@@ -300,3 +300,8 @@ pub proof fn same_ground_counts_alike(window: Rect, a: [Rect], b: [Rect], cover:
   claim covered_squares(window, a) == covered_squares(window, b)
   claim squares_under_both(window, a, cover) == squares_under_both(window, b, cover)
 }
+
+pub proof fn same_cover_counts_alike(window: Rect, rects: [Rect], a: [Rect], b: [Rect]) {
+  require same_ground(a, b)
+  claim squares_under_both(window, rects, a) == squares_under_both(window, rects, b)
+}
