@@ -3,12 +3,12 @@
 import ./coverage { is_covered, same_cover_counts_alike, same_ground, same_ground_counts_alike }
 import ./geometry { Length, Rect }
 import ./meaning {
-  has_bare_square, is_vacant, is_too_close_after, is_least_move, shift, calls_for_move,
-  has_true_height, is_true_move, is_moved_away, is_too_close, is_too_tall, breaks, broken_rules,
-  built_squares, eaves, face_width, fine_gap, gap, has_true_numbers, has_true_part, is_allowed,
-  is_in_part, is_on_zoned_plot, is_peak, is_too_steep, keeps_all, land_squares, point_gap,
-  point_is_at_most, point_is_under, rises_above, rule_subjects, square_is_at_most, square_is_under,
-  square_keeps, subject_of, subjects, top_at, unzoned_squares, without_repeats,
+  breaks, broken_rules, built_squares, calls_for_move, eaves, face_width, fine_gap, gap,
+  has_bare_square, has_true_height, has_true_numbers, has_true_part, is_allowed, is_in_part,
+  is_least_move, is_moved_away, is_on_zoned_plot, is_peak, is_too_close, is_too_close_after,
+  is_too_steep, is_too_tall, is_true_move, is_vacant, keeps_all, land_squares, point_gap,
+  point_is_at_most, point_is_under, rises_above, rule_subjects, shift, square_is_at_most,
+  square_is_under, square_keeps, subject_of, subjects, top_at, unzoned_squares, without_repeats,
 }
 import ./plan { Plan, have_unique_names, rects_of }
 import ./plot { Boundary, Height, Plot, Proposal }
@@ -149,7 +149,6 @@ pub proof fn a_move_that_mends_it_is_suggested(
   prove calls_for_move(report.violations, boundary)
   prove report.suggestion is not none
   if report.suggestion is some(given) {
-    prove given.boundary == boundary
     there_is_one_least_move(distance, given.distance, plan, plot, boundary, asked.footprint)
   }
 }
@@ -505,7 +504,6 @@ pub proof fn cutting_buildings_changes_no_suggestion(
   claim one.suggestion == other.suggestion
 
   same_buildings_give_same_subjects(plan.zones + plan.overlays, plot, recut, asked)
-  prove subjects(plan, plot, asked) == subjects(plan, recut, asked)
   same_subjects_call_for_the_same_move(one.violations, other.violations)
   same_buildings_suggest_as_much(
     one.suggestion, other.suggestion, one.violations, other.violations, plan, plot, recut, asked,

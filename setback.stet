@@ -60,8 +60,6 @@ fn moves_into_setback(
       is_among(distance, result)
         == is_too_close_after(distance, district, plot, boundary, footprint)
     }
-  } by {
-    widest_decides(distance, district, plot, boundary, footprint)
   }
 
   setback = widest_setback(district, boundary)
@@ -134,8 +132,9 @@ fn first_move_left(ruled_out: [Moves]) -> Length {
   in_order = ruled_out.sorted_by(moves => moves.from)
   var first: Length = 0
   for at, moves in in_order {
-    invariant every done in in_order[..at] { done.to <= first }
+    // Every move before `first` is ruled out, and no range so far reaches it.
     invariant every distance in 0..first { is_among(distance, ruled_out) }
+    invariant every done in in_order[..at] { done.to <= first }
 
     if moves.from > first { break }
     first = max(first, moves.to)

@@ -70,11 +70,6 @@ proof fn same_buildings_give_same_subjects(
 proof fn same_subjects_call_for_the_same_move(a: [Violation], b: [Violation]) {
   require a.map(violation => subject_of(violation)) == b.map(violation => subject_of(violation))
   claim call_for_the_same_move(a, b)
-
-  prove every i in 0..a.size { subject_of(a[i]) == subject_of(b[i]) } by {
-    prove subject_of(a[i]) == a.map(violation => subject_of(violation))[i]
-    prove subject_of(b[i]) == b.map(violation => subject_of(violation))[i]
-  }
 }
 
 proof fn buildings_change_no_distance(

@@ -184,19 +184,6 @@ proof fn recut_moves_agree(a: [Violation], b: [Violation]) {
   claim call_for_the_same_move(a, b)
 }
 
-proof fn recut_is_as_close(
-  distance: Int,
-  a: District,
-  b: District,
-  plot: Plot,
-  boundary: Boundary,
-  footprint: Rect,
-) {
-  require is_recut(a, b)
-  claim is_too_close_after(distance, a, plot, boundary, footprint)
-    == is_too_close_after(distance, b, plot, boundary, footprint)
-}
-
 proof fn recut_moves_as_far(
   distance: Int,
   a: Plan,
@@ -215,8 +202,6 @@ proof fn recut_moves_as_far(
       is_too_close_after(tried, in_a[i], plot, boundary, footprint)
         == is_too_close_after(tried, in_b[i], plot, boundary, footprint)
     }
-  } by {
-    recut_is_as_close(tried, in_a[i], in_b[i], plot, boundary, footprint)
   }
 }
 

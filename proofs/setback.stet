@@ -27,22 +27,8 @@ spec fn ends_in(
   }
 }
 
-// A footprint that keeps a district's widest setback from a boundary keeps the others too.
-proof fn widest_decides(
-  distance: Int,
-  district: District,
-  plot: Plot,
-  boundary: Boundary,
-  footprint: Rect,
-) {
-  spec setback = widest_setback(district, boundary)
-  claim is_too_close_after(distance, district, plot, boundary, footprint)
-    == (setback > 0 and any rect in district.rects {
-      ends_in(rect, setback, distance, plot, boundary, footprint)
-    })
-}
-
-// If the moved footprint has any such square, one of two opposite corners of their overlap is one.
+// Across the lane, only distances from the boundary matter. If the moved footprint has any such
+// square, then one of two opposite corners of its overlap with `rect` is one.
 proof fn corners_decide(
   rect: Rect,
   setback: Int,
