@@ -2,6 +2,7 @@
 
 ## Open questions
 - Should the small caller still say "with this roof" where a height limit, slope or eaves limit allows 0 cm? No roof would do there either, and nor would a flat top. The ticket lists the violations that change the words and says that otherwise they stay, so they stay. The Lindelaan has no such limit.
+- Is it acceptable that telling a story from a new box is slow over thousands of buildings? It's the search for new ground that caps already use, and it's only made if the box could otherwise move wholly off its own footprint. Over 1,000 buildings it takes 5 ms, and over 30,000 about 4 s. It's taken to be part of the slow case of many buildings in README.md.
 
 ## Rules that must always hold
 1. If I'm told a tallest height, my box passes at it with the same roof, and at any lower one that leaves 1 cm of wall.

@@ -78,7 +78,7 @@ A box's `height` is that of its highest point. A roof's ridge runs across the wh
 
 The boundaries are `Front`, `Rear`, `Left` and `Right`, as seen from the street. Each rule applies to all of a zone's or overlay's rectangles together, so give an L-shaped yard as one zone: as two, it would get its cap twice. A cap is only held against a box that covers new ground there, so a house that's over its cap may still be built upward. A box also has to be wholly on the plot and on zoned land. A broken rule comes with its zone or overlay, the `pieces` of the footprint to highlight (one for each rectangle that it reaches on the plot), the limit and the actual value. `tallest` is for the same ridge and rise, so only the walls change. It's `None` if no height would pass, as when the footprint breaks a setback or a cap, the roof is too steep, or there's no room for 1 cm of wall.
 
-A report has a `suggestion` when exactly one violation is a setback, and any others are of height limits, slopes or eaves limits. The box moves straight away from that `boundary`, by the `distance` that it falls short. The suggestion has the moved `footprint` and `roof`, and the `tallest` height there with the same rise, which may be more or less than was asked for. It's `None` if the moved box would fail at every height, as when it would be off the plot, over a cap, in another setback or still in the same one. No other place is tried, so `None` doesn't mean that the box fits nowhere, and a shorter move than the suggested one may do. The new place may be inside a building that stands, and the report doesn't say so.
+A box is moved when it breaks one or more setbacks, all from the same boundary, and any other violations are of height limits, slopes or eaves limits. It moves straight away from that `boundary`, by the least `distance` after which it breaks no setback from there, in any zone or overlay. The report's `suggestion` has the moved `footprint` and `roof`, and the `tallest` height there with the same rise, which may be more or less than was asked for. It's `None` if the moved box would overlap a standing building, or would fail at every height, as when it would be off the plot, over a cap or too close to another boundary. It's also `None` for a box that's wholly on standing buildings, since a story can't be moved. **Only that one place is tried, so no suggestion doesn't mean that the box fits nowhere.**
 
 **A plot has to be a rectangle along the map's axes.** Passing the rectangle around a crooked plot can give a wrong "yes": a box on the neighbor's corner of it can pass, distances come out too long, and a percentage is of too much ground.
 
@@ -117,9 +117,10 @@ These hold for every plan, plot and box that's accepted as an argument. A box pa
 For a flat top, the first two rows come to the box's own height, and the greatest height that keeps the rule.
 
 **Suggestions**
-- The box is moved straight away from the boundary of the setback that it breaks, by the limit less the actual value. The suggestion gives that boundary, that distance and the new place.
-- There's a suggestion exactly when one violation is a setback, any others are of height limits, slopes or eaves limits, and the moved box passes at some height.
+- The box is moved straight away from the boundary whose setbacks it breaks, by the fewest whole centimeters after which it breaks none from there. After any shorter move, it still breaks one. The suggestion gives that boundary, that distance and the new place.
+- There's a suggestion exactly when all of these hold: some violations are of setbacks from one boundary, any others are of height limits, slopes or eaves limits, the box covers some new ground, and the moved box overlaps no standing building and passes at some height.
 - The moved box has the same size, its roof has the same shape, and it's wholly on the plot.
+- How zones, overlays and standing buildings are cut into rectangles never changes a suggestion.
 - The suggested height leaves at least 1 cm of wall. The moved box passes at that height and below, and fails above it.
 - A suggestion changes neither the violations nor the tallest height on the box's own footprint.
 
@@ -132,7 +133,7 @@ For a flat top, the first two rows come to the box's own height, and the greates
 - Compiling and checking always end, and nothing overflows or panics, unless the system runs out of memory or won't provide random bytes.
 
 ### Where the proofs stop
-- Passing only means keeping the plan's rules. A box that passes, or one that's suggested, may overlap a building that stands.
+- Passing only means keeping the plan's rules. A box that passes may overlap a building that stands.
 - The proofs take the plot and its buildings as given. A box is only kept off a neighbor's land if the plot's rectangle has none of it.
 - They take meaning.stet as the law. It says what each rule asks of one square centimeter and the roof over it, and which side of a plot is its left.
 - They don't say which arguments are accepted, such as which roofs fit a box. That's only tested.
@@ -142,7 +143,7 @@ For a flat top, the first two rows come to the box's own height, and the greates
 ## What's only tested
 - The wording of each violation and of each reason for refusing a plan, and that it rounds no number.
 - Which numbers are accepted as arguments, at both ends of each range, and which roofs are, with the reason for rejecting one.
-- The Rust caller, with the eaves that it gives and its wording of a suggestion, passing values to and from Rust, and sharing a plan between threads.
+- The Rust caller, with the eaves that it gives, its wording of a suggestion and when it blames the roof, passing values to and from Rust, and sharing a plan between threads.
 
 The tests also compare whole reports with those of a slow model, on random plans and roofs.
 
@@ -150,7 +151,7 @@ The tests also compare whole reports with those of a slow model, on random plans
 The ranges of the arguments that Rust passes, and that a roof fits its box, on every call.
 
 ## Speed
-With 100,000 rectangles, whether in as many zones or in a few, compiling takes under 0.15 s and checking a shed 1 to 5 ms, with or without a roof, since a check goes through all the rectangles. A box that's moved for a suggestion is checked a second time, at its new place. Three cases are slower:
-- Many buildings on one plot. For each cap, 1,000 take 10 ms, 10,000 take about 1 s, and 30,000 take 5 to 11 s. If the box stands over all of them, looking for new ground takes as long as one more cap.
+With 100,000 rectangles, whether in as many zones or in a few, compiling takes under 0.15 s and checking a shed 1 to 5 ms, with or without a roof, since a check goes through all the rectangles. For a suggestion, finding the move takes under 10 ms, even past 100,000 rectangles, and the box is checked a second time at its new place. Three cases are slower:
+- Many buildings on one plot. For each cap, 1,000 take 10 ms, 10,000 take about 1 s, and 30,000 take 5 to 11 s. If the box stands over all of them, looking for new ground takes as long as one more cap. That's also done, with or without a cap, for a box that could move wholly off its own footprint to a vacant place.
 - Many buildings on a plot that also spans many rectangles of a capped zone or overlay, since each rectangle is measured against each building. With 100,000 rectangles and 1,000 buildings, a cap takes 0.1 s.
 - Compiling rectangles that lie north and south of each other, in the zones or in one overlay. A column of 10,000 takes 0.1 s, two columns of 50,000 take 5 to 7 s, and one of 100,000 takes 12 to 18 s.
