@@ -1,64 +1,39 @@
-// A house with an L-shaped yard around it, and the questions that its owner asks.
+// Zones and overlays of several rectangles, and caps on a plot that's already built on.
 
+import ./fixtures {
+  ask, beside_house, behind_house, broken, erf, flat, house, never_passes, overlay, passes_up_to,
+  plot_with, wonen, wording, yard_plan,
+}
 import ./geometry { Rect }
 import ./helpers { rect }
 import ./plan { Plan }
-import ./plot { Boundary, Height, Plot, Proposal }
-import ./plotfit { check }
+import ./plot { Boundary }
 import ./report { Report, Suggestion, Violation }
 import ./rules { District, Finding, Rule, Slope }
 
-const house = rect(0, 500, 700, 1500)
-const beside_house = rect(700, 500, 1000, 1500)
-const behind_house = rect(0, 1500, 1000, 3000)
-
-fn wonen(rules: [Rule] = []) -> District {
-  District { name: "Wonen", rects: [house], rules: [:max_height(900)] + rules }
-}
-
-fn erf(rules: [Rule] = []) -> District {
-  District { name: "Erf", rects: [beside_house, behind_house], rules: [:max_height(300)] + rules }
-}
-
-fn plan_with(erf_rules: [Rule], overlays: [District] = []) -> Plan {
-  Plan.compile([wonen(), erf(erf_rules)], overlays)
-}
-
-fn ask(plan: Plan, footprint: Rect, height: Height = 300, buildings: [Rect] = [house]) -> Report {
-  plot = Plot { bounds: rect(0, 0, 1000, 3000), street: :south, buildings }
-  check(plan, plot, Proposal { footprint, height })
-}
-
-fn broken(district: Str, rule: Rule, pieces: [Rect], limit: Int, actual: Int) -> Violation {
-  :broken_rule(Finding { district, rule, pieces, limit, actual })
-}
-
-fn passes_up_to(tallest: Height) -> Report { Report { violations: [], tallest } }
-
-fn never_passes(violation: Violation) -> Report {
-  Report { violations: [violation], tallest: none }
-}
-
 test "a zone's rectangles share its cap" {
   cap = Rule.max_built_area(300_000)
-  report = ask(plan_with([cap]), rect(700, 700, 1000, 2300))
+  plan = yard_plan(erf(300, [cap]))
+  report = ask(plan, flat(rect(700, 700, 1000, 2300), 300))
   pieces = [rect(700, 700, 1000, 1500), rect(700, 1500, 1000, 2300)]
   expect report == never_passes(broken("Erf", cap, pieces, 300_000, 480_000))
   expect "{report.violations[0]}" == "Erf: 48 m² built on, but the cap is 30 m²"
-  expect ask(plan_with([cap]), rect(700, 1000, 1000, 2000)) == passes_up_to(300)
+  expect ask(plan, flat(rect(700, 1000, 1000, 2000), 300)) == passes_up_to(300)
 }
 
 test "a cap counts a shed in a rectangle that the box doesn't reach" {
   cap = Rule.max_built_area(300_000)
   footprint = rect(700, 500, 1000, 900)
-  expect ask(plan_with([cap]), footprint, buildings: [house, rect(0, 2600, 500, 3000)])
+  plot = plot_with([house, rect(0, 2600, 500, 3000)])
+  expect ask(yard_plan(erf(300, [cap])), flat(footprint, 300), plot)
     == never_passes(broken("Erf", cap, [footprint], 300_000, 320_000))
 }
 
 test "a percentage is of all the zone's ground on the plot" {
   cap = Rule.max_coverage(25)
-  expect ask(plan_with([cap]), rect(700, 500, 1000, each(1300, 2000))) == passes_up_to(300)
-  expect ask(plan_with([cap]), rect(700, 500, 1000, 2001)) == never_passes(
+  plan = yard_plan(erf(300, [cap]))
+  expect ask(plan, flat(rect(700, 500, 1000, each(1300, 2000)), 300)) == passes_up_to(300)
+  expect ask(plan, flat(rect(700, 500, 1000, 2001), 300)) == never_passes(
     broken("Erf", cap, [beside_house, rect(700, 1500, 1000, 2001)], 450_000, 450_300)
   )
 }
@@ -66,9 +41,9 @@ test "a percentage is of all the zone's ground on the plot" {
 test "a percentage is rounded down once, and not for each rectangle" {
   cap = Rule.max_coverage(50)
   rects = [rect(0, 2000, 3, 2001), rect(3, 2000, 6, 2001), rect(9, 2000, 10, 2001)]
-  plan = plan_with([], [District { name: "Strook", rects, rules: [cap] }])
-  expect ask(plan, rects[0]) == passes_up_to(300)
-  expect ask(plan, rect(0, 2000, 4, 2001))
+  plan = yard_plan(erf(300), [overlay("Strook", rects, [cap])])
+  expect ask(plan, flat(rects[0], 300)) == passes_up_to(300)
+  expect ask(plan, flat(rect(0, 2000, 4, 2001), 300))
     == never_passes(broken("Strook", cap, [rects[0], rect(3, 2000, 4, 2001)], 3, 4))
 }
 
@@ -76,7 +51,7 @@ test "a slope or a setback goes by the nearest piece, and is reported once" {
   footprint = rect(700, 1000, 1000, 2000)
   pieces = [rect(700, 1000, 1000, 1500), rect(700, 1500, 1000, 2000)]
   slope = Rule.slope(Slope { from: :rear, base: 200, rise: 1, run: 20 })
-  expect ask(plan_with([slope]), footprint, 320) == Report {
+  expect ask(yard_plan(erf(300, [slope])), flat(footprint, 320)) == Report {
     violations: [
       broken("Erf", :max_height(300), pieces, 300, 320),
       broken("Erf", slope, pieces, 250, 320),
@@ -95,7 +70,7 @@ test "a slope or a setback goes by the nearest piece, and is reported once" {
     tallest: 300,
   }
 
-  expect ask(plan_with([setback]), footprint) == Report {
+  expect ask(yard_plan(erf(300, [setback])), flat(footprint, 300)) == Report {
     violations: [broken("Erf", setback, pieces, 1600, 1000)],
     tallest: none,
     suggestion: if boundary == :front { moved } else { none },
@@ -104,74 +79,73 @@ test "a slope or a setback goes by the nearest piece, and is reported once" {
 
 test "the corner that an L leaves open isn't in its zone" {
   footprint = rect(100, 600, 600, 1400)
-  expect ask(plan_with([]), footprint, 800) == passes_up_to(900)
-  expect ask(Plan.compile([erf()], []), footprint, 800) == never_passes(:unzoned(400_000))
+  expect ask(yard_plan(erf(300)), flat(footprint, 800)) == passes_up_to(900)
+  expect ask(Plan.compile([erf(300)], []), flat(footprint, 800)) == never_passes(:unzoned(400_000))
 }
 
 fn bomen(second: Rect) -> District {
-  District {
-    name: "Bomen",
-    rects: [rect(0, 2000, 300, 2300), second],
-    rules: [:max_built_area(100_000)],
-  }
+  overlay("Bomen", [rect(0, 2000, 300, 2300), second], [:max_built_area(100_000)])
 }
 
 test "the ground between an overlay's rectangles isn't in it" {
   pieces = [rect(100, 2000, 300, 2300), rect(700, 2000, 900, 2300)]
-  expect ask(plan_with([], [bomen(rect(700, 2000, 1000, 2300))]), rect(100, 2000, 900, 2300))
+  plan = yard_plan(erf(300), [bomen(rect(700, 2000, 1000, 2300))])
+  expect ask(plan, flat(rect(100, 2000, 900, 2300), 300))
     == never_passes(broken("Bomen", :max_built_area(100_000), pieces, 100_000, 120_000))
 }
 
 test "a zone or overlay that overlaps itself by a centimeter is refused" {
-  expect plan_with([], [bomen(rect(299, 2000, 1000, 2300))]) fails :overlaps_itself("Bomen")
+  expect yard_plan(erf(300), [bomen(rect(299, 2000, 1000, 2300))]) fails :overlaps_itself("Bomen")
 
-  long_erf = District { ..erf(), rects: [rect(700, 500, 1000, 1501), behind_house] }
-  expect Plan.compile([wonen(), long_erf], []) fails :overlaps_itself("Erf")
+  long_erf = District { ..erf(300), rects: [rect(700, 500, 1000, 1501), behind_house] }
+  expect yard_plan(long_erf) fails :overlaps_itself("Erf")
 }
 
 // The house is 70 m², so it's over this cap.
 const house_cap = Rule.max_built_area(600_000)
 
 test "a house that's over its cap may get a new story, even if it's given in two parts" {
-  plan = Plan.compile([wonen([each(house_cap, Rule.max_coverage(0))]), erf()], [])
-  expect ask(plan, house, 900) == passes_up_to(900)
-  expect ask(plan, house, 900, [rect(0, 500, 700, 1000), rect(0, 1000, 700, 1500)])
+  plan = Plan.compile([wonen([each(house_cap, Rule.max_coverage(0))]), erf(300)], [])
+  expect ask(plan, flat(house, 900)) == passes_up_to(900)
+  expect ask(plan, flat(house, 900), plot_with([rect(0, 500, 700, 1000), rect(0, 1000, 700, 1500)]))
     == passes_up_to(900)
 }
 
 test "with any new ground, the cap is held against all that's built on" {
-  plan = Plan.compile([wonen([house_cap]), erf()], [])
+  plan = Plan.compile([wonen([house_cap]), erf(300)], [])
   refused = never_passes(broken("Wonen", house_cap, [house], 600_000, 700_000))
-  expect ask(plan, house, 900, [rect(0, 500, 700, 1499)]) == refused
+  expect ask(plan, flat(house, 900), plot_with([rect(0, 500, 700, 1499)])) == refused
 
   all_but_a_corner = [rect(0, 500, 700, 1499), rect(0, 500, 699, 1500)]
-  expect ask(plan, house, 900, all_but_a_corner) == refused
+  expect ask(plan, flat(house, 900), plot_with(all_but_a_corner)) == refused
 }
 
 test "new ground in one zone doesn't bring in the cap of another" {
-  plan = Plan.compile([wonen([house_cap]), erf([:max_built_area(300_000)])], [])
-  expect ask(plan, rect(0, 1000, 700, 1800)) == passes_up_to(300)
-  expect ask(plan, rect(0, 1000, 700, 2000)).violations.map(violation => "{violation}")
+  plan = Plan.compile([wonen([house_cap]), erf(300, [:max_built_area(300_000)])], [])
+  expect ask(plan, flat(rect(0, 1000, 700, 1800), 300)) == passes_up_to(300)
+  expect wording(ask(plan, flat(rect(0, 1000, 700, 2000), 300)))
     == ["Erf: 35 m² built on, but the cap is 30 m²"]
 }
 
 test "new ground in a later piece brings in the cap, and every piece is highlighted" {
   cap = Rule.max_built_area(0)
   pieces = [rect(700, 1400, 800, 1500), rect(700, 1500, 800, 1501)]
-  expect ask(plan_with([cap]), rect(700, 1400, 800, 1501), 300, [pieces[0]])
+  plan = yard_plan(erf(300, [cap]))
+  expect ask(plan, flat(rect(700, 1400, 800, 1501), 300), plot_with([pieces[0]]))
     == never_passes(broken("Erf", cap, pieces, 0, 10_100))
 }
 
 test "ground that's off the plot isn't new ground" {
-  overlay = District { name: "Dijk", rects: [rect(-500, 0, 700, 3000)], rules: [house_cap] }
-  expect ask(plan_with([], [overlay]), Rect { ..house, west: -1 }) == never_passes(:off_plot(1000))
+  dijk = overlay("Dijk", [rect(-500, 0, 700, 3000)], [house_cap])
+  expect ask(yard_plan(erf(300), [dijk]), flat(Rect { ..house, west: -1 }, 300))
+    == never_passes(:off_plot(1000))
 }
 
 test "a new story still has to keep heights, slopes and setbacks" {
   slope = Rule.slope(Slope { from: :front, base: 300, rise: 1, run: 1 })
   setback = Rule.setback(:left, 1)
-  expect ask(Plan.compile([wonen([house_cap, slope])], []), house, 800) == passes_up_to(800)
-  expect ask(Plan.compile([wonen([house_cap, slope, setback])], []), house, 901) == Report {
+  expect ask(Plan.compile([wonen([house_cap, slope])], []), flat(house, 800)) == passes_up_to(800)
+  expect ask(Plan.compile([wonen([house_cap, slope, setback])], []), flat(house, 901)) == Report {
     violations: [
       broken("Wonen", :max_height(900), [house], 900, 901),
       broken("Wonen", slope, [house], 800, 901),
@@ -192,7 +166,8 @@ fn without_pieces(report: Report) -> Report {
 
 test "the yard gives the same answers if it's cut the other way, or in three" {
   slope = Slope { from: :left, base: 100, rise: 1, run: 3 }
-  yard = erf([:max_coverage(33), :max_built_area(300_000), :slope(slope), :setback(:rear, 750)])
+  yard =
+    erf(300, [:max_coverage(33), :max_built_area(300_000), :slope(slope), :setback(:rear, 750)])
   rects: List<Rect> = each(
     [rect(0, 1500, 700, 3000), rect(700, 500, 1000, 3000)],
     [rect(333, 1500, 1000, 3000), beside_house, rect(0, 1500, 333, 3000)],
@@ -200,8 +175,8 @@ test "the yard gives the same answers if it's cut the other way, or in three" {
 
   (west, south) = (each(0, 332, 699, 700), each(499, 1499, 2000))
   footprint = rect(west, south, 900, each(2001, 2300))
-  buildings = [house, rect(300, 2000, 1000, 2300)]
-  as_given = ask(Plan.compile([wonen(), yard], []), footprint, 300, buildings)
-  recut = ask(Plan.compile([wonen(), District { ..yard, rects }], []), footprint, 300, buildings)
+  plot = plot_with([house, rect(300, 2000, 1000, 2300)])
+  as_given = ask(yard_plan(yard), flat(footprint, 300), plot)
+  recut = ask(yard_plan(District { ..yard, rects }), flat(footprint, 300), plot)
   expect without_pieces(recut) == without_pieces(as_given)
 }
