@@ -1,16 +1,18 @@
 // The plot and the plans that the tests of `check` share, and short ways to ask and answer.
 //
 // The plot is 10 m wide and 30 m deep, with the street to the south. In `yard_plan`, the house is
-// all of zone Wonen, zone Erf is the L around it, and the first 5 m are unzoned.
+// all of zone Wonen, zone Erf is the L around it, and the first 5 m are unzoned. In `street_plan`,
+// two zones run the length of the street, and so reach past the plot on both sides.
 //
-//   3000 +----------+
-//        |   Erf    |
-//   1500 +------+   |
-//        | house|   |
-//    500 +------+---+
-//        | unzoned  |
-//      0 +----------+
-//        0     700 1000
+//          yard_plan             street_plan
+//   3000 +------------+      - +------------+ -
+//        |     Erf    |        |   garden   |
+//   1500 +-------+    |      - +------------+ -
+//        | Wonen |    |        |            |
+//    500 +-------+----+        |   house    |
+//        |            |        |            |
+//      0 +------------+      - +------------+ -
+//        0      700 1000
 
 import ./geometry { Length, Rect }
 import ./helpers { rect }
@@ -46,6 +48,16 @@ pub fn erf(height_limit: Length, rules: [Rule] = []) -> District {
 
 pub fn yard_plan(yard: District, overlays: [District] = []) -> Plan {
   Plan.compile([wonen(), yard], overlays)
+}
+
+pub const garden_ground = rect(-5000, 1500, 5000, 3000)
+
+pub fn garden(height_limit: Length, rules: [Rule] = []) -> District {
+  zone("garden", [garden_ground], height_limit, rules)
+}
+
+pub fn street_plan(rear: District, overlays: [District] = []) -> Plan {
+  Plan.compile([zone("house", [rect(-5000, 0, 5000, 1500)], 900), rear], overlays)
 }
 
 pub fn flat(footprint: Rect, height: Height) -> Proposal { Proposal { footprint, height } }
