@@ -32,6 +32,14 @@ fn broken_rules(report: Report) -> List<Rule> {
   })
 }
 
+// The box breaks just this setback, and still gets no suggestion.
+fn expect_not_moved(report: Report, setback: Rule) {
+  expect broken_rules(report) == [setback]
+  expect report.suggestion is none
+}
+
+// Where a box is moved, and how tall it may be there
+
 test "a shed that's too close keeps its violation and gets no height, but is told where to go" {
   rule = Rule.setback(:rear, 100)
   footprint = rect(300, 2560, 700, 2960)
@@ -117,18 +125,6 @@ test "a shed stops short of another setback from that boundary if it fits, or el
   expect ask(plan, flat(shed_ground, 250)).suggestion == expected
 }
 
-test "a shed that breaks no setback gets no suggestion" {
-  plan = yard_plan(erf(500, [left_setback]))
-  expect ask(plan, flat(moved_ground, each(450, 600))).suggestion is none
-}
-
-test "a setback from a second boundary, or a cap, means no suggestion" {
-  other = each(Rule.setback(:rear, 300), Rule.max_built_area(100_000))
-  report = ask(yard_plan(erf(500, [left_setback, other])), flat(shed_ground, 450))
-  expect broken_rules(report) == [left_setback, other]
-  expect report.suggestion is none
-}
-
 test "a shed is moved if an overlay has the same setback too, or if one zone repeats it" {
   pad = overlay("Pad", [rect(0, 1500, 200, 3000)], [left_setback])
   expect ask(yard_plan(erf(500, [left_setback, left_setback])), flat(shed_ground, 450)).suggestion
@@ -143,6 +139,20 @@ test "an extension across two zones is moved to keep the setbacks of both" {
   report = ask(plan, flat(rect(0, 1300, 400, 1800), 250), plot_with([rect(0, 500, 700, 1300)]))
   expect broken_rules(report) == [:setback(:left, in_wonen), left_setback]
   expect report.suggestion == flat_move(:left, in_wonen, moved, 500)
+}
+
+// Violations that don't call for a move
+
+test "a shed that breaks no setback gets no suggestion" {
+  plan = yard_plan(erf(500, [left_setback]))
+  expect ask(plan, flat(moved_ground, each(450, 600))).suggestion is none
+}
+
+test "a setback from a second boundary, or a cap, means no suggestion" {
+  other = each(Rule.setback(:rear, 300), Rule.max_built_area(100_000))
+  report = ask(yard_plan(erf(500, [left_setback, other])), flat(shed_ground, 450))
+  expect broken_rules(report) == [left_setback, other]
+  expect report.suggestion is none
 }
 
 test "any other violation means no suggestion, even if the move would mend it" {
@@ -160,24 +170,19 @@ test "a shed that starts on unzoned land gets no suggestion, even if the move wo
   expect report.suggestion is none
 }
 
-// In the rest, the shed breaks just one setback, but can't go to the new place.
-
-fn expect_no_way_out(report: Report, setback: Rule) {
-  expect broken_rules(report) == [setback]
-  expect report.suggestion is none
-}
+// New places where the box can't go
 
 test "a shed isn't sent onto the neighbor's land" {
   plan = yard_plan(erf(500, [left_setback]))
   expect ask(plan, flat(rect(0, 2400, 900, 2800), 450)).suggestion
     == flat_move(:left, 100, rect(100, 2400, 1000, 2800), 500)
-  expect_no_way_out(ask(plan, flat(rect(0, 2400, 901, 2800), 450)), left_setback)
+  expect_not_moved(ask(plan, flat(rect(0, 2400, 901, 2800), 450)), left_setback)
 }
 
 test "a shed isn't sent into the house" {
   setback = Rule.setback(:right, 300)
   plan = yard_plan(erf(500, [setback]))
-  expect_no_way_out(ask(plan, flat(rect(800, 800, 1000, 1200), 250)), setback)
+  expect_not_moved(ask(plan, flat(rect(800, 800, 1000, 1200), 250)), setback)
 }
 
 test "a shed may be sent against a garage, but not onto 1 cm² of it" {
@@ -186,25 +191,25 @@ test "a shed may be sent against a garage, but not onto 1 cm² of it" {
   expect ask(plan, shed, plot_with([house, rect(500, 2400, 1000, 3000)])).suggestion
     == flat_move(:left, 100, moved_ground, 500)
   garage = each(rect(400, 2400, 1000, 3000), rect(499, 2799, 1000, 3000))
-  expect_no_way_out(ask(plan, shed, plot_with([house, garage])), left_setback)
+  expect_not_moved(ask(plan, shed, plot_with([house, garage])), left_setback)
 }
 
 test "an extension may be sent along the house's wall, but not if it overlaps the house" {
   plan = yard_plan(erf(500, [left_setback]))
   expect ask(plan, flat(rect(0, 1500, 400, 1800), 250)).suggestion
     == flat_move(:left, 100, rect(100, 1500, 500, 1800), 500)
-  expect_no_way_out(ask(plan, flat(rect(0, 1480, 400, 1800), 250)), left_setback)
+  expect_not_moved(ask(plan, flat(rect(0, 1480, 400, 1800), 250)), left_setback)
 }
 
 test "a shed isn't sent onto unzoned land" {
   setback = Rule.setback(:rear, 2101)
   plan = yard_plan(erf(500, [setback]))
-  expect_no_way_out(ask(plan, flat(rect(700, 600, 1000, 1000), 450)), setback)
+  expect_not_moved(ask(plan, flat(rect(700, 600, 1000, 1000), 450)), setback)
 }
 
 test "a shed isn't sent into the opposite setback" {
   plan = yard_plan(erf(500, [left_setback, :setback(:right, 501)]))
-  expect_no_way_out(ask(plan, flat(shed_ground, 450)), left_setback)
+  expect_not_moved(ask(plan, flat(shed_ground, 450)), left_setback)
 }
 
 test "a shed isn't sent into an overlay whose cap, pitch limit or setback it would break" {
@@ -216,28 +221,17 @@ test "a shed isn't sent into an overlay whose cap, pitch limit or setback it wou
   )
   bomen = overlay("Bomen", [rect(499, 1500, 1000, 3000)], [rule])
   plan = yard_plan(erf(500, [left_setback]), [bomen])
-  expect_no_way_out(ask(plan, roofed_shed(:north_south(200))), left_setback)
+  expect_not_moved(ask(plan, roofed_shed(:north_south(200))), left_setback)
 }
 
-test "a story isn't sent off its house" {
-  plan = Plan.compile([wonen([left_setback]), erf(500)], [])
-  expect_no_way_out(ask(plan, flat(house, 800)), left_setback)
-}
-
-test "a story isn't sent off an old shed to a clear place, but a box with any new ground is" {
-  setback = Rule.setback(:left, 300)
-  plan = yard_plan(erf(500, [setback]))
-  old_shed = rect(0, 2400, 200, 2600)
-  (west_half, east_half) = (Rect { ..old_shed, east: 100 }, Rect { ..old_shed, west: 100 })
-  buildings: List<Rect> = each([house, old_shed], [house, west_half, east_half])
-  expect ask(plan, flat(rect(0, 2400, 200, 2601), 250), plot_with(buildings)).suggestion
-    == flat_move(:left, 300, rect(300, 2400, 500, 2601), 500)
-  expect_no_way_out(ask(plan, flat(old_shed, 250), plot_with(buildings)), setback)
-}
-
-test "a story isn't sent off its house, onto new ground that's over a cap" {
-  plan = Plan.compile([zone("Wonen", [home.bounds], 900, [:max_built_area(0), left_setback])], [])
-  expect_no_way_out(ask(plan, flat(house, 450)), left_setback)
+test "a shed that replaces an old one is sent off it only if both fit under the cap" {
+  // Where it is, it covers the old shed, so 16 m² is built on. At the new place, 20 m² would be.
+  plot = plot_with([house, Rect { ..shed_ground, east: 100 }])
+  roomy = yard_plan(erf(500, [left_setback, :max_built_area(200_000)]))
+  expect ask(roomy, flat(shed_ground, 250), plot).suggestion
+    == flat_move(:left, 100, moved_ground, 500)
+  tight = yard_plan(erf(500, [left_setback, :max_built_area(199_999)]))
+  expect_not_moved(ask(tight, flat(shed_ground, 250), plot), left_setback)
 }
 
 test "a shed isn't sent where its roof leaves no room for a wall" {
@@ -246,7 +240,7 @@ test "a shed isn't sent where its roof leaves no room for a wall" {
   roomy = yard_plan(erf(500, [left_setback]), [overlay("Bomen", [trees], [:max_height(181)])])
   expect ask(roomy, box).suggestion?.tallest == 181
   low = yard_plan(erf(500, [left_setback]), [overlay("Bomen", [trees], [:max_height(180)])])
-  expect_no_way_out(ask(low, box), left_setback)
+  expect_not_moved(ask(low, box), left_setback)
 }
 
 test "the longest move works, and a shed isn't sent off the map" {
@@ -258,5 +252,28 @@ test "the longest move works, and a shed isn't sent off the map" {
     == flat_move(:left, max_length, rect(0, 0, max_length, 400), 500)
 
   east_half = Plot { bounds: Rect { ..map, west: 0 }, street: :south, buildings: [] }
-  expect_no_way_out(ask(plan, flat(rect(0, 0, 1, 400), 450), east_half), setback)
+  expect_not_moved(ask(plan, flat(rect(0, 0, 1, 400), 450), east_half), setback)
+}
+
+// Stories, which cover no new ground, and stay where they are even if the new place is clear
+
+test "a story isn't sent off its house" {
+  plan = Plan.compile([wonen([left_setback]), erf(500)], [])
+  expect_not_moved(ask(plan, flat(house, 800)), left_setback)
+}
+
+test "a story on a house that's over its cap is told only of its setback, and isn't moved" {
+  plan = Plan.compile([zone("Wonen", [home.bounds], 900, [:max_built_area(0), left_setback])], [])
+  expect_not_moved(ask(plan, flat(house, 450)), left_setback)
+}
+
+test "a story isn't sent off an old shed to a clear place, but a box with any new ground is" {
+  setback = Rule.setback(:left, 300)
+  plan = yard_plan(erf(500, [setback]))
+  old_shed = rect(0, 2400, 200, 2600)
+  (west_half, east_half) = (Rect { ..old_shed, east: 100 }, Rect { ..old_shed, west: 100 })
+  buildings: List<Rect> = each([house, old_shed], [house, west_half, east_half])
+  expect ask(plan, flat(rect(0, 2400, 200, 2601), 250), plot_with(buildings)).suggestion
+    == flat_move(:left, 300, rect(300, 2400, 500, 2601), 500)
+  expect_not_moved(ask(plan, flat(old_shed, 250), plot_with(buildings)), setback)
 }

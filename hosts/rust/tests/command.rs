@@ -104,7 +104,20 @@ fn a_shed_that_is_too_close_to_the_dike_is_told_how_far_to_move() {
 
 #[test]
 fn a_shed_is_not_told_to_move_where_it_would_break_a_cap() {
-    // It covers 77% of the plot's ground in Wonen, and 1 m farther back it would cover 85%.
+    // Both stay beside the house. Moved, they'd leave 103 and 106 m² built on in Wonen, where the
+    // cap is 104 m².
+    let refusal = "It doesn't fit:\n\
+         - Voortuin: 0.00 m from the front boundary, but 1.00 m is required\n\
+         No height is allowed on this footprint.\n";
+    assert_eq!(
+        ask("Lindelaan 1", "0 0 300 1400 100").unwrap(),
+        format!("{refusal}Moved 1.00 m away from the front boundary, the tallest is 1.00 m.\n")
+    );
+    assert_eq!(ask("Lindelaan 1", "0 0 300 1500 100").unwrap(), refusal);
+}
+
+#[test]
+fn a_box_around_the_house_is_not_told_to_move() {
     assert_eq!(
         ask("Lindelaan 1", "0 0 1000 1400 100").unwrap(),
         "It doesn't fit:\n\

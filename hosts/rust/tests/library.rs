@@ -86,7 +86,7 @@ fn a_suggestion_arrives_with_its_moved_box_and_is_worded_with_its_boundary() {
 }
 
 #[test]
-fn a_roof_is_blamed_just_where_a_flat_top_would_be_allowed() {
+fn under_limits_above_0_cm_a_roof_is_blamed_just_where_a_flat_top_would_be_allowed() {
     let rules = [
         Rule::MaxHeight(100),
         Rule::Slope(Slope { from: Boundary::Left, base: 50, rise: 0, run: 1 }),
@@ -112,6 +112,30 @@ fn a_roof_is_blamed_just_where_a_flat_top_would_be_allowed() {
             let is_at_fault = roofed.tallest.is_none() && flat.tallest.is_some();
             assert_eq!(words.contains("with this roof"), is_at_fault, "{words}");
         }
+    }
+}
+
+#[test]
+fn under_a_height_limit_of_0_cm_a_roof_is_blamed_though_a_flat_top_is_not_allowed_either() {
+    let house = rect(0, 500, 700, 1500);
+    let yard = [rect(700, 500, 1000, 1500), rect(0, 1500, 1000, 3000)];
+    let zones = [
+        district("Wonen", &[house], &[Rule::MaxHeight(900)]),
+        district("Erf", &yard, &[Rule::MaxHeight(500)]),
+    ];
+    let view = district("Zicht", &[yard[1]], &[Rule::MaxHeight(0)]);
+    let plan = Plan::compile(&zones, &[view]).unwrap();
+    let plot =
+        Plot { bounds: rect(0, 0, 1000, 3000), street: Direction::South, buildings: vec![house] };
+
+    let pitched = Roof { ridge: Ridge::NorthSouth(200), rise: 100 };
+    for (roof, last_line) in [
+        (Some(pitched), "No height is allowed on this footprint with this roof."),
+        (None, "No height is allowed on this footprint."),
+    ] {
+        let shed = Proposal { footprint: rect(0, 2400, 400, 2800), height: 250, roof };
+        let report = check(&plan, &plot, &shed).unwrap();
+        assert_eq!(answer(&report, shed.roof.as_ref()).lines().last(), Some(last_line));
     }
 }
 
