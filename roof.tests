@@ -1,8 +1,8 @@
 // How a pitched roof is held to height limits, slopes, eaves limits and pitch limits.
 
 import ./fixtures {
-  ask, broken, erf, flat, house, never_passes, overlay, passes_up_to, wonen, wording, yard_plan,
-  zone,
+  ask, broken, erf, flat, house, never_passes, overlay, passes_up_to, shed_ground, wonen, wording,
+  yard_plan, zone,
 }
 import ./helpers { rect }
 import ./plan { Plan }
@@ -113,6 +113,16 @@ test "an eaves limit is held against the walls, which for a flat top are the who
   expect ask(plan, barn(460, rise: 160)).violations == []
   expect ask(plan, flat(barn_ground, 480))
     == Report { violations: [broken("Erf", rule, [barn_ground], 300, 480)], tallest: 300 }
+}
+
+test "an eaves limit is held against a lean-to's low wall, and not its high one" {
+  rule = Rule.max_eaves(300)
+  plan = yard_plan(erf(500, [rule]))
+  roof = Roof { ridge: :north_south(0), rise: 200 }
+  lean_to = Proposal { footprint: shed_ground, height: 500, roof }
+  expect ask(plan, lean_to) == passes_up_to(500)
+  expect ask(plan, Proposal { ..lean_to, roof: Roof { ..roof, rise: 199 } })
+    == Report { violations: [broken("Erf", rule, [shed_ground], 300, 301)], tallest: 499 }
 }
 
 test "an eaves limit applies even where no low edge lies, but not where the box has no part" {

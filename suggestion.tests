@@ -1,7 +1,8 @@
 // A shed that's too close to a boundary, and where it could go.
 
 import ./fixtures {
-  ask, broken, erf, flat, home, house, overlay, plot_with, shed_ground, wonen, yard_plan, zone,
+  ask, broken, erf, flat, home, house, overlay, passes_up_to, plot_with, shed_ground, wonen,
+  yard_plan, zone,
 }
 import ./geometry { Length, Rect, max_length }
 import ./helpers { rect }
@@ -81,6 +82,25 @@ test "a move may be 1 cm, and its direction goes by the street" {
   facing_north = Plot { ..home, street: :north }
   expect ask(plan, flat(rect(600, 2400, 1000, 2800), 450), facing_north).suggestion
     == flat_move(:left, 100, rect(500, 2400, 900, 2800), 500)
+}
+
+test "a plot has one front, so a front setback only holds along the street that's given" {
+  rule = Rule.setback(:front, 300)
+  plan = yard_plan(erf(500, [rule]))
+  shed = flat(shed_ground, 250)
+  expect ask(plan, shed) == passes_up_to(500)
+  expect ask(plan, shed, Plot { ..home, street: :west }) == Report {
+    violations: [broken("Erf", rule, [shed_ground], 300, 0)],
+    tallest: none,
+    suggestion: flat_move(:front, 300, rect(300, 2400, 700, 2800), 500),
+  }
+}
+
+test "a shed that breaks two of a zone's setbacks is told of both, and moved past the wider" {
+  wider = Rule.setback(:left, 250)
+  report = ask(yard_plan(erf(500, [left_setback, wider])), flat(shed_ground, 250))
+  expect broken_rules(report) == [left_setback, wider]
+  expect report.suggestion == flat_move(:left, 250, rect(250, 2400, 650, 2800), 500)
 }
 
 test "an overlay's height limit applies only if the moved shed is still in it" {
@@ -168,6 +188,14 @@ test "a shed that starts on unzoned land gets no suggestion, even if the move wo
   report = ask(yard_plan(erf(500, [:setback(:front, 600)])), flat(rect(700, 450, 1000, 850), 450))
   expect report.violations.size == 2 and report.violations[0] == :unzoned(15_000)
   expect report.suggestion is none
+}
+
+test "a shed that starts off the plot gets no suggestion, even if one move would mend it all" {
+  plan = yard_plan(erf(500, [left_setback]))
+  too_close = broken("Erf", left_setback, [rect(0, 2400, 350, 2800)], 100, 0)
+  expect ask(plan, flat(rect(-50, 2400, 350, 2800), 250))
+    == Report { violations: [:off_plot(20_000), too_close], tallest: none }
+  expect ask(plan, flat(moved_ground, 250)) == passes_up_to(500)
 }
 
 // New places where the box can't go

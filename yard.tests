@@ -2,7 +2,7 @@
 
 import ./fixtures {
   ask, beside_house, behind_house, broken, erf, flat, house, never_passes, overlay, passes_up_to,
-  plot_with, wonen, wording, yard_plan,
+  plot_with, shed_ground, wonen, wording, yard_plan,
 }
 import ./geometry { Rect }
 import ./helpers { rect }
@@ -27,6 +27,15 @@ test "a cap counts a shed in a rectangle that the box doesn't reach" {
   plot = plot_with([house, rect(0, 2600, 500, 3000)])
   expect ask(yard_plan(erf(300, [cap])), flat(footprint, 300), plot)
     == never_passes(broken("Erf", cap, [footprint], 300_000, 320_000))
+}
+
+test "a cap ignores a building that's off the plot, but counts 1 cm of it that's on" {
+  cap = Rule.max_built_area(160_000)
+  plan = yard_plan(erf(500, [cap]))
+  shed = flat(shed_ground, 250)
+  expect ask(plan, shed, plot_with([house, rect(1000, 2400, 1500, 2800)])) == passes_up_to(500)
+  expect ask(plan, shed, plot_with([house, rect(999, 2400, 1500, 2800)]))
+    == never_passes(broken("Erf", cap, [shed_ground], 160_000, 160_400))
 }
 
 test "a percentage is of all the zone's ground on the plot" {
@@ -99,6 +108,14 @@ test "a zone or overlay that overlaps itself by a centimeter is refused" {
 
   long_erf = District { ..erf(300), rects: [rect(700, 500, 1000, 1501), behind_house] }
   expect yard_plan(long_erf) fails :overlaps_itself("Erf")
+}
+
+test "an overlay's name may differ from a zone's only in case or by a space, and may be empty" {
+  names = ["erf", "Erf ", ""]
+  rule = Rule.max_height(200)
+  plan = yard_plan(erf(500), names.map(name => overlay(name, [behind_house], [rule])))
+  violations = names.map(name => broken(name, rule, [shed_ground], 200, 250))
+  expect ask(plan, flat(shed_ground, 250)) == Report { violations, tallest: 200 }
 }
 
 // The house is 70 m², so it's over this cap.

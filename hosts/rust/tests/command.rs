@@ -103,6 +103,14 @@ fn a_shed_that_is_too_close_to_the_dike_is_told_how_far_to_move() {
 }
 
 #[test]
+fn a_suggestion_may_leave_just_1_cm_of_wall() {
+    assert_eq!(
+        ask("Lindelaan 1", "300 50 600 350 240 x 450 99").unwrap().lines().last().unwrap(),
+        "Moved 0.50 m away from the front boundary, the tallest is 1.00 m, with eaves at 0.01 m."
+    );
+}
+
+#[test]
 fn a_shed_is_not_told_to_move_where_it_would_break_a_cap() {
     // Both stay beside the house. Moved, they'd leave 103 and 106 m² built on in Wonen, where the
     // cap is 104 m².
