@@ -1,7 +1,8 @@
 // A resident's land, and what they'd like to build on it.
 
+import ./coverage { covered_area, covered_squares, full_area_means_no_gap }
 import ./geometry { Length, Point, Rect, max_length }
-import ./meaning { is_moved_away, is_vacant }
+import ./meaning { has_bare_square, is_moved_away, is_vacant }
 import ./roof { Roof }
 
 pub type Direction = north | east | south | west
@@ -22,6 +23,19 @@ pub fn Plot.has_building_on(self, ground: Rect) -> Bool {
   claim result == not is_vacant(self, ground)
 
   @buildings.any(building => ground.overlaps(building))
+}
+
+// Whether any of `pieces` has ground that no standing building covers.
+pub fn Plot.has_new_ground(self, pieces: [Rect]) -> Bool {
+  claim result == any piece in pieces { has_bare_square(piece, self) }
+
+  prove every piece in pieces {
+    has_bare_square(piece, self) == (covered_squares(piece, @buildings) < piece.area())
+  } by {
+    full_area_means_no_gap(piece, @buildings)
+  }
+
+  pieces.any(piece => covered_area(piece, @buildings) < piece.area())
 }
 
 // A building's height above the ground, in centimeters.

@@ -14,7 +14,7 @@ import ./meaning {
 import ./plan { Plan, rects_of }
 import ./plot { Boundary, Height, Plot, Proposal }
 import ./report { Report, Suggestion, Violation }
-import ./rules { District, Finding, broken_among, has_new_ground }
+import ./rules { District, Finding, broken_among }
 import ./setback { least_move }
 
 part proofs/plotfit
@@ -100,7 +100,7 @@ fn suggest(plan: Plan, plot: Plot, proposal: Proposal, violations: [Violation]) 
   // A story can't be moved. Looking for new ground is slow among many buildings, so it comes last,
   // and is skipped if the box shares ground with its new place, where nothing stands.
   own = proposal.footprint
-  if not own.overlaps(moved.footprint) and not has_new_ground(plot, [own]) { return none }
+  if not own.overlaps(moved.footprint) and not plot.has_new_ground([own]) { return none }
 
   Suggestion { boundary, distance, footprint: moved.footprint, roof: moved.roof, tallest }
 }

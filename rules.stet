@@ -1,9 +1,6 @@
 // What a plan can ask of a building, and how a building measures up to it.
 
-import ./coverage {
-  are_disjoint, area_under_both, covered_area, covered_squares, disjoint_area,
-  full_area_means_no_gap, is_covered,
-}
+import ./coverage { are_disjoint, area_under_both, disjoint_area, is_covered }
 import ./geometry { Length, Point, Rect, SquareCm, max_length }
 import ./meaning {
   Subject, breaks, broken_rules, built_squares, face_width, gap, has_bare_square, has_true_numbers,
@@ -136,7 +133,7 @@ pub fn District.findings(self, plot: Plot, proposal: Proposal) -> List<Finding> 
 
   // A cap is only held against a box that covers new ground here.
   distinct = @distinct_rules()
-  skips_caps = distinct.any(rule => rule.is_cap()) and not has_new_ground(plot, pieces)
+  skips_caps = distinct.any(rule => rule.is_cap()) and not plot.has_new_ground(pieces)
   rules = distinct.filter(rule => not (skips_caps and rule.is_cap()))
   prove every rule in @rules {
     rules.has(rule) or every height: Height { not breaks(rule, self, plot, proposal, height) }
@@ -152,19 +149,6 @@ pub fn District.findings(self, plot: Plot, proposal: Proposal) -> List<Finding> 
   proof skipped_are_kept(self, plot, proposal, distinct, skips_caps)
   proof same_are_broken(self, plot, proposal, rules, findings)
   findings
-}
-
-// Whether any of `pieces` has ground that no standing building covers.
-pub fn has_new_ground(plot: Plot, pieces: [Rect]) -> Bool {
-  claim result == any piece in pieces { has_bare_square(piece, plot) }
-
-  prove every piece in pieces {
-    has_bare_square(piece, plot) == (covered_squares(piece, plot.buildings) < piece.area())
-  } by {
-    full_area_means_no_gap(piece, plot.buildings)
-  }
-
-  pieces.any(piece => covered_area(piece, plot.buildings) < piece.area())
 }
 
 // A district may give a rule twice, but a resident should only hear of it once.
@@ -185,7 +169,7 @@ fn District.distinct_rules(self) -> List<Rule> {
 fn District.measure(self, rule: Rule, plot: Plot, proposal: Proposal, pieces: [Rect]) -> Finding {
   proved require @rules.has(rule), are_disjoint(@rects)
   proved require not pieces.is_empty(), has_true_part(pieces, self, plot, proposal.footprint)
-  proved require not rule.is_cap() or has_new_ground(plot, pieces)
+  proved require not rule.is_cap() or plot.has_new_ground(pieces)
   claim result.rule == rule and result.is_right(self, plot, proposal)
 
   proof pieces_make_the_part(pieces, self, plot, proposal.footprint)
