@@ -177,7 +177,7 @@ fn District.measure(self, rule: Rule, plot: Plot, proposal: Proposal, pieces: [R
     :max_height(limit) => (limit, proposal.peak(pieces))
     :slope(slope) => {
       peak = proposal.peak(pieces)
-      (peak - (proposal.height - slope.tallest_under(plot, proposal, pieces)), peak)
+      (peak - (proposal.height - slope.tallest_box(plot, proposal, pieces)), peak)
     }
     :setback(boundary, least) => (least, plot.least_distance(boundary, pieces))
     :max_built_area(limit) => (limit, @built_area(plot, proposal))
@@ -228,62 +228,80 @@ fn District.built_area(self, plot: Plot, proposal: Proposal) -> SquareCm {
 
 fn share_of(area: SquareCm, percent: Percent) -> SquareCm { Int(i128(area) * percent / 100) }
 
-// Returns the greatest height at which the box would stay under this slope, over `pieces`.
-fn Slope.tallest_under(self, plot: Plot, proposal: Proposal, pieces: [Rect]) -> Int {
+// No slope allows a greater height. By their types, its base is at most `max_length`, and its climb
+// and a roof's drop are each at most twice the square of that. This fits in an Int with room to
+// spare, so the sums that use such a height can't overflow.
+const max_under_slope = 5 * max_length * max_length
+
+// Returns the greatest height at which the box would stay under this slope over all of `pieces`,
+// whether it has a roof or a flat top.
+fn Slope.tallest_box(self, plot: Plot, proposal: Proposal, pieces: [Rect]) -> Int {
   proved require not pieces.is_empty()
   proved require every piece in pieces {
     plot.bounds.contains(piece) and proposal.footprint.contains(piece)
   }
 
-  claim 0 <= result <= 5 * max_length * max_length
+  claim 0 <= result <= max_under_slope
   claim if proposal.roof is some(roof) {
     (every piece in pieces {
-      result <= @tallest_over(piece, plot, proposal.footprint, roof)
+      result <= @tallest_roof_over_piece(piece, plot, proposal.footprint, roof)
     })
       and any piece in pieces {
-        result == @tallest_over(piece, plot, proposal.footprint, roof)
+        result == @tallest_roof_over_piece(piece, plot, proposal.footprint, roof)
       }
   } else {
-    result == @height_at(plot.least_distance(@from, pieces))
+    result == @tallest_flat_top(plot.least_distance(@from, pieces))
   }
 
-  roof = proposal.roof else return @height_at(plot.least_distance(@from, pieces))
+  roof = proposal.roof else return @tallest_flat_top(plot.least_distance(@from, pieces))
 
-  var tallest = @tallest_over(pieces[0], plot, proposal.footprint, roof)
+  var tallest = @tallest_roof_over_piece(pieces[0], plot, proposal.footprint, roof)
   for piece in pieces {
-    tallest = min(tallest, @tallest_over(piece, plot, proposal.footprint, roof))
+    tallest = min(tallest, @tallest_roof_over_piece(piece, plot, proposal.footprint, roof))
   }
 
   tallest
 }
 
+// Returns the greatest height at which a box's roof would stay under this slope over one piece.
+//
 // A roof that's raised first touches the slope either where it's highest, or straight from there
 // toward the boundary, at the piece's edge.
-fn Slope.tallest_over(self, piece: Rect, plot: Plot, footprint: Rect, roof: Roof) -> Int {
+fn Slope.tallest_roof_over_piece(
+  self,
+  piece: Rect,
+  plot: Plot,
+  footprint: Rect,
+  roof: Roof,
+) -> Int {
   proved require roof.ridge.is_over(footprint),
     footprint.contains(piece),
     plot.bounds.contains(piece)
-  claim 0 <= result <= 5 * max_length * max_length
+  claim 0 <= result <= max_under_slope
 
   highest = roof.ridge.nearest_point(piece)
   edge = plot.toward(@from, piece, highest)
   min(
-    @height_plus(plot.distance_to(@from, highest), roof.drop_at(footprint, highest)),
-    @height_plus(plot.distance_to(@from, edge), roof.drop_at(footprint, edge)),
+    @tallest_roof_at_point(plot.distance_to(@from, highest), roof.drop_at(footprint, highest)),
+    @tallest_roof_at_point(plot.distance_to(@from, edge), roof.drop_at(footprint, edge)),
   )
 }
 
-// Returns the slope's height plus a roof's drop. Only the sum is rounded down, since the two
+// Returns the greatest height at which a box's roof would stay under this slope at one point, which
+// is `distance` from the boundary and `drop` below the ridge.
+//
+// That's the slope's height there plus the drop. Only the sum is rounded down, since the two
 // fractions may add up to a centimeter.
-fn Slope.height_plus(self, distance: Distance, drop: Drop) -> Int {
-  claim 0 <= result <= 5 * max_length * max_length
+fn Slope.tallest_roof_at_point(self, distance: Distance, drop: Drop) -> Int {
+  claim 0 <= result <= max_under_slope
 
   sum = i128(distance * @rise) * drop.denominator + i128(drop.numerator) * @run
   @base + Int(sum / (drop.denominator * @run))
 }
 
-// Rounds down, since a box of the next whole height would stick through the slope.
-fn Slope.height_at(self, distance: Distance) -> Int { @base + distance * @rise / @run }
+// Returns the greatest height at which a flat top would stay under this slope, if its nearest side
+// is `distance` from the boundary. It rounds down, since the next whole height would stick through.
+fn Slope.tallest_flat_top(self, distance: Distance) -> Int { @base + distance * @rise / @run }
 
 // Returns the greatest rise that would keep this pitch over `pieces`, with the same ridge. A flat
 // top has no ridge, so it gets its own rise of 0.

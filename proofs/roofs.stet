@@ -201,7 +201,7 @@ proof fn rounded_sum_decides(
   spec distance = plot.distance_to(slope.from, point)
   spec drop = roof.drop_at(proposal.footprint, point)
   claim point_is_under(slope, plot, proposal, height, point.x, point.y)
-    == (height <= slope.height_plus(distance, drop))
+    == (height <= slope.tallest_roof_at_point(distance, drop))
 
   prove point_gap(plot, slope.from, point.x, point.y) == distance
   drop_is_exact(proposal, roof, height, point)
@@ -309,7 +309,7 @@ proof fn two_points_decide_piece(
 ) {
   require proposal.roof == roof, proposal.footprint.contains(piece), plot.bounds.contains(piece)
   claim piece_is_under(slope, plot, proposal, height, piece)
-    == (height <= slope.tallest_over(piece, plot, proposal.footprint, roof))
+    == (height <= slope.tallest_roof_over_piece(piece, plot, proposal.footprint, roof))
 
   spec highest = roof.ridge.nearest_point(piece)
   spec edge = plot.toward(slope.from, piece, highest)
@@ -320,7 +320,7 @@ proof fn two_points_decide_piece(
     corners_are_under(slope, plot, proposal, height, piece, edge)
   }
 
-  if height <= slope.tallest_over(piece, plot, proposal.footprint, roof) {
+  if height <= slope.tallest_roof_over_piece(piece, plot, proposal.footprint, roof) {
     prove every x in piece.west..piece.east {
       every y in piece.south..piece.north { square_is_under(slope, plot, proposal, height, x, y) }
     } by {
@@ -375,13 +375,13 @@ proof fn tallest_decides_slope(
 ) {
   require not pieces.is_empty(), make_the_part(pieces, district, plot, proposal.footprint)
   claim breaks(:slope(slope), district, plot, proposal, height)
-    == (height > slope.tallest_under(plot, proposal, pieces))
+    == (height > slope.tallest_box(plot, proposal, pieces))
 
   if proposal.roof is some(roof) {
     pieces_decide_slope(slope, district, plot, proposal, height, pieces)
     prove every piece in pieces {
       piece_is_under(slope, plot, proposal, height, piece)
-        == (height <= slope.tallest_over(piece, plot, proposal.footprint, roof))
+        == (height <= slope.tallest_roof_over_piece(piece, plot, proposal.footprint, roof))
     } by {
       two_points_decide_piece(slope, plot, proposal, roof, height, piece)
     }
@@ -454,7 +454,7 @@ proof fn roof_decides(
   spec is_broken = breaks(rule, district, plot, proposal, height)
   claim match rule {
     :max_height(limit) => is_broken == (proposal.peak(pieces) + height - proposal.height > limit)
-    :slope(slope) => is_broken == (height > slope.tallest_under(plot, proposal, pieces))
+    :slope(slope) => is_broken == (height > slope.tallest_box(plot, proposal, pieces))
     :max_pitch(pitch) => is_broken == (proposal.rise() > pitch.greatest_rise(proposal, pieces))
     else => true
   }

@@ -95,7 +95,8 @@ proof fn nearest_decides_slope(
   height: Int,
 ) {
   require proposal.roof is none, is_least_gap(least, slope.from, district, plot, proposal.footprint)
-  claim breaks(:slope(slope), district, plot, proposal, height) == (height > slope.height_at(least))
+  claim breaks(:slope(slope), district, plot, proposal, height)
+    == (height > slope.tallest_flat_top(least))
 
   spec footprint = proposal.footprint
   prove every x in footprint.west..footprint.east {
