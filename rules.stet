@@ -128,25 +128,14 @@ pub fn District.findings(self, plot: Plot, proposal: Proposal) -> List<Finding> 
   site = proposal.footprint.intersection(plot.bounds) else return []
   pieces = @rects.filter_map(rect => rect.intersection(site))
   proof pieces_are_true(self, plot, proposal.footprint, site)
-  proof pieces_make_the_part(pieces, self, plot, proposal.footprint)
   if pieces.is_empty() { return [] }
 
   // A cap is only held against a box that covers new ground here.
   distinct = @distinct_rules()
   skips_caps = distinct.any(rule => rule.is_cap()) and not plot.has_new_ground(pieces)
   rules = distinct.filter(rule => not (skips_caps and rule.is_cap()))
-  prove every rule in @rules {
-    rules.has(rule) or every height: Height { not breaks(rule, self, plot, proposal, height) }
-  } by {
-    prove every height: Height {
-      rules.has(rule) or not breaks(rule, self, plot, proposal, height)
-    } by {
-      any_square_decides(rule, self, plot, proposal, height, pieces)
-    }
-  }
-
   findings = rules.map(rule => @measure(rule, plot, proposal, pieces))
-  proof skipped_are_kept(self, plot, proposal, distinct, skips_caps)
+  proof skipped_caps_are_kept(self, plot, proposal, pieces, skips_caps)
   proof same_are_broken(self, plot, proposal, rules, findings)
   findings
 }
@@ -173,6 +162,7 @@ fn District.measure(self, rule: Rule, plot: Plot, proposal: Proposal, pieces: [R
   claim result.rule == rule and result.is_right(self, plot, proposal)
 
   proof pieces_make_the_part(pieces, self, plot, proposal.footprint)
+  proof pieces_decide(rule, self, plot, proposal, pieces)
   (limit, actual) = match rule {
     :max_height(limit) => (limit, proposal.peak(pieces))
     :slope(slope) => {
@@ -185,34 +175,6 @@ fn District.measure(self, rule: Rule, plot: Plot, proposal: Proposal, pieces: [R
       (share_of(disjoint_area(plot.bounds, @rects), percent), @built_area(plot, proposal))
     :max_eaves(limit) => (limit, proposal.height - proposal.rise())
     :max_pitch(pitch) => (pitch.greatest_rise(proposal, pieces), proposal.rise())
-  }
-
-  spec footprint = proposal.footprint
-  prove every side: Boundary {
-    is_least_gap(plot.least_distance(side, pieces), side, self, plot, footprint)
-  } by {
-    nearest_piece(plot.least_distance(side, pieces), side, self, plot, footprint, pieces)
-  }
-
-  prove every height: Int {
-    breaks(rule, self, plot, proposal, height) == match rule {
-      :max_height(_) | :slope(_) | :max_eaves(_) => actual + height - proposal.height > limit
-      :setback(_, _) => actual < limit
-      :max_built_area(_) | :max_coverage(_) | :max_pitch(_) => actual > limit
-    }
-  } by {
-    any_square_decides(rule, self, plot, proposal, height, pieces)
-    roof_decides(rule, self, plot, proposal, height, pieces)
-  }
-
-  proof {
-    spec peak = proposal.peak(pieces)
-    peak_decides(peak, self, plot, proposal, proposal.height, pieces)
-    peak_decides(peak - 1, self, plot, proposal, proposal.height, pieces)
-    if rule is :max_pitch(pitch) and proposal.roof is some(roof) {
-      narrowest_decides_pitch(limit, pitch, self, plot, proposal, roof, pieces)
-      narrowest_decides_pitch(limit + 1, pitch, self, plot, proposal, roof, pieces)
-    }
   }
 
   Finding { district: @name, rule, pieces, limit, actual }

@@ -4,14 +4,13 @@ part of rules
 
 proof fn pieces_are_true(district: District, plot: Plot, footprint: Rect, site: Rect) {
   require footprint.intersection(plot.bounds) == site
-  claim has_true_part(
-    district.rects.filter_map(rect => rect.intersection(site)),
-    district,
-    plot,
-    footprint,
-  )
+
+  spec pieces = district.rects.filter_map(rect => rect.intersection(site))
+  claim has_true_part(pieces, district, plot, footprint)
+  claim make_the_part(pieces, district, plot, footprint)
 
   pieces_match(district.rects, plot, footprint, site)
+  pieces_make_the_part(pieces, district, plot, footprint)
 }
 
 proof fn pieces_match(rects: [Rect], plot: Plot, footprint: Rect, site: Rect) {
@@ -148,6 +147,59 @@ proof fn any_square_decides(
   prove is_covered(pieces, pieces[0].west, pieces[0].south)
 }
 
+// What `measure` works out from the pieces tells at which heights the box breaks a rule, and gives
+// the true numbers.
+proof fn pieces_decide(
+  rule: Rule,
+  district: District,
+  plot: Plot,
+  proposal: Proposal,
+  pieces: [Rect],
+) {
+  spec footprint = proposal.footprint
+
+  require not pieces.is_empty(), make_the_part(pieces, district, plot, footprint)
+  require not rule.is_cap() or any piece in pieces { has_bare_square(piece, plot) }
+
+  spec peak = proposal.peak(pieces)
+  spec built = built_squares(district, plot, footprint)
+  claim is_peak(peak, district, plot, proposal)
+  claim every side: Boundary {
+    is_least_gap(plot.least_distance(side, pieces), side, district, plot, footprint)
+  } by {
+    nearest_piece(plot.least_distance(side, pieces), side, district, plot, footprint, pieces)
+  }
+
+  claim every rise: Int {
+    if rule is :max_pitch(pitch) and proposal.roof is some(roof) {
+      is_too_steep(rise, pitch, district, plot, footprint, roof.ridge)
+        == (rise > pitch.greatest_rise(proposal, pieces))
+    }
+  } by {
+    if rule is :max_pitch(pitch) and proposal.roof is some(roof) {
+      narrowest_decides_pitch(rise, pitch, district, plot, proposal, roof, pieces)
+    }
+  }
+
+  claim every height: Int {
+    breaks(rule, district, plot, proposal, height) == match rule {
+      :max_height(limit) => peak + height - proposal.height > limit
+      :slope(slope) => height > slope.tallest_box(plot, proposal, pieces)
+      :setback(side, least) => plot.least_distance(side, pieces) < least
+      :max_built_area(limit) => built > limit
+      :max_coverage(percent) => built * 100 > land_squares(district, plot) * percent
+      :max_eaves(limit) => height - proposal.rise() > limit
+      :max_pitch(pitch) => proposal.rise() > pitch.greatest_rise(proposal, pieces)
+    }
+  } by {
+    any_square_decides(rule, district, plot, proposal, height, pieces)
+    roof_decides(rule, district, plot, proposal, height, pieces)
+  }
+
+  peak_decides(peak, district, plot, proposal, proposal.height, pieces)
+  peak_decides(peak - 1, district, plot, proposal, proposal.height, pieces)
+}
+
 // If the findings match the rules one for one, the broken ones do too.
 proof fn same_are_broken(
   district: District,
@@ -171,6 +223,34 @@ proof fn same_are_broken(
 
   if not rules.is_empty() {
     same_are_broken(district, plot, proposal, rules[..rules.size - 1], findings[..rules.size - 1])
+  }
+}
+
+// With no new ground, no height breaks a cap, so the caps can be left out.
+proof fn skipped_caps_are_kept(
+  district: District,
+  plot: Plot,
+  proposal: Proposal,
+  pieces: [Rect],
+  skips_caps: Bool,
+) {
+  require not pieces.is_empty(), make_the_part(pieces, district, plot, proposal.footprint)
+  require not skips_caps or every piece in pieces { not has_bare_square(piece, plot) }
+
+  spec distinct = without_repeats(district.rules)
+  claim every rule in district.rules {
+    every height: Height {
+      not (skips_caps and rule.is_cap()) or not breaks(rule, district, plot, proposal, height)
+    }
+  } by {
+    any_square_decides(rule, district, plot, proposal, height, pieces)
+  }
+
+  claim distinct
+        .filter(rule => not (skips_caps and rule.is_cap()))
+        .filter(rule => breaks(rule, district, plot, proposal, proposal.height))
+      == distinct.filter(rule => breaks(rule, district, plot, proposal, proposal.height)) by {
+    skipped_are_kept(district, plot, proposal, distinct, skips_caps)
   }
 }
 
