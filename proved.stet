@@ -15,7 +15,8 @@ import ./plot { Boundary, Height, Plot, Proposal }
 import ./plotfit { check }
 import ./report { Suggestion, Violation }
 import ./roof { Ridge }
-import ./rules { District, Finding, Pitch, Rule, Slope, flat_square_is_under }
+import ./rules { District, Finding, Pitch, Rule, Slope }
+import ./slope { flat_square_is_under }
 
 part proofs/proved, proofs/buildings, proofs/cutting, proofs/heights, proofs/moves, proofs/points
 

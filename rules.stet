@@ -1,17 +1,17 @@
 // What a plan can ask of a building, and how a building measures up to it.
 
 import ./coverage { are_disjoint, area_under_both, disjoint_area, is_covered }
-import ./geometry { Length, Point, Rect, SquareCm, max_length }
+import ./geometry { Length, Rect, SquareCm, max_length }
 import ./meaning {
-  Subject, breaks, broken_rules, built_squares, face_width, gap, has_bare_square, has_true_numbers,
-  has_true_part, is_in_part, is_least_gap, is_peak, is_piece_of, is_too_steep, land_squares,
-  point_gap, point_is_at_most, point_is_under, reaches, rises_above, square_is_at_most,
-  square_is_under, top_at, without_repeats,
+  Subject, breaks, broken_rules, built_squares, has_bare_square, has_true_numbers, has_true_part,
+  is_least_gap, is_peak, is_too_steep, land_squares, without_repeats,
 }
-import ./plot { Boundary, Distance, Height, Plot, Proposal }
-import ./roof { Drop, Ridge, Roof }
+import ./plot { Boundary, Height, Plot, Proposal }
+import ./proofs/peak { peak_decides }
+import ./proofs/pieces { make_the_part, nearest_piece, pieces_are_true, pieces_make_the_part }
+import ./slope { greatest_rise, narrowest_decides_pitch, tallest_box, tallest_decides_slope }
 
-part proofs/rules, proofs/roofs
+part proofs/rules
 
 pub type Percent = Int where 0 <= it <= 100
 
@@ -167,14 +167,14 @@ fn District.measure(self, rule: Rule, plot: Plot, proposal: Proposal, pieces: [R
     :max_height(limit) => (limit, proposal.peak(pieces))
     :slope(slope) => {
       peak = proposal.peak(pieces)
-      (peak - (proposal.height - slope.tallest_box(plot, proposal, pieces)), peak)
+      (peak - (proposal.height - tallest_box(slope, plot, proposal, pieces)), peak)
     }
     :setback(boundary, least) => (least, plot.least_distance(boundary, pieces))
     :max_built_area(limit) => (limit, @built_area(plot, proposal))
     :max_coverage(percent) =>
       (share_of(disjoint_area(plot.bounds, @rects), percent), @built_area(plot, proposal))
     :max_eaves(limit) => (limit, proposal.height - proposal.rise())
-    :max_pitch(pitch) => (pitch.greatest_rise(proposal, pieces), proposal.rise())
+    :max_pitch(pitch) => (greatest_rise(pitch, proposal, pieces), proposal.rise())
   }
 
   Finding { district: @name, rule, pieces, limit, actual }
@@ -189,90 +189,6 @@ fn District.built_area(self, plot: Plot, proposal: Proposal) -> SquareCm {
 }
 
 fn share_of(area: SquareCm, percent: Percent) -> SquareCm { Int(i128(area) * percent / 100) }
-
-// No slope allows a greater height. By their types, its base is at most `max_length`, and its climb
-// and a roof's drop are each at most twice the square of that. This fits in an Int with room to
-// spare, so the sums that use such a height can't overflow.
-const max_under_slope = 5 * max_length * max_length
-
-// Returns the greatest height at which the box would stay under this slope over all of `pieces`,
-// whether it has a roof or a flat top.
-fn Slope.tallest_box(self, plot: Plot, proposal: Proposal, pieces: [Rect]) -> Int {
-  proved require not pieces.is_empty()
-  proved require every piece in pieces {
-    plot.bounds.contains(piece) and proposal.footprint.contains(piece)
-  }
-
-  claim 0 <= result <= max_under_slope
-  claim if proposal.roof is some(roof) {
-    (every piece in pieces {
-      result <= @tallest_roof_over_piece(piece, plot, proposal.footprint, roof)
-    })
-      and any piece in pieces {
-        result == @tallest_roof_over_piece(piece, plot, proposal.footprint, roof)
-      }
-  } else {
-    result == @tallest_flat_top(plot.least_distance(@from, pieces))
-  }
-
-  roof = proposal.roof else return @tallest_flat_top(plot.least_distance(@from, pieces))
-
-  var tallest = @tallest_roof_over_piece(pieces[0], plot, proposal.footprint, roof)
-  for piece in pieces {
-    tallest = min(tallest, @tallest_roof_over_piece(piece, plot, proposal.footprint, roof))
-  }
-
-  tallest
-}
-
-// Returns the greatest height at which a box's roof would stay under this slope over one piece.
-//
-// A roof that's raised first touches the slope either where it's highest, or straight from there
-// toward the boundary, at the piece's edge.
-fn Slope.tallest_roof_over_piece(
-  self,
-  piece: Rect,
-  plot: Plot,
-  footprint: Rect,
-  roof: Roof,
-) -> Int {
-  proved require roof.ridge.is_over(footprint),
-    footprint.contains(piece),
-    plot.bounds.contains(piece)
-  claim 0 <= result <= max_under_slope
-
-  highest = roof.ridge.nearest_point(piece)
-  edge = plot.toward(@from, piece, highest)
-  min(
-    @tallest_roof_at_point(plot.distance_to(@from, highest), roof.drop_at(footprint, highest)),
-    @tallest_roof_at_point(plot.distance_to(@from, edge), roof.drop_at(footprint, edge)),
-  )
-}
-
-// Returns the greatest height at which a box's roof would stay under this slope at one point, which
-// is `distance` from the boundary and `drop` below the ridge.
-//
-// That's the slope's height there plus the drop. Only the sum is rounded down, since the two
-// fractions may add up to a centimeter.
-fn Slope.tallest_roof_at_point(self, distance: Distance, drop: Drop) -> Int {
-  claim 0 <= result <= max_under_slope
-
-  sum = i128(distance * @rise) * drop.denominator + i128(drop.numerator) * @run
-  @base + Int(sum / (drop.denominator * @run))
-}
-
-// Returns the greatest height at which a flat top would stay under this slope, if its nearest side
-// is `distance` from the boundary. It rounds down, since the next whole height would stick through.
-fn Slope.tallest_flat_top(self, distance: Distance) -> Int { @base + distance * @rise / @run }
-
-// Returns the greatest rise that would keep this pitch over `pieces`, with the same ridge. A flat
-// top has no ridge, so it gets its own rise of 0.
-fn Pitch.greatest_rise(self, proposal: Proposal, pieces: [Rect]) -> Int {
-  proved require not pieces.is_empty(), every piece in pieces { proposal.footprint.contains(piece) }
-
-  roof = proposal.roof else return 0
-  roof.ridge.narrowest_over(proposal.footprint, pieces) * @rise / @run
-}
 
 pub fn Finding.is_broken(self) -> Bool {
   claim result == not @allows(0)

@@ -1,125 +1,6 @@
-// Why it's enough to measure a part by its pieces, and those at their edges.
+// Why the numbers that are measured on the pieces decide each rule.
 
 part of rules
-
-proof fn pieces_are_true(district: District, plot: Plot, footprint: Rect, site: Rect) {
-  require footprint.intersection(plot.bounds) == site
-
-  spec pieces = district.rects.filter_map(rect => rect.intersection(site))
-  claim has_true_part(pieces, district, plot, footprint)
-  claim make_the_part(pieces, district, plot, footprint)
-
-  pieces_match(district.rects, plot, footprint, site)
-  pieces_make_the_part(pieces, district, plot, footprint)
-}
-
-proof fn pieces_match(rects: [Rect], plot: Plot, footprint: Rect, site: Rect) {
-  require footprint.intersection(plot.bounds) == site
-
-  spec pieces = rects.filter_map(rect => rect.intersection(site))
-  spec reached = rects.filter(rect => reaches(rect, plot, footprint))
-  claim pieces.size == reached.size
-  claim every i, piece in pieces { is_piece_of(piece, reached[i], plot, footprint) }
-
-  decreases rects.size
-
-  if rects.last() is some(last) { pieces_match(rects[..rects.size - 1], plot, footprint, site) }
-}
-
-// Together, the pieces are just the footprint's part in the district.
-spec fn make_the_part(pieces: [Rect], district: District, plot: Plot, footprint: Rect) -> Bool {
-  (every piece in pieces { plot.bounds.contains(piece) and footprint.contains(piece) })
-    and every x in footprint.west..footprint.east {
-      every y in footprint.south..footprint.north {
-        is_covered(pieces, x, y) == is_in_part(district, plot, footprint, x, y)
-      }
-    }
-}
-
-proof fn pieces_make_the_part(pieces: [Rect], district: District, plot: Plot, footprint: Rect) {
-  require has_true_part(pieces, district, plot, footprint)
-  claim make_the_part(pieces, district, plot, footprint)
-
-  spec reached = district.rects.filter(rect => reaches(rect, plot, footprint))
-  prove every i, piece in pieces { plot.bounds.contains(piece) and footprint.contains(piece) } by {
-    piece_is_inside(piece, reached[i], plot, footprint)
-  }
-}
-
-proof fn piece_is_inside(piece: Rect, rect: Rect, plot: Plot, footprint: Rect) {
-  require is_piece_of(piece, rect, plot, footprint)
-  claim plot.bounds.contains(piece) and footprint.contains(piece)
-
-  prove piece.has(piece.west, piece.south) and piece.has(piece.east - 1, piece.north - 1)
-}
-
-// Whichever boundary it is, one of two opposite corners is a piece's nearest square.
-proof fn nearest_corner(boundary: Boundary, plot: Plot, piece: Rect) {
-  require plot.bounds.contains(piece)
-  claim every x in piece.west..piece.east {
-    every y in piece.south..piece.north {
-      gap(plot, boundary, x, y) >= plot.distance(boundary, piece)
-    }
-  }
-
-  claim gap(plot, boundary, piece.west, piece.south) == plot.distance(boundary, piece)
-    or gap(plot, boundary, piece.east - 1, piece.north - 1) == plot.distance(boundary, piece)
-}
-
-proof fn nearest_piece(
-  least: Int,
-  boundary: Boundary,
-  district: District,
-  plot: Plot,
-  footprint: Rect,
-  pieces: [Rect],
-) {
-  require make_the_part(pieces, district, plot, footprint)
-  require every piece in pieces { least <= plot.distance(boundary, piece) }
-  require any piece in pieces { least == plot.distance(boundary, piece) }
-  claim is_least_gap(least, boundary, district, plot, footprint)
-
-  if pieces.first_where(piece => least == plot.distance(boundary, piece)) is some(piece) {
-    nearest_corner(boundary, plot, piece)
-  }
-}
-
-// A slope is lowest over the nearest square, which decides for a flat top.
-proof fn nearest_decides_slope(
-  slope: Slope,
-  least: Distance,
-  district: District,
-  plot: Plot,
-  proposal: Proposal,
-  height: Int,
-) {
-  require proposal.roof is none, is_least_gap(least, slope.from, district, plot, proposal.footprint)
-  claim breaks(:slope(slope), district, plot, proposal, height)
-    == (height > slope.tallest_flat_top(least))
-
-  spec footprint = proposal.footprint
-  prove every x in footprint.west..footprint.east {
-    every y in footprint.south..footprint.north {
-      square_is_under(slope, plot, proposal, height, x, y)
-        == ((height - slope.base) * slope.run <= gap(plot, slope.from, x, y) * slope.rise)
-    }
-  } by {
-    flat_square_is_under(slope, plot, proposal, height, x, y)
-  }
-}
-
-pub proof fn flat_square_is_under(
-  slope: Slope,
-  plot: Plot,
-  proposal: Proposal,
-  height: Int,
-  x: Int,
-  y: Int,
-) {
-  require proposal.roof is none
-  claim square_is_under(slope, plot, proposal, height, x, y)
-    == ((height - slope.base) * slope.run <= gap(plot, slope.from, x, y) * slope.rise)
-}
 
 // If the rule is about the box as a whole, any square of its part will do, or for a cap any new
 // one.
@@ -145,6 +26,38 @@ proof fn any_square_decides(
   }
 
   prove is_covered(pieces, pieces[0].west, pieces[0].south)
+}
+
+// Each of the rules that go by the roof, in the terms that `measure` needs.
+proof fn roof_decides(
+  rule: Rule,
+  district: District,
+  plot: Plot,
+  proposal: Proposal,
+  height: Int,
+  pieces: [Rect],
+) {
+  require not pieces.is_empty(), make_the_part(pieces, district, plot, proposal.footprint)
+
+  spec is_broken = breaks(rule, district, plot, proposal, height)
+  claim match rule {
+    :max_height(limit) => is_broken == (proposal.peak(pieces) + height - proposal.height > limit)
+    :slope(slope) => is_broken == (height > tallest_box(slope, plot, proposal, pieces))
+    :max_pitch(pitch) => is_broken == (proposal.rise() > greatest_rise(pitch, proposal, pieces))
+    else => true
+  }
+
+  if rule is :max_height(limit) {
+    peak_decides(limit, district, plot, proposal, height, pieces)
+  }
+
+  if rule is :slope(slope) {
+    tallest_decides_slope(slope, district, plot, proposal, height, pieces)
+  }
+
+  if rule is :max_pitch(pitch) and proposal.roof is some(roof) {
+    narrowest_decides_pitch(roof.rise, pitch, district, plot, proposal, roof, pieces)
+  }
 }
 
 // What `measure` works out from the pieces tells at which heights the box breaks a rule, and gives
@@ -173,7 +86,7 @@ proof fn pieces_decide(
   claim every rise: Int {
     if rule is :max_pitch(pitch) and proposal.roof is some(roof) {
       is_too_steep(rise, pitch, district, plot, footprint, roof.ridge)
-        == (rise > pitch.greatest_rise(proposal, pieces))
+        == (rise > greatest_rise(pitch, proposal, pieces))
     }
   } by {
     if rule is :max_pitch(pitch) and proposal.roof is some(roof) {
@@ -184,12 +97,12 @@ proof fn pieces_decide(
   claim every height: Int {
     breaks(rule, district, plot, proposal, height) == match rule {
       :max_height(limit) => peak + height - proposal.height > limit
-      :slope(slope) => height > slope.tallest_box(plot, proposal, pieces)
+      :slope(slope) => height > tallest_box(slope, plot, proposal, pieces)
       :setback(side, least) => plot.least_distance(side, pieces) < least
       :max_built_area(limit) => built > limit
       :max_coverage(percent) => built * 100 > land_squares(district, plot) * percent
       :max_eaves(limit) => height - proposal.rise() > limit
-      :max_pitch(pitch) => proposal.rise() > pitch.greatest_rise(proposal, pieces)
+      :max_pitch(pitch) => proposal.rise() > greatest_rise(pitch, proposal, pieces)
     }
   } by {
     any_square_decides(rule, district, plot, proposal, height, pieces)

@@ -1,15 +1,47 @@
-// Why one or two points of each piece decide whether a roof is under a limit.
+// Why one or two points of each piece decide whether a box keeps a slope or a pitch limit.
 
-part of rules
+part of slope
 
-// The code measures down from the ridge, and meaning.stet up from the eaves.
-proof fn drop_is_exact(proposal: Proposal, roof: Roof, height: Int, point: Point) {
-  require proposal.roof == roof, proposal.footprint.has_point(point)
+// Slopes over a flat top
 
-  spec drop = roof.drop_at(proposal.footprint, point)
-  claim top_at(proposal, height, point.x, point.y)
-    == (height * drop.denominator - drop.numerator, drop.denominator)
+// A slope is lowest over the nearest square, which decides for a flat top.
+proof fn nearest_decides_slope(
+  slope: Slope,
+  least: Distance,
+  district: District,
+  plot: Plot,
+  proposal: Proposal,
+  height: Int,
+) {
+  require proposal.roof is none, is_least_gap(least, slope.from, district, plot, proposal.footprint)
+  claim breaks(:slope(slope), district, plot, proposal, height)
+    == (height > tallest_flat_top(slope, least))
+
+  spec footprint = proposal.footprint
+  prove every x in footprint.west..footprint.east {
+    every y in footprint.south..footprint.north {
+      square_is_under(slope, plot, proposal, height, x, y)
+        == ((height - slope.base) * slope.run <= gap(plot, slope.from, x, y) * slope.rise)
+    }
+  } by {
+    flat_square_is_under(slope, plot, proposal, height, x, y)
+  }
 }
+
+pub proof fn flat_square_is_under(
+  slope: Slope,
+  plot: Plot,
+  proposal: Proposal,
+  height: Int,
+  x: Int,
+  y: Int,
+) {
+  require proposal.roof is none
+  claim square_is_under(slope, plot, proposal, height, x, y)
+    == ((height - slope.base) * slope.run <= gap(plot, slope.from, x, y) * slope.rise)
+}
+
+// Slopes over a roof
 
 // How far a point is from the ridge, across the ground.
 spec fn from_ridge(ridge: Ridge, x: Int, y: Int) -> Int {
@@ -18,119 +50,6 @@ spec fn from_ridge(ridge: Ridge, x: Int, y: Int) -> Int {
     :east_west(at) => (y - at).abs()
   }
 }
-
-// Height limits
-
-spec fn piece_is_at_most(level: Int, proposal: Proposal, height: Int, piece: Rect) -> Bool {
-  opaque
-
-  every x in piece.west..piece.east {
-    every y in piece.south..piece.north { square_is_at_most(level, proposal, height, x, y) }
-  }
-}
-
-proof fn rounded_drop_decides(
-  level: Int,
-  proposal: Proposal,
-  roof: Roof,
-  height: Int,
-  point: Point,
-) {
-  require proposal.roof == roof, proposal.footprint.has_point(point)
-
-  spec drop = roof.drop_at(proposal.footprint, point)
-  claim point_is_at_most(level, proposal, height, point.x, point.y)
-    == (height - drop.numerator / drop.denominator <= level)
-
-  drop_is_exact(proposal, roof, height, point)
-}
-
-proof fn nearest_is_highest(
-  level: Int,
-  proposal: Proposal,
-  roof: Roof,
-  height: Int,
-  piece: Rect,
-  point: Point,
-) {
-  spec highest = roof.ridge.nearest_point(piece)
-
-  require proposal.roof == roof, proposal.footprint.contains(piece), piece.has_point(point)
-  require point_is_at_most(level, proposal, height, highest.x, highest.y)
-
-  claim point_is_at_most(level, proposal, height, point.x, point.y)
-
-  rounded_drop_decides(level, proposal, roof, height, highest)
-  rounded_drop_decides(level, proposal, roof, height, point)
-  spec least = roof.drop_at(proposal.footprint, highest)
-  spec drop = roof.drop_at(proposal.footprint, point)
-  prove least.numerator == 0
-    or (least.denominator == drop.denominator and least.numerator <= drop.numerator)
-}
-
-proof fn highest_decides_piece(
-  level: Int,
-  proposal: Proposal,
-  roof: Roof,
-  height: Int,
-  piece: Rect,
-) {
-  require proposal.roof == roof, proposal.footprint.contains(piece)
-
-  spec highest = roof.ridge.nearest_point(piece)
-  claim piece_is_at_most(level, proposal, height, piece)
-    == (height - roof.least_drop(proposal.footprint, piece) <= level)
-
-  rounded_drop_decides(level, proposal, roof, height, highest)
-  if point_is_at_most(level, proposal, height, highest.x, highest.y) {
-    prove every x in piece.west..piece.east {
-      every y in piece.south..piece.north { square_is_at_most(level, proposal, height, x, y) }
-    } by {
-      nearest_is_highest(level, proposal, roof, height, piece, Point { x: x + 1, y })
-      nearest_is_highest(level, proposal, roof, height, piece, Point { x, y: y + 1 })
-    }
-  }
-}
-
-proof fn pieces_decide_level(
-  level: Int,
-  district: District,
-  plot: Plot,
-  proposal: Proposal,
-  height: Int,
-  pieces: [Rect],
-) {
-  require make_the_part(pieces, district, plot, proposal.footprint)
-  claim rises_above(level, district, plot, proposal, height)
-    == any piece in pieces { not piece_is_at_most(level, proposal, height, piece) }
-}
-
-proof fn peak_decides(
-  level: Int,
-  district: District,
-  plot: Plot,
-  proposal: Proposal,
-  height: Int,
-  pieces: [Rect],
-) {
-  require not pieces.is_empty(), make_the_part(pieces, district, plot, proposal.footprint)
-  claim rises_above(level, district, plot, proposal, height)
-    == (proposal.peak(pieces) + height - proposal.height > level)
-
-  if proposal.roof is some(roof) {
-    pieces_decide_level(level, district, plot, proposal, height, pieces)
-    prove every piece in pieces {
-      piece_is_at_most(level, proposal, height, piece)
-        == (height - roof.least_drop(proposal.footprint, piece) <= level)
-    } by {
-      highest_decides_piece(level, proposal, roof, height, piece)
-    }
-  } else {
-    prove is_covered(pieces, pieces[0].west, pieces[0].south)
-  }
-}
-
-// Slopes
 
 spec fn piece_is_under(
   slope: Slope,
@@ -201,7 +120,7 @@ proof fn rounded_sum_decides(
   spec distance = plot.distance_to(slope.from, point)
   spec drop = roof.drop_at(proposal.footprint, point)
   claim point_is_under(slope, plot, proposal, height, point.x, point.y)
-    == (height <= slope.tallest_roof_at_point(distance, drop))
+    == (height <= tallest_roof_at_point(slope, distance, drop))
 
   prove point_gap(plot, slope.from, point.x, point.y) == distance
   drop_is_exact(proposal, roof, height, point)
@@ -309,7 +228,7 @@ proof fn two_points_decide_piece(
 ) {
   require proposal.roof == roof, proposal.footprint.contains(piece), plot.bounds.contains(piece)
   claim piece_is_under(slope, plot, proposal, height, piece)
-    == (height <= slope.tallest_roof_over_piece(piece, plot, proposal.footprint, roof))
+    == (height <= tallest_roof_over_piece(slope, piece, plot, proposal.footprint, roof))
 
   spec highest = roof.ridge.nearest_point(piece)
   spec edge = plot.toward(slope.from, piece, highest)
@@ -320,7 +239,7 @@ proof fn two_points_decide_piece(
     corners_are_under(slope, plot, proposal, height, piece, edge)
   }
 
-  if height <= slope.tallest_roof_over_piece(piece, plot, proposal.footprint, roof) {
+  if height <= tallest_roof_over_piece(slope, piece, plot, proposal.footprint, roof) {
     prove every x in piece.west..piece.east {
       every y in piece.south..piece.north { square_is_under(slope, plot, proposal, height, x, y) }
     } by {
@@ -352,6 +271,8 @@ proof fn corners_are_under(
   prove square_is_under(slope, plot, proposal, height, x, y)
 }
 
+// Slopes over a whole part
+
 proof fn pieces_decide_slope(
   slope: Slope,
   district: District,
@@ -365,7 +286,7 @@ proof fn pieces_decide_slope(
     == any piece in pieces { not piece_is_under(slope, plot, proposal, height, piece) }
 }
 
-proof fn tallest_decides_slope(
+pub proof fn tallest_decides_slope(
   slope: Slope,
   district: District,
   plot: Plot,
@@ -375,13 +296,13 @@ proof fn tallest_decides_slope(
 ) {
   require not pieces.is_empty(), make_the_part(pieces, district, plot, proposal.footprint)
   claim breaks(:slope(slope), district, plot, proposal, height)
-    == (height > slope.tallest_box(plot, proposal, pieces))
+    == (height > tallest_box(slope, plot, proposal, pieces))
 
   if proposal.roof is some(roof) {
     pieces_decide_slope(slope, district, plot, proposal, height, pieces)
     prove every piece in pieces {
       piece_is_under(slope, plot, proposal, height, piece)
-        == (height <= slope.tallest_roof_over_piece(piece, plot, proposal.footprint, roof))
+        == (height <= tallest_roof_over_piece(slope, piece, plot, proposal.footprint, roof))
     } by {
       two_points_decide_piece(slope, plot, proposal, roof, height, piece)
     }
@@ -406,7 +327,7 @@ proof fn narrowest_decides_piece(ridge: Ridge, footprint: Rect, piece: Rect) {
     or face_width(footprint, ridge, piece.east - 1, piece.north - 1) == narrowest
 }
 
-proof fn narrowest_decides_pitch(
+pub proof fn narrowest_decides_pitch(
   rise: Int,
   pitch: Pitch,
   district: District,
@@ -416,7 +337,7 @@ proof fn narrowest_decides_pitch(
   pieces: [Rect],
 ) {
   spec footprint = proposal.footprint
-  spec greatest = pitch.greatest_rise(proposal, pieces)
+  spec greatest = greatest_rise(pitch, proposal, pieces)
 
   require proposal.roof == roof,
     not pieces.is_empty(),
@@ -437,37 +358,5 @@ proof fn narrowest_decides_pitch(
   if pieces.first_where(piece => narrowest == roof.ridge.narrowest_face(footprint, piece))
       is some(piece) {
     narrowest_decides_piece(roof.ridge, footprint, piece)
-  }
-}
-
-// Each of the rules that go by the roof, in the terms that `measure` needs.
-proof fn roof_decides(
-  rule: Rule,
-  district: District,
-  plot: Plot,
-  proposal: Proposal,
-  height: Int,
-  pieces: [Rect],
-) {
-  require not pieces.is_empty(), make_the_part(pieces, district, plot, proposal.footprint)
-
-  spec is_broken = breaks(rule, district, plot, proposal, height)
-  claim match rule {
-    :max_height(limit) => is_broken == (proposal.peak(pieces) + height - proposal.height > limit)
-    :slope(slope) => is_broken == (height > slope.tallest_box(plot, proposal, pieces))
-    :max_pitch(pitch) => is_broken == (proposal.rise() > pitch.greatest_rise(proposal, pieces))
-    else => true
-  }
-
-  if rule is :max_height(limit) {
-    peak_decides(limit, district, plot, proposal, height, pieces)
-  }
-
-  if rule is :slope(slope) {
-    tallest_decides_slope(slope, district, plot, proposal, height, pieces)
-  }
-
-  if rule is :max_pitch(pitch) and proposal.roof is some(roof) {
-    narrowest_decides_pitch(roof.rise, pitch, district, plot, proposal, roof, pieces)
   }
 }
