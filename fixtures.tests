@@ -16,11 +16,12 @@
 
 import ./geometry { Length, Rect }
 import ./helpers { rect }
+import ./measure { Finding }
 import ./plan { Plan }
 import ./plot { Height, Plot, Proposal }
 import ./plotfit { check }
 import ./report { Report, Violation }
-import ./rules { District, Finding, Rule }
+import ./rules { District, Rule }
 
 pub const house = rect(0, 500, 700, 1500)
 pub const beside_house = rect(700, 500, 1000, 1500)

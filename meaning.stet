@@ -3,11 +3,12 @@
 
 import ./coverage { covered_squares, is_covered, squares_under_both }
 import ./geometry { Rect }
+import ./measure { Finding }
 import ./plan { Plan, rects_of }
 import ./plot { Boundary, Height, Plot, Proposal }
 import ./report { Suggestion, Violation }
 import ./roof { Ridge, Roof }
-import ./rules { District, Finding, Pitch, Rule, Slope }
+import ./rules { District, Pitch, Rule, Slope }
 
 // Here and below, a `height` stands in for the proposal's own. Its footprint, ridge and rise stay.
 pub spec fn is_allowed(plan: Plan, plot: Plot, proposal: Proposal, height: Int) -> Bool {

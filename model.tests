@@ -4,12 +4,13 @@
 import random
 import ./geometry { Rect }
 import ./helpers { rect, squares }
+import ./measure { Finding }
 import ./plan { Plan }
 import ./plot { Boundary, Direction, Plot, Proposal }
 import ./plotfit { check }
 import ./report { Report, Suggestion, Violation }
 import ./roof { Ridge, Roof }
-import ./rules { District, Finding, Pitch, Rule, Slope }
+import ./rules { District, Pitch, Rule, Slope }
 
 type Square = (Int, Int)
 

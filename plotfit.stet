@@ -11,10 +11,11 @@ import ./meaning {
   ground_subjects, has_true_areas, has_true_numbers, has_true_part, is_allowed, is_on_zoned_plot,
   keeps_all, off_plot_squares, rule_subjects, subject_of, subjects, unzoned_squares,
 }
+import ./measure { Finding, broken_among, is_measured_in, measure_district }
 import ./plan { Plan, rects_of }
 import ./plot { Boundary, Height, Plot, Proposal }
 import ./report { Report, Suggestion, Violation }
-import ./rules { District, Finding, broken_among }
+import ./rules { District }
 import ./setback { least_move }
 
 part proofs/plotfit
@@ -180,7 +181,7 @@ fn all_findings(plan: Plan, plot: Plot, proposal: Proposal) -> List<Finding> {
   }
 
   claim every district in plan.zones + plan.overlays {
-    district.is_measured_in(result, plot, proposal)
+    is_measured_in(district, result, plot, proposal)
   }
 
   claim broken_among(result) == rule_subjects(plan.zones + plan.overlays, plot, proposal)
@@ -196,11 +197,11 @@ fn findings_in(districts: [District], plot: Plot, proposal: Proposal) -> List<Fi
     any district in districts { finding.is_right(district, plot, proposal) }
   }
 
-  claim every district in districts { district.is_measured_in(result, plot, proposal) }
+  claim every district in districts { is_measured_in(district, result, plot, proposal) }
   claim broken_among(result) == rule_subjects(districts, plot, proposal)
 
   var findings = List<Finding>()
-  for district in districts { findings.append(district.findings(plot, proposal)) }
+  for district in districts { findings.append(measure_district(district, plot, proposal)) }
 
   findings
 }

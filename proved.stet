@@ -10,12 +10,13 @@ import ./meaning {
   point_is_at_most, point_is_under, rises_above, rule_subjects, shift, square_is_at_most,
   square_is_under, square_keeps, subject_of, subjects, top_at, unzoned_squares, without_repeats,
 }
+import ./measure { Finding }
 import ./plan { Plan, have_unique_names, rects_of }
 import ./plot { Boundary, Height, Plot, Proposal }
 import ./plotfit { check }
 import ./report { Suggestion, Violation }
 import ./roof { Ridge }
-import ./rules { District, Finding, Pitch, Rule, Slope }
+import ./rules { District, Pitch, Rule, Slope }
 import ./slope { flat_square_is_under }
 
 part proofs/proved, proofs/buildings, proofs/cutting, proofs/heights, proofs/moves, proofs/points

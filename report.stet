@@ -1,9 +1,9 @@
 // The answer that a resident gets.
 
 import ./geometry { Length, Rect, SquareCm }
+import ./measure { Finding }
 import ./plot { Boundary, Height }
 import ./roof { Roof }
-import ./rules { Finding }
 
 // One reason why a proposal can't be built.
 pub type Violation =

@@ -6,10 +6,11 @@ import ./fixtures {
 }
 import ./geometry { Rect }
 import ./helpers { rect }
+import ./measure { Finding }
 import ./plan { Plan }
 import ./plot { Boundary }
 import ./report { Report, Suggestion, Violation }
-import ./rules { District, Finding, Rule, Slope }
+import ./rules { District, Rule, Slope }
 
 test "a zone's rectangles share its cap" {
   cap = Rule.max_built_area(300_000)

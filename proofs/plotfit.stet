@@ -28,7 +28,7 @@ proof fn findings_decide(
     any district in districts { finding.is_right(district, plot, proposal) }
   }
 
-  require every district in districts { district.is_measured_in(findings, plot, proposal) }
+  require every district in districts { is_measured_in(district, findings, plot, proposal) }
   claim keeps_all(districts, plot, proposal, proposal.height)
     == every finding in findings { not finding.is_broken() }
   claim every height: Height {

@@ -1,6 +1,6 @@
 // Why the numbers that are measured on the pieces decide each rule.
 
-part of rules
+part of measure
 
 // If the rule is about the box as a whole, any square of its part will do, or for a cap any new
 // one.
@@ -28,7 +28,7 @@ proof fn any_square_decides(
   prove is_covered(pieces, pieces[0].west, pieces[0].south)
 }
 
-// Each of the rules that go by the roof, in the terms that `measure` needs.
+// Each of the rules that go by the roof, in the terms that `measure_rule` needs.
 proof fn roof_decides(
   rule: Rule,
   district: District,
@@ -60,8 +60,8 @@ proof fn roof_decides(
   }
 }
 
-// What `measure` works out from the pieces tells at which heights the box breaks a rule, and gives
-// the true numbers.
+// What `measure_rule` works out from the pieces tells at which heights the box breaks a rule, and
+// gives the true numbers.
 proof fn pieces_decide(
   rule: Rule,
   district: District,
