@@ -119,8 +119,7 @@ pub fn measure_district(district: District, plot: Plot, proposal: Proposal) -> L
   skips_caps = distinct.any(rule => rule.is_cap()) and not plot.has_new_ground(pieces)
   rules = distinct.filter(rule => not (skips_caps and rule.is_cap()))
   findings = rules.map(rule => measure_rule(district, rule, plot, proposal, pieces))
-  proof skipped_caps_are_kept(district, plot, proposal, pieces, skips_caps)
-  proof same_are_broken(district, plot, proposal, rules, findings)
+  proof no_finding_is_missing(district, plot, proposal, pieces, skips_caps, findings)
   findings
 }
 

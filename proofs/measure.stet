@@ -139,32 +139,39 @@ proof fn same_are_broken(
   }
 }
 
-// With no new ground, no height breaks a cap, so the caps can be left out.
-proof fn skipped_caps_are_kept(
+// Each rule has its finding, but for the caps that were skipped. With no new ground, no height
+// breaks those.
+proof fn no_finding_is_missing(
   district: District,
   plot: Plot,
   proposal: Proposal,
   pieces: [Rect],
   skips_caps: Bool,
+  findings: [Finding],
 ) {
+  spec distinct = without_repeats(district.rules)
+  spec rules = distinct.filter(rule => not (skips_caps and rule.is_cap()))
+
   require not pieces.is_empty(), make_the_part(pieces, district, plot, proposal.footprint)
   require not skips_caps or every piece in pieces { not has_bare_square(piece, plot) }
+  require findings.size == rules.size
+  require every i, finding in findings {
+    finding.rule == rules[i] and finding.is_right(district, plot, proposal)
+  }
 
-  spec distinct = without_repeats(district.rules)
-  claim every rule in district.rules {
+  claim is_measured_in(district, findings, plot, proposal)
+  claim broken_among(findings) == broken_rules(district, plot, proposal)
+
+  prove every rule in district.rules {
     every height: Height {
-      not (skips_caps and rule.is_cap()) or not breaks(rule, district, plot, proposal, height)
+      rules.has(rule) or not breaks(rule, district, plot, proposal, height)
     }
   } by {
     any_square_decides(rule, district, plot, proposal, height, pieces)
   }
 
-  claim distinct
-        .filter(rule => not (skips_caps and rule.is_cap()))
-        .filter(rule => breaks(rule, district, plot, proposal, proposal.height))
-      == distinct.filter(rule => breaks(rule, district, plot, proposal, proposal.height)) by {
-    skipped_are_kept(district, plot, proposal, distinct, skips_caps)
-  }
+  skipped_are_kept(district, plot, proposal, distinct, skips_caps)
+  same_are_broken(district, plot, proposal, rules, findings)
 }
 
 // Leaving out rules that aren't broken changes nothing.
