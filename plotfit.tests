@@ -4,6 +4,7 @@ import ./fixtures {
   ask, broken, flat, garden, garden_ground, home, never_passes, overlay, passes_up_to, plot_with,
   street_plan, zone,
 }
+import ./geometry { Rect, max_length }
 import ./helpers { rect }
 import ./rules { Rule, Slope }
 

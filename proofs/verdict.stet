@@ -1,6 +1,6 @@
-// Lemmas about the list of violations.
+// Why the areas and the findings decide whether a box is allowed.
 
-part of plotfit
+part of verdict
 
 // The areas that the code gets by subtracting are the numbers of squares that the claims count.
 proof fn count_ground(plan: Plan, plot: Plot, footprint: Rect) {
@@ -18,7 +18,7 @@ proof fn count_ground(plan: Plan, plot: Plot, footprint: Rect) {
 }
 
 // If each rule has its finding and each finding is right, the findings alone give the verdict.
-proof fn findings_decide(
+pub proof fn findings_decide(
   districts: [District],
   findings: [Finding],
   plot: Plot,
