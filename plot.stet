@@ -2,7 +2,7 @@
 
 import ./coverage { covered_area, covered_squares, full_area_means_no_gap }
 import ./geometry { Length, Point, Rect, max_length }
-import ./meaning { has_bare_square, is_moved_away, is_vacant }
+import ./meaning { has_bare_square, is_vacant }
 import ./roof { Roof }
 
 pub type Direction = north | east | south | west
@@ -70,7 +70,8 @@ pub fn Proposal.peak(self, pieces: [Rect]) -> Height {
   @height - least
 }
 
-table side_of(boundary: Boundary, street: Direction) -> Direction {
+// Returns the side of the plot, on the map, that a boundary is on.
+pub table side_of(boundary: Boundary, street: Direction) -> Direction {
   :front | :north => :north
   :front | :east  => :east
   :front | :south => :south
@@ -135,50 +136,4 @@ pub fn Plot.toward(self, boundary: Boundary, piece: Rect, point: Point) -> Point
     :south => Point { ..point, y: piece.south }
     :west => Point { ..point, x: piece.west }
   }
-}
-
-// Returns how much farther from a boundary the far side of `part` is than its near side.
-pub fn Plot.depth(self, boundary: Boundary, part: Rect) -> Distance {
-  match side_of(boundary, @street) {
-    :north | :south => part.north - part.south
-    :east | :west => part.east - part.west
-  }
-}
-
-// Stretches `part` straight away from a boundary, to the plot's other side.
-pub fn Plot.lane(self, boundary: Boundary, part: Rect) -> Rect {
-  proved require @bounds.contains(part)
-
-  match side_of(boundary, @street) {
-    :north => Rect { ..part, south: @bounds.south }
-    :east => Rect { ..part, west: @bounds.west }
-    :south => Rect { ..part, north: @bounds.north }
-    :west => Rect { ..part, east: @bounds.east }
-  }
-}
-
-// Moves a box straight away from a boundary, roof and all. Returns none if it would leave the map.
-pub fn Plot.move_away(self, boundary: Boundary, box: Proposal, distance: Length) -> Proposal? {
-  claim if result is some(moved) {
-    is_moved_away(moved.footprint, moved.roof, box, self, boundary, distance)
-      and moved.height == box.height
-  }
-
-  claim every moved: Proposal {
-    if is_moved_away(moved.footprint, moved.roof, box, self, boundary, distance)
-        and moved.height == box.height {
-      result == moved
-    }
-  }
-
-  (x, y) = match side_of(boundary, @street) {
-    :north => (0, -distance)
-    :east => (-distance, 0)
-    :south => (0, distance)
-    :west => (distance, 0)
-  }
-
-  footprint = try box.footprint.moved(x, y)
-  roof = box.roof else return Proposal { ..box, footprint }
-  Proposal { ..box, footprint, roof: Roof { ..roof, ridge: try roof.ridge.moved(x, y) } }
 }

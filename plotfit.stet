@@ -3,14 +3,14 @@
 must not panic
 
 import ./meaning {
-  breaks, calls_for_move, eaves, has_true_areas, has_true_height, has_true_numbers, has_true_part,
-  is_allowed, is_too_tall, is_true_move, subject_of, subjects,
+  breaks, eaves, has_true_areas, has_true_height, has_true_numbers, has_true_part, is_allowed,
+  is_true_move, subject_of, subjects,
 }
 import ./measure { Finding, broken_among }
 import ./plan { Plan }
-import ./plot { Boundary, Height, Plot, Proposal }
-import ./report { Report, Suggestion, Violation }
-import ./setback { least_move }
+import ./plot { Height, Plot, Proposal }
+import ./report { Report, Violation }
+import ./suggestion { suggest }
 import ./verdict { apply_rules, findings_decide, ground_violations }
 
 // Returns each violation of the proposal, and the tallest version that's allowed on its footprint
@@ -77,57 +77,6 @@ export fn check(plan: Plan, plot: Plot, proposal: Proposal) -> Report {
   violations = misplaced + rule_violations(verdict.findings)
   suggestion = suggest(plan, plot, proposal, violations)
   Report { violations, tallest, suggestion }
-}
-
-fn suggest(plan: Plan, plot: Plot, proposal: Proposal, violations: [Violation]) -> Suggestion? {
-  proved require plot.bounds.contains(proposal.footprint)
-    or any violation in violations { violation is :off_plot(_) }
-  claim if result is some(given) { is_true_move(given, violations, plan, plot, proposal) }
-  claim has_true_height(result, violations, plan, plot, proposal)
-
-  boundary = try boundary_to_leave(violations)
-  distance = least_move(plan, plot, boundary, proposal.footprint)
-  moved = try plot.move_away(boundary, proposal, distance)
-  if plot.has_building_on(moved.footprint) { return none }
-
-  // A move may break a rule that no height mends, and a box has to pass at any height that it's
-  // told. So the new place is held to all the rules, and not just to those on height.
-  if not ground_violations(plan, plot, moved.footprint).is_empty() { return none }
-  tallest = try apply_rules(plan, plot, moved).tallest
-
-  // A story can't be moved. Looking for new ground is slow among many buildings, so it comes last,
-  // and is skipped if the box shares ground with its new place, where nothing stands.
-  own = proposal.footprint
-  if not own.overlaps(moved.footprint) and not plot.has_new_ground([own]) { return none }
-
-  Suggestion { boundary, distance, footprint: moved.footprint, roof: moved.roof, tallest }
-}
-
-// Returns the boundary that a box is too close to, if it breaks setbacks from just that one, and is
-// otherwise at most too tall.
-fn boundary_to_leave(violations: [Violation]) -> Boundary? {
-  claim every boundary: Boundary { (result == boundary) == calls_for_move(violations, boundary) }
-
-  var found: Boundary? = none
-  for at, violation in violations {
-    invariant if found is some(boundary) {
-      calls_for_move(violations[..at], boundary)
-    } else {
-      every i in 0..at { is_too_tall(violations[i]) }
-    }
-
-    :broken_rule(finding) = violation else return none
-    match finding.rule {
-      :max_height(_) | :slope(_) | :max_eaves(_) => {}
-      :max_built_area(_) | :max_coverage(_) | :max_pitch(_) => return none
-      :setback(boundary, _) => {
-        if found is some(earlier) and earlier != boundary { return none }
-        found = boundary
-      }
-    }
-  }
-
-  found
 }
 
 fn rule_violations(findings: [Finding]) -> List<Violation> {

@@ -6,6 +6,7 @@ import ./fixtures {
 }
 import ./geometry { Rect, max_length }
 import ./helpers { rect }
+import ./report { Suggestion }
 import ./rules { Rule, Slope }
 
 test "a box may be as tall as the limit, and no taller" {

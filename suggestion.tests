@@ -4,12 +4,11 @@ import ./fixtures {
   ask, broken, erf, flat, home, house, overlay, passes_up_to, plot_with, shed_ground, wonen,
   yard_plan, zone,
 }
-import ./geometry { Length, Rect, max_length }
+import ./geometry { max_length }
 import ./helpers { rect }
-import ./plan { Plan }
-import ./plot { Boundary, Height, Plot, Proposal }
-import ./report { Report, Suggestion }
-import ./roof { Ridge, Roof }
+import ./plot { Direction, Height }
+import ./report { Report }
+import ./roof { Ridge }
 import ./rules { Pitch, Rule, Slope }
 
 const left_setback = Rule.setback(:left, 100)
@@ -304,4 +303,38 @@ test "a story isn't sent off an old shed to a clear place, but a box with any ne
   expect ask(plan, flat(rect(0, 2400, 200, 2601), 250), plot_with(buildings)).suggestion
     == flat_move(:left, 300, rect(300, 2400, 500, 2601), 500)
   expect_not_moved(ask(plan, flat(old_shed, 250), plot_with(buildings)), setback)
+}
+
+// The move itself
+
+test "a box that's moved away from a boundary is just that much farther from it" {
+  plot = Plot { bounds: rect(-10, -10, 10, 10), street: each(Direction.all), buildings: [] }
+  boundary = each(Boundary.all)
+  box = Proposal { footprint: rect(-2, -3, 4, 5), height: 9 }
+  moved = move_away(plot, boundary, box, 3) else panic("it's still on the map")
+  expect plot.distance(boundary, moved.footprint) == plot.distance(boundary, box.footprint) + 3
+  expect [rect(1, -3, 7, 5), rect(-5, -3, 1, 5), rect(-2, 0, 4, 8), rect(-2, -6, 4, 2)].has(
+    moved.footprint
+  )
+}
+
+test "a ridge moves with its box, unless the box moves along it" {
+  plot = Plot { bounds: rect(-10, -10, 10, 10), street: :south, buildings: [] }
+  (boundary, footprint, ridge, moved_ridge) = each(
+    (Boundary.left, rect(3, 0, 7, 4), Ridge.north_south(1), Ridge.north_south(4)),
+    (Boundary.left, rect(3, 0, 7, 4), Ridge.east_west(1), Ridge.east_west(1)),
+    (Boundary.rear, rect(0, -3, 4, 1), Ridge.north_south(1), Ridge.north_south(1)),
+    (Boundary.rear, rect(0, -3, 4, 1), Ridge.east_west(1), Ridge.east_west(-2)),
+  )
+  box = Proposal { footprint: rect(0, 0, 4, 4), height: 9, roof: Roof { ridge, rise: 2 } }
+  expect move_away(plot, boundary, box, 3)
+    == Proposal { footprint, height: 9, roof: Roof { ridge: moved_ridge, rise: 2 } }
+}
+
+test "a box can be moved to the edge of the map, and no farther" {
+  plot = Plot { bounds: rect(-10, -10, 10, 10), street: :south, buildings: [] }
+  box = Proposal { footprint: rect(-1, -1, 1, 1), height: 9 }
+  boundary = each(Boundary.all)
+  expect move_away(plot, boundary, box, max_length - 1) is not none
+  expect move_away(plot, boundary, box, max_length) is none
 }

@@ -1,6 +1,6 @@
 // Why the ranges of moves are just those that end in a setback.
 
-part of setback
+part of suggestion
 
 spec fn Moves.has(self, distance: Int) -> Bool { @from <= distance < @to }
 
@@ -41,10 +41,10 @@ proof fn corners_decide(
 
   spec start = plot.distance(boundary, footprint) + distance
   claim ends_in(rect, setback, distance, plot, boundary, footprint)
-    == (rect.intersection(plot.lane(boundary, footprint)) is some(piece)
+    == (rect.intersection(lane(plot, boundary, footprint)) is some(piece)
       and max(start, plot.distance(boundary, piece)) < min(
-        min(start + plot.depth(boundary, footprint), setback),
-        plot.distance(boundary, piece) + plot.depth(boundary, piece),
+        min(start + depth(plot, boundary, footprint), setback),
+        plot.distance(boundary, piece) + depth(plot, boundary, piece),
       ))
 
   spec (east, north) = shift(plot, boundary, distance)
