@@ -5,21 +5,21 @@ import ./geometry { Length, Rect }
 import ./meaning {
   breaks, broken_rules, built_squares, calls_for_move, eaves, face_width, fine_gap, gap,
   has_bare_square, has_true_height, has_true_numbers, has_true_part, is_allowed, is_in_part,
-  is_least_move, is_moved_away, is_on_zoned_plot, is_peak, is_too_close, is_too_close_after,
-  is_too_steep, is_too_tall, is_true_move, is_vacant, keeps_all, land_squares, point_gap,
-  point_is_at_most, point_is_under, rises_above, rule_subjects, shift, square_is_at_most,
+  is_in_setback, is_least_move, is_moved_away, is_on_zoned_plot, is_peak, is_too_close,
+  is_too_close_after, is_too_steep, is_too_tall, is_true_move, is_vacant, keeps_all, land_squares,
+  point_gap, point_is_at_most, point_is_under, rises_above, rule_subjects, shift, square_is_at_most,
   square_is_under, square_keeps, subject_of, subjects, top_at, unzoned_squares, without_repeats,
 }
 import ./measure { Finding }
 import ./plan { Plan, have_unique_names, rects_of }
 import ./plot { Boundary, Height, Plot, Proposal }
 import ./plotfit { check }
-import ./report { Suggestion, Violation }
+import ./report { Report, Suggestion, Violation }
 import ./roof { Ridge }
 import ./rules { District, Pitch, Rule, Slope }
 import ./slope { flat_square_is_under }
 
-part proofs/proved, proofs/buildings, proofs/cutting, proofs/heights, proofs/moves, proofs/points
+part proofs/proved, proofs/cutting, proofs/heights, proofs/moves, proofs/points
 
 // Someone who's told a tallest height can come back with it, or with any lower one that leaves
 // 1 cm of wall, and pass. They can't with a greater one, or with any at all if they were told none.
@@ -459,14 +459,14 @@ pub proof fn cutting_changes_no_answer(plan: Plan, recut: Plan, plot: Plot, aske
 
   spec districts = plan.zones + plan.overlays
   spec others = recut.zones + recut.overlays
-  recut_zones_cover_alike(plan, recut, plot, asked.footprint)
+  recut_zones_cover_alike(plan, recut, plot, plot, asked.footprint)
   prove every height: Height {
     is_allowed(plan, plot, asked, height) == is_allowed(recut, plot, asked, height)
   } by {
-    recut_districts_keep_alike(districts, others, plot, asked, height)
+    recut_allows_alike(plan, recut, plot, plot, asked, height)
   }
 
-  recut_subjects_agree(districts, others, plot, asked)
+  recut_subjects_agree(plan, recut, plot, plot, asked)
   prove every i, violation in one.violations {
     differ_only_in_pieces(violation, other.violations[i])
   } by {
@@ -477,13 +477,7 @@ pub proof fn cutting_changes_no_answer(plan: Plan, recut: Plan, plot: Plot, aske
     }
   }
 
-  recut_moves_agree(one.violations, other.violations)
-  recut_suggests_as_much(
-    one.suggestion, other.suggestion, one.violations, other.violations, plan, recut, plot, asked,
-  )
-  recut_suggests_as_much(
-    other.suggestion, one.suggestion, other.violations, one.violations, recut, plan, plot, asked,
-  )
+  recut_suggestions_agree(plan, recut, plot, plot, asked)
 }
 
 // Two plots that differ at most in how their buildings are cut into rectangles.
@@ -505,12 +499,5 @@ pub proof fn cutting_buildings_changes_no_suggestion(
 
   claim one.suggestion == other.suggestion
 
-  same_buildings_give_same_subjects(plan.zones + plan.overlays, plot, recut, asked)
-  same_subjects_call_for_the_same_move(one.violations, other.violations)
-  same_buildings_suggest_as_much(
-    one.suggestion, other.suggestion, one.violations, other.violations, plan, plot, recut, asked,
-  )
-  same_buildings_suggest_as_much(
-    other.suggestion, one.suggestion, other.violations, one.violations, plan, recut, plot, asked,
-  )
+  recut_suggestions_agree(plan, plan, plot, recut, asked)
 }

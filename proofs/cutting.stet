@@ -1,6 +1,15 @@
-// Why it doesn't matter how a zone or overlay is cut into rectangles.
+// Why it doesn't matter how zones, overlays and standing buildings are cut into rectangles.
+//
+// The argument is made once, for both kinds of cut together: `a` is asked about the plot `on_a`,
+// and `b` about `on_b`. To cut just the plan or just the buildings, pass the other twice.
 
 part of proved
+
+spec fn is_recut_plan(a: Plan, b: Plan) -> Bool {
+  are_recut(a.zones, b.zones) and are_recut(a.overlays, b.overlays)
+}
+
+// The same boxes are allowed
 
 proof fn recut_ground_is_the_same(a: [District], b: [District]) {
   require are_recut(a, b)
@@ -10,74 +19,144 @@ proof fn recut_ground_is_the_same(a: [District], b: [District]) {
   if not a.is_empty() { recut_ground_is_the_same(a[..a.size - 1], b[..a.size - 1]) }
 }
 
-proof fn recut_zones_cover_alike(a: Plan, b: Plan, plot: Plot, footprint: Rect) {
-  require are_recut(a.zones, b.zones)
-  claim is_on_zoned_plot(a, plot, footprint) == is_on_zoned_plot(b, plot, footprint)
-  claim unzoned_squares(a, plot, footprint) == unzoned_squares(b, plot, footprint)
+proof fn recut_zones_cover_alike(a: Plan, b: Plan, on_a: Plot, on_b: Plot, footprint: Rect) {
+  require are_recut(a.zones, b.zones), has_same_buildings(on_a, on_b)
+  claim is_on_zoned_plot(a, on_a, footprint) == is_on_zoned_plot(b, on_b, footprint)
+  claim unzoned_squares(a, on_a, footprint) == unzoned_squares(b, on_b, footprint)
 
   recut_ground_is_the_same(a.zones, b.zones)
+}
+
+proof fn same_buildings_break_alike(
+  rule: Rule,
+  district: District,
+  a: Plot,
+  b: Plot,
+  box: Proposal,
+  height: Int,
+) {
+  require has_same_buildings(a, b)
+  claim breaks(rule, district, a, box, height) == breaks(rule, district, b, box, height)
+
+  spec footprint = box.footprint
+  same_cover_counts_alike(
+    a.bounds,
+    district.rects,
+    a.buildings + [footprint],
+    b.buildings + [footprint],
+  )
+  prove every x in footprint.west..footprint.east {
+    every y in footprint.south..footprint.north {
+      square_keeps(rule, district, a, box, height, x, y)
+        == square_keeps(rule, district, b, box, height, x, y)
+    }
+  }
 }
 
 proof fn recut_breaks_alike(
   rule: Rule,
   a: District,
   b: District,
-  plot: Plot,
+  on_a: Plot,
+  on_b: Plot,
   asked: Proposal,
   height: Int,
 ) {
-  require is_recut(a, b)
-  claim breaks(rule, a, plot, asked, height) == breaks(rule, b, plot, asked, height)
+  require is_recut(a, b), has_same_buildings(on_a, on_b)
+  claim breaks(rule, a, on_a, asked, height) == breaks(rule, b, on_b, asked, height)
 
-  same_ground_counts_alike(plot.bounds, a.rects, b.rects, plot.buildings + [asked.footprint])
+  // Cut the district first, and then the buildings.
+  same_ground_counts_alike(on_a.bounds, a.rects, b.rects, on_a.buildings + [asked.footprint])
+  prove breaks(rule, a, on_a, asked, height) == breaks(rule, b, on_a, asked, height)
+  same_buildings_break_alike(rule, b, on_a, on_b, asked, height)
+}
+
+proof fn recut_allows_alike(
+  a: Plan,
+  b: Plan,
+  on_a: Plot,
+  on_b: Plot,
+  asked: Proposal,
+  height: Int,
+) {
+  require is_recut_plan(a, b), has_same_buildings(on_a, on_b)
+  claim is_allowed(a, on_a, asked, height) == is_allowed(b, on_b, asked, height)
+
+  recut_zones_cover_alike(a, b, on_a, on_b, asked.footprint)
+  recut_districts_keep_alike(a.zones + a.overlays, b.zones + b.overlays, on_a, on_b, asked, height)
 }
 
 proof fn recut_districts_keep_alike(
   a: [District],
   b: [District],
-  plot: Plot,
+  on_a: Plot,
+  on_b: Plot,
   asked: Proposal,
   height: Int,
 ) {
-  require are_recut(a, b)
-  claim keeps_all(a, plot, asked, height) == keeps_all(b, plot, asked, height)
+  require are_recut(a, b), has_same_buildings(on_a, on_b)
+  claim keeps_all(a, on_a, asked, height) == keeps_all(b, on_b, asked, height)
 
   prove every i in 0..a.size {
     every rule in a[i].rules {
-      breaks(rule, a[i], plot, asked, height) == breaks(rule, b[i], plot, asked, height)
+      breaks(rule, a[i], on_a, asked, height) == breaks(rule, b[i], on_b, asked, height)
     }
   } by {
-    recut_breaks_alike(rule, a[i], b[i], plot, asked, height)
+    recut_breaks_alike(rule, a[i], b[i], on_a, on_b, asked, height)
   }
 }
 
-proof fn recut_subjects_agree(a: [District], b: [District], plot: Plot, asked: Proposal) {
-  require are_recut(a, b)
-  claim rule_subjects(a, plot, asked) == rule_subjects(b, plot, asked)
+// The violations are about the same things
+
+proof fn recut_subjects_agree(a: Plan, b: Plan, on_a: Plot, on_b: Plot, asked: Proposal) {
+  require is_recut_plan(a, b), has_same_buildings(on_a, on_b)
+  claim subjects(a, on_a, asked) == subjects(b, on_b, asked)
+
+  recut_zones_cover_alike(a, b, on_a, on_b, asked.footprint)
+  recut_rule_subjects_agree(a.zones + a.overlays, b.zones + b.overlays, on_a, on_b, asked)
+}
+
+proof fn recut_rule_subjects_agree(
+  a: [District],
+  b: [District],
+  on_a: Plot,
+  on_b: Plot,
+  asked: Proposal,
+) {
+  require are_recut(a, b), has_same_buildings(on_a, on_b)
+  claim rule_subjects(a, on_a, asked) == rule_subjects(b, on_b, asked)
   decreases a.size
 
   if not a.is_empty() {
-    recut_subjects_agree(a[..a.size - 1], b[..a.size - 1], plot, asked)
-    recut_broken_rules_agree(a[a.size - 1], b[a.size - 1], plot, asked)
+    recut_rule_subjects_agree(a[..a.size - 1], b[..a.size - 1], on_a, on_b, asked)
+    recut_broken_rules_agree(a[a.size - 1], b[a.size - 1], on_a, on_b, asked)
   }
 }
 
-proof fn recut_broken_rules_agree(a: District, b: District, plot: Plot, asked: Proposal) {
-  require is_recut(a, b)
-  claim broken_rules(a, plot, asked) == broken_rules(b, plot, asked)
+proof fn recut_broken_rules_agree(
+  a: District,
+  b: District,
+  on_a: Plot,
+  on_b: Plot,
+  asked: Proposal,
+) {
+  require is_recut(a, b), has_same_buildings(on_a, on_b)
+  claim broken_rules(a, on_a, asked) == broken_rules(b, on_b, asked)
 
   prove every rule in without_repeats(a.rules) {
-    breaks(rule, a, plot, asked, asked.height) == breaks(rule, b, plot, asked, asked.height)
+    breaks(rule, a, on_a, asked, asked.height) == breaks(rule, b, on_b, asked, asked.height)
   } by {
-    recut_breaks_alike(rule, a, b, plot, asked, asked.height)
+    recut_breaks_alike(rule, a, b, on_a, on_b, asked, asked.height)
   }
 
   filter_same(
     without_repeats(a.rules),
-    rule => breaks(rule, a, plot, asked, asked.height),
-    rule => breaks(rule, b, plot, asked, asked.height),
+    rule => breaks(rule, a, on_a, asked, asked.height),
+    rule => breaks(rule, b, on_b, asked, asked.height),
   )
 }
+
+// On one plot, they have the same numbers
 
 // Names are unique, so two findings with one name are about the same district.
 proof fn recut_findings_agree(
@@ -128,8 +207,8 @@ proof fn recut_numbers_agree(
   if one.rule is :slope(slope) {
     spec in_a = asked.height - (one.actual - one.limit)
     spec in_b = asked.height - (other.actual - other.limit)
-    recut_breaks_alike(one.rule, a, b, plot, asked, in_b)
-    recut_breaks_alike(one.rule, a, b, plot, asked, in_b + 1)
+    recut_breaks_alike(one.rule, a, b, plot, plot, asked, in_b)
+    recut_breaks_alike(one.rule, a, b, plot, plot, asked, in_b + 1)
     taller_breaks_too(slope, a, plot, asked, in_a + 1, in_b)
     taller_breaks_too(slope, a, plot, asked, in_b + 1, in_a)
   }
@@ -175,76 +254,112 @@ proof fn recut_is_as_steep(
     == is_too_steep(rise, pitch, b, plot, footprint, ridge)
 }
 
+// The suggestion is the same
+
 spec fn call_for_the_same_move(a: [Violation], b: [Violation]) -> Bool {
   every boundary: Boundary { calls_for_move(a, boundary) == calls_for_move(b, boundary) }
 }
 
-proof fn recut_moves_agree(a: [Violation], b: [Violation]) {
-  require a.size == b.size, every i, violation in a { differ_only_in_pieces(violation, b[i]) }
+proof fn same_subjects_call_for_the_same_move(a: [Violation], b: [Violation]) {
+  require a.map(violation => subject_of(violation)) == b.map(violation => subject_of(violation))
   claim call_for_the_same_move(a, b)
+}
+
+proof fn recut_is_as_close(
+  distance: Int,
+  a: District,
+  b: District,
+  on_a: Plot,
+  on_b: Plot,
+  boundary: Boundary,
+  footprint: Rect,
+) {
+  require is_recut(a, b), has_same_buildings(on_a, on_b)
+  claim is_too_close_after(distance, a, on_a, boundary, footprint)
+    == is_too_close_after(distance, b, on_b, boundary, footprint)
+
+  prove shift(on_a, boundary, distance) == shift(on_b, boundary, distance)
+  prove every x: Int {
+    every y: Int {
+      is_in_setback(a, on_a, boundary, x, y) == is_in_setback(b, on_b, boundary, x, y)
+    }
+  }
 }
 
 proof fn recut_moves_as_far(
   distance: Int,
   a: Plan,
   b: Plan,
-  plot: Plot,
+  on_a: Plot,
+  on_b: Plot,
   boundary: Boundary,
   footprint: Rect,
 ) {
-  require are_recut(a.zones, b.zones), are_recut(a.overlays, b.overlays)
-  require is_least_move(distance, a, plot, boundary, footprint)
-  claim is_least_move(distance, b, plot, boundary, footprint)
+  require is_recut_plan(a, b), has_same_buildings(on_a, on_b)
+  require is_least_move(distance, a, on_a, boundary, footprint)
+  claim is_least_move(distance, b, on_b, boundary, footprint)
 
   spec (in_a, in_b) = (a.zones + a.overlays, b.zones + b.overlays)
   prove every tried in 0..=distance {
     every i in 0..in_a.size {
-      is_too_close_after(tried, in_a[i], plot, boundary, footprint)
-        == is_too_close_after(tried, in_b[i], plot, boundary, footprint)
+      is_too_close_after(tried, in_a[i], on_a, boundary, footprint)
+        == is_too_close_after(tried, in_b[i], on_b, boundary, footprint)
     }
+  } by {
+    recut_is_as_close(tried, in_a[i], in_b[i], on_a, on_b, boundary, footprint)
   }
 }
 
-// If one plan gives a suggestion, the other gives the same move, and at least that height.
+// If one report has a suggestion, the other has the same move, and at least that height.
 proof fn recut_suggests_as_much(
-  one: Suggestion?,
-  other: Suggestion?,
-  in_a: [Violation],
-  in_b: [Violation],
+  one: Report,
+  other: Report,
   a: Plan,
   b: Plan,
-  plot: Plot,
+  on_a: Plot,
+  on_b: Plot,
   asked: Proposal,
 ) {
-  require are_recut(a.zones, b.zones), are_recut(a.overlays, b.overlays)
-  require call_for_the_same_move(in_a, in_b)
-  require has_true_height(one, in_a, a, plot, asked), has_true_height(other, in_b, b, plot, asked)
-  require if one is some(given) { is_true_move(given, in_a, a, plot, asked) }
-  require if other is some(given) { is_true_move(given, in_b, b, plot, asked) }
-  claim if one is some(given) {
-    other is some(also)
+  require is_recut_plan(a, b), has_same_buildings(on_a, on_b)
+  require call_for_the_same_move(one.violations, other.violations)
+  require has_true_height(one.suggestion, one.violations, a, on_a, asked)
+  require has_true_height(other.suggestion, other.violations, b, on_b, asked)
+  require if one.suggestion is some(given) { is_true_move(given, one.violations, a, on_a, asked) }
+  require if other.suggestion is some(given) {
+    is_true_move(given, other.violations, b, on_b, asked)
+  }
+
+  claim if one.suggestion is some(given) {
+    other.suggestion is some(also)
       and also.tallest >= given.tallest
       and Suggestion { ..also, tallest: given.tallest } == given
   }
 
-  if one is some(given) {
+  if one.suggestion is some(given) {
     spec moved = Proposal { footprint: given.footprint, height: asked.height, roof: given.roof }
-    recut_zones_cover_alike(a, b, plot, moved.footprint)
-    recut_districts_keep_alike(
-      a.zones + a.overlays,
-      b.zones + b.overlays,
-      plot,
-      moved,
-      given.tallest,
-    )
-    prove is_allowed(a, plot, moved, given.tallest)
-    prove is_allowed(b, plot, moved, given.tallest)
-    recut_moves_as_far(given.distance, a, b, plot, given.boundary, asked.footprint)
-    if other is some(also) {
+    recut_allows_alike(a, b, on_a, on_b, moved, given.tallest)
+    recut_moves_as_far(given.distance, a, b, on_a, on_b, given.boundary, asked.footprint)
+    prove is_allowed(a, on_a, moved, given.tallest)
+    prove is_moved_away(given.footprint, given.roof, asked, on_b, given.boundary, given.distance)
+    prove has_bare_square(asked.footprint, on_b) and is_vacant(on_b, given.footprint)
+    if other.suggestion is some(also) {
       prove also.boundary == given.boundary
       there_is_one_least_move(
-        given.distance, also.distance, b, plot, given.boundary, asked.footprint,
+        given.distance, also.distance, b, on_b, given.boundary, asked.footprint,
       )
     }
   }
+}
+
+proof fn recut_suggestions_agree(a: Plan, b: Plan, on_a: Plot, on_b: Plot, asked: Proposal) {
+  spec (one, other) = (check(a, on_a, asked), check(b, on_b, asked))
+
+  require is_recut_plan(a, b), has_same_buildings(on_a, on_b)
+
+  claim one.suggestion == other.suggestion
+
+  recut_subjects_agree(a, b, on_a, on_b, asked)
+  same_subjects_call_for_the_same_move(one.violations, other.violations)
+  recut_suggests_as_much(one, other, a, b, on_a, on_b, asked)
+  recut_suggests_as_much(other, one, b, a, on_b, on_a, asked)
 }
