@@ -1,7 +1,7 @@
 // What a resident relies on, stated with nothing but calls of `check`.
 
 import ./coverage { is_covered, same_cover_counts_alike, same_ground, same_ground_counts_alike }
-import ./geometry { Length, Rect }
+import ./geometry { Length, Point, Rect }
 import ./meaning {
   breaks, broken_rules, built_squares, calls_for_move, eaves, face_width, fine_gap, gap,
   has_bare_square, has_true_height, has_true_numbers, has_true_part, is_allowed, is_in_part,

@@ -41,16 +41,12 @@ proof fn same_shape_breaks_alike(
   }
 }
 
-spec fn is_corner_in(rect: Rect, x: Int, y: Int) -> Bool {
-  rect.west <= x <= rect.east and rect.south <= y <= rect.north
-}
-
 // Every point of the top goes up with the walls.
-proof fn top_moves_with_height(asked: Proposal, from: Int, to: Int, x: Int, y: Int) {
-  require is_corner_in(asked.footprint, x, y)
+proof fn top_moves_with_height(asked: Proposal, from: Int, to: Int, point: Point) {
+  require asked.footprint.has_point(point)
 
-  spec before = top_at(asked, from, x, y)
-  spec after = top_at(asked, to, x, y)
+  spec before = top_at(asked, from, point.x, point.y)
+  spec after = top_at(asked, to, point.x, point.y)
   claim before.1 >= 1 and after.1 == before.1 and after.0 == before.0 + (to - from) * before.1
 }
 
@@ -66,16 +62,15 @@ proof fn lower_point_is_under(
   asked: Proposal,
   low: Int,
   high: Int,
-  x: Int,
-  y: Int,
+  point: Point,
 ) {
-  require low <= high, is_corner_in(asked.footprint, x, y)
-  claim if point_is_under(slope, plot, asked, high, x, y) {
-    point_is_under(slope, plot, asked, low, x, y)
+  require low <= high, asked.footprint.has_point(point)
+  claim if point_is_under(slope, plot, asked, high, point.x, point.y) {
+    point_is_under(slope, plot, asked, low, point.x, point.y)
   }
 
-  top_moves_with_height(asked, low, high, x, y)
-  mul_nonnegative(high - low, top_at(asked, low, x, y).1)
+  top_moves_with_height(asked, low, high, point)
+  mul_nonnegative(high - low, top_at(asked, low, point.x, point.y).1)
 }
 
 proof fn taller_breaks_too(
@@ -99,24 +94,17 @@ proof fn taller_breaks_too(
         }
       }
     } by {
-      lower_point_is_under(slope, plot, asked, low, high, x, y)
-      lower_point_is_under(slope, plot, asked, low, high, x + 1, y)
-      lower_point_is_under(slope, plot, asked, low, high, x + 1, y + 1)
+      lower_point_is_under(slope, plot, asked, low, high, Point { x, y })
+      lower_point_is_under(slope, plot, asked, low, high, Point { x: x + 1, y })
+      lower_point_is_under(slope, plot, asked, low, high, Point { x: x + 1, y: y + 1 })
     }
   }
 }
 
-proof fn sunken_point_is_under(
-  slope: Slope,
-  plot: Plot,
-  asked: Proposal,
-  peak: Int,
-  x: Int,
-  y: Int,
-) {
-  require is_corner_in(asked.footprint, x, y), is_corner_in(plot.bounds, x, y)
-  require point_is_at_most(peak, asked, asked.height, x, y)
-  claim point_is_under(slope, plot, asked, asked.height - peak, x, y)
+proof fn sunken_point_is_under(slope: Slope, plot: Plot, asked: Proposal, peak: Int, point: Point) {
+  require asked.footprint.has_point(point), plot.bounds.has_point(point)
+  require point_is_at_most(peak, asked, asked.height, point.x, point.y)
+  claim point_is_under(slope, plot, asked, asked.height - peak, point.x, point.y)
 }
 
 // No slope is below the ground, so a box never has to come down by more than its peak.
@@ -138,9 +126,9 @@ proof fn sunken_box_is_under(
       }
     }
   } by {
-    sunken_point_is_under(slope, plot, asked, peak, x, y)
-    sunken_point_is_under(slope, plot, asked, peak, x + 1, y)
-    sunken_point_is_under(slope, plot, asked, peak, x, y + 1)
-    sunken_point_is_under(slope, plot, asked, peak, x + 1, y + 1)
+    sunken_point_is_under(slope, plot, asked, peak, Point { x, y })
+    sunken_point_is_under(slope, plot, asked, peak, Point { x: x + 1, y })
+    sunken_point_is_under(slope, plot, asked, peak, Point { x, y: y + 1 })
+    sunken_point_is_under(slope, plot, asked, peak, Point { x: x + 1, y: y + 1 })
   }
 }
