@@ -511,9 +511,10 @@ pub spec fn is_true_move(
     and eaves(asked, tallest) >= 1
 }
 
-// If the violations call for a move to a vacant place, and the box is no story, it's allowed there
-// just up to the suggested height. So there's then no suggestion only if it's allowed at none.
-pub spec fn has_true_height(
+// A suggestion is due if the violations call for a move to a vacant place, the box is no story, and
+// it's allowed there at some height. There then has to be one, and the box is allowed there just up
+// to its height.
+pub spec fn is_given_when_due_at_true_height(
   suggestion: Suggestion?,
   violations: [Violation],
   plan: Plan,

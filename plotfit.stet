@@ -3,8 +3,8 @@
 must not panic
 
 import ./meaning {
-  breaks, eaves, has_true_areas, has_true_height, has_true_numbers, has_true_part, is_allowed,
-  is_true_move, subject_of, subjects,
+  breaks, eaves, has_true_areas, has_true_numbers, has_true_part, is_allowed,
+  is_given_when_due_at_true_height, is_true_move, subject_of, subjects,
 }
 import ./measure { Finding, broken_among }
 import ./plan { Plan }
@@ -68,7 +68,7 @@ export fn check(plan: Plan, plot: Plot, proposal: Proposal) -> Report {
     is_true_move(given, result.violations, plan, plot, proposal)
   }
 
-  claim has_true_height(result.suggestion, result.violations, plan, plot, proposal)
+  claim is_given_when_due_at_true_height(result.suggestion, result.violations, plan, plot, proposal)
 
   misplaced = ground_violations(plan, plot, proposal.footprint)
   verdict = apply_rules(plan, plot, proposal)

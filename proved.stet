@@ -4,8 +4,8 @@ import ./coverage { is_covered, same_cover_counts_alike, same_ground, same_groun
 import ./geometry { Length, Point, Rect }
 import ./meaning {
   breaks, broken_rules, built_squares, calls_for_move, eaves, face_width, fine_gap, gap,
-  has_bare_square, has_true_height, has_true_numbers, has_true_part, is_allowed, is_in_part,
-  is_in_setback, is_least_move, is_moved_away, is_on_zoned_plot, is_peak, is_too_close,
+  has_bare_square, has_true_numbers, has_true_part, is_allowed, is_given_when_due_at_true_height,
+  is_in_part, is_in_setback, is_least_move, is_moved_away, is_on_zoned_plot, is_peak, is_too_close,
   is_too_close_after, is_too_steep, is_too_tall, is_true_move, is_vacant, keeps_all, land_squares,
   point_gap, point_is_at_most, point_is_under, rises_above, rule_subjects, shift, square_is_at_most,
   square_is_under, square_keeps, subject_of, subjects, top_at, unzoned_squares, without_repeats,

@@ -2,8 +2,8 @@
 
 import ./geometry { Length, Rect }
 import ./meaning {
-  calls_for_move, gap, has_true_height, is_least_move, is_moved_away, is_too_close_after,
-  is_too_tall, is_true_move, shift,
+  calls_for_move, gap, is_given_when_due_at_true_height, is_least_move, is_moved_away,
+  is_too_close_after, is_too_tall, is_true_move, shift,
 }
 import ./plan { Plan }
 import ./plot { Boundary, Distance, Plot, Proposal, side_of }
@@ -21,7 +21,7 @@ pub fn suggest(plan: Plan, plot: Plot, proposal: Proposal, violations: [Violatio
   proved require plot.bounds.contains(proposal.footprint)
     or any violation in violations { violation is :off_plot(_) }
   claim if result is some(given) { is_true_move(given, violations, plan, plot, proposal) }
-  claim has_true_height(result, violations, plan, plot, proposal)
+  claim is_given_when_due_at_true_height(result, violations, plan, plot, proposal)
 
   boundary = try boundary_to_leave(violations)
   distance = least_move(plan, plot, boundary, proposal.footprint)

@@ -322,8 +322,8 @@ proof fn recut_suggests_as_much(
 ) {
   require is_recut_plan(a, b), has_same_buildings(on_a, on_b)
   require call_for_the_same_move(one.violations, other.violations)
-  require has_true_height(one.suggestion, one.violations, a, on_a, asked)
-  require has_true_height(other.suggestion, other.violations, b, on_b, asked)
+  require is_given_when_due_at_true_height(one.suggestion, one.violations, a, on_a, asked)
+  require is_given_when_due_at_true_height(other.suggestion, other.violations, b, on_b, asked)
   require if one.suggestion is some(given) { is_true_move(given, one.violations, a, on_a, asked) }
   require if other.suggestion is some(given) {
     is_true_move(given, other.violations, b, on_b, asked)
