@@ -1,4 +1,9 @@
-// What a resident relies on, stated with nothing but calls of `check`.
+// What a resident relies on. The sections are on whether a box passes, its tallest height, its
+// violations, suggestions, and how the ground is cut. All of their claims are about what `check`
+// returns. A last section says what meaning.stet comes to for a flat top.
+//
+// The claims that hold `check` to meaning.stet are on that function, in plotfit.stet. Those on
+// what sticks out use the second description of roofs, in planes.stet.
 
 import ./coverage { is_covered, same_cover_counts_alike, same_ground, same_ground_counts_alike }
 import ./geometry { Length, Point, Rect }
@@ -19,7 +24,116 @@ import ./roof { Ridge }
 import ./rules { District, Pitch, Rule, Slope }
 import ./slope { flat_square_is_under }
 
-part proofs/proved, proofs/cutting, proofs/heights, proofs/moves, proofs/points
+part planes, proofs/proved, proofs/cutting, proofs/heights, proofs/moves, proofs/points
+
+// --- Whether a box passes ---
+
+// Whatever the plan says, nobody is told that they may build on a neighbor's land.
+pub proof fn neighbors_are_safe(plan: Plan, plot: Plot, asked: Proposal, neighbor: Rect) {
+  require not neighbor.overlaps(plot.bounds), asked.footprint.overlaps(neighbor)
+  claim not check(plan, plot, asked).violations.is_empty()
+  claim check(plan, plot, asked).tallest is none
+
+  spec x = max(asked.footprint.west, neighbor.west)
+  spec y = max(asked.footprint.south, neighbor.south)
+
+  // This square of the footprint is the neighbor's, and so isn't on the plot.
+  prove asked.footprint.has(x, y) and not plot.bounds.has(x, y)
+}
+
+// No point of a roof that passes is above a height limit or slope of a zone or overlay under it.
+pub proof fn nothing_that_passes_sticks_out(
+  plan: Plan,
+  plot: Plot,
+  asked: Proposal,
+  district: District,
+  rule: Rule,
+  x: Int,
+  y: Int,
+  spot: Spot,
+) {
+  require check(plan, plot, asked).violations.is_empty()
+  require (plan.zones + plan.overlays).has(district), district.rules.has(rule)
+  require asked.footprint.has(x, y), is_covered(district.rects, x, y), spot.is_on_square(x, y)
+  claim if ceiling_of(rule) is some(ceiling) { not sticks_out(ceiling, plot, asked, spot) }
+
+  prove not breaks(rule, district, plot, asked, asked.height)
+
+  if ceiling_of(rule) is some(ceiling) {
+    prove square_keeps(rule, district, plot, asked, asked.height, x, y)
+    spot_is_under(ceiling, plot, asked, x, y, spot)
+  }
+}
+
+// Nobody is told of a height limit or slope unless some point of their roof is above it there.
+pub proof fn told_only_if_it_sticks_out(
+  plan: Plan,
+  plot: Plot,
+  asked: Proposal,
+  finding: Finding,
+  ceiling: Slope,
+) {
+  require check(plan, plot, asked).violations.has(:broken_rule(finding))
+  require ceiling_of(finding.rule) == ceiling
+  claim any district in plan.zones + plan.overlays {
+    district.name == finding.district and sticks_out_in(district, ceiling, plot, asked)
+  }
+
+  prove every district in plan.zones + plan.overlays {
+    if breaks(finding.rule, district, plot, asked, asked.height) {
+      sticks_out_in(district, ceiling, plot, asked)
+    }
+  } by {
+    broken_means_a_corner_sticks_out(finding.rule, ceiling, district, plot, asked)
+  }
+}
+
+// Whether a footprint has a square in a district, and on the plot, that no building stands on.
+spec fn covers_new_ground(district: District, plot: Plot, footprint: Rect) -> Bool {
+  any x in footprint.west..footprint.east {
+    any y in footprint.south..footprint.north {
+      is_in_part(district, plot, footprint, x, y) and not is_covered(plot.buildings, x, y)
+    }
+  }
+}
+
+// Nobody is told of a cap where they only build upward, however far over it they already are.
+pub proof fn building_upward_breaks_no_cap(
+  plan: Plan,
+  plot: Plot,
+  asked: Proposal,
+  district: District,
+  finding: Finding,
+) {
+  require (plan.zones + plan.overlays).has(district),
+    not covers_new_ground(district, plot, asked.footprint)
+  require check(plan, plot, asked).violations.has(:broken_rule(finding)),
+    finding.district == district.name
+  claim finding.rule is not :max_built_area(_) | :max_coverage(_)
+}
+
+// Nobody may add any ground that leaves a zone or overlay over a cap, at any height.
+pub proof fn new_ground_over_a_cap_is_refused(
+  plan: Plan,
+  plot: Plot,
+  asked: Proposal,
+  district: District,
+  cap: Rule,
+) {
+  spec built = built_squares(district, plot, asked.footprint)
+
+  require (plan.zones + plan.overlays).has(district), district.rules.has(cap)
+  require covers_new_ground(district, plot, asked.footprint)
+  require (cap is :max_built_area(limit) and built > limit)
+    or (cap is :max_coverage(percent) and built * 100 > land_squares(district, plot) * percent)
+
+  claim not check(plan, plot, asked).violations.is_empty()
+  claim check(plan, plot, asked).tallest is none
+
+  prove every height: Height { breaks(cap, district, plot, asked, height) }
+}
+
+// --- The tallest height ---
 
 // Someone who's told a tallest height can come back with it, or with any lower one that leaves
 // 1 cm of wall, and pass. They can't with a greater one, or with any at all if they were told none.
@@ -37,6 +151,50 @@ pub proof fn tallest_height_passes(plan: Plan, plot: Plot, asked: Proposal, heig
   )
 }
 
+// --- Violations ---
+
+// Nobody is told the same thing twice, not even with other numbers.
+pub proof fn nothing_is_listed_twice(plan: Plan, plot: Plot, asked: Proposal) {
+  claim check(plan, plot, asked).violations.all_distinct(violation => subject_of(violation))
+
+  subjects_differ(plan, plot, asked)
+}
+
+// The map never highlights a neighbor's land, or ground that the box doesn't stand on.
+pub proof fn highlights_are_my_own(plan: Plan, plot: Plot, asked: Proposal, finding: Finding) {
+  require check(plan, plot, asked).violations.has(:broken_rule(finding))
+  claim every piece in finding.pieces {
+    plot.bounds.contains(piece) and asked.footprint.contains(piece)
+  }
+
+  prove every piece in finding.pieces {
+    piece.has(piece.west, piece.south) and piece.has(piece.east - 1, piece.north - 1)
+  }
+}
+
+// Nobody is refused with numbers that look like a pass. Nor is one negative, which the wording
+// couldn't show.
+pub proof fn numbers_show_the_fault(plan: Plan, plot: Plot, asked: Proposal, finding: Finding) {
+  require check(plan, plot, asked).violations.has(:broken_rule(finding))
+  claim if finding.rule is :setback(_, _) {
+    0 <= finding.actual < finding.limit
+  } else {
+    0 <= finding.limit < finding.actual
+  }
+
+  prove every district in plan.zones + plan.overlays {
+    if breaks(finding.rule, district, plot, asked, asked.height)
+        and has_true_part(finding.pieces, district, plot, asked.footprint)
+        and has_true_numbers(finding, district, plot, asked) {
+      shows_fault(finding)
+    }
+  } by {
+    true_numbers_show_fault(finding, district, plot, asked)
+  }
+}
+
+// --- Suggestions ---
+
 // Someone who's given a suggestion can come back with that box, at its height or at any lower one
 // that leaves 1 cm of wall, and pass. They can't with a greater one.
 pub proof fn suggested_height_passes(
@@ -52,6 +210,28 @@ pub proof fn suggested_height_passes(
 
   spec moved = Proposal { ..taken, height: asked.height }
   own_height_is_ignored(plan.zones + plan.overlays, plot, moved, taken, taken.height)
+}
+
+// The suggested box is mine, only moved: it's as wide and as deep, and with the same height, its
+// top is as high over each point.
+pub proof fn suggested_box_is_mine(
+  plan: Plan,
+  plot: Plot,
+  asked: Proposal,
+  given: Suggestion,
+  taken: Proposal,
+  x: Int,
+  y: Int,
+) {
+  spec (own, moved) = (asked.footprint, given.footprint)
+
+  require check(plan, plot, asked).suggestion == given
+  require taken.footprint == given.footprint, taken.roof == given.roof
+
+  claim moved.east - moved.west == own.east - own.west
+  claim moved.north - moved.south == own.north - own.south
+  claim top_at(taken, taken.height, moved.west + x, moved.south + y)
+    == top_at(asked, taken.height, own.west + x, own.south + y)
 }
 
 // The suggested box can be asked about, and it's never on a neighbor's land.
@@ -155,273 +335,7 @@ pub proof fn a_move_that_mends_it_is_suggested(
   }
 }
 
-// The suggested box is mine, only moved: it's as wide and as deep, and with the same height, its
-// top is as high over each point.
-pub proof fn suggested_box_is_mine(
-  plan: Plan,
-  plot: Plot,
-  asked: Proposal,
-  given: Suggestion,
-  taken: Proposal,
-  x: Int,
-  y: Int,
-) {
-  spec (own, moved) = (asked.footprint, given.footprint)
-
-  require check(plan, plot, asked).suggestion == given
-  require taken.footprint == given.footprint, taken.roof == given.roof
-
-  claim moved.east - moved.west == own.east - own.west
-  claim moved.north - moved.south == own.north - own.south
-  claim top_at(taken, taken.height, moved.west + x, moved.south + y)
-    == top_at(asked, taken.height, own.west + x, own.south + y)
-}
-
-// Any point on the map, however fine: it's at `x / per_cm` and `y / per_cm` centimeters.
-pub spec data Spot { x: Int, y: Int, per_cm: Int } where per_cm >= 1
-
-spec fn corner(x: Int, y: Int) -> Spot { Spot { x, y, per_cm: 1 } }
-
-// The square's edges count.
-spec fn Spot.is_on_square(self, x: Int, y: Int) -> Bool {
-  x * @per_cm <= @x <= (x + 1) * @per_cm and y * @per_cm <= @y <= (y + 1) * @per_cm
-}
-
-// A height limit is a slope that doesn't rise.
-spec fn level(limit: Length) -> Slope { Slope { from: :front, base: limit, rise: 0, run: 1 } }
-
-spec fn ceiling_of(rule: Rule) -> Slope? {
-  match rule {
-    :max_height(limit) => level(limit)
-    :slope(slope) => slope
-    else => none
-  }
-}
-
-// Whether a plane that falls from the ridge by the rise over `width` is above a ceiling, at a point
-// that's `down` steps from the ridge and `distance` steps from the ceiling's boundary.
-spec fn plane_is_above(
-  ceiling: Slope,
-  asked: Proposal,
-  distance: Int,
-  width: Int,
-  down: Int,
-  per_cm: Int,
-) -> Bool {
-  rise = asked.roof?.rise else 0
-  ((asked.height - ceiling.base) * per_cm * width - rise * down) * ceiling.run
-    > distance * ceiling.rise * width
-}
-
-// This describes a roof apart from meaning.stet: it's the lower of its faces' planes, so it's above
-// a ceiling where each of them is.
-spec fn sticks_out(ceiling: Slope, plot: Plot, asked: Proposal, spot: Spot) -> Bool {
-  opaque
-
-  (footprint, per_cm) = (asked.footprint, spot.per_cm)
-  distance = fine_gap(plot, ceiling.from, spot.x, spot.y, per_cm)
-  roof = asked.roof else return plane_is_above(ceiling, asked, distance, 1, 0, per_cm)
-  (before, after, past) = match roof.ridge {
-    :north_south(x) => (x - footprint.west, footprint.east - x, spot.x - x * per_cm)
-    :east_west(y) => (y - footprint.south, footprint.north - y, spot.y - y * per_cm)
-  }
-
-  (before == 0 or plane_is_above(ceiling, asked, distance, before, -past, per_cm))
-    and (after == 0 or plane_is_above(ceiling, asked, distance, after, past, per_cm))
-}
-
-// No point of a roof that passes is above a height limit or slope of a zone or overlay under it.
-pub proof fn nothing_that_passes_sticks_out(
-  plan: Plan,
-  plot: Plot,
-  asked: Proposal,
-  district: District,
-  rule: Rule,
-  x: Int,
-  y: Int,
-  spot: Spot,
-) {
-  require check(plan, plot, asked).violations.is_empty()
-  require (plan.zones + plan.overlays).has(district), district.rules.has(rule)
-  require asked.footprint.has(x, y), is_covered(district.rects, x, y), spot.is_on_square(x, y)
-  claim if ceiling_of(rule) is some(ceiling) { not sticks_out(ceiling, plot, asked, spot) }
-
-  prove not breaks(rule, district, plot, asked, asked.height)
-
-  if ceiling_of(rule) is some(ceiling) {
-    prove square_keeps(rule, district, plot, asked, asked.height, x, y)
-    spot_is_under(ceiling, plot, asked, x, y, spot)
-  }
-}
-
-spec fn has_corner_out(ceiling: Slope, plot: Plot, asked: Proposal, x: Int, y: Int) -> Bool {
-  sticks_out(ceiling, plot, asked, corner(x, y))
-    or sticks_out(ceiling, plot, asked, corner(x + 1, y))
-    or sticks_out(ceiling, plot, asked, corner(x, y + 1))
-    or sticks_out(ceiling, plot, asked, corner(x + 1, y + 1))
-}
-
-spec fn sticks_out_in(district: District, ceiling: Slope, plot: Plot, asked: Proposal) -> Bool {
-  opaque
-
-  any x in asked.footprint.west..asked.footprint.east {
-    any y in asked.footprint.south..asked.footprint.north {
-      is_in_part(district, plot, asked.footprint, x, y)
-        and has_corner_out(ceiling, plot, asked, x, y)
-    }
-  }
-}
-
-// Nobody is told of a height limit or slope unless some point of their roof is above it there.
-pub proof fn told_only_if_it_sticks_out(
-  plan: Plan,
-  plot: Plot,
-  asked: Proposal,
-  finding: Finding,
-  ceiling: Slope,
-) {
-  require check(plan, plot, asked).violations.has(:broken_rule(finding))
-  require ceiling_of(finding.rule) == ceiling
-  claim any district in plan.zones + plan.overlays {
-    district.name == finding.district and sticks_out_in(district, ceiling, plot, asked)
-  }
-
-  prove every district in plan.zones + plan.overlays {
-    if breaks(finding.rule, district, plot, asked, asked.height) {
-      sticks_out_in(district, ceiling, plot, asked)
-    }
-  } by {
-    broken_means_a_corner_sticks_out(finding.rule, ceiling, district, plot, asked)
-  }
-}
-
-// For a flat top, height limits and slopes go by the box's one height, and by each square's nearest
-// side. It's told its own height, and the greatest that keeps the rule.
-pub proof fn flat_top_goes_by_its_height(
-  finding: Finding,
-  district: District,
-  plot: Plot,
-  asked: Proposal,
-  height: Int,
-  x: Int,
-  y: Int,
-) {
-  spec keeps = square_keeps(finding.rule, district, plot, asked, height, x, y)
-
-  require asked.roof is none
-
-  claim if finding.rule is :max_height(limit) { keeps == (height <= limit) }
-  claim if finding.rule is :slope(slope) {
-    keeps == ((height - slope.base) * slope.run <= gap(plot, slope.from, x, y) * slope.rise)
-  }
-
-  claim if finding.rule is :max_height(_) | :slope(_)
-      and has_true_numbers(finding, district, plot, asked) {
-    finding.actual == asked.height
-      and not breaks(finding.rule, district, plot, asked, finding.limit)
-      and breaks(finding.rule, district, plot, asked, finding.limit + 1)
-  }
-
-  if finding.rule is :slope(slope) { flat_square_is_under(slope, plot, asked, height, x, y) }
-}
-
-// Whatever the plan says, nobody is told that they may build on a neighbor's land.
-pub proof fn neighbors_are_safe(plan: Plan, plot: Plot, asked: Proposal, neighbor: Rect) {
-  require not neighbor.overlaps(plot.bounds), asked.footprint.overlaps(neighbor)
-  claim not check(plan, plot, asked).violations.is_empty()
-  claim check(plan, plot, asked).tallest is none
-
-  spec x = max(asked.footprint.west, neighbor.west)
-  spec y = max(asked.footprint.south, neighbor.south)
-
-  // This square of the footprint is the neighbor's, and so isn't on the plot.
-  prove asked.footprint.has(x, y) and not plot.bounds.has(x, y)
-}
-
-// Nobody is told the same thing twice, not even with other numbers.
-pub proof fn nothing_is_listed_twice(plan: Plan, plot: Plot, asked: Proposal) {
-  claim check(plan, plot, asked).violations.all_distinct(violation => subject_of(violation))
-
-  subjects_differ(plan, plot, asked)
-}
-
-// The map never highlights a neighbor's land, or ground that the box doesn't stand on.
-pub proof fn highlights_are_my_own(plan: Plan, plot: Plot, asked: Proposal, finding: Finding) {
-  require check(plan, plot, asked).violations.has(:broken_rule(finding))
-  claim every piece in finding.pieces {
-    plot.bounds.contains(piece) and asked.footprint.contains(piece)
-  }
-
-  prove every piece in finding.pieces {
-    piece.has(piece.west, piece.south) and piece.has(piece.east - 1, piece.north - 1)
-  }
-}
-
-// Nobody is refused with numbers that look like a pass. Nor is one negative, which the wording
-// couldn't show.
-pub proof fn numbers_show_the_fault(plan: Plan, plot: Plot, asked: Proposal, finding: Finding) {
-  require check(plan, plot, asked).violations.has(:broken_rule(finding))
-  claim if finding.rule is :setback(_, _) {
-    0 <= finding.actual < finding.limit
-  } else {
-    0 <= finding.limit < finding.actual
-  }
-
-  prove every district in plan.zones + plan.overlays {
-    if breaks(finding.rule, district, plot, asked, asked.height)
-        and has_true_part(finding.pieces, district, plot, asked.footprint)
-        and has_true_numbers(finding, district, plot, asked) {
-      shows_fault(finding)
-    }
-  } by {
-    true_numbers_show_fault(finding, district, plot, asked)
-  }
-}
-
-// Whether a footprint has a square in a district, and on the plot, that no building stands on.
-spec fn covers_new_ground(district: District, plot: Plot, footprint: Rect) -> Bool {
-  any x in footprint.west..footprint.east {
-    any y in footprint.south..footprint.north {
-      is_in_part(district, plot, footprint, x, y) and not is_covered(plot.buildings, x, y)
-    }
-  }
-}
-
-// Nobody is told of a cap where they only build upward, however far over it they already are.
-pub proof fn building_upward_breaks_no_cap(
-  plan: Plan,
-  plot: Plot,
-  asked: Proposal,
-  district: District,
-  finding: Finding,
-) {
-  require (plan.zones + plan.overlays).has(district),
-    not covers_new_ground(district, plot, asked.footprint)
-  require check(plan, plot, asked).violations.has(:broken_rule(finding)),
-    finding.district == district.name
-  claim finding.rule is not :max_built_area(_) | :max_coverage(_)
-}
-
-// Nobody may add any ground that leaves a zone or overlay over a cap, at any height.
-pub proof fn new_ground_over_a_cap_is_refused(
-  plan: Plan,
-  plot: Plot,
-  asked: Proposal,
-  district: District,
-  cap: Rule,
-) {
-  spec built = built_squares(district, plot, asked.footprint)
-
-  require (plan.zones + plan.overlays).has(district), district.rules.has(cap)
-  require covers_new_ground(district, plot, asked.footprint)
-  require (cap is :max_built_area(limit) and built > limit)
-    or (cap is :max_coverage(percent) and built * 100 > land_squares(district, plot) * percent)
-
-  claim not check(plan, plot, asked).violations.is_empty()
-  claim check(plan, plot, asked).tallest is none
-
-  prove every height: Height { breaks(cap, district, plot, asked, height) }
-}
+// --- How the ground is cut into rectangles ---
 
 // Two districts that differ at most in how their ground is cut into rectangles.
 spec fn is_recut(a: District, b: District) -> Bool {
@@ -500,4 +414,36 @@ pub proof fn cutting_buildings_changes_no_suggestion(
   claim one.suggestion == other.suggestion
 
   recut_suggestions_agree(plan, plan, plot, recut, asked)
+}
+
+// --- What meaning.stet comes to for a flat top ---
+
+// For a flat top, height limits and slopes go by the box's one height, and by each square's nearest
+// side. It's told its own height, and the greatest that keeps the rule.
+pub proof fn flat_top_goes_by_its_height(
+  finding: Finding,
+  district: District,
+  plot: Plot,
+  asked: Proposal,
+  height: Int,
+  x: Int,
+  y: Int,
+) {
+  spec keeps = square_keeps(finding.rule, district, plot, asked, height, x, y)
+
+  require asked.roof is none
+
+  claim if finding.rule is :max_height(limit) { keeps == (height <= limit) }
+  claim if finding.rule is :slope(slope) {
+    keeps == ((height - slope.base) * slope.run <= gap(plot, slope.from, x, y) * slope.rise)
+  }
+
+  claim if finding.rule is :max_height(_) | :slope(_)
+      and has_true_numbers(finding, district, plot, asked) {
+    finding.actual == asked.height
+      and not breaks(finding.rule, district, plot, asked, finding.limit)
+      and breaks(finding.rule, district, plot, asked, finding.limit + 1)
+  }
+
+  if finding.rule is :slope(slope) { flat_square_is_under(slope, plot, asked, height, x, y) }
 }
