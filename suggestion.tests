@@ -38,7 +38,7 @@ fn expect_not_moved(report: Report, setback: Rule) {
   expect report.suggestion is none
 }
 
-// Where a box is moved, and how tall it may be there
+// --- Where a box is moved, and how tall it may be there ---
 
 test "a shed that's too close keeps its violation and gets no height, but is told where to go" {
   rule = Rule.setback(:rear, 100)
@@ -160,7 +160,7 @@ test "an extension across two zones is moved to keep the setbacks of both" {
   expect report.suggestion == flat_move(:left, in_wonen, moved, 500)
 }
 
-// Violations that don't call for a move
+// --- Violations that don't call for a move ---
 
 test "a shed that breaks no setback gets no suggestion" {
   plan = yard_plan(erf(500, [left_setback]))
@@ -197,7 +197,7 @@ test "a shed that starts off the plot gets no suggestion, even if one move would
   expect ask(plan, flat(moved_ground, 250)) == passes_up_to(500)
 }
 
-// New places where the box can't go
+// --- New places where the box can't go ---
 
 test "a shed isn't sent onto the neighbor's land" {
   plan = yard_plan(erf(500, [left_setback]))
@@ -282,7 +282,7 @@ test "the longest move works, and a shed isn't sent off the map" {
   expect_not_moved(ask(plan, flat(rect(0, 0, 1, 400), 450), east_half), setback)
 }
 
-// Stories, which cover no new ground, and stay where they are even if the new place is clear
+// --- Stories, which aren't moved even if the new place is clear ---
 
 test "a story isn't sent off its house" {
   plan = Plan.compile([wonen([left_setback]), erf(500)], [])
@@ -305,7 +305,7 @@ test "a story isn't sent off an old shed to a clear place, but a box with any ne
   expect_not_moved(ask(plan, flat(old_shed, 250), plot_with(buildings)), setback)
 }
 
-// The move itself
+// --- The move itself ---
 
 test "a box that's moved away from a boundary is just that much farther from it" {
   plot = Plot { bounds: rect(-10, -10, 10, 10), street: each(Direction.all), buildings: [] }

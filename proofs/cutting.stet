@@ -9,7 +9,7 @@ spec fn is_recut_plan(a: Plan, b: Plan) -> Bool {
   are_recut(a.zones, b.zones) and are_recut(a.overlays, b.overlays)
 }
 
-// The same boxes are allowed
+// --- The same boxes are allowed ---
 
 proof fn recut_ground_is_the_same(a: [District], b: [District]) {
   require are_recut(a, b)
@@ -106,7 +106,7 @@ proof fn recut_districts_keep_alike(
   }
 }
 
-// The violations are about the same things
+// --- The violations are about the same things ---
 
 proof fn recut_subjects_agree(a: Plan, b: Plan, on_a: Plot, on_b: Plot, asked: Proposal) {
   require is_recut_plan(a, b), has_same_buildings(on_a, on_b)
@@ -156,7 +156,7 @@ proof fn recut_broken_rules_agree(
   )
 }
 
-// On one plot, they have the same numbers
+// --- On one plot, they have the same numbers ---
 
 // Names are unique, so two findings with one name are about the same district.
 proof fn recut_findings_agree(
@@ -254,7 +254,7 @@ proof fn recut_is_as_steep(
     == is_too_steep(rise, pitch, b, plot, footprint, ridge)
 }
 
-// The suggestion is the same
+// --- The suggestion is the same ---
 
 spec fn call_for_the_same_move(a: [Violation], b: [Violation]) -> Bool {
   every boundary: Boundary { calls_for_move(a, boundary) == calls_for_move(b, boundary) }

@@ -2,7 +2,7 @@
 
 part of slope
 
-// Slopes over a flat top
+// --- Slopes over a flat top ---
 
 // A slope is lowest over the nearest square, which decides for a flat top.
 proof fn nearest_decides_slope(
@@ -41,7 +41,7 @@ pub proof fn flat_square_is_under(
     == ((height - slope.base) * slope.run <= gap(plot, slope.from, x, y) * slope.rise)
 }
 
-// Slopes over a roof
+// --- Slopes over a roof ---
 
 // How far a point is from the ridge, across the ground.
 spec fn from_ridge(ridge: Ridge, x: Int, y: Int) -> Int {
@@ -271,7 +271,7 @@ proof fn corners_are_under(
   prove square_is_under(slope, plot, proposal, height, x, y)
 }
 
-// Slopes over a whole part
+// --- Slopes over a whole part ---
 
 proof fn pieces_decide_slope(
   slope: Slope,
@@ -313,7 +313,7 @@ pub proof fn tallest_decides_slope(
   }
 }
 
-// Pitch limits
+// --- Pitch limits ---
 
 proof fn narrowest_decides_piece(ridge: Ridge, footprint: Rect, piece: Rect) {
   require ridge.is_over(footprint), footprint.contains(piece)
