@@ -67,7 +67,6 @@ proof fn recut_breaks_alike(
 
   // Cut the district first, and then the buildings.
   same_ground_counts_alike(on_a.bounds, a.rects, b.rects, on_a.buildings + [asked.footprint])
-  prove breaks(rule, a, on_a, asked, height) == breaks(rule, b, on_a, asked, height)
   same_buildings_break_alike(rule, b, on_a, on_b, asked, height)
 }
 
@@ -278,7 +277,6 @@ proof fn recut_is_as_close(
   claim is_too_close_after(distance, a, on_a, boundary, footprint)
     == is_too_close_after(distance, b, on_b, boundary, footprint)
 
-  prove shift(on_a, boundary, distance) == shift(on_b, boundary, distance)
   prove every x: Int {
     every y: Int {
       is_in_setback(a, on_a, boundary, x, y) == is_in_setback(b, on_b, boundary, x, y)

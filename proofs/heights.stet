@@ -69,6 +69,7 @@ proof fn lower_point_is_under(
     point_is_under(slope, plot, asked, low, point.x, point.y)
   }
 
+  // The top comes down with the walls, and the slope stays where it is.
   top_moves_with_height(asked, low, high, point)
   mul_nonnegative(high - low, top_at(asked, low, point.x, point.y).1)
 }

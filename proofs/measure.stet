@@ -167,6 +167,7 @@ proof fn no_finding_is_missing(
       rules.has(rule) or not breaks(rule, district, plot, proposal, height)
     }
   } by {
+    // A cap is only broken by a square of new ground.
     any_square_decides(rule, district, plot, proposal, height, pieces)
   }
 

@@ -39,6 +39,7 @@ proof fn rounded_drop_decides(
   claim point_is_at_most(level, proposal, height, point.x, point.y)
     == (height - drop.numerator / drop.denominator <= level)
 
+  // The level is a whole number, so rounding the exact drop down loses nothing.
   drop_is_exact(proposal, roof, height, point)
 }
 

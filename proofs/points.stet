@@ -119,6 +119,8 @@ proof fn both_planes_are_above(
   claim plane_is_above(ceiling, asked, distance, other, -down, 1)
 
   spec excess = (asked.height - ceiling.base) * ceiling.run - distance * ceiling.rise
+
+  // The face is no higher than the ridge, so the ridge's height is above the ceiling there too.
   prove excess * width > 0
 }
 
